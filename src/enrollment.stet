@@ -1,0 +1,69 @@
+// Where the athlete studies, and whether they do so full time.
+import time { Date }
+import ./problems { Problem }
+import ./rules { Count }
+
+pub type Enrollment {
+  pub readonly school: Text? = none,
+  pub readonly term: Term? = none,          // the latest one to begin at this school
+  pub readonly full_time_terms: Count = 0,  // at every school
+}
+
+pub data Term {
+  ends: Date,
+  is_full_time: Bool,
+  was_ever_full_time: Bool,
+  load_changed: Date? = none,
+}
+
+pub fn Enrollment.new() -> Enrollment { Enrollment {} }
+
+// The day can't be before the latest event, since only the latest term is kept.
+pub fn Enrollment.is_full_time(self, day: Date, break_days: Count) -> Bool {
+  @term is some(term) and term.is_full_time and time.days_between(term.ends, day) <= break_days
+}
+
+pub fn Enrollment.begin_term(edit self, school: Str, begins: Date, ends: Date, is_full_time: Bool) {
+  claim if succeeds { @full_time_terms == old @full_time_terms + Int(is_full_time) }
+  claim if succeeds {
+    @term is some(term) and term.ends == ends and term.is_full_time == is_full_time
+  }
+
+  if ends < begins { fail Problem.term_ends_early }
+  if @school is some(current) and current != school { fail Problem.missing_transfer }
+  if @term is some(previous) and begins <= previous.ends { fail Problem.terms_overlap }
+
+  @school = school
+  @term = Term { ends, is_full_time, was_ever_full_time: is_full_time }
+  if is_full_time { @full_time_terms += 1 }
+}
+
+// A term counts once it has been full time on any day, so dropping courses doesn't put off a
+// checkpoint.
+pub fn Enrollment.change_load(edit self, day: Date, is_full_time: Bool) {
+  claim @full_time_terms >= old @full_time_terms
+  claim if succeeds { @term is some(term) and term.is_full_time == is_full_time }
+
+  edit term = @term else fail Problem.load_outside_term
+  if day > term.ends { fail Problem.load_outside_term }
+  if term.load_changed == day { fail Problem.two_loads }
+
+  term.load_changed = day
+  term.is_full_time = is_full_time
+  if is_full_time and not term.was_ever_full_time {
+    term.was_ever_full_time = true
+    @full_time_terms += 1
+  }
+}
+
+// Ends the term at the old school. The athlete isn't enrolled until one begins at the new school.
+pub fn Enrollment.transfer(edit self, to: Str) {
+  claim @full_time_terms == old @full_time_terms
+  claim if succeeds { @term is none }
+
+  current = @school else fail Problem.no_school_to_leave
+  if current == to { fail Problem.same_school }
+
+  @school = to
+  @term = none
+}

@@ -1,0 +1,55 @@
+import ./samples { day }
+
+fn in_fall_term(is_full_time: Bool = true) -> Enrollment {
+  var enrollment = Enrollment.new()
+  enrollment.begin_term("State", day("2025-08-25"), day("2025-12-15"), is_full_time)
+  enrollment
+}
+
+test "a full-time term lasts to its end, and then through the break" {
+  expect not Enrollment.new().is_full_time(day("2025-09-01"), 10)
+  expect in_fall_term().is_full_time(day("2025-12-15"), 0)
+  expect not in_fall_term().is_full_time(day("2025-12-16"), 0)
+  expect in_fall_term().is_full_time(day("2025-12-25"), 10)
+  expect not in_fall_term().is_full_time(day("2025-12-26"), 10)
+}
+
+test "a part-time term ends the break" {
+  var enrollment = in_fall_term()
+  enrollment.begin_term("State", day("2026-01-05"), day("2026-05-10"), false)
+  expect not enrollment.is_full_time(day("2026-01-05"), 45)
+  expect enrollment.full_time_terms == 1
+}
+
+test "a term counts once, however its load changes" {
+  var enrollment = in_fall_term(is_full_time: each(true, false))
+  enrollment.change_load(day("2025-09-01"), true)
+  enrollment.change_load(day("2025-09-02"), false)
+  expect not enrollment.is_full_time(day("2025-09-02"), 45)
+  expect enrollment.full_time_terms == 1
+  enrollment.change_load(day("2025-09-03"), true)
+  expect enrollment.is_full_time(day("2025-09-03"), 45)
+  expect enrollment.full_time_terms == 1
+}
+
+test "a transfer ends the term, and the count of terms carries over" {
+  var enrollment = in_fall_term()
+  enrollment.transfer("Tech")
+  expect not enrollment.is_full_time(day("2025-10-01"), 45)
+  enrollment.begin_term("Tech", day("2025-10-01"), day("2025-12-20"), true)
+  expect enrollment.full_time_terms == 2
+}
+
+test "enrollment that makes no sense is refused" {
+  var fresh = Enrollment.new(), enrolled = in_fall_term()
+  (begins, ends) = (day("2026-01-12"), day("2026-05-10"))
+  expect fresh.transfer("Tech") fails :no_school_to_leave
+  expect fresh.change_load(begins, true) fails :load_outside_term
+  expect enrolled.begin_term("State", ends, begins, true) fails :term_ends_early
+  expect enrolled.begin_term("State", day("2025-12-15"), ends, true) fails :terms_overlap
+  expect enrolled.begin_term("Tech", begins, ends, true) fails :missing_transfer
+  expect enrolled.transfer("State") fails :same_school
+  expect enrolled.change_load(day("2025-12-16"), true) fails :load_outside_term
+  enrolled.change_load(day("2025-12-15"), false)
+  expect enrolled.change_load(day("2025-12-15"), true) fails :two_loads
+}

@@ -1,0 +1,12 @@
+// The ways that a history can fail to make sense. A guess at what it meant could clear an athlete
+// who is barred, so each of these refuses it.
+
+pub table Problem    | message: Str {
+  term_ends_early    | "the term ends before it begins"
+  terms_overlap      | "the term begins before the previous one has ended"
+  missing_transfer   | "the term is at another school, and no transfer to it is on record"
+  load_outside_term  | "the load changes outside any term"
+  two_loads          | "the load changes twice on one day"
+  no_school_to_leave | "the transfer comes before any term"
+  same_school        | "the transfer is to the school that the athlete is already at"
+}
