@@ -9,4 +9,5 @@ pub table Problem    | message: Str {
   two_loads          | "the load changes twice on one day"
   no_school_to_leave | "the transfer comes before any term"
   same_school        | "the transfer is to the school that the athlete is already at"
+  past_calendar      | "this reaches past the year 9999"
 }
