@@ -10,4 +10,6 @@ pub table Problem    | message: Str {
   no_school_to_leave | "the transfer comes before any term"
   same_school        | "the transfer is to the school that the athlete is already at"
   past_calendar      | "this reaches past the year 9999"
+  too_many_credits   | "the credits add up to more than can be counted"
+  lost_unearned      | "the transfer loses more credits than the athlete has"
 }

@@ -1,0 +1,74 @@
+// Academic progress: the athlete's credits, and how they stand at each checkpoint.
+import json { Json }
+import time { Date }
+import ./problems { Problem }
+import ./rules { Checkpoint, Credits }
+
+pub type Progress {
+  pub readonly credits: Credits = 0,
+  pub readonly term_starts: List<TermStart> = [],  // one for each full-time term
+  pub readonly waived_terms: Set<Int> = Set(),
+}
+
+pub data TermStart is Json { date: Date, credits: Credits }
+
+pub type Outcome =
+  | not_due
+  | met
+  | made_up  // short when it fell due, but not any more
+  | waived
+  | short
+
+pub fn Progress.new() -> Progress { Progress {} }
+
+pub fn Progress.earn(edit self, credits: Credits) {
+  claim if succeeds { @credits == old @credits + credits }
+
+  @credits = @credits.checked_add(credits) else fail Problem.too_many_credits
+}
+
+pub fn Progress.lose(edit self, credits: Credits) {
+  claim fails == (credits > old @credits)
+  claim if succeeds { @credits == old @credits - credits }
+
+  if credits > @credits { fail Problem.lost_unearned }
+  @credits -= credits
+}
+
+pub fn Progress.begin_full_time_term(edit self, date: Date) {
+  @term_starts.push(TermStart { date, credits: @credits })
+}
+
+// Returns false if there's no such checkpoint, or it's already waived.
+pub fn Progress.waive(edit self, before_term: Int, checkpoints: [Checkpoint]) -> Bool {
+  claim every other: Int {
+    other == before_term or @waived_terms.has(other) == (old @waived_terms).has(other)
+  }
+
+  claim if result { @waived_terms.has(before_term) }
+
+  checkpoints.any(checkpoint => checkpoint.before_term == before_term)
+    and @waived_terms.add(before_term)
+}
+
+// When the checkpoint fell due, and the credits that the athlete had then.
+pub fn Progress.when_due(self, checkpoint: Checkpoint) -> TermStart? {
+  @term_starts.get(checkpoint.before_term - 1)
+}
+
+pub fn Progress.outcome(self, checkpoint: Checkpoint) -> Outcome {
+  claim (result == :short)
+    == (@term_starts.size >= checkpoint.before_term
+      and @credits < checkpoint.credits
+      and not @waived_terms.has(checkpoint.before_term))
+  claim if result is :met | :made_up { @credits >= checkpoint.credits }
+
+  due = @when_due(checkpoint) else return :not_due
+  if @credits >= checkpoint.credits {
+    if due.credits >= checkpoint.credits { :met } else { :made_up }
+  } else if @waived_terms.has(checkpoint.before_term) {
+    :waived
+  } else {
+    :short
+  }
+}
