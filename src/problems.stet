@@ -12,4 +12,5 @@ pub table Problem    | message: Str {
   past_calendar      | "this reaches past the year 9999"
   too_many_credits   | "the credits add up to more than can be counted"
   lost_unearned      | "the transfer loses more credits than the athlete has"
+  two_transfers      | "there are two transfers on one day"
 }
