@@ -1,0 +1,70 @@
+// An athlete's history, as the records office supplies it.
+import json { Json }
+import time { Date }
+import ./rules { Credits, Name, Positive }
+import ./seasons { SeasonId }
+
+// The events may be in any order.
+pub data History is Json { athlete: Name, events: List<Event> }
+
+pub type Event =
+  | credits(Earned)
+  | transfer(Transfer)
+  | term(Term)
+  | load_change(LoadChange)
+  | waiver(Waiver)
+  | game(Game)
+
+pub Event is Json { tag = :member("type") }
+
+pub data Earned { date: Date, earned: Credits }
+pub data Transfer { date: Date, to: Name, credits_lost: Credits = 0 }
+
+// `load` is the credits that the athlete is taking. A withdrawal changes it to 0.
+pub data Term { date: Date, ends: Date, school: Name, load: Credits }
+pub data LoadChange { date: Date, load: Credits }
+pub data Game { date: Date, sport: Text }
+pub data Waiver { date: Date, restores: Relief }
+
+// The one thing that a waiver names.
+pub type Relief =
+  | season(SeasonId)
+  | clock_days(Positive)
+  | checkpoint(before_term: Positive)
+  | transfer(date: Date)
+
+pub fn History.read(source: [u8]) -> History { json.decode_strict<History>(source) }
+
+// The day that the event takes effect. A waiver that's granted ahead of a transfer waits for it.
+pub fn Event.date(self) -> Date {
+  match self {
+    :credits(earned) => earned.date
+    :transfer(transfer) => transfer.date
+    :term(term) => term.date
+    :load_change(change) => change.date
+    :waiver(waiver) => if waiver.restores is :transfer(date) and date > waiver.date {
+      date
+    } else {
+      waiver.date
+    }
+    :game(game) => game.date
+  }
+}
+
+// The order of events within a day. Credits come before the checkpoint that a term brings, and
+// games come last, so that everything else on their day applies to them.
+table place_in_day(event: Event) -> Int {
+  :credits(_)     => 0
+  :transfer(_)    => 1
+  :term(_)        => 2
+  :load_change(_) => 3
+  :waiver(_)      => 4
+  :game(_)        => 5
+}
+
+pub fn History.in_order(self) -> List<Event> {
+  claim is_permutation(result, @events)
+  claim every at in 1..result.size { result[at - 1].date() <= result[at].date() }
+
+  @events.sorted_by(event => (event.date(), place_in_day(event)))
+}
