@@ -1,5 +1,6 @@
 // The ways that a history can fail to make sense. A guess at what it meant could clear an athlete
 // who is barred, so each of these refuses it.
+import time { Date }
 
 pub table Problem    | message: Str {
   term_ends_early    | "the term ends before it begins"
@@ -13,4 +14,8 @@ pub table Problem    | message: Str {
   too_many_credits   | "the credits add up to more than can be counted"
   lost_unearned      | "the transfer loses more credits than the athlete has"
   two_transfers      | "there are two transfers on one day"
+  unknown_sport      | "the game is in a sport that the rules don't list"
 }
+
+// A problem, and the day that it's found on.
+pub data Refusal { date: Date, problem: Problem }

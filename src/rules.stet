@@ -23,7 +23,7 @@ pub data Rules is Json {
   sports: Map<Text, Sport>,
 }
 
-pub type FullLoad = Decimal(2) where it > 0
+pub type FullLoad = Credits where it > 0
 
 // 2001 wasn't a leap year, so this rules out February 29.
 pub data YearStart { month: time.Month, day: time.Day }
@@ -50,3 +50,5 @@ pub fn Rules.academic_year(self, date: Date) -> AcademicYear {
   is_early = (date.month, date.day) < (@year_starts.month, @year_starts.day)
   if is_early { date.year - 1 } else { date.year }
 }
+
+pub fn Rules.is_full_time(self, load: Credits) -> Bool { load >= @full_time_credits }

@@ -1,6 +1,7 @@
 // Values that several modules' tests share.
 import time { Date }
-import ./rules { Rules }
+import ./history { Earned, Event, Game, LoadChange, Relief, Term, Transfer, Waiver }
+import ./rules { Credits, Rules }
 
 pub const rules_json: [u8] = embed "../examples/rules.json"
 
@@ -9,3 +10,28 @@ pub fn sample_rules() -> Rules {
 }
 
 pub fn day(text: Str) -> Date { Date.read(text) else panic("a test's date is valid") }
+
+pub fn term(begins: Str, ends: Str, school: Str = "State", load: Credits = 12) -> Event {
+  :term(Term { date: day(begins), ends: day(ends), school, load })
+}
+
+// One long term stands for steady enrollment, and brings no checkpoint.
+pub fn enrolled_from(begins: Str, school: Str = "State") -> Event {
+  term(begins, "2040-01-01", school)
+}
+
+pub fn load_change(date: Str, load: Credits) -> Event {
+  :load_change(LoadChange { date: day(date), load })
+}
+
+pub fn earn(date: Str, earned: Credits) -> Event { :credits(Earned { date: day(date), earned }) }
+
+pub fn transfer(date: Str, to: Str, credits_lost: Credits = 0) -> Event {
+  :transfer(Transfer { date: day(date), to, credits_lost })
+}
+
+pub fn waiver(date: Str, restores: Relief) -> Event {
+  :waiver(Waiver { date: day(date), restores })
+}
+
+pub fn game(date: Str, sport: Str = "track") -> Event { :game(Game { date: day(date), sport }) }

@@ -1,0 +1,136 @@
+// Replays events into an athlete's standing, and judges each game by the standing on its day.
+import json { Json }
+import time { Date }
+import ./clock { EligibilityClock }
+import ./enrollment { Enrollment }
+import ./history { Event, Game, Relief, Waiver }
+import ./problems { Problem, Refusal }
+import ./progress { Progress }
+import ./rules { Credits, Positive, Rules }
+import ./seasons { SeasonId, Seasons }
+import ./transfers { Transfers, Wait }
+
+pub type Standing {
+  pub readonly enrollment: Enrollment,
+  pub readonly clock: EligibilityClock? = none,  // until the first day of full-time study
+  pub readonly progress: Progress,
+  pub readonly transfers: Transfers,
+  pub readonly seasons: Seasons,
+  pub readonly violations: List<Violation> = [],
+  pub readonly idle_waivers: List<Waiver> = [],  // those that found nothing to restore
+}
+
+// A reason that the athlete may not compete.
+pub type Bar =
+  | not_full_time
+  | clock_ran_out(EligibilityClock)
+  | no_seasons_left
+  | short_of_credits(Shortfall)
+  | transfer_wait(Wait)
+
+pub Bar is Json { tag = :member("type") }
+
+pub data Shortfall { before_term: Positive, required: Credits, credits: Credits }
+
+// A game that was played while barred.
+pub data Violation is Json { date: Date, sport: Text, bars: List<Bar> }
+
+pub fn Standing.new() -> Standing {
+  Standing {
+    enrollment: Enrollment.new(),
+    progress: Progress.new(),
+    transfers: Transfers.new(),
+    seasons: Seasons.new(),
+  }
+}
+
+pub fn season_of(rules: Rules, sport: Str, day: Date) -> SeasonId {
+  SeasonId { sport, year: rules.academic_year(day) }
+}
+
+// Every reason that the athlete may not compete on a day, which can't be before the latest event.
+pub fn Standing.bars(self, rules: Rules, sport: Str, day: Date) -> List<Bar> {
+  var bars = List<Bar>()
+  if not @enrollment.is_full_time(day, rules.break_days) { bars.push(:not_full_time) }
+  if @clock is some(clock) and clock.has_run_out(day) { bars.push(:clock_ran_out(clock)) }
+  if @seasons.is_exhausted(season_of(rules, sport, day), rules.seasons_per_sport) {
+    bars.push(:no_seasons_left)
+  }
+
+  bars + @credit_bars(rules) + @transfers.waits_on(day).map(wait => Bar.transfer_wait(wait))
+}
+
+fn Standing.credit_bars(self, rules: Rules) -> List<Bar> {
+  rules.checkpoints
+    .filter(checkpoint => @progress.outcome(checkpoint) == :short)
+    .map(checkpoint => Bar.short_of_credits(Shortfall {
+      before_term: checkpoint.before_term,
+      required: checkpoint.credits,
+      credits: @progress.credits,
+    }))
+}
+
+// The events have to be in the order of `History.in_order`.
+pub fn replay(rules: Rules, events: [Event]) -> Standing {
+  var standing = Standing.new()
+  for event in events {
+    standing.apply(rules, event) catch problem { fail Refusal { date: event.date(), problem } }
+  }
+
+  standing
+}
+
+fn Standing.apply(edit self, rules: Rules, event: Event) {
+  match event {
+    :credits(credits) => @progress.earn(credits.earned)
+    :transfer(transfer) => {
+      @enrollment.transfer(transfer.to)
+      @transfers.add(transfer.date, rules.free_transfers, rules.transfer_wait_days)
+      @progress.lose(transfer.credits_lost)
+    }
+    :term(term) => {
+      @enrollment.begin_term(term.school, term.date, term.ends, rules.is_full_time(term.load))
+      @count_full_time_term(rules, term.date)
+    }
+    :load_change(change) => {
+      @enrollment.change_load(change.date, rules.is_full_time(change.load))
+      @count_full_time_term(rules, change.date)
+    }
+    :waiver(waiver) => if not @restore(rules, waiver.restores) { @idle_waivers.push(waiver) }
+    :game(game) => @play(rules, game)
+  }
+}
+
+// If the term has just become a full-time one, its checkpoint falls due. The first starts the
+// clock.
+fn Standing.count_full_time_term(edit self, rules: Rules, day: Date) {
+  if @enrollment.full_time_terms == @progress.term_starts.size { return }
+
+  @progress.begin_full_time_term(day)
+  if @clock is none { @clock = EligibilityClock.start(day, rules.clock_years) }
+}
+
+// Returns false if there's nothing to restore.
+fn Standing.restore(edit self, rules: Rules, relief: Relief) -> Bool {
+  match relief {
+    :season(id) => @seasons.restore(id)
+    :clock_days(days) => {
+      edit clock = @clock else return false
+      clock.extend(days)
+      true
+    }
+    :checkpoint(before_term) => @progress.waive(before_term, rules.checkpoints)
+    :transfer(date) => @transfers.waive(date)
+  }
+}
+
+// A game that's played while barred counts toward its season like any other.
+fn Standing.play(edit self, rules: Rules, game: Game) {
+  sport = rules.sports.get(game.sport) else fail Problem.unknown_sport
+  bars = @bars(rules, game.sport, game.date)
+  if not bars.is_empty() {
+    @violations.push(Violation { date: game.date, sport: game.sport, bars })
+  }
+
+  @seasons.add_game(season_of(rules, game.sport, game.date), sport.free_games)
+}
