@@ -1,0 +1,127 @@
+// The library's entry point: `certify` turns rules and a history into an athlete's certificate.
+import json { Json }
+import time { Date }
+import ./clock { EligibilityClock }
+import ./history { Event, History, Waiver }
+import ./problems { Refusal }
+import ./progress { Outcome, TermStart }
+import ./rules { AcademicYear, Checkpoint, Count, Credits, Positive, Rules, Sport }
+import ./seasons { Status }
+import ./standing { Bar, Standing, Violation, replay, season_of }
+
+pub data Certificate is Json {
+  athlete: Text,
+  on: Date,
+  academic_year: AcademicYear,
+  school: Text?,
+  clock: EligibilityClock?,
+  credits: Credits,
+  checkpoints: List<CheckpointReport>,
+  sports: List<SportReport>,
+
+  // These two cover the whole history, so asking about an earlier day hides nothing.
+  violations: List<Violation>,
+  idle_waivers: List<Waiver>,
+  later_events: Count,  // how many take effect after `on`
+}
+
+pub data CheckpointReport {
+  before_term: Positive,
+  required: Credits,
+  outcome: Outcome,
+  when_due: TermStart?,
+}
+
+pub data SportReport {
+  sport: Text,
+  seasons_used: Count,  // over the limit if the athlete played on with none left
+  seasons_left: Count,
+  seasons: List<SeasonReport>,
+  may_compete: Verdict,
+  week: List<DayReport>,  // seven days, of which the first is `on`
+}
+
+pub data SeasonReport { year: AcademicYear, games: Count, status: Status }
+
+pub type Verdict = all_week | some_days | not_this_week
+
+// The forecast is for each day, since a new academic year may begin within the week.
+pub data DayReport { date: Date, bars: List<Bar>, next_game_spends_season: Bool }
+
+// The athlete's standing at the end of a day.
+type Snapshot { date: Date, standing: Standing }
+
+// Fails with a Refusal if any part of the history makes no sense, even a part after `on`.
+pub fn certify(rules: Rules, history: History, on: Date) -> Certificate {
+  events = history.in_order()
+  whole = replay(rules, events)
+  last_day = on.plus_days(6) else fail Refusal { date: on, problem: :past_calendar }
+  week = on.through(last_day).map(date => snapshot(rules, events, date))
+  today = week[0].standing
+
+  Certificate {
+    athlete: history.athlete,
+    on,
+    academic_year: rules.academic_year(on),
+    school: today.enrollment.school,
+    clock: today.clock,
+    credits: today.progress.credits,
+    checkpoints: rules.checkpoints.map(checkpoint => report_checkpoint(today, checkpoint)),
+    sports: rules.sports.map((name, sport) => report_sport(rules, name, sport, week)),
+    violations: whole.violations,
+    idle_waivers: whole.idle_waivers,
+    later_events: events.count(event => event.date() > on),
+  }
+}
+
+fn snapshot(rules: Rules, events: [Event], date: Date) -> Snapshot {
+  Snapshot { date, standing: replay(rules, events.filter(event => event.date() <= date)) }
+}
+
+fn report_checkpoint(today: Standing, checkpoint: Checkpoint) -> CheckpointReport {
+  CheckpointReport {
+    before_term: checkpoint.before_term,
+    required: checkpoint.credits,
+    outcome: today.progress.outcome(checkpoint),
+    when_due: today.progress.when_due(checkpoint),
+  }
+}
+
+fn report_sport(rules: Rules, name: Str, sport: Sport, week: [Snapshot]) -> SportReport {
+  require not week.is_empty()
+
+  seasons = week[0].standing.seasons
+  seasons_used = seasons.used(name)
+  days = week.map(day => report_day(rules, name, sport, day))
+  SportReport {
+    sport: name,
+    seasons_used,
+    seasons_left: max(rules.seasons_per_sport - seasons_used, 0),
+    seasons: seasons.played.filter_map((id, season) => if id.sport == name {
+      SeasonReport { year: id.year, games: season.games, status: season.status }
+    } else {
+      none
+    }),
+    may_compete: verdict(days),
+    week: days,
+  }
+}
+
+fn report_day(rules: Rules, name: Str, sport: Sport, day: Snapshot) -> DayReport {
+  season = season_of(rules, name, day.date)
+  DayReport {
+    date: day.date,
+    bars: day.standing.bars(rules, name, day.date),
+    next_game_spends_season: day.standing.seasons.next_game_spends(season, sport.free_games),
+  }
+}
+
+fn verdict(days: [DayReport]) -> Verdict {
+  if days.all(day => day.bars.is_empty()) {
+    :all_week
+  } else if days.any(day => day.bars.is_empty()) {
+    :some_days
+  } else {
+    :not_this_week
+  }
+}
