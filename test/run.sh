@@ -20,10 +20,10 @@ expect_text() {
 
 examples=$(dirname "$0")/../examples
 
-expect_exit 0 "$PROGRAM" "$examples/rules.json" --on 2027-01-09
-expect_text out 2026
+expect_exit 0 "$PROGRAM" "$examples/rules.json" "$examples/dana.json" --on 2026-09-28
+expect_text out '"may_compete": "all_week"'
 
-expect_exit 2 "$PROGRAM" missing --on 2027-01-09
+expect_exit 2 "$PROGRAM" "$examples/rules.json" missing --on 2026-09-28
 expect_text err 'no such file or folder'
 
 expect_exit 0 "$PROGRAM" --help

@@ -1,0 +1,77 @@
+// These tests run the real main on a simulated machine.
+import server/scenarios { CommandResult, run_command, start_command, write_file }
+import ./samples { rules_json }
+
+const dana_json: [u8] = embed "../examples/dana.json"
+
+fn with_tool(scene: fn()) {
+  scenarios.run(main, autostart: false, () => {
+    write_file("rules", rules_json)
+    write_file("dana", dana_json)
+    scene()
+  })
+}
+
+fn refused(message: Str) -> CommandResult {
+  CommandResult { exit_code: 1, stderr: "seasons-left: {message}\n" }
+}
+
+test "the certificate is printed as JSON" with scenarios {
+  with_tool(() => {
+    certificate = json.parse(run_command("rules dana --on 2026-09-28").stdout)
+    expect certificate.at("clock").at("last_day").text() == "2029-08-18"
+    football = certificate.at("sports").item(0)
+    expect football.at("seasons_left").int() == 4
+    expect football.at("may_compete").text() == "all_week"
+    expect football.at("week").item(0).at("next_game_spends_season").bool()
+    bars = certificate.at("violations").item(0).at("bars")
+    expect bars.item(0).at("type").text() == "short_of_credits"
+    expect bars.item(1).at("last_day").text() == "2026-06-01"
+  })
+}
+
+test "input that's refused exits with 1, and prints no certificate" with scenarios {
+  with_tool(() => {
+    write_file("bad", rules_json.replace(`"clock_years": 5`, `"clock_years": 0`))
+    expect run_command("bad dana --on 2026-09-28")
+      == refused(`in the rules: "clock_years": must be at least 1`)
+    write_file("bad", dana_json.replace(`"earned": 15`, `"earned": -15`))
+    expect run_command("rules bad --on 2026-09-28")
+      == refused(`in the history: "events[6].earned": must be at least 0`)
+    write_file("bad", dana_json.replace(`"to": "Tech"`, `"to": "Poly"`))
+    expect run_command("rules bad --on 2026-09-28")
+      == refused("on 2025-08-25: the term is at another school, and no transfer to it is on record")
+  })
+}
+
+test "a missing file or a wrong option exits with 2" with scenarios {
+  with_tool(() => {
+    expect run_command("rules x --on 2026-09-28")
+      == CommandResult { exit_code: 2, stderr: "seasons-left: \"x\": no such file or folder\n" }
+    expect run_command("rules dana").exit_code == 2
+    expect run_command("rules dana --on 2026-02-30").exit_code == 2
+  })
+}
+
+test "a reader that goes away ends the tool with 141" with scenarios {
+  with_tool(() => {
+    process = start_command("rules dana --on 2026-09-28")
+    process.close_output()
+    expect process.wait_for_exit(1m) == 141
+  })
+}
+
+test "damaged input is certified or refused, and never panics" (
+  damages_rules: Bool,
+  position: u16,
+  new_byte: u8?,
+) with scenarios {
+  var input = copy (if damages_rules { rules_json } else { dana_json })
+  index = Int(position) % input.size
+  if new_byte is some(byte) { input[index] = byte } else { input.truncate(index) }
+  with_tool(() => {
+    write_file(if damages_rules { "rules" } else { "dana" }, input)
+    outcome = run_command("rules dana --on 2026-09-28")
+    expect outcome.exit_code == if outcome.stdout.is_empty() { 1 } else { 0 }
+  })
+}
