@@ -6,6 +6,7 @@ import system
 import time { Date }
 import ./certificate { certify }
 import ./history { History }
+import ./report
 import ./rules { Rules }
 
 // Reports the seasons that an athlete has left, and whether they may compete this week.
@@ -13,9 +14,12 @@ data Options {
   rules: cli.File,    // the association's rules, as JSON
   history: cli.File,  // the athlete's history, as JSON
   on: Date,           // the first day of the week, as YYYY-MM-DD
+  as_json: Bool,      // print the certificate as JSON
 }
 
-Options is cli.Cli { rules as "RULES", history as "HISTORY", on as "--on DATE" }
+Options is cli.Cli {
+  rules as "RULES", history as "HISTORY", on as "--on DATE", as_json as "--json"
+}
 
 // The ways that a run can fail. Each one holds the message for the user.
 type Failure = refused(Text) | read_failed(Text) | write_failed(Text)
@@ -32,7 +36,12 @@ fn run(options: Options) {
     fail Failure.refused("on {refusal.date}: {refusal.problem.message}")
   }
 
-  output = json.pretty(json.encode(certificate)) + "\n"
+  output = if options.as_json {
+    json.pretty(json.encode(certificate)) + "\n"
+  } else {
+    report.text(certificate)
+  }
+
   io.with_stdout(add => add(output)) catch e {
     fail Failure.write_failed("the output is incomplete: {e.text()}")
   }

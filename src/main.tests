@@ -3,6 +3,7 @@ import server/scenarios { CommandResult, run_command, start_command, write_file 
 import ./samples { rules_json }
 
 const dana_json: [u8] = embed "../examples/dana.json"
+const dana_report: Str = embed "../examples/dana.txt"
 
 fn with_tool(scene: fn()) {
   scenarios.run(main, autostart: false, () => {
@@ -16,9 +17,15 @@ fn refused(message: Str) -> CommandResult {
   CommandResult { exit_code: 1, stderr: "seasons-left: {message}\n" }
 }
 
+test "the certificate is printed for people" with scenarios {
+  with_tool(() => {
+    expect run_command("rules dana --on 2026-09-28") == CommandResult { stdout: dana_report }
+  })
+}
+
 test "the certificate is printed as JSON" with scenarios {
   with_tool(() => {
-    certificate = json.parse(run_command("rules dana --on 2026-09-28").stdout)
+    certificate = json.parse(run_command("rules dana --on 2026-09-28 --json").stdout)
     expect certificate.at("clock").at("last_day").text() == "2029-08-18"
     football = certificate.at("sports").item(0)
     expect football.at("seasons_left").int() == 4

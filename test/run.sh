@@ -21,6 +21,9 @@ expect_text() {
 examples=$(dirname "$0")/../examples
 
 expect_exit 0 "$PROGRAM" "$examples/rules.json" "$examples/dana.json" --on 2026-09-28
+diff "$examples/dana.txt" out
+
+expect_exit 0 "$PROGRAM" "$examples/rules.json" "$examples/dana.json" --on 2026-09-28 --json
 expect_text out '"may_compete": "all_week"'
 
 expect_exit 2 "$PROGRAM" "$examples/rules.json" missing --on 2026-09-28

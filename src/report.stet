@@ -1,0 +1,140 @@
+// Words a certificate for people to read.
+import printf
+import ./certificate { Certificate, CheckpointReport, DayReport, SportReport, Verdict }
+import ./history { Relief }
+import ./progress { Outcome }
+import ./rules { AcademicYear, Credits }
+import ./seasons { Status }
+import ./standing { Bar }
+
+pub fn text(certificate: Certificate) -> Text {
+  var sections = [summary_lines(certificate)] + certificate.sports.map(sport => sport_lines(sport))
+  sections.push(violation_lines(certificate))
+  if not certificate.idle_waivers.is_empty() { sections.push(idle_waiver_lines(certificate)) }
+
+  // A name that held a line break could otherwise forge a line of the report.
+  sections
+    .map(lines => lines.map(line => printf.replace_control_chars(line) + "\n").join(""))
+    .join("\n")
+}
+
+fn summary_lines(certificate: Certificate) -> List<Text> {
+  var lines: List<Text> = [
+    "{certificate.athlete}, on {certificate.on} (academic year {year_text(certificate.academic_year)})",
+    "School: {certificate.school else "none yet"}",
+    match certificate.clock {
+      some(clock) => "Clock: started {clock.started}, last day {clock.last_day}"
+      none => "Clock: not started"
+    },
+    "Credits: {credits_text(certificate.credits)}",
+  ]
+  for checkpoint in certificate.checkpoints { lines.push("  {checkpoint_text(checkpoint)}") }
+  if certificate.later_events > 0 {
+    lines.push(
+      "The history has {certificate.later_events.with_noun("event", "events")} after this day."
+    )
+  }
+
+  lines
+}
+
+fn checkpoint_text(checkpoint: CheckpointReport) -> Text {
+  var line = "{credits_text(checkpoint.required)} before term {checkpoint.before_term}: "
+  line.add(outcome_text(checkpoint.outcome))
+  if checkpoint.when_due is some(due) {
+    line.add(" (had {credits_text(due.credits)} on {due.date})")
+  }
+
+  line
+}
+
+fn sport_lines(sport: SportReport) -> List<Text> {
+  left = sport.seasons_left.with_noun("season", "seasons")
+  var lines: List<Text> = [
+    "{sport.sport}: {left} left, {sport.seasons_used} used; {verdict_text(sport.may_compete)}",
+  ]
+  for season in sport.seasons {
+    games = season.games.with_noun("game", "games")
+    lines.push("  {year_text(season.year)}: {games}, {status_text(season.status)}")
+  }
+
+  for days in sport.week.chunks_by(day => (day.bars, day.next_game_spends_season)) {
+    lines.append(day_lines(days))
+  }
+
+  lines
+}
+
+// Describes a run of days that are all alike.
+fn day_lines(days: [DayReport]) -> List<Text> {
+  require not days.is_empty()
+
+  (first, last) = (days[0], days[days.size - 1])
+  dates = if days.size == 1 { "{first.date}" } else { "{first.date} to {last.date}" }
+  state = if first.bars.is_empty() { "cleared" } else { "barred" }
+  would = if first.next_game_spends_season { "would" } else { "would not" }
+  ["  {dates}: {state}; one more appearance {would} spend a season"] + bar_lines(first.bars)
+}
+
+fn violation_lines(certificate: Certificate) -> List<Text> {
+  var lines: List<Text> = ["Games played while ineligible: {certificate.violations.size}"]
+  for violation in certificate.violations {
+    lines.push("  {violation.date} {violation.sport}")
+    lines.append(bar_lines(violation.bars))
+  }
+
+  lines
+}
+
+fn idle_waiver_lines(certificate: Certificate) -> List<Text> {
+  ["Waivers that found nothing to restore: {certificate.idle_waivers.size}"]
+    + certificate.idle_waivers.map(waiver => "  {waiver.date} for {relief_text(waiver.restores)}")
+}
+
+fn bar_lines(bars: [Bar]) -> List<Text> { bars.map(bar => "    - {bar_text(bar)}") }
+
+fn bar_text(bar: Bar) -> Text {
+  match bar {
+    :not_full_time => "not enrolled full time"
+    :clock_ran_out(clock) => "the clock's last day was {clock.last_day}"
+    :no_seasons_left => "no seasons left"
+    :short_of_credits(short) => {
+      (credits, required) = (credits_text(short.credits), credits_text(short.required))
+      "{credits} of the {required} credits due before term {short.before_term}"
+    }
+    :transfer_wait(wait) => "waiting through {wait.last_day} after the transfer of {wait.transfer}"
+  }
+}
+
+fn relief_text(relief: Relief) -> Text {
+  match relief {
+    :season(id) => "the {year_text(id.year)} {id.sport} season"
+    :clock_days(days) => "{days.with_noun("day", "days")} on the clock"
+    :checkpoint(before_term) => "the checkpoint before term {before_term}"
+    :transfer(date) => "the transfer of {date}"
+  }
+}
+
+table verdict_text(verdict: Verdict) -> Str {
+  :all_week      => "may compete all week"
+  :some_days     => "may compete on some days only"
+  :not_this_week => "may not compete this week"
+}
+
+table status_text(status: Status) -> Str {
+  :brief    => "too few to use the season"
+  :used     => "season used"
+  :restored => "season restored by waiver"
+}
+
+table outcome_text(outcome: Outcome) -> Str {
+  :not_due => "not due yet"
+  :met     => "met"
+  :made_up => "made up"
+  :waived  => "waived"
+  :short   => "short"
+}
+
+fn year_text(year: AcademicYear) -> Text { "{year}-{((year + 1) % 100).zero_pad(2)}" }
+
+fn credits_text(credits: Credits) -> Text { credits.text().without_trailing_zeros() }
