@@ -48,8 +48,30 @@ pub fn season_of(rules: Rules, sport: Str, day: Date) -> SeasonId {
   SeasonId { sport, year: rules.academic_year(day) }
 }
 
+// The five conditions for competing.
+pub spec fn is_eligible(standing: Standing, rules: Rules, sport: Str, day: Date) -> Bool {
+  (progress, season) = (standing.progress, season_of(rules, sport, day))
+  is_enrolled = standing.enrollment.term is some(term)
+    and term.is_full_time
+    and day.day_number() <= term.ends.day_number() + rules.break_days
+  is_in_time = if standing.clock is some(clock) { day <= clock.last_day } else { true }
+  has_season =
+    standing.seasons.used(sport) - Int(standing.seasons.is_used(season)) < rules.seasons_per_sport
+  has_credits = every checkpoint in rules.checkpoints {
+    progress.term_starts.size < checkpoint.before_term
+      or progress.credits >= checkpoint.credits
+      or progress.waived_terms.has(checkpoint.before_term)
+  }
+
+  has_waited = every wait in standing.transfers.waits { day > wait.last_day }
+
+  is_enrolled and is_in_time and has_season and has_credits and has_waited
+}
+
 // Every reason that the athlete may not compete on a day, which can't be before the latest event.
 pub fn Standing.bars(self, rules: Rules, sport: Str, day: Date) -> List<Bar> {
+  claim result.is_empty() == is_eligible(self, rules, sport, day)
+
   var bars = List<Bar>()
   if not @enrollment.is_full_time(day, rules.break_days) { bars.push(:not_full_time) }
   if @clock is some(clock) and clock.has_run_out(day) { bars.push(:clock_ran_out(clock)) }
@@ -80,7 +102,66 @@ pub fn replay(rules: Rules, events: [Event]) -> Standing {
   standing
 }
 
+// All that the relief doesn't name is as it was.
+spec fn changes_only(relief: Relief, before: Standing, after: Standing) -> Bool {
+  keeps_seasons = every id: SeasonId {
+    after.seasons.games(id) == before.seasons.games(id)
+      and (relief == :season(id) or after.seasons.played.get(id) == before.seasons.played.get(id))
+  }
+
+  keeps_clock = relief is :clock_days(_) or after.clock == before.clock
+  keeps_checkpoints = every term: Int {
+    (relief is :checkpoint(named) and named == term)
+      or after.progress.waived_terms.has(term) == before.progress.waived_terms.has(term)
+  }
+
+  keeps_waits = after.transfers.waits
+    == if relief is :transfer(date) {
+      before.transfers.waits.filter(wait => wait.transfer != date)
+    } else {
+      before.transfers.waits
+    }
+
+  keeps_record = after.enrollment == before.enrollment
+    and after.progress.credits == before.progress.credits
+    and after.progress.term_starts == before.progress.term_starts
+    and identical(after.transfers.dates, before.transfers.dates)
+
+  keeps_seasons and keeps_clock and keeps_checkpoints and keeps_waits and keeps_record
+}
+
 fn Standing.apply(edit self, rules: Rules, event: Event) {
+  // Nothing restarts a clock, and only a waiver that names it moves its end.
+  claim if old @clock is some(before) {
+    @clock is some(after) and after.started == before.started and after.last_day >= before.last_day
+  }
+
+  claim if old @clock is not none
+      and not (event is :waiver(waiver) and waiver.restores is :clock_days(_)) {
+    @clock == old @clock
+  }
+
+  claim if event is :transfer(_) { @clock == old @clock and identical(@seasons, old @seasons) }
+
+  // A game is reported exactly when the athlete wasn't eligible, and no report is ever withdrawn.
+  claim if event is not :game(_) { @violations == old @violations }
+  claim if succeeds and event is :game(game) {
+    if is_eligible(old self, rules, game.sport, game.date) {
+      @violations == old @violations
+    } else {
+      @violations
+        == old @violations + [
+          Violation {
+            date: game.date,
+            sport: game.sport,
+            bars: (old self).bars(rules, game.sport, game.date),
+          },
+        ]
+    }
+  }
+
+  claim if event is :waiver(waiver) { changes_only(waiver.restores, old self, self) }
+
   match event {
     :credits(credits) => @progress.earn(credits.earned)
     :transfer(transfer) => {
