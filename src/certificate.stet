@@ -2,7 +2,7 @@
 import json { Json }
 import time { Date }
 import ./clock { EligibilityClock }
-import ./history { Event, History, Waiver }
+import ./history { Event, History, Waiver, is_in_date_order }
 import ./problems { Refusal }
 import ./progress { Outcome, TermStart }
 import ./rules { AcademicYear, Checkpoint, Count, Credits, Positive, Rules, Sport }
@@ -75,6 +75,8 @@ pub fn certify(rules: Rules, history: History, on: Date) -> Certificate {
 }
 
 fn snapshot(rules: Rules, events: [Event], date: Date) -> Snapshot {
+  proved require is_in_date_order(events)
+
   Snapshot { date, standing: replay(rules, events.filter(event => event.date() <= date)) }
 }
 

@@ -62,9 +62,15 @@ table place_in_day(event: Event) -> Int {
   :game(_)        => 5
 }
 
+pub spec fn is_in_date_order(events: [Event]) -> Bool {
+  every late in 0..events.size {
+    every early in 0..late { events[early].date() <= events[late].date() }
+  }
+}
+
 pub fn History.in_order(self) -> List<Event> {
   claim is_permutation(result, @events)
-  claim every at in 1..result.size { result[at - 1].date() <= result[at].date() }
+  claim is_in_date_order(result)
 
   @events.sorted_by(event => (event.date(), place_in_day(event)))
 }

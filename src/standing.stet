@@ -3,7 +3,7 @@ import json { Json }
 import time { Date }
 import ./clock { EligibilityClock }
 import ./enrollment { Enrollment }
-import ./history { Event, Game, Relief, Waiver }
+import ./history { Event, Game, Relief, Waiver, is_in_date_order }
 import ./problems { Problem, Refusal }
 import ./progress { Progress }
 import ./rules { Credits, Positive, Rules }
@@ -92,10 +92,76 @@ fn Standing.credit_bars(self, rules: Rules) -> List<Bar> {
     }))
 }
 
+pub spec fn makes_full_time(rules: Rules, event: Event) -> Bool {
+  match event {
+    :term(term) => term.load >= rules.full_time_credits
+    :load_change(change) => change.load >= rules.full_time_credits
+    else => false
+  }
+}
+
+// The clock started on the first day of full-time study at any school, if there has been one.
+pub spec fn starts_with_study(clock: EligibilityClock?, rules: Rules, events: [Event]) -> Bool {
+  match clock {
+    none => every event in events { not makes_full_time(rules, event) }
+    some(running) => (any event in events {
+      makes_full_time(rules, event) and event.date() == running.started
+    })
+      and every event in events {
+        if makes_full_time(rules, event) { running.started <= event.date() }
+      }
+  }
+}
+
+pub spec fn is_on_clock(clock: EligibilityClock?, day: Date) -> Bool {
+  clock is some(running) and day <= running.last_day
+}
+
+pub spec fn is_reported(violations: [Violation], game: Game) -> Bool {
+  any violation in violations {
+    violation.date == game.date and violation.sport == game.sport
+  }
+}
+
+pub spec fn is_game_of(rules: Rules, event: Event, id: SeasonId) -> Bool {
+  event is :game(game) and game.sport == id.sport and rules.academic_year(game.date) == id.year
+}
+
 // The events have to be in the order of `History.in_order`.
 pub fn replay(rules: Rules, events: [Event]) -> Standing {
+  proved require is_in_date_order(events)
+  claim if succeeds { starts_with_study(result.clock, rules, events) }
+
+  // No game is lost, counted twice or charged to another season.
+  claim if succeeds {
+    every id: SeasonId {
+      result.seasons.games(id) == events.count(event => is_game_of(rules, event, id))
+    }
+  }
+
+  // However the clock was extended, no game after its end goes unreported.
+  claim if succeeds {
+    every event in events {
+      if event is :game(game) and not is_on_clock(result.clock, game.date) {
+        is_reported(result.violations, game)
+      }
+    }
+  }
+
   var standing = Standing.new()
-  for event in events {
+  for at, event in events {
+    invariant starts_with_study(standing.clock, rules, events[..at])
+    invariant standing.is_consistent()
+    invariant every id: SeasonId {
+      standing.seasons.games(id) == events[..at].count(done => is_game_of(rules, done, id))
+    }
+
+    invariant every done in events[..at] {
+      if done is :game(game) and not is_on_clock(standing.clock, game.date) {
+        is_reported(standing.violations, game)
+      }
+    }
+
     standing.apply(rules, event) catch problem { fail Refusal { date: event.date(), problem } }
   }
 
@@ -130,7 +196,32 @@ spec fn changes_only(relief: Relief, before: Standing, after: Standing) -> Bool 
   keeps_seasons and keeps_clock and keeps_checkpoints and keeps_waits and keeps_record
 }
 
+// Progress has seen every full-time term, and the clock runs once there has been one.
+spec fn Standing.is_consistent(self) -> Bool {
+  @progress.term_starts.size == @enrollment.full_time_terms
+    and (@clock is none) == (@enrollment.full_time_terms == 0)
+    and if @enrollment.term is some(term) and (term.is_full_time or term.was_ever_full_time) {
+      @clock is not none
+    }
+}
+
 fn Standing.apply(edit self, rules: Rules, event: Event) {
+  proved require @is_consistent()
+  claim if succeeds { @is_consistent() }
+  claim if succeeds and old @clock is none {
+    if makes_full_time(rules, event) {
+      @clock is some(clock) and clock.started == event.date()
+    } else {
+      @clock is none
+    }
+  }
+
+  claim if succeeds {
+    every id: SeasonId {
+      @seasons.games(id) == (old @seasons).games(id) + Int(is_game_of(rules, event, id))
+    }
+  }
+
   // Nothing restarts a clock, and only a waiver that names it moves its end.
   claim if old @clock is some(before) {
     @clock is some(after) and after.started == before.started and after.last_day >= before.last_day
