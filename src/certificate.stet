@@ -7,7 +7,7 @@ import ./problems { Refusal }
 import ./progress { Outcome, TermStart }
 import ./rules { AcademicYear, Checkpoint, Count, Credits, Positive, Rules, Sport }
 import ./seasons { Status }
-import ./standing { Bar, Standing, Violation, replay, season_of }
+import ./standing { Bar, Standing, Violation, is_eligible, makes_full_time, replay, season_of }
 
 pub data Certificate is Json {
   athlete: Text,
@@ -51,8 +51,20 @@ pub data DayReport { date: Date, bars: List<Bar>, next_game_spends_season: Bool 
 // The athlete's standing at the end of a day.
 type Snapshot { date: Date, standing: Standing }
 
+// The clock started no later than any day of full-time study so far.
+spec fn has_started(clock: EligibilityClock?, rules: Rules, events: [Event], today: Date) -> Bool {
+  every event in events {
+    if makes_full_time(rules, event) and event.date() <= today {
+      clock is some(running) and running.started <= event.date()
+    }
+  }
+}
+
 // Fails with a Refusal if any part of the history makes no sense, even a part after `on`.
 pub fn certify(rules: Rules, history: History, on: Date) -> Certificate {
+  // No transfer or waiver can make the clock start after any day of full-time study.
+  claim if succeeds { has_started(result.clock, rules, history.events, on) }
+
   events = history.in_order()
   whole = replay(rules, events)
   last_day = on.plus_days(6) else fail Refusal { date: on, problem: :past_calendar }
@@ -76,6 +88,8 @@ pub fn certify(rules: Rules, history: History, on: Date) -> Certificate {
 
 fn snapshot(rules: Rules, events: [Event], date: Date) -> Snapshot {
   proved require is_in_date_order(events)
+  claim if succeeds { result.date == date }
+  claim if succeeds { has_started(result.standing.clock, rules, events, date) }
 
   Snapshot { date, standing: replay(rules, events.filter(event => event.date() <= date)) }
 }
@@ -91,6 +105,24 @@ fn report_checkpoint(today: Standing, checkpoint: Checkpoint) -> CheckpointRepor
 
 fn report_sport(rules: Rules, name: Str, sport: Sport, week: [Snapshot]) -> SportReport {
   require not week.is_empty()
+
+  // No academic year is listed twice, and only the years that are listed are charged.
+  claim every late in 0..result.seasons.size {
+    every early in 0..late { result.seasons[early].year != result.seasons[late].year }
+  }
+
+  claim result.seasons_used == result.seasons.count(season => season.status == :used)
+  claim result.seasons_left == max(rules.seasons_per_sport - result.seasons_used, 0)
+
+  claim result.week.size == week.size
+  claim every at, day in week {
+    result.week[at].date == day.date
+      and result.week[at].bars.is_empty() == is_eligible(day.standing, rules, name, day.date)
+  }
+
+  claim (result.may_compete == :all_week) == every day in result.week { day.bars.is_empty() }
+  claim (result.may_compete == :not_this_week)
+    == every day in result.week { not day.bars.is_empty() }
 
   seasons = week[0].standing.seasons
   seasons_used = seasons.used(name)
