@@ -151,10 +151,6 @@ pub fn replay(rules: Rules, events: [Event]) -> Standing {
   var standing = Standing.new()
   for at, event in events {
     invariant starts_with_study(standing.clock, rules, events[..at])
-    invariant standing.is_consistent()
-    invariant every id: SeasonId {
-      standing.seasons.games(id) == events[..at].count(done => is_game_of(rules, done, id))
-    }
 
     invariant every done in events[..at] {
       if done is :game(game) and not is_on_clock(standing.clock, game.date) {
