@@ -26,3 +26,32 @@ doesn't clear an athlete.
 5. When I'm told that one more appearance won't spend a season, it doesn't. When I'm told that it
    will, it does.
 6. I'm cleared for a day exactly when nothing bars me on that day.
+
+## Other rules
+- A day is judged by the events dated up to and including it. So an event that's already recorded
+  for later in the week counts from its own day, and the week assumes no other games.
+- Seasons, credits and the clock are reported as of the day that's asked about. Games played while
+  ineligible, and waivers that restored nothing, are reported from the whole history.
+- Within a day, the order is credits, transfer, term, load change, waivers and then games.
+- Every event counts, even if it's the same as another. Two games on a day are two games.
+- A game that's played while barred counts toward its season like any other, so seasons used can
+  pass the limit. Seasons left stop at 0.
+- Seasons left are still shown once the clock has run out, since a waiver may extend it.
+- The clock's last day is the day before its anniversary. February 29's anniversary is March 1,
+  except in a leap year.
+- An athlete isn't enrolled before a term's `date`. To cover a preseason, date the term from the
+  day that they report.
+- A break ends early if a part-time term begins or the athlete transfers. There's no break after a
+  term that ends part time.
+- A term that was full time at any point counts toward the checkpoints, at whichever school.
+- A checkpoint that has fallen due bars the athlete whenever their credits are below it. So making
+  them up lifts the bar at once, and losing some in a transfer can bring it back.
+- Each transfer's wait runs by the calendar, whether or not the athlete is enrolled or transfers
+  again. A waived transfer still counts as a transfer.
+- A checkpoint or a transfer may be waived in advance. A season has to have been used, and the clock
+  has to have started.
+- A waiver that finds nothing to restore changes nothing, and is listed in the certificate.
+- The names of sports and schools have to match exactly.
+- A history that makes no sense is refused whole, with the date and the reason. That covers a game
+  in a sport that the rules don't list, terms that overlap at one school, and a change of school
+  with no transfer.
