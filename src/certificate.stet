@@ -2,7 +2,7 @@
 import json { Json }
 import time { Date }
 import ./clock { EligibilityClock }
-import ./history { Event, History, Waiver, is_in_date_order }
+import ./history { Event, History, Waiver, is_in_order }
 import ./problems { Refusal }
 import ./progress { Outcome, TermStart }
 import ./rules { AcademicYear, Checkpoint, Count, Credits, Positive, Rules, Sport }
@@ -87,7 +87,7 @@ pub fn certify(rules: Rules, history: History, on: Date) -> Certificate {
 }
 
 fn snapshot(rules: Rules, events: [Event], date: Date) -> Snapshot {
-  proved require is_in_date_order(events)
+  proved require is_in_order(events)
   claim if succeeds { result.date == date }
   claim if succeeds { has_started(result.standing.clock, rules, events, date) }
 

@@ -1,4 +1,6 @@
-import ./samples { day, enrolled_from, game, sample_rules, term, transfer, waiver }
+import ./samples {
+  day, earn, enrolled_from, game, load_change, sample_rules, term, transfer, waiver,
+}
 import ./seasons { SeasonId }
 
 fn certificate_on(date: Str, events: [Event]) -> Certificate {
@@ -59,4 +61,18 @@ test "a problem after the day refuses the history, as does a week past the calen
   }
 
   expect certificate_on("9999-12-26", []) fails Refusal { problem: :past_calendar, .. }
+}
+
+test "a waiver, a transfer or a withdrawal applies to a game on its own day" {
+  at = each(0..4)
+  (earlier, change, is_reported) = [
+    (enrolled_from("2021-10-05"), waiver("2026-10-05", :clock_days(1)), false),
+    (earn("2026-08-20", 3), enrolled_from("2026-10-05"), false),
+    (enrolled_from("2026-08-20"), transfer("2026-10-05", "Tech"), true),
+    (enrolled_from("2026-08-20"), load_change("2026-10-05", 0), true),
+  ][at]
+  played = game("2026-10-05")
+  events = each([earlier, played, change], [earlier, change, played])
+  expect certificate_on("2026-10-05", events).violations.size == Int(is_reported)
+  expect certificate_on("2026-10-05", [earlier, played]).violations.size == Int(not is_reported)
 }

@@ -37,6 +37,17 @@ pub fn History.read(source: [u8]) -> History { json.decode_strict<History>(sourc
 
 // The day that the event takes effect. A waiver that's granted ahead of a transfer waits for it.
 pub fn Event.date(self) -> Date {
+  // Other claims go by this date, so it has one of its own.
+  claim match self {
+    :credits(Earned { date, .. })
+      | :transfer(Transfer { date, .. })
+      | :term(Term { date, .. })
+      | :load_change(LoadChange { date, .. })
+      | :game(Game { date, .. }) => result == date
+    :waiver(Waiver { date, restores: :transfer(moved) }) => result == max(date, moved)
+    :waiver(Waiver { date, .. }) => result == date
+  }
+
   match self {
     :credits(earned) => earned.date
     :transfer(transfer) => transfer.date
@@ -62,15 +73,29 @@ table place_in_day(event: Event) -> Int {
   :game(_)        => 5
 }
 
-pub spec fn is_in_date_order(events: [Event]) -> Bool {
+// Whether `late` may come after `early`. This is written without `place_in_day`, which it checks.
+pub spec fn may_follow(early: Event, late: Event) -> Bool {
+  if early.date() != late.date() { return early.date() < late.date() }
+
+  match early {
+    :credits(_) => true
+    :transfer(_) => late is not :credits(_)
+    :term(_) => late is :term(_) | :load_change(_) | :waiver(_) | :game(_)
+    :load_change(_) => late is :load_change(_) | :waiver(_) | :game(_)
+    :waiver(_) => late is :waiver(_) | :game(_)
+    :game(_) => late is :game(_)
+  }
+}
+
+pub spec fn is_in_order(events: [Event]) -> Bool {
   every late in 0..events.size {
-    every early in 0..late { events[early].date() <= events[late].date() }
+    every early in 0..late { may_follow(events[early], events[late]) }
   }
 }
 
 pub fn History.in_order(self) -> List<Event> {
   claim is_permutation(result, @events)
-  claim is_in_date_order(result)
+  claim is_in_order(result)
 
   @events.sorted_by(event => (event.date(), place_in_day(event)))
 }

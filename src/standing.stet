@@ -3,7 +3,7 @@ import json { Json }
 import time { Date }
 import ./clock { EligibilityClock }
 import ./enrollment { Enrollment }
-import ./history { Event, Game, Relief, Waiver, is_in_date_order }
+import ./history { Event, Game, Relief, Waiver, is_in_order }
 import ./problems { Problem, Refusal }
 import ./progress { Progress }
 import ./rules { Credits, Positive, Rules }
@@ -129,7 +129,7 @@ pub spec fn is_game_of(rules: Rules, event: Event, id: SeasonId) -> Bool {
 
 // The events have to be in the order of `History.in_order`.
 pub fn replay(rules: Rules, events: [Event]) -> Standing {
-  proved require is_in_date_order(events)
+  proved require is_in_order(events)
   claim if succeeds { starts_with_study(result.clock, rules, events) }
 
   // No game is lost, counted twice or charged to another season.
