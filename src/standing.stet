@@ -192,6 +192,31 @@ spec fn changes_only(relief: Relief, before: Standing, after: Standing) -> Bool 
   keeps_seasons and keeps_clock and keeps_checkpoints and keeps_waits and keeps_record
 }
 
+// Whether there's anything for the relief to restore.
+spec fn applies(relief: Relief, rules: Rules, standing: Standing) -> Bool {
+  match relief {
+    :season(id) => standing.seasons.is_used(id)
+    :clock_days(_) => standing.clock is not none
+    :checkpoint(term) => not standing.progress.waived_terms.has(term)
+      and any checkpoint in rules.checkpoints { checkpoint.before_term == term }
+    :transfer(date) => any wait in standing.transfers.waits { wait.transfer == date }
+  }
+}
+
+// What the relief names has been restored, in full and no further.
+spec fn is_granted(relief: Relief, before: Standing, after: Standing) -> Bool {
+  match relief {
+    :season(id) => after.seasons.played.get(id)?.status == :restored
+      and after.seasons.used(id.sport) == before.seasons.used(id.sport) - 1
+    :clock_days(days) => before.clock is some(was)
+      and after.clock is some(now)
+      and now.started == was.started
+      and time.days_between(was.last_day, now.last_day) == days
+    :checkpoint(term) => after.progress.waived_terms.has(term)
+    :transfer(date) => every wait in after.transfers.waits { wait.transfer != date }
+  }
+}
+
 // Progress has seen every full-time term, and the clock runs once there has been one.
 spec fn Standing.is_consistent(self) -> Bool {
   @progress.term_starts.size == @enrollment.full_time_terms
@@ -248,6 +273,17 @@ fn Standing.apply(edit self, rules: Rules, event: Event) {
   }
 
   claim if event is :waiver(waiver) { changes_only(waiver.restores, old self, self) }
+
+  // A waiver either restores what it names, or else changes nothing and is listed.
+  claim if event is not :waiver(_) { @idle_waivers == old @idle_waivers }
+  claim if succeeds and event is :waiver(waiver) {
+    if applies(waiver.restores, rules, old self) {
+      is_granted(waiver.restores, old self, self) and @idle_waivers == old @idle_waivers
+    } else {
+      self == Standing { ..old self, idle_waivers: @idle_waivers }
+        and @idle_waivers == old @idle_waivers + [waiver]
+    }
+  }
 
   match event {
     :credits(credits) => @progress.earn(credits.earned)
