@@ -1,12 +1,15 @@
-// Compares `certify` with a slow model. The model keeps no state and sorts nothing: it answers each
-// question by searching the whole history. It shares types with the library, but no functions.
+// Compares `certify` with a slow model. The model replays nothing: it answers each question by
+// searching the whole history. It shares types with the library, but no functions.
 import random
 import time { Date }
-import ./certificate { DayReport, certify }
+import ./certificate {
+  Certificate, CheckpointReport, DayReport, SeasonReport, SportReport, Verdict, certify,
+}
 import ./clock { EligibilityClock }
 import ./history { Earned, Event, Game, History, LoadChange, Relief, Term, Transfer, Waiver }
+import ./progress { Outcome, TermStart }
 import ./rules { Checkpoint, Credits, Rules, Sport, YearStart }
-import ./seasons { SeasonId }
+import ./seasons { SeasonId, Status }
 import ./standing { Bar, Shortfall, Violation }
 import ./transfers { Wait }
 
@@ -54,10 +57,18 @@ fn Model.full_time_days(self) -> List<Date> {
     + @loads.filter(load => load.load >= @rules.full_time_credits).map(load => load.date)
 }
 
-fn Model.full_time_terms(self) -> Int {
-  @terms.count(term => @full_time_days().any(day => {
-    day >= term.date and not @terms.any(later => term.date < later.date <= day)
-  }))
+// The first full-time day of each term that has had one.
+fn Model.full_time_terms(self) -> List<Date> {
+  @terms.filter_map(term => {
+    @full_time_days()
+      .filter(day => day >= term.date and not @terms.any(later => term.date < later.date <= day))
+      .min_by(day => day)
+  })
+}
+
+fn Model.school(self) -> Text? {
+  if @transfers.max_by(transfer => transfer.date) is some(transfer) { return transfer.to }
+  @terms.first()?.school
 }
 
 fn Model.is_full_time(self) -> Bool {
@@ -112,7 +123,7 @@ fn Model.bars(self, sport: Str) -> List<Bar> {
 
   for checkpoint in @rules.checkpoints {
     (before_term, required, credits) = (checkpoint.before_term, checkpoint.credits, @credits())
-    if @full_time_terms() >= before_term
+    if @full_time_terms().size >= before_term
         and credits < required
         and not @is_waived(:checkpoint(before_term)) {
       bars.push(:short_of_credits(Shortfall { before_term, required, credits }))
@@ -127,6 +138,136 @@ fn Model.bars(self, sport: Str) -> List<Bar> {
   }
 
   bars
+}
+
+fn Model.seasons(self, sport: Str) -> List<SeasonReport> {
+  years = @games.filter(game => game.sport == sport).map(game => @year_of(game.date))
+  Set.of(years).keys().sorted().map(year => {
+    games = years.count(played => played == year)
+    SeasonReport {
+      year,
+      games,
+      status: if @used_years(sport).has(year) {
+        :used
+      } else if games > @rules.sports[sport].free_games {
+        :restored
+      } else {
+        :brief
+      },
+    }
+  })
+}
+
+fn model_checkpoint(model: Model, events: [Event], checkpoint: Checkpoint) -> CheckpointReport {
+  (before_term, required) = (checkpoint.before_term, checkpoint.credits)
+  date = model.full_time_terms().sorted().get(before_term - 1)
+    else return CheckpointReport { before_term, required, outcome: :not_due, when_due: none }
+
+  credits = Model.new(model.rules, events, date).credits()
+  CheckpointReport {
+    before_term,
+    required,
+    outcome: match (model.credits() >= required, credits >= required) {
+      (true, true) => :met
+      (true, false) => :made_up
+      (false, _) => if model.is_waived(:checkpoint(before_term)) { :waived } else { :short }
+    },
+    when_due: TermStart { date, credits },
+  }
+}
+
+fn model_sport(model: Model, events: [Event], sport: Str) -> SportReport {
+  week = List.filled_by(7, offset => {
+    then = Model.new(model.rules, events, plus(model.today, offset))
+    DayReport {
+      date: then.today,
+      bars: then.bars(sport),
+      next_game_spends_season: then.next_game_spends(sport),
+    }
+  })
+
+  seasons_used = model.used_years(sport).size
+  SportReport {
+    sport,
+    seasons_used,
+    seasons_left: max(model.rules.seasons_per_sport - seasons_used, 0),
+    seasons: model.seasons(sport),
+    may_compete: match week.count(day => day.bars.is_empty()) {
+      7 => :all_week
+      0 => :not_this_week
+      else => :some_days
+    },
+    week,
+  }
+}
+
+fn model_violations(rules: Rules, events: [Event]) -> List<Violation> {
+  var violations = List<Violation>()
+  for event in events {
+    :game(game) = event else continue
+    bars = Model.new(rules, events, game.date).bars(game.sport)
+    if not bars.is_empty() {
+      violations.push(Violation { date: game.date, sport: game.sport, bars })
+    }
+  }
+
+  violations.sorted_by(violation => violation.date)
+}
+
+fn takes_effect(waiver: Waiver) -> Date {
+  if waiver.restores is :transfer(date) { max(date, waiver.date) } else { waiver.date }
+}
+
+// Whether the relief would find anything to restore today, before today's games.
+fn Model.can_restore(self, relief: Relief) -> Bool {
+  match relief {
+    :season(id) => Model { ..self, games: @games.filter(game => game.date < @today) }.used_years(
+      id.sport
+    ).has(id.year)
+    :clock_days(_) => @clock() is not none
+    :checkpoint(before_term) => not @is_waived(relief)
+      and @rules.checkpoints.any(checkpoint => checkpoint.before_term == before_term)
+    :transfer(date) => not @is_waived(relief)
+      and @rules.transfer_wait_days > 0
+      and @transfers.any(transfer => transfer.date == date)
+      and @transfers.count(transfer => transfer.date < date) >= @rules.free_transfers
+  }
+}
+
+fn model_idle_waivers(rules: Rules, events: [Event]) -> List<Waiver> {
+  var granted = List<Waiver>(), idle = List<Waiver>()
+  waivers = events.filter_map(event => if event is :waiver(waiver) { waiver } else { none })
+  for waiver in waivers.sorted_by(waiver => takes_effect(waiver)) {
+    then = Model { ..Model.new(rules, events, takes_effect(waiver)), waivers: granted }
+    if not then.can_restore(waiver.restores) { idle.push(waiver) }
+    granted.push(waiver)
+  }
+
+  idle
+}
+
+fn model_certificate(rules: Rules, history: History, on: Date) -> Certificate {
+  events = history.events
+  model = Model.new(rules, events, on)
+  in_effect = model.earned.size
+    + model.transfers.size
+    + model.terms.size
+    + model.loads.size
+    + model.waivers.count(waiver => takes_effect(waiver) <= on)
+    + model.games.size
+  Certificate {
+    athlete: history.athlete,
+    on,
+    academic_year: model.year_of(on),
+    school: model.school(),
+    clock: model.clock(),
+    credits: model.credits(),
+    checkpoints: rules.checkpoints.map(checkpoint => model_checkpoint(model, events, checkpoint)),
+    sports: rules.sports.keys().map(sport => model_sport(model, events, sport)),
+    violations: model_violations(rules, events),
+    idle_waivers: model_idle_waivers(rules, events),
+    later_events: events.size - in_effect,
+  }
 }
 
 fn pick(edit rng: random.Rng, choices: [Int]) -> Int { choices[rng.below(choices.size)] }
@@ -179,6 +320,9 @@ fn random_events(edit rng: random.Rng, days: [Date]) -> List<Event> {
       term_ends = ends
       has_enrolled = true
       events.push(:term(Term { date, ends, school: "{school % 2}", load }))
+      if rng.below(6) == 0 {
+        events.push(:load_change(LoadChange { date, load: if load >= 12 { 0 } else { 12 } }))
+      }
     } else if is_in_term and rng.below(4) == 0 {
       events.push(:load_change(LoadChange { date, load }))
     }
@@ -192,57 +336,57 @@ fn random_events(edit rng: random.Rng, days: [Date]) -> List<Event> {
       :transfer(transfer_day),
       :transfer(plus(date, 1)),
     ]
-    if rng.below(3) == 0 {
+    for _ in 0..pick(edit rng, [0, 0, 0, 0, 1, 1, 3]) {
       events.push(:waiver(Waiver { date, restores: reliefs[rng.below(6)] }))
     }
 
     for _ in 0..rng.below(3) { events.push(:game(Game { date, sport })) }
+    if rng.below(8) == 0 { events.push(:game(Game { date, sport: "track" })) }
   }
 
   rng.shuffle(edit events)
   events
 }
 
-test "certificates agree with the model" (seed: u32) {
-  var rng = random.new(seed)
+data Case { rules: Rules, history: History, on: Date }
+
+fn random_case(edit rng: random.Rng) -> Case {
   rules = random_rules(edit rng)
   var days: List<Date> = [Date { year: 2020, month: 2, day: 27 + rng.below(3) }]
   for at in 0..30 {
     days.push(plus(days[at], pick(edit rng, [1, 1, 1, 2, 5, 30, 90, 180, 365])))
   }
 
-  events = random_events(edit rng, days)
-  on = plus(days[rng.below(days.size)], -rng.below(4))
+  history = History { athlete: "Dana", events: random_events(edit rng, days) }
+  Case { rules, history, on: plus(days[rng.below(days.size)], -rng.below(4)) }
+}
 
-  certificate = certify(rules, History { athlete: "Dana", events }, on)
-  model = Model.new(rules, events, on)
-  expect certificate.clock == model.clock()
-  expect certificate.credits == model.credits()
-  expect certificate.sports.map(report => report.sport) == ["football", "track"]
-  for report in certificate.sports {
-    used = model.used_years(report.sport)
-    expect report.seasons.filter(season => season.status == :used).map(season => Int(season.year))
-      == used.sorted()
-    expect report.seasons_used == used.size
-    expect report.seasons_left == max(rules.seasons_per_sport - used.size, 0)
-    expect report.week == List.filled_by(7, offset => {
-      then = Model.new(rules, events, plus(on, offset))
-      DayReport {
-        date: then.today,
-        bars: then.bars(report.sport),
-        next_game_spends_season: then.next_game_spends(report.sport),
-      }
-    })
-  }
+test "certificates agree with the model in every part" (seed: u32) {
+  var rng = random.new(seed)
+  Case { rules, history, on } = random_case(edit rng)
+  expect certify(rules, history, on) == model_certificate(rules, history, on)
+}
 
-  var violations = List<Violation>()
-  for event in events {
-    :game(game) = event else continue
-    bars = Model.new(rules, events, game.date).bars(game.sport)
-    if not bars.is_empty() {
-      violations.push(Violation { date: game.date, sport: game.sport, bars })
+test "the random histories reach every outcome, status and kind of idle waiver" {
+  var rng = random.new(1), reached = Set<Text>()
+  for _ in 0..100 {
+    Case { rules, history, on } = random_case(edit rng)
+    certificate = certify(rules, history, on)
+    for checkpoint in certificate.checkpoints { reached.add(checkpoint.outcome.name) }
+    for sport in certificate.sports {
+      reached.add(sport.may_compete.name)
+      for season in sport.seasons { reached.add(season.status.name) }
+    }
+
+    for waiver in certificate.idle_waivers {
+      reached.add(match waiver.restores {
+        :season(_) => "season"
+        :clock_days(_) => "clock"
+        :checkpoint(_) => "checkpoint"
+        :transfer(_) => "transfer"
+      })
     }
   }
 
-  expect certificate.violations == violations.sorted_by(violation => violation.date)
+  expect reached.size == Outcome.all.size + Verdict.all.size + Status.all.size + 4
 }
