@@ -41,7 +41,7 @@ fn Model.new(rules: Rules, events: [Event], today: Date) -> Model {
   model
 }
 
-fn plus(date: Date, days: Int) -> Date { date.plus_days(days) else panic("it's near 2020") }
+pub fn plus(date: Date, days: Int) -> Date { date.plus_days(days) else panic("it's near 2020") }
 
 fn Model.year_of(self, date: Date) -> Int {
   start = Date { year: date.year, month: @rules.year_starts.month, day: @rules.year_starts.day }
@@ -246,7 +246,7 @@ fn model_idle_waivers(rules: Rules, events: [Event]) -> List<Waiver> {
   idle
 }
 
-fn model_certificate(rules: Rules, history: History, on: Date) -> Certificate {
+pub fn model_certificate(rules: Rules, history: History, on: Date) -> Certificate {
   events = history.events
   model = Model.new(rules, events, on)
   in_effect = model.earned.size
@@ -270,7 +270,7 @@ fn model_certificate(rules: Rules, history: History, on: Date) -> Certificate {
   }
 }
 
-fn pick(edit rng: random.Rng, choices: [Int]) -> Int { choices[rng.below(choices.size)] }
+pub fn pick(edit rng: random.Rng, choices: [Int]) -> Int { choices[rng.below(choices.size)] }
 
 // The limits are small, so that a short history runs into all of them.
 fn random_rules(edit rng: random.Rng) -> Rules {
@@ -348,9 +348,9 @@ fn random_events(edit rng: random.Rng, days: [Date]) -> List<Event> {
   events
 }
 
-data Case { rules: Rules, history: History, on: Date }
+pub data Case { rules: Rules, history: History, on: Date }
 
-fn random_case(edit rng: random.Rng) -> Case {
+pub fn random_case(edit rng: random.Rng) -> Case {
   rules = random_rules(edit rng)
   var days: List<Date> = [Date { year: 2020, month: 2, day: 27 + rng.below(3) }]
   for at in 0..30 {

@@ -1,0 +1,147 @@
+// Puts clerical mistakes into random histories, and compares `certify`'s refusals with a slow model
+// that searches the history for each kind of problem.
+import random
+import ./certificate { certify }
+import ./history { Event, Game, History, LoadChange, Term, Transfer }
+import ./model { Case, model_certificate, pick, plus, random_case }
+import ./rules { Credits, Rules }
+import ./samples { day, earn, enrolled_from, sample_rules, term, transfer, waiver }
+
+// When an event happens: its day, its kind's turn in the day, and its place in the listing.
+type Turn = (Date, Int, Int)
+
+// A waiver is never the cause of one of the model's problems, so its turn doesn't matter.
+fn turn_of(events: [Event], at: Int) -> Turn {
+  match events[at] {
+    :credits(earned) => (earned.date, 0, at)
+    :transfer(moved) => (moved.date, 1, at)
+    :term(term) => (term.date, 2, at)
+    :load_change(change) => (change.date, 3, at)
+    :waiver(granted) => (granted.date, 4, at)
+    :game(game) => (game.date, 5, at)
+  }
+}
+
+// What's wrong with one event, supposing that nothing is wrong with those before it.
+fn model_problem(rules: Rules, events: [Event], at: Int) -> Problem? {
+  var terms = List<Term>(), transfers = List<Transfer>(), loads = List<LoadChange>(), units = 0
+  for other, event in events {
+    if turn_of(events, other) >= turn_of(events, at) { continue }
+    match event {
+      :credits(earned) => units += earned.earned.units
+      :transfer(moved) => {
+        transfers.push(moved)
+        units -= moved.credits_lost.units
+      }
+      :term(term) => terms.push(term)
+      :load_change(change) => loads.push(change)
+      :waiver(_) | :game(_) => {}
+    }
+  }
+
+  // Of a day's transfers, only the first gets this far.
+  school: Text? = transfers.max_by(moved => moved.date)?.to else terms.first()?.school
+  terms_here = terms.filter(term => transfers.all(moved => moved.date <= term.date))
+  match events[at] {
+    :transfer(moved) => {
+      if terms.is_empty() { return :no_school_to_leave }
+      if school == moved.to { return :same_school }
+      if transfers.any(other => other.date == moved.date) { return :two_transfers }
+      if moved.credits_lost.units > units { return :lost_unearned }
+    }
+    :term(term) => {
+      if term.ends < term.date { return :term_ends_early }
+      if not terms.is_empty() and school != term.school { return :missing_transfer }
+      if terms_here.any(other => other.ends >= term.date) { return :terms_overlap }
+    }
+    :load_change(change) => {
+      if terms_here.all(term => term.ends < change.date) { return :load_outside_term }
+      if loads.any(other => other.date == change.date) { return :two_loads }
+    }
+    :game(game) => if not rules.sports.has(game.sport) { return :unknown_sport }
+    :credits(_) | :waiver(_) => {}
+  }
+
+  none
+}
+
+fn model_refusal(rules: Rules, events: [Event]) -> Refusal? {
+  for turn in List.filled_by(events.size, at => turn_of(events, at)).sorted() {
+    (date, _, at) = turn
+    if model_problem(rules, events, at) is some(problem) { return Refusal { date, problem } }
+  }
+
+  none
+}
+
+// Drops or repeats an event, or adds a stray one on or beside another's day.
+fn make_mistake(edit rng: random.Rng, edit events: List<Event>) {
+  at = rng.below(events.size)
+  date = plus(turn_of(events, at).0, pick(edit rng, [-1, 0, 0, 1]))
+  school = "{rng.below(3)}"
+  match rng.below(7) {
+    0 => _ = events.remove(at)
+    1 => events.push(events[at])
+    2 => {
+      ends = plus(date, pick(edit rng, [-1, 0, 1, 30]))
+      events.push(:term(Term { date, ends, school, load: 12 }))
+    }
+    3 | 4 => {
+      credits_lost = Credits.units(pick(edit rng, [0, 1, 1200, 9000]))
+      events.push(:transfer(Transfer { date, to: school, credits_lost }))
+    }
+    5 => events.push(:load_change(LoadChange { date, load: 12 }))
+    else => events.push(:game(Game { date, sport: if school == "0" { "Track" } else { "track" } }))
+  }
+}
+
+fn mistaken_case(edit rng: random.Rng) -> Case {
+  var case = random_case(edit rng)
+  for _ in 0..=rng.below(2) { make_mistake(edit rng, edit case.history.events) }
+  rng.shuffle(edit case.history.events)
+  case
+}
+
+fn refusal_of(case: Case) -> Refusal? {
+  _ = certify(case.rules, case.history, case.on) catch refusal { return refusal }
+  none
+}
+
+test "a history is refused for its first problem, and accepted if it has none" (seed: u32) {
+  var rng = random.new(seed)
+  case = mistaken_case(edit rng)
+  expect refusal_of(case) == model_refusal(case.rules, case.history.events)
+  if refusal_of(case) is none {
+    expect certify(case.rules, case.history, case.on)
+      == model_certificate(case.rules, case.history, case.on)
+  }
+}
+
+test "the mistakes reach every problem, apart from those of size" {
+  var rng = random.new(1), reached = Set<Problem>()
+  for _ in 0..600 {
+    if refusal_of(mistaken_case(edit rng)) is some(refusal) { reached.add(refusal.problem) }
+  }
+
+  expect Problem.all.filter(problem => not reached.has(problem))
+    == [:past_calendar, :too_many_credits]
+}
+
+fn refusal_after(events: [Event]) -> Refusal? {
+  history = History { athlete: "Dana", events }
+  refusal_of(Case { rules: sample_rules(), history, on: day("2020-01-01") })
+}
+
+fn past_calendar(date: Str) -> Refusal { Refusal { date: day(date), problem: :past_calendar } }
+
+test "a clock, a wait or a total that's too large is refused on its own day" {
+  enrolled = enrolled_from("2020-08-20")
+  expect refusal_after([term("9994-12-31", "9994-12-31")]) is none
+  expect refusal_after([term("9995-01-01", "9995-01-01")]) == past_calendar("9995-01-01")
+  expect refusal_after([enrolled, waiver("2021-01-01", :clock_days(Int.max_value()))])
+    == past_calendar("2021-01-01")
+  expect refusal_after([enrolled, transfer("9999-01-01", "Tech")]) is none
+  expect refusal_after([enrolled, transfer("9999-01-02", "Tech")]) == past_calendar("9999-01-02")
+  expect refusal_after([earn("2021-01-01", 92233720368547758.07), earn("2021-01-02", 0.01)])
+    == Refusal { date: day("2021-01-02"), problem: :too_many_credits }
+}
