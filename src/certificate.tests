@@ -76,3 +76,53 @@ test "a waiver, a transfer or a withdrawal applies to a game on its own day" {
   expect certificate_on("2026-10-05", events).violations.size == Int(is_reported)
   expect certificate_on("2026-10-05", [earlier, played]).violations.size == Int(not is_reported)
 }
+
+// Other programs read the JSON. examples/dana-certificate.json fixes how it's laid out, and these
+// tests fix the names that it doesn't show.
+test "the JSON names every bar, and its details" {
+  events = [
+    term("2020-08-20", "2020-12-15"),
+    term("2021-08-20", "2021-12-15"),
+    term("2022-08-20", "2022-12-15"),
+    earn("2022-12-15", 20.5),
+    transfer("2025-06-01", "Tech"),
+  ] + [2020, 2021, 2022, 2023].map(year => game("{year}-10-01"))
+  expect json.encode(track_on("2025-09-01", events).week[0].bars)
+    == "["
+      + [
+        `{"type":"not_full_time"}`,
+        `{"type":"clock_ran_out","started":"2020-08-20","last_day":"2025-08-19"}`,
+        `{"type":"no_seasons_left"}`,
+        `{"type":"short_of_credits","before_term":3,"required":24.00,"credits":20.50}`,
+        `{"type":"transfer_wait","transfer":"2025-06-01","last_day":"2026-05-31"}`,
+      ].join(",")
+      + "]"
+}
+
+test "the JSON lists each kind of idle waiver, and leaves out a school and a clock if there's none" {
+  certificate = certificate_on("2026-01-03", [
+    waiver("2026-01-01", :season(SeasonId { sport: "golf", year: 1999 })),
+    waiver("2026-01-02", :clock_days(30)),
+    waiver("2026-01-03", :checkpoint(2)),
+    waiver("2026-01-04", :transfer(day("2025-06-01"))),
+  ])
+  expect json.encode(Certificate { ..certificate, checkpoints: [], sports: [] })
+    == [
+      `{"athlete":"Dana","on":"2026-01-03","academic_year":2025,"credits":0.00,"checkpoints":[],`,
+      `"sports":[],"violations":[],"idle_waivers":[`,
+      `{"date":"2026-01-01","restores":{"season":{"sport":"golf","year":1999}}},`,
+      `{"date":"2026-01-02","restores":{"clock_days":30}},`,
+      `{"date":"2026-01-03","restores":{"checkpoint":2}},`,
+      `{"date":"2026-01-04","restores":{"transfer":"2025-06-01"}}`,
+      `],"later_events":1}`,
+    ].join("")
+}
+
+data Names is Json { outcomes: List<Outcome>, statuses: List<Status>, verdicts: List<Verdict> }
+
+test "the JSON names every outcome, status and verdict" {
+  expect json.encode(Names { outcomes: Outcome.all, statuses: Status.all, verdicts: Verdict.all })
+    == `{"outcomes":["not_due","met","made_up","waived","short"],`
+      + `"statuses":["brief","used","restored"],`
+      + `"verdicts":["all_week","some_days","not_this_week"]}`
+}

@@ -4,6 +4,7 @@ import ./samples { rules_json }
 
 const dana_json: [u8] = embed "../examples/dana.json"
 const dana_report: Str = embed "../examples/dana.txt"
+const dana_certificate: Str = embed "../examples/dana-certificate.json"
 
 fn with_tool(scene: fn()) {
   scenarios.run(main, autostart: false, () => {
@@ -25,15 +26,8 @@ test "the certificate is printed for people" with scenarios {
 
 test "the certificate is printed as JSON" with scenarios {
   with_tool(() => {
-    certificate = json.parse(run_command("rules dana --on 2026-09-28 --json").stdout)
-    expect certificate.at("clock").at("last_day").text() == "2029-08-18"
-    football = certificate.at("sports").item(0)
-    expect football.at("seasons_left").int() == 4
-    expect football.at("may_compete").text() == "all_week"
-    expect football.at("week").item(0).at("next_game_spends_season").bool()
-    bars = certificate.at("violations").item(0).at("bars")
-    expect bars.item(0).at("type").text() == "short_of_credits"
-    expect bars.item(1).at("last_day").text() == "2026-06-01"
+    expect run_command("rules dana --on 2026-09-28 --json")
+      == CommandResult { stdout: dana_certificate }
   })
 }
 

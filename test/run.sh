@@ -24,7 +24,7 @@ expect_exit 0 "$PROGRAM" "$examples/rules.json" "$examples/dana.json" --on 2026-
 diff "$examples/dana.txt" out
 
 expect_exit 0 "$PROGRAM" "$examples/rules.json" "$examples/dana.json" --on 2026-09-28 --json
-expect_text out '"may_compete": "all_week"'
+diff "$examples/dana-certificate.json" out
 
 expect_exit 2 "$PROGRAM" "$examples/rules.json" missing --on 2026-09-28
 expect_text err 'no such file or folder'
