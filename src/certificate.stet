@@ -5,9 +5,10 @@ import ./clock { EligibilityClock }
 import ./history { Event, History, Waiver, is_in_order }
 import ./problems { Refusal }
 import ./progress { Outcome, TermStart }
+import ./rulebook { as_of, is_the_clock, makes_full_time }
 import ./rules { AcademicYear, Checkpoint, Count, Credits, Positive, Rules, Sport }
 import ./seasons { Status }
-import ./standing { Bar, Standing, Violation, is_eligible, makes_full_time, replay, season_of }
+import ./standing { Bar, Standing, Violation, is_eligible, replay, season_of }
 
 pub data Certificate is Json {
   athlete: Text,
@@ -62,6 +63,10 @@ spec fn has_started(clock: EligibilityClock?, rules: Rules, events: [Event], tod
 
 // Fails with a Refusal if any part of the history makes no sense, even a part after `on`.
 pub fn certify(rules: Rules, history: History, on: Date) -> Certificate {
+  spec record = as_of(history.in_order(), on)
+
+  claim if succeeds { is_the_clock(result.clock, rules, record) }
+
   // No transfer or waiver can make the clock start after any day of full-time study.
   claim if succeeds { has_started(result.clock, rules, history.events, on) }
 
@@ -89,6 +94,7 @@ pub fn certify(rules: Rules, history: History, on: Date) -> Certificate {
 fn snapshot(rules: Rules, events: [Event], date: Date) -> Snapshot {
   proved require is_in_order(events)
   claim if succeeds { result.date == date }
+  claim if succeeds { result.standing.agrees_with(rules, as_of(events, date)) }
   claim if succeeds { has_started(result.standing.clock, rules, events, date) }
 
   Snapshot { date, standing: replay(rules, events.filter(event => event.date() <= date)) }

@@ -2,6 +2,7 @@
 import json { Json }
 import time { Date }
 import ./problems { Problem }
+import ./rulebook { days_past_anniversary }
 import ./rules { Positive }
 
 pub data EligibilityClock is Json { started: Date, last_day: Date }
@@ -10,6 +11,7 @@ pub data EligibilityClock is Json { started: Date, last_day: Date }
 pub fn EligibilityClock.start(day: Date, years: Positive) -> EligibilityClock {
   claim fails == (day.year + years > 9999)
   claim if succeeds { result.started == day and result.last_day >= day }
+  claim if succeeds { days_past_anniversary(result.last_day, day, years) == -1 }
 
   if years > 9999 - day.year { fail Problem.past_calendar }
   year = day.year + years

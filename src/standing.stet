@@ -6,6 +6,7 @@ import ./enrollment { Enrollment }
 import ./history { Event, Game, Relief, Waiver, is_in_order }
 import ./problems { Problem, Refusal }
 import ./progress { Progress }
+import ./rulebook { is_the_clock, makes_full_time }
 import ./rules { Credits, Positive, Rules }
 import ./seasons { SeasonId, Seasons }
 import ./transfers { Transfers, Wait }
@@ -92,14 +93,6 @@ fn Standing.credit_bars(self, rules: Rules) -> List<Bar> {
     }))
 }
 
-pub spec fn makes_full_time(rules: Rules, event: Event) -> Bool {
-  match event {
-    :term(term) => term.load >= rules.full_time_credits
-    :load_change(change) => change.load >= rules.full_time_credits
-    else => false
-  }
-}
-
 // The clock started on the first day of full-time study at any school, if there has been one.
 pub spec fn starts_with_study(clock: EligibilityClock?, rules: Rules, events: [Event]) -> Bool {
   match clock {
@@ -127,9 +120,15 @@ pub spec fn is_game_of(rules: Rules, event: Event, id: SeasonId) -> Bool {
   event is :game(game) and game.sport == id.sport and rules.academic_year(game.date) == id.year
 }
 
+// The standing is what the rulebook makes of the record.
+pub spec fn Standing.agrees_with(self, rules: Rules, record: [Event]) -> Bool {
+  is_the_clock(@clock, rules, record)
+}
+
 // The events have to be in the order of `History.in_order`.
 pub fn replay(rules: Rules, events: [Event]) -> Standing {
   proved require is_in_order(events)
+  claim if succeeds { result.agrees_with(rules, events) }
   claim if succeeds { starts_with_study(result.clock, rules, events) }
 
   // No game is lost, counted twice or charged to another season.
@@ -150,6 +149,7 @@ pub fn replay(rules: Rules, events: [Event]) -> Standing {
 
   var standing = Standing.new()
   for at, event in events {
+    invariant standing.agrees_with(rules, events[..at])
     invariant starts_with_study(standing.clock, rules, events[..at])
 
     invariant every done in events[..at] {
