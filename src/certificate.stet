@@ -1,12 +1,15 @@
 // The library's entry point: `certify` turns rules and a history into an athlete's certificate.
 import json { Json }
 import time { Date }
+import ./agreement { agrees }
 import ./clock { EligibilityClock }
 import ./history { Event, History, Waiver, is_in_order }
 import ./problems { Refusal }
 import ./progress { Outcome, TermStart }
-import ./rulebook { as_of, is_the_clock, makes_full_time }
-import ./rules { AcademicYear, Checkpoint, Count, Credits, Positive, Rules, Sport }
+import ./rulebook {
+  as_of, credit_units, is_the_clock, is_the_start, outcome_of, when_due, makes_full_time,
+}
+import ./rules { AcademicYear, Count, Credits, Positive, Rules, Sport }
 import ./seasons { Status }
 import ./standing { Bar, Standing, Violation, is_eligible, replay, season_of }
 
@@ -61,11 +64,24 @@ spec fn has_started(clock: EligibilityClock?, rules: Rules, events: [Event], tod
   }
 }
 
+// Each checkpoint is listed, with its outcome and when it fell due.
+spec fn are_the_checkpoints(reports: [CheckpointReport], rules: Rules, record: [Event]) -> Bool {
+  opaque
+  reports.size == rules.checkpoints.size and every at, checkpoint in rules.checkpoints {
+    reports[at].before_term == checkpoint.before_term
+      and reports[at].required == checkpoint.credits
+      and reports[at].outcome == outcome_of(rules, record, checkpoint)
+      and is_the_start(reports[at].when_due, when_due(rules, record, checkpoint))
+  }
+}
+
 // Fails with a Refusal if any part of the history makes no sense, even a part after `on`.
 pub fn certify(rules: Rules, history: History, on: Date) -> Certificate {
   spec record = as_of(history.in_order(), on)
 
   claim if succeeds { is_the_clock(result.clock, rules, record) }
+  claim if succeeds { result.credits.units == credit_units(record) }
+  claim if succeeds { are_the_checkpoints(result.checkpoints, rules, record) }
 
   // No transfer or waiver can make the clock start after any day of full-time study.
   claim if succeeds { has_started(result.clock, rules, history.events, on) }
@@ -83,7 +99,7 @@ pub fn certify(rules: Rules, history: History, on: Date) -> Certificate {
     school: today.enrollment.school,
     clock: today.clock,
     credits: today.progress.credits,
-    checkpoints: rules.checkpoints.map(checkpoint => report_checkpoint(today, checkpoint)),
+    checkpoints: report_checkpoints(rules, today),
     sports: rules.sports.map((name, sport) => report_sport(rules, name, sport, week)),
     violations: whole.violations,
     idle_waivers: whole.idle_waivers,
@@ -94,19 +110,25 @@ pub fn certify(rules: Rules, history: History, on: Date) -> Certificate {
 fn snapshot(rules: Rules, events: [Event], date: Date) -> Snapshot {
   proved require is_in_order(events)
   claim if succeeds { result.date == date }
-  claim if succeeds { result.standing.agrees_with(rules, as_of(events, date)) }
+  claim if succeeds {
+    result.standing.record == as_of(events, date) and agrees(result.standing, rules)
+  }
+
   claim if succeeds { has_started(result.standing.clock, rules, events, date) }
 
   Snapshot { date, standing: replay(rules, events.filter(event => event.date() <= date)) }
 }
 
-fn report_checkpoint(today: Standing, checkpoint: Checkpoint) -> CheckpointReport {
-  CheckpointReport {
+fn report_checkpoints(rules: Rules, today: Standing) -> List<CheckpointReport> {
+  proved require agrees(today, rules)
+  claim are_the_checkpoints(result, rules, today.record)
+
+  rules.checkpoints.map(checkpoint => CheckpointReport {
     before_term: checkpoint.before_term,
     required: checkpoint.credits,
     outcome: today.progress.outcome(checkpoint),
     when_due: today.progress.when_due(checkpoint),
-  }
+  })
 }
 
 fn report_sport(rules: Rules, name: Str, sport: Sport, week: [Snapshot]) -> SportReport {

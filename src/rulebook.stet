@@ -4,8 +4,9 @@
 // A `record` is a list of events in the order of `History.in_order`.
 import time { Date }
 import ./clock { EligibilityClock }
-import ./history { Event }
-import ./rules { Rules }
+import ./history { Event, Relief }
+import ./progress { Outcome, TermStart }
+import ./rules { Checkpoint, Rules }
 
 // What's on record by the end of a day.
 pub spec fn as_of(record: [Event], day: Date) -> [Event] {
@@ -38,4 +39,62 @@ pub spec fn is_the_clock(clock: EligibilityClock?, rules: Rules, record: [Event]
 pub spec fn days_past_anniversary(day: Date, start: Date, years: Int) -> Int {
   time.day_number(day.year, day.month, day.day)
     - time.day_number(start.year + years, start.month, start.day)
+}
+
+pub spec fn is_waived(record: [Event], relief: Relief) -> Bool {
+  any event in record { event is :waiver(waiver) and waiver.restores == relief }
+}
+
+// The credits that were earned, less those lost in transfers, in hundredths.
+pub spec fn credit_units(record: [Event]) -> Int {
+  record.sum(event => match event {
+    :credits(credits) => credits.earned.units
+    :transfer(transfer) => -transfer.credits_lost.units
+    else => 0
+  })
+}
+
+// Whether the latest term has been full time at any point.
+pub spec fn has_been_full_time(rules: Rules, record: [Event]) -> Bool {
+  record.find_last_where(event => event is :term(_) or makes_full_time(rules, event)) is some(at)
+    and makes_full_time(rules, record[at])
+}
+
+pub spec data Start { date: Date, credit_units: Int }
+
+// The day that each term first became full time, at any school, and the credits on that day.
+pub spec fn full_time_terms(rules: Rules, record: [Event]) -> [Start] {
+  event = record.last() else return []
+  past = record[..record.size - 1]
+  is_new =
+    makes_full_time(rules, event) and (event is :term(_) or not has_been_full_time(rules, past))
+  full_time_terms(rules, past)
+    + if is_new {
+      [Start { date: event.date(), credit_units: credit_units(past) }]
+    } else {
+      []
+    }
+}
+
+pub spec fn when_due(rules: Rules, record: [Event], checkpoint: Checkpoint) -> Start? {
+  full_time_terms(rules, record).get(checkpoint.before_term - 1)
+}
+
+pub spec fn is_the_start(shown: TermStart?, start: Start?) -> Bool {
+  due = start else return shown is none
+  shown is some(term) and term.date == due.date and term.credits.units == due.credit_units
+}
+
+pub spec fn outcome_of(rules: Rules, record: [Event], checkpoint: Checkpoint) -> Outcome {
+  due = when_due(rules, record, checkpoint) else return :not_due
+  required = checkpoint.credits.units
+  match (credit_units(record) >= required, due.credit_units >= required) {
+    (true, true) => :met
+    (true, false) => :made_up
+    (false, _) => if is_waived(record, :checkpoint(checkpoint.before_term)) {
+      :waived
+    } else {
+      :short
+    }
+  }
 }

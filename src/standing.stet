@@ -1,12 +1,13 @@
 // Replays events into an athlete's standing, and judges each game by the standing on its day.
 import json { Json }
 import time { Date }
+import ./agreement { agrees }
 import ./clock { EligibilityClock }
 import ./enrollment { Enrollment }
 import ./history { Event, Game, Relief, Waiver, is_in_order }
 import ./problems { Problem, Refusal }
 import ./progress { Progress }
-import ./rulebook { is_the_clock, makes_full_time }
+import ./rulebook { makes_full_time }
 import ./rules { Credits, Positive, Rules }
 import ./seasons { SeasonId, Seasons }
 import ./transfers { Transfers, Wait }
@@ -19,6 +20,7 @@ pub type Standing {
   pub readonly seasons: Seasons,
   pub readonly violations: List<Violation> = [],
   pub readonly idle_waivers: List<Waiver> = [],  // those that found nothing to restore
+  pub readonly record: ProofOnly<List<Event>> = proof_only([]),  // the events so far
 }
 
 // A reason that the athlete may not compete.
@@ -120,15 +122,10 @@ pub spec fn is_game_of(rules: Rules, event: Event, id: SeasonId) -> Bool {
   event is :game(game) and game.sport == id.sport and rules.academic_year(game.date) == id.year
 }
 
-// The standing is what the rulebook makes of the record.
-pub spec fn Standing.agrees_with(self, rules: Rules, record: [Event]) -> Bool {
-  is_the_clock(@clock, rules, record)
-}
-
 // The events have to be in the order of `History.in_order`.
 pub fn replay(rules: Rules, events: [Event]) -> Standing {
   proved require is_in_order(events)
-  claim if succeeds { result.agrees_with(rules, events) }
+  claim if succeeds { result.record == events and agrees(result, rules) }
   claim if succeeds { starts_with_study(result.clock, rules, events) }
 
   // No game is lost, counted twice or charged to another season.
@@ -149,7 +146,7 @@ pub fn replay(rules: Rules, events: [Event]) -> Standing {
 
   var standing = Standing.new()
   for at, event in events {
-    invariant standing.agrees_with(rules, events[..at])
+    invariant standing.record == events[..at] and agrees(standing, rules)
     invariant starts_with_study(standing.clock, rules, events[..at])
 
     invariant every done in events[..at] {
@@ -227,6 +224,9 @@ spec fn Standing.is_consistent(self) -> Bool {
 }
 
 fn Standing.apply(edit self, rules: Rules, event: Event) {
+  proved require agrees(self, rules)
+  claim if succeeds { @record == old @record + [event] and agrees(self, rules) }
+
   proved require @is_consistent()
   claim if succeeds { @is_consistent() }
   claim if succeeds and old @clock is none {
@@ -280,7 +280,7 @@ fn Standing.apply(edit self, rules: Rules, event: Event) {
     if applies(waiver.restores, rules, old self) {
       is_granted(waiver.restores, old self, self) and @idle_waivers == old @idle_waivers
     } else {
-      self == Standing { ..old self, idle_waivers: @idle_waivers }
+      self == Standing { ..old self, idle_waivers: @idle_waivers, record: @record }
         and @idle_waivers == old @idle_waivers + [waiver]
     }
   }
@@ -303,6 +303,8 @@ fn Standing.apply(edit self, rules: Rules, event: Event) {
     :waiver(waiver) => if not @restore(rules, waiver.restores) { @idle_waivers.push(waiver) }
     :game(game) => @play(rules, game)
   }
+
+  @record = proof_only(@record + [event])
 }
 
 // If the term has just become a full-time one, its checkpoint falls due. The first starts the
