@@ -7,7 +7,7 @@ import ./history { Event, History, Waiver, is_in_order }
 import ./problems { Refusal }
 import ./progress { Outcome, TermStart }
 import ./rulebook {
-  as_of, credit_units, is_the_clock, is_the_start, outcome_of, when_due, makes_full_time,
+  as_of, as_start, credit_units, is_the_clock, makes_full_time, outcome_of, school_of, when_due,
 }
 import ./rules { AcademicYear, Count, Credits, Positive, Rules, Sport }
 import ./seasons { Status }
@@ -71,7 +71,7 @@ spec fn are_the_checkpoints(reports: [CheckpointReport], rules: Rules, record: [
     reports[at].before_term == checkpoint.before_term
       and reports[at].required == checkpoint.credits
       and reports[at].outcome == outcome_of(rules, record, checkpoint)
-      and is_the_start(reports[at].when_due, when_due(rules, record, checkpoint))
+      and reports[at].when_due.map(due => as_start(due)) == when_due(rules, record, checkpoint)
   }
 }
 
@@ -79,6 +79,7 @@ spec fn are_the_checkpoints(reports: [CheckpointReport], rules: Rules, record: [
 pub fn certify(rules: Rules, history: History, on: Date) -> Certificate {
   spec record = as_of(history.in_order(), on)
 
+  claim if succeeds { result.school == school_of(record) }
   claim if succeeds { is_the_clock(result.clock, rules, record) }
   claim if succeeds { result.credits.units == credit_units(record) }
   claim if succeeds { are_the_checkpoints(result.checkpoints, rules, record) }

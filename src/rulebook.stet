@@ -7,6 +7,7 @@ import ./clock { EligibilityClock }
 import ./history { Event, Relief }
 import ./progress { Outcome, TermStart }
 import ./rules { Checkpoint, Rules }
+import ./transfers { Wait }
 
 // What's on record by the end of a day.
 pub spec fn as_of(record: [Event], day: Date) -> [Event] {
@@ -56,8 +57,13 @@ pub spec fn credit_units(record: [Event]) -> Int {
 
 // Whether the latest term has been full time at any point.
 pub spec fn has_been_full_time(rules: Rules, record: [Event]) -> Bool {
+  opaque
   record.find_last_where(event => event is :term(_) or makes_full_time(rules, event)) is some(at)
     and makes_full_time(rules, record[at])
+}
+
+pub spec fn opens_full_time_term(rules: Rules, past: [Event], event: Event) -> Bool {
+  makes_full_time(rules, event) and (event is :term(_) or not has_been_full_time(rules, past))
 }
 
 pub spec data Start { date: Date, credit_units: Int }
@@ -66,23 +72,16 @@ pub spec data Start { date: Date, credit_units: Int }
 pub spec fn full_time_terms(rules: Rules, record: [Event]) -> [Start] {
   event = record.last() else return []
   past = record[..record.size - 1]
-  is_new =
-    makes_full_time(rules, event) and (event is :term(_) or not has_been_full_time(rules, past))
-  full_time_terms(rules, past)
-    + if is_new {
-      [Start { date: event.date(), credit_units: credit_units(past) }]
-    } else {
-      []
-    }
+  start = Start { date: event.date(), credit_units: credit_units(past) }
+  full_time_terms(rules, past) + if opens_full_time_term(rules, past, event) { [start] } else { [] }
 }
 
 pub spec fn when_due(rules: Rules, record: [Event], checkpoint: Checkpoint) -> Start? {
   full_time_terms(rules, record).get(checkpoint.before_term - 1)
 }
 
-pub spec fn is_the_start(shown: TermStart?, start: Start?) -> Bool {
-  due = start else return shown is none
-  shown is some(term) and term.date == due.date and term.credits.units == due.credit_units
+pub spec fn as_start(shown: TermStart) -> Start {
+  Start { date: shown.date, credit_units: shown.credits.units }
 }
 
 pub spec fn outcome_of(rules: Rules, record: [Event], checkpoint: Checkpoint) -> Outcome {
@@ -97,4 +96,51 @@ pub spec fn outcome_of(rules: Rules, record: [Event], checkpoint: Checkpoint) ->
       :short
     }
   }
+}
+
+// The latest term or transfer, which says where the athlete is.
+pub spec fn latest_move(record: [Event]) -> Event? {
+  opaque
+  record[try record.find_last_where(event => event is :term(_) | :transfer(_))]
+}
+
+pub spec fn school_of(record: [Event]) -> Text? {
+  match latest_move(record) {
+    some(:term(term)) => term.school
+    some(:transfer(transfer)) => transfer.to
+    else => none
+  }
+}
+
+// Whether the load that was set last is a full one.
+pub spec fn has_full_load(rules: Rules, record: [Event]) -> Bool {
+  opaque
+  record.find_last_where(event => event is :term(_) | :load_change(_)) is some(at)
+    and makes_full_time(rules, record[at])
+}
+
+pub spec fn is_enrolled(rules: Rules, record: [Event], day: Date) -> Bool {
+  latest_move(record) is some(:term(term))
+    and time.days_between(term.ends, day) <= rules.break_days
+    and has_full_load(rules, record)
+}
+
+pub spec fn transfer_count(record: [Event]) -> Int { record.count(event => event is :transfer(_)) }
+
+// Whether there was a transfer on this date that wasn't free, and whose wait hasn't been waived.
+pub spec fn brings_wait(rules: Rules, record: [Event], date: Date) -> Bool {
+  opaque
+  rules.transfer_wait_days > 0
+    and not is_waived(record, :transfer(date))
+    and any at, event in record {
+      event is :transfer(transfer)
+        and transfer.date == date
+        and transfer_count(record[..at]) >= rules.free_transfers
+    }
+}
+
+// The transfer's own day is the first of its wait.
+pub spec fn is_wait(wait: Wait, rules: Rules, record: [Event]) -> Bool {
+  brings_wait(rules, record, wait.transfer)
+    and time.days_between(wait.transfer, wait.last_day) == rules.transfer_wait_days - 1
 }

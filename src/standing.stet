@@ -1,13 +1,15 @@
 // Replays events into an athlete's standing, and judges each game by the standing on its day.
 import json { Json }
 import time { Date }
-import ./agreement { agrees }
+import ./agreement {
+  agrees, excuses_agree, starts_after, term_after, term_agrees, waits_after, waits_agree,
+}
 import ./clock { EligibilityClock }
 import ./enrollment { Enrollment }
-import ./history { Event, Game, Relief, Waiver, is_in_order }
+import ./history { Event, Game, Relief, Waiver, is_in_order, may_follow }
 import ./problems { Problem, Refusal }
 import ./progress { Progress }
-import ./rulebook { makes_full_time }
+import ./rulebook { is_the_clock, makes_full_time }
 import ./rules { Credits, Positive, Rules }
 import ./seasons { SeasonId, Seasons }
 import ./transfers { Transfers, Wait }
@@ -225,6 +227,7 @@ spec fn Standing.is_consistent(self) -> Bool {
 
 fn Standing.apply(edit self, rules: Rules, event: Event) {
   proved require agrees(self, rules)
+  proved require every earlier in @record { may_follow(earlier, event) }
   claim if succeeds { @record == old @record + [event] and agrees(self, rules) }
 
   proved require @is_consistent()
@@ -304,7 +307,20 @@ fn Standing.apply(edit self, rules: Rules, event: Event) {
     :game(game) => @play(rules, game)
   }
 
+  spec past = @record
   @record = proof_only(@record + [event])
+  prove is_the_clock(@clock, rules, @record)
+  prove term_agrees(@enrollment, rules, @record) by {
+    term_after(rules, past, event)
+    cases event
+  }
+
+  proof starts_after(old @progress, @progress, rules, past, event)
+  prove excuses_agree(@progress, rules, @record)
+  prove waits_agree(@transfers, rules, @record) by {
+    waits_after(rules, past, event)
+    cases event
+  }
 }
 
 // If the term has just become a full-time one, its checkpoint falls due. The first starts the
