@@ -7,10 +7,11 @@ import ./history { Event, History, Waiver, is_in_order }
 import ./problems { Refusal }
 import ./progress { Outcome, TermStart }
 import ./rulebook {
-  as_of, as_start, credit_units, is_the_clock, makes_full_time, outcome_of, school_of, when_due,
+  as_of, as_start, credit_units, game_count, is_the_clock, makes_full_time, outcome_of, school_of,
+  seasons_spent, status_of, when_due,
 }
 import ./rules { AcademicYear, Count, Credits, Positive, Rules, Sport }
-import ./seasons { Status }
+import ./seasons { Season, SeasonId, Seasons, Status }
 import ./standing { Bar, Standing, Violation, is_eligible, replay, season_of }
 
 pub data Certificate is Json {
@@ -75,6 +76,25 @@ spec fn are_the_checkpoints(reports: [CheckpointReport], rules: Rules, record: [
   }
 }
 
+// Each year with a game is listed once, and the totals are those of the history.
+spec fn has_the_seasons(report: SportReport, rules: Rules, record: [Event]) -> Bool {
+  opaque
+  (sport, seasons) = (report.sport, report.seasons)
+  report.seasons_used == seasons_spent(rules, record, sport)
+    and report.seasons_used == seasons.count(season => season.status == :used)
+    and report.seasons_left == max(rules.seasons_per_sport - report.seasons_used, 0)
+    and (every late in 0..seasons.size {
+      every early in 0..late { seasons[early].year != seasons[late].year }
+    })
+    and (every year: AcademicYear {
+      seasons.any(season => season.year == year) == (game_count(rules, record, sport, year) > 0)
+    })
+    and every season in seasons {
+      season.games == game_count(rules, record, sport, season.year)
+        and season.status == status_of(rules, record, sport, season.year)
+    }
+}
+
 // Fails with a Refusal if any part of the history makes no sense, even a part after `on`.
 pub fn certify(rules: Rules, history: History, on: Date) -> Certificate {
   spec record = as_of(history.in_order(), on)
@@ -83,6 +103,13 @@ pub fn certify(rules: Rules, history: History, on: Date) -> Certificate {
   claim if succeeds { is_the_clock(result.clock, rules, record) }
   claim if succeeds { result.credits.units == credit_units(record) }
   claim if succeeds { are_the_checkpoints(result.checkpoints, rules, record) }
+  claim if succeeds {
+    result.sports.map(report => report.sport) == rules.sports.keys()
+  }
+
+  claim if succeeds {
+    every report in result.sports { has_the_seasons(report, rules, record) }
+  }
 
   // No transfer or waiver can make the clock start after any day of full-time study.
   claim if succeeds { has_started(result.clock, rules, history.events, on) }
@@ -134,6 +161,9 @@ fn report_checkpoints(rules: Rules, today: Standing) -> List<CheckpointReport> {
 
 fn report_sport(rules: Rules, name: Str, sport: Sport, week: [Snapshot]) -> SportReport {
   require not week.is_empty()
+  proved require every day in week { agrees(day.standing, rules) }
+  claim result.sport == name
+  claim has_the_seasons(result, rules, week[0].standing.record)
 
   // No academic year is listed twice, and only the years that are listed are charged.
   claim every late in 0..result.seasons.size {
@@ -160,14 +190,34 @@ fn report_sport(rules: Rules, name: Str, sport: Sport, week: [Snapshot]) -> Spor
     sport: name,
     seasons_used,
     seasons_left: max(rules.seasons_per_sport - seasons_used, 0),
-    seasons: seasons.played.filter_map((id, season) => if id.sport == name {
-      SeasonReport { year: id.year, games: season.games, status: season.status }
-    } else {
-      none
-    }),
+    seasons: report_seasons(seasons, name),
     may_compete: verdict(days),
     week: days,
   }
+}
+
+fn report_seasons(seasons: Seasons, name: Str) -> List<SeasonReport> {
+  claim every late in 0..result.size {
+    every early in 0..late { result[early].year != result[late].year }
+  }
+
+  claim result.count(season => season.status == :used) == seasons.used(name)
+  claim every season in result {
+    seasons.played.get(SeasonId { sport: name, year: season.year })
+      == Season { games: season.games, status: season.status }
+  }
+
+  claim every year: AcademicYear {
+    if seasons.played.has(SeasonId { sport: name, year }) {
+      any season in result { season.year == year }
+    }
+  }
+
+  seasons.played.filter_map((id, season) => if id.sport == name {
+    SeasonReport { year: id.year, games: season.games, status: season.status }
+  } else {
+    none
+  })
 }
 
 fn report_day(rules: Rules, name: Str, sport: Sport, day: Snapshot) -> DayReport {

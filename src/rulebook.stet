@@ -7,6 +7,7 @@ import ./clock { EligibilityClock }
 import ./history { Event, Relief }
 import ./progress { Outcome, TermStart }
 import ./rules { Checkpoint, Rules }
+import ./seasons { Status }
 import ./transfers { Wait }
 
 // What's on record by the end of a day.
@@ -143,4 +144,49 @@ pub spec fn brings_wait(rules: Rules, record: [Event], date: Date) -> Bool {
 pub spec fn is_wait(wait: Wait, rules: Rules, record: [Event]) -> Bool {
   brings_wait(rules, record, wait.transfer)
     and time.days_between(wait.transfer, wait.last_day) == rules.transfer_wait_days - 1
+}
+
+pub spec fn is_game_of(rules: Rules, event: Event, sport: Str, year: Int) -> Bool {
+  event is :game(game) and game.sport == sport and rules.academic_year(game.date) == year
+}
+
+pub spec fn is_waiver_of(event: Event, sport: Str, year: Int) -> Bool {
+  event is :waiver(waiver)
+    and waiver.restores is :season(id)
+    and id.sport == sport
+    and id.year == year
+}
+
+pub spec fn game_count(rules: Rules, record: [Event], sport: Str, year: Int) -> Int {
+  record.count(event => is_game_of(rules, event, sport, year))
+}
+
+pub spec fn is_brief(rules: Rules, record: [Event], sport: Str, year: Int) -> Bool {
+  game_count(rules, record, sport, year) <= (rules.sports.get(sport)?.free_games else 0)
+}
+
+// A season is spent by more than its free games, unless a waiver that names it came after them all.
+pub spec fn is_spent(rules: Rules, record: [Event], sport: Str, year: Int) -> Bool {
+  opaque
+  not is_brief(rules, record, sport, year) and any game in record {
+    is_game_of(rules, game, sport, year) and every waiver in record {
+      if is_waiver_of(waiver, sport, year) { waiver.date() <= game.date() }
+    }
+  }
+}
+
+pub spec fn status_of(rules: Rules, record: [Event], sport: Str, year: Int) -> Status {
+  if is_brief(rules, record, sport, year) {
+    :brief
+  } else if is_spent(rules, record, sport, year) {
+    :used
+  } else {
+    :restored
+  }
+}
+
+// Each academic year that the calendar has counts once at most.
+pub spec fn seasons_spent(rules: Rules, record: [Event], sport: Str) -> Int {
+  opaque
+  range_list(-1, 10_000).count(year => is_spent(rules, record, sport, year))
 }

@@ -2,14 +2,15 @@
 import json { Json }
 import time { Date }
 import ./agreement {
-  agrees, excuses_agree, starts_after, term_after, term_agrees, waits_after, waits_agree,
+  agrees, excuses_agree, seasons_after, starts_after, term_after, term_agrees, waits_after,
+  waits_agree,
 }
 import ./clock { EligibilityClock }
 import ./enrollment { Enrollment }
 import ./history { Event, Game, Relief, Waiver, is_in_order, may_follow }
 import ./problems { Problem, Refusal }
 import ./progress { Progress }
-import ./rulebook { is_the_clock, makes_full_time }
+import ./rulebook { is_game_of, is_the_clock, makes_full_time }
 import ./rules { Credits, Positive, Rules }
 import ./seasons { SeasonId, Seasons }
 import ./transfers { Transfers, Wait }
@@ -120,10 +121,6 @@ pub spec fn is_reported(violations: [Violation], game: Game) -> Bool {
   }
 }
 
-pub spec fn is_game_of(rules: Rules, event: Event, id: SeasonId) -> Bool {
-  event is :game(game) and game.sport == id.sport and rules.academic_year(game.date) == id.year
-}
-
 // The events have to be in the order of `History.in_order`.
 pub fn replay(rules: Rules, events: [Event]) -> Standing {
   proved require is_in_order(events)
@@ -133,7 +130,7 @@ pub fn replay(rules: Rules, events: [Event]) -> Standing {
   // No game is lost, counted twice or charged to another season.
   claim if succeeds {
     every id: SeasonId {
-      result.seasons.games(id) == events.count(event => is_game_of(rules, event, id))
+      result.seasons.games(id) == events.count(event => is_game_of(rules, event, id.sport, id.year))
     }
   }
 
@@ -242,7 +239,8 @@ fn Standing.apply(edit self, rules: Rules, event: Event) {
 
   claim if succeeds {
     every id: SeasonId {
-      @seasons.games(id) == (old @seasons).games(id) + Int(is_game_of(rules, event, id))
+      @seasons.games(id)
+        == (old @seasons).games(id) + Int(is_game_of(rules, event, id.sport, id.year))
     }
   }
 
@@ -316,6 +314,7 @@ fn Standing.apply(edit self, rules: Rules, event: Event) {
   }
 
   proof starts_after(old @progress, @progress, rules, past, event)
+  proof seasons_after(old @seasons, @seasons, rules, past, event)
   prove excuses_agree(@progress, rules, @record)
   prove waits_agree(@transfers, rules, @record) by {
     waits_after(rules, past, event)
