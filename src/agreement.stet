@@ -5,14 +5,14 @@ import ./enrollment { Enrollment }
 import ./history { Event, Waiver, may_follow }
 import ./progress { Progress, TermStart }
 import ./rulebook {
-  as_start, brings_wait, credit_units, full_time_terms, game_count, has_been_full_time,
-  has_full_load, is_brief, is_game_of, is_spent, is_the_clock, is_wait, is_waived, is_waiver_of,
-  latest_move, makes_full_time, opens_full_time_term, school_of, seasons_spent, status_of,
-  transfer_count,
+  are_the_bars, as_start, brings_wait, credit_units, full_time_terms, game_count,
+  has_been_full_time, has_full_load, is_bar, is_brief, is_game_of, is_spent, is_the_clock, is_wait,
+  is_waived, is_waiver_of, latest_move, makes_full_time, opens_full_time_term, outcome_of,
+  school_of, seasons_spent, status_of, transfer_count, when_due,
 }
-import ./rules { AcademicYear, Rules }
+import ./rules { AcademicYear, Checkpoint, Rules }
 import ./seasons { Season, SeasonId, Seasons, Status }
-import ./standing { Standing }
+import ./standing { Bar, Standing, season_of }
 import ./transfers { Transfers, Wait }
 
 pub spec fn agrees(standing: Standing, rules: Rules) -> Bool {
@@ -69,6 +69,41 @@ pub spec fn season_agrees(seasons: Seasons, id: SeasonId, rules: Rules, record: 
   games > 0
     and season.games == games
     and season.status == status_of(rules, record, id.sport, id.year)
+}
+
+// The rulebook's `is_bar`, asked of a standing in place of a record.
+pub spec fn shows_bar(standing: Standing, bar: Bar, rules: Rules, sport: Str, day: Date) -> Bool {
+  match bar {
+    :not_full_time => not standing.enrollment.is_full_time(day, rules.break_days)
+    :clock_ran_out(clock) => standing.clock == clock and day > clock.last_day
+    :no_seasons_left =>
+      standing.seasons.is_exhausted(season_of(rules, sport, day), rules.seasons_per_sport)
+    :short_of_credits(short) => short.credits == standing.progress.credits
+      and any checkpoint in rules.checkpoints {
+        checkpoint.before_term == short.before_term
+          and checkpoint.credits == short.required
+          and standing.progress.outcome(checkpoint) == :short
+      }
+    :transfer_wait(wait) => standing.transfers.waits.has(wait) and day <= wait.last_day
+  }
+}
+
+pub proof fn bars_agree(standing: Standing, bars: [Bar], rules: Rules, sport: Str, day: Date) {
+  require agrees(standing, rules)
+  require every bar: Bar { bars.has(bar) == shows_bar(standing, bar, rules, sport, day) }
+  claim are_the_bars(bars, rules, standing.record, sport, day)
+
+  record = standing.record
+  prove every checkpoint in rules.checkpoints {
+    standing.progress.outcome(checkpoint) == outcome_of(rules, record, checkpoint)
+  }
+
+  prove season_agrees(standing.seasons, season_of(rules, sport, day), rules, record)
+  prove every bar: Bar {
+    shows_bar(standing, bar, rules, sport, day) == is_bar(bar, rules, record, sport, day)
+  } by {
+    cases bar
+  }
 }
 
 // The lemmas below say how one more event changes the rulebook's answers.

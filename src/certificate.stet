@@ -1,14 +1,14 @@
 // The library's entry point: `certify` turns rules and a history into an athlete's certificate.
 import json { Json }
 import time { Date }
-import ./agreement { agrees }
+import ./agreement { agrees, bars_agree }
 import ./clock { EligibilityClock }
 import ./history { Event, History, Waiver, is_in_order }
 import ./problems { Refusal }
 import ./progress { Outcome, TermStart }
 import ./rulebook {
-  as_of, as_start, credit_units, game_count, is_the_clock, makes_full_time, outcome_of, school_of,
-  seasons_spent, status_of, when_due,
+  are_the_bars, as_of, as_start, credit_units, game_count, is_the_clock, makes_full_time,
+  outcome_of, school_of, seasons_spent, status_of, when_due,
 }
 import ./rules { AcademicYear, Count, Credits, Positive, Rules, Sport }
 import ./seasons { Season, SeasonId, Seasons, Status }
@@ -95,9 +95,24 @@ spec fn has_the_seasons(report: SportReport, rules: Rules, record: [Event]) -> B
     }
 }
 
+// Each of the seven days is judged by what's on record by its end.
+spec fn has_the_week(report: SportReport, rules: Rules, events: [Event], on: Date) -> Bool {
+  report.week.size == 7 and every at, day in report.week {
+    time.days_between(on, day.date) == at
+      and are_the_bars(day.bars, rules, as_of(events, day.date), report.sport, day.date)
+  }
+}
+
+spec fn has_the_verdict(report: SportReport) -> Bool {
+  (report.may_compete == :all_week) == (every day in report.week { day.bars.is_empty() })
+    and (report.may_compete == :not_this_week)
+      == every day in report.week { not day.bars.is_empty() }
+}
+
 // Fails with a Refusal if any part of the history makes no sense, even a part after `on`.
 pub fn certify(rules: Rules, history: History, on: Date) -> Certificate {
-  spec record = as_of(history.in_order(), on)
+  spec ordered = history.in_order()
+  spec record = as_of(ordered, on)
 
   claim if succeeds { result.school == school_of(record) }
   claim if succeeds { is_the_clock(result.clock, rules, record) }
@@ -109,6 +124,12 @@ pub fn certify(rules: Rules, history: History, on: Date) -> Certificate {
 
   claim if succeeds {
     every report in result.sports { has_the_seasons(report, rules, record) }
+  }
+
+  claim if succeeds {
+    every report in result.sports {
+      has_the_week(report, rules, ordered, on) and has_the_verdict(report)
+    }
   }
 
   // No transfer or waiver can make the clock start after any day of full-time study.
@@ -179,9 +200,11 @@ fn report_sport(rules: Rules, name: Str, sport: Sport, week: [Snapshot]) -> Spor
       and result.week[at].bars.is_empty() == is_eligible(day.standing, rules, name, day.date)
   }
 
-  claim (result.may_compete == :all_week) == every day in result.week { day.bars.is_empty() }
-  claim (result.may_compete == :not_this_week)
-    == every day in result.week { not day.bars.is_empty() }
+  claim every at, day in week {
+    are_the_bars(result.week[at].bars, rules, day.standing.record, name, day.date)
+  }
+
+  claim has_the_verdict(result)
 
   seasons = week[0].standing.seasons
   seasons_used = seasons.used(name)
@@ -221,6 +244,11 @@ fn report_seasons(seasons: Seasons, name: Str) -> List<SeasonReport> {
 }
 
 fn report_day(rules: Rules, name: Str, sport: Sport, day: Snapshot) -> DayReport {
+  proved require agrees(day.standing, rules)
+  claim are_the_bars(result.bars, rules, day.standing.record, name, day.date) by {
+    bars_agree(day.standing, result.bars, rules, name, day.date)
+  }
+
   season = season_of(rules, name, day.date)
   DayReport {
     date: day.date,

@@ -8,6 +8,7 @@ import ./history { Event, Relief }
 import ./progress { Outcome, TermStart }
 import ./rules { Checkpoint, Rules }
 import ./seasons { Status }
+import ./standing { Bar }
 import ./transfers { Wait }
 
 // What's on record by the end of a day.
@@ -189,4 +190,35 @@ pub spec fn status_of(rules: Rules, record: [Event], sport: Str, year: Int) -> S
 pub spec fn seasons_spent(rules: Rules, record: [Event], sport: Str) -> Int {
   opaque
   range_list(-1, 10_000).count(year => is_spent(rules, record, sport, year))
+}
+
+// Whether this is a reason that the athlete may not compete on the day, with the right details.
+pub spec fn is_bar(bar: Bar, rules: Rules, record: [Event], sport: Str, day: Date) -> Bool {
+  match bar {
+    :not_full_time => not is_enrolled(rules, record, day)
+    :clock_ran_out(clock) => is_the_clock(clock, rules, record) and day > clock.last_day
+    :no_seasons_left => {
+      this_year = Int(is_spent(rules, record, sport, rules.academic_year(day)))
+      seasons_spent(rules, record, sport) - this_year >= rules.seasons_per_sport
+    }
+    :short_of_credits(short) => short.credits.units == credit_units(record)
+      and any checkpoint in rules.checkpoints {
+        checkpoint.before_term == short.before_term
+          and checkpoint.credits == short.required
+          and outcome_of(rules, record, checkpoint) == :short
+      }
+    :transfer_wait(wait) => is_wait(wait, rules, record) and day <= wait.last_day
+  }
+}
+
+// The list has every bar that applies, and no other.
+pub spec fn are_the_bars(
+  bars: [Bar],
+  rules: Rules,
+  record: [Event],
+  sport: Str,
+  day: Date,
+) -> Bool {
+  opaque
+  every bar: Bar { bars.has(bar) == is_bar(bar, rules, record, sport, day) }
 }

@@ -2,8 +2,8 @@
 import json { Json }
 import time { Date }
 import ./agreement {
-  agrees, excuses_agree, seasons_after, starts_after, term_after, term_agrees, waits_after,
-  waits_agree,
+  agrees, excuses_agree, seasons_after, shows_bar, starts_after, term_after, term_agrees,
+  waits_after, waits_agree,
 }
 import ./clock { EligibilityClock }
 import ./enrollment { Enrollment }
@@ -77,6 +77,7 @@ pub spec fn is_eligible(standing: Standing, rules: Rules, sport: Str, day: Date)
 // Every reason that the athlete may not compete on a day, which can't be before the latest event.
 pub fn Standing.bars(self, rules: Rules, sport: Str, day: Date) -> List<Bar> {
   claim result.is_empty() == is_eligible(self, rules, sport, day)
+  claim every bar: Bar { result.has(bar) == shows_bar(self, bar, rules, sport, day) }
 
   var bars = List<Bar>()
   if not @enrollment.is_full_time(day, rules.break_days) { bars.push(:not_full_time) }
