@@ -1,18 +1,20 @@
 // Says when each part of a standing is what the rulebook makes of a record. The replay keeps all of
 // these true, which is how the rulebook reaches the certificate. None of this is built.
 import time { Date }
+import ./clock { EligibilityClock }
 import ./enrollment { Enrollment }
-import ./history { Event, Waiver, may_follow }
+import ./history { Event, Game, Waiver, may_follow }
 import ./progress { Progress, TermStart }
 import ./rulebook {
-  are_the_bars, as_start, brings_wait, credit_units, full_time_terms, game_count,
-  has_been_full_time, has_full_load, is_bar, is_brief, is_game_of, is_spent, is_the_clock, is_wait,
-  is_waived, is_waiver_of, latest_move, makes_full_time, opens_full_time_term, outcome_of,
-  school_of, seasons_spent, status_of, transfer_count, when_due,
+  are_the_bars, are_the_violations, as_of, as_start, brings_wait, credit_units, full_time_terms,
+  game_count, has_been_full_time, has_full_load, is_bar, is_brief, is_cleared, is_game_of,
+  is_report_of, is_spent, is_the_clock, is_wait, is_waived, is_waiver_of, latest_move,
+  makes_full_time, opens_full_time_term, outcome_of, school_of, seasons_spent, status_of,
+  transfer_count, when_due,
 }
 import ./rules { AcademicYear, Checkpoint, Rules }
 import ./seasons { Season, SeasonId, Seasons, Status }
-import ./standing { Bar, Standing, season_of }
+import ./standing { Bar, Standing, Violation, is_reported, season_of }
 import ./transfers { Transfers, Wait }
 
 pub spec fn agrees(standing: Standing, rules: Rules) -> Bool {
@@ -261,4 +263,139 @@ pub proof fn seasons_after(
     prove after.is_used(id) == is_spent(rules, record + [event], sport, id.year)
     total_after(rules, record, event, sport, id.year)
   }
+}
+
+// A game changes nobody's bars on its own day, so the order of a day's games doesn't matter.
+proof fn game_keeps_bars(rules: Rules, record: [Event], game: Game, sport: Str) {
+  require every earlier in record { may_follow(earlier, :game(game)) }
+
+  spec event = Event.game(game)
+  spec longer = record + [event]
+  claim every bar: Bar {
+    is_bar(bar, rules, longer, sport, game.date) == is_bar(bar, rules, record, sport, game.date)
+  }
+
+  term_after(rules, record, event)
+  waits_after(rules, record, event)
+  total_after(rules, record, event, sport, rules.academic_year(game.date))
+  prove every clock: EligibilityClock {
+    is_the_clock(clock, rules, longer) == is_the_clock(clock, rules, record)
+  }
+
+  prove credit_units(longer) == credit_units(record)
+  prove full_time_terms(rules, longer) == full_time_terms(rules, record)
+  prove every checkpoint in rules.checkpoints {
+    outcome_of(rules, longer, checkpoint) == outcome_of(rules, record, checkpoint)
+  }
+}
+
+// No event changes the bars of a game that came before it, and nor does the game itself.
+proof fn past_bars_stay(rules: Rules, record: [Event], event: Event, game: Game) {
+  require every earlier in record { may_follow(earlier, event) }
+  require record.has(:game(game)) or event == :game(game)
+
+  spec (before, after) = (as_of(record, game.date), as_of(record + [event], game.date))
+  claim every bar: Bar {
+    is_bar(bar, rules, after, game.sport, game.date)
+      == is_bar(bar, rules, before, game.sport, game.date)
+  }
+
+  if event is :game(later) and later.date == game.date {
+    prove after == before + [event]
+    game_keeps_bars(rules, before, later, game.sport)
+  } else {
+    prove after == before
+  }
+}
+
+// What an event does to the list of violations.
+pub spec fn is_violation_step(
+  before: [Violation],
+  after: [Violation],
+  rules: Rules,
+  record: [Event],
+  event: Event,
+) -> Bool {
+  if event is :game(game) and not is_cleared(rules, record, game.sport, game.date) {
+    after.last() is some(violation)
+      and after == before + [violation]
+      and is_report_of(violation, game)
+      and are_the_bars(violation.bars, rules, record, game.sport, game.date)
+  } else {
+    after == before
+  }
+}
+
+pub proof fn violations_after(
+  before: [Violation],
+  after: [Violation],
+  rules: Rules,
+  record: [Event],
+  event: Event,
+) {
+  require every earlier in record { may_follow(earlier, event) }
+  require are_the_violations(before, rules, record),
+    is_violation_step(before, after, rules, record, event)
+
+  spec longer = record + [event]
+  claim are_the_violations(after, rules, longer)
+
+  prove as_of(record, event.date()) == record by {
+    filter_all(record, earlier => earlier.date() <= event.date())
+  }
+
+  prove every game: Game {
+    after.count(violation => is_report_of(violation, game))
+      == if is_cleared(rules, as_of(longer, game.date), game.sport, game.date) {
+        0
+      } else {
+        longer.count(each_event => each_event == :game(game))
+      }
+  } by {
+    if longer.has(:game(game)) {
+      past_bars_stay(rules, record, event, game)
+      prove is_cleared(rules, as_of(longer, game.date), game.sport, game.date)
+        == is_cleared(rules, as_of(record, game.date), game.sport, game.date)
+    } else {
+      prove record.count(each_event => each_event == :game(game)) == 0
+    }
+  }
+
+  prove every violation in after {
+    Violation { date, sport, bars } = violation
+    longer.has(:game(Game { date, sport }))
+      and are_the_bars(bars, rules, as_of(longer, date), sport, date)
+  } by {
+    prove are_the_bars(
+      violation.bars,
+      rules,
+      as_of(record, violation.date),
+      violation.sport,
+      violation.date,
+    )
+    past_bars_stay(rules, record, event, Game { date: violation.date, sport: violation.sport })
+  }
+}
+
+pub proof fn reported_if_barred(
+  violations: [Violation],
+  bars: [Bar],
+  rules: Rules,
+  record: [Event],
+  game: Game,
+) {
+  require are_the_violations(violations, rules, record)
+  require are_the_bars(bars, rules, as_of(record, game.date), game.sport, game.date)
+  claim is_reported(violations, game) == (record.has(:game(game)) and not bars.is_empty())
+
+  prove if bars.first() is some(bar) {
+    is_bar(bar, rules, as_of(record, game.date), game.sport, game.date)
+  }
+
+  prove is_cleared(rules, as_of(record, game.date), game.sport, game.date) == bars.is_empty()
+  prove is_reported(violations, game)
+    == (violations.count(violation => is_report_of(violation, game)) > 0)
+  prove record.has(:game(game)) == (record.count(event => event == :game(game)) > 0)
+  prove violations.count(violation => is_report_of(violation, game))
+    == if bars.is_empty() { 0 } else { record.count(event => event == :game(game)) }
 }

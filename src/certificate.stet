@@ -1,18 +1,18 @@
 // The library's entry point: `certify` turns rules and a history into an athlete's certificate.
 import json { Json }
 import time { Date }
-import ./agreement { agrees, bars_agree }
+import ./agreement { agrees, bars_agree, reported_if_barred }
 import ./clock { EligibilityClock }
-import ./history { Event, History, Waiver, is_in_order }
+import ./history { Event, Game, History, Waiver, is_in_order }
 import ./problems { Refusal }
 import ./progress { Outcome, TermStart }
 import ./rulebook {
-  are_the_bars, as_of, as_start, credit_units, game_count, is_the_clock, makes_full_time,
-  outcome_of, school_of, seasons_spent, status_of, when_due,
+  are_the_bars, are_the_violations, as_of, as_start, credit_units, game_count, is_the_clock,
+  makes_full_time, outcome_of, school_of, seasons_spent, status_of, when_due,
 }
 import ./rules { AcademicYear, Count, Credits, Positive, Rules, Sport }
 import ./seasons { Season, SeasonId, Seasons, Status }
-import ./standing { Bar, Standing, Violation, is_eligible, replay, season_of }
+import ./standing { Bar, Standing, Violation, is_eligible, is_reported, replay, season_of }
 
 pub data Certificate is Json {
   athlete: Text,
@@ -130,6 +130,24 @@ pub fn certify(rules: Rules, history: History, on: Date) -> Certificate {
     every report in result.sports {
       has_the_week(report, rules, ordered, on) and has_the_verdict(report)
     }
+  }
+
+  claim if succeeds { are_the_violations(result.violations, rules, ordered) }
+
+  // Nobody is reported for a game on a day that the week clears, or let off for one that it bars.
+  claim if succeeds {
+    every report in result.sports {
+      every day in report.week {
+        game = Game { date: day.date, sport: report.sport }
+        is_reported(result.violations, game)
+          == (history.events.has(:game(game)) and not day.bars.is_empty())
+      }
+    }
+  } by {
+    reported_if_barred(result.violations, day.bars, rules, ordered, Game {
+      date: day.date,
+      sport: report.sport,
+    })
   }
 
   // No transfer or waiver can make the clock start after any day of full-time study.

@@ -4,11 +4,11 @@
 // A `record` is a list of events in the order of `History.in_order`.
 import time { Date }
 import ./clock { EligibilityClock }
-import ./history { Event, Relief }
+import ./history { Event, Game, Relief }
 import ./progress { Outcome, TermStart }
 import ./rules { Checkpoint, Rules }
 import ./seasons { Status }
-import ./standing { Bar }
+import ./standing { Bar, Violation }
 import ./transfers { Wait }
 
 // What's on record by the end of a day.
@@ -221,4 +221,30 @@ pub spec fn are_the_bars(
 ) -> Bool {
   opaque
   every bar: Bar { bars.has(bar) == is_bar(bar, rules, record, sport, day) }
+}
+
+pub spec fn is_cleared(rules: Rules, record: [Event], sport: Str, day: Date) -> Bool {
+  are_the_bars([], rules, record, sport, day)
+}
+
+pub spec fn is_report_of(violation: Violation, game: Game) -> Bool {
+  violation.date == game.date and violation.sport == game.sport
+}
+
+// Each game is reported once if the record up to its day bars it, and otherwise not at all.
+pub spec fn are_the_violations(violations: [Violation], rules: Rules, record: [Event]) -> Bool {
+  opaque
+  (every game: Game {
+    violations.count(violation => is_report_of(violation, game))
+      == if is_cleared(rules, as_of(record, game.date), game.sport, game.date) {
+        0
+      } else {
+        record.count(event => event == :game(game))
+      }
+  })
+    and every violation in violations {
+      Violation { date, sport, bars } = violation
+      record.has(:game(Game { date, sport }))
+        and are_the_bars(bars, rules, as_of(record, date), sport, date)
+    }
 }

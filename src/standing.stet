@@ -2,15 +2,15 @@
 import json { Json }
 import time { Date }
 import ./agreement {
-  agrees, excuses_agree, seasons_after, shows_bar, starts_after, term_after, term_agrees,
-  waits_after, waits_agree,
+  agrees, bars_agree, excuses_agree, is_violation_step, seasons_after, shows_bar, starts_after,
+  term_after, term_agrees, violations_after, waits_after, waits_agree,
 }
 import ./clock { EligibilityClock }
 import ./enrollment { Enrollment }
 import ./history { Event, Game, Relief, Waiver, is_in_order, may_follow }
 import ./problems { Problem, Refusal }
 import ./progress { Progress }
-import ./rulebook { is_game_of, is_the_clock, makes_full_time }
+import ./rulebook { are_the_violations, is_game_of, is_the_clock, makes_full_time }
 import ./rules { Credits, Positive, Rules }
 import ./seasons { SeasonId, Seasons }
 import ./transfers { Transfers, Wait }
@@ -126,6 +126,7 @@ pub spec fn is_reported(violations: [Violation], game: Game) -> Bool {
 pub fn replay(rules: Rules, events: [Event]) -> Standing {
   proved require is_in_order(events)
   claim if succeeds { result.record == events and agrees(result, rules) }
+  claim if succeeds { are_the_violations(result.violations, rules, events) }
   claim if succeeds { starts_with_study(result.clock, rules, events) }
 
   // No game is lost, counted twice or charged to another season.
@@ -147,6 +148,7 @@ pub fn replay(rules: Rules, events: [Event]) -> Standing {
   var standing = Standing.new()
   for at, event in events {
     invariant standing.record == events[..at] and agrees(standing, rules)
+    invariant are_the_violations(standing.violations, rules, events[..at])
     invariant starts_with_study(standing.clock, rules, events[..at])
 
     invariant every done in events[..at] {
@@ -155,7 +157,9 @@ pub fn replay(rules: Rules, events: [Event]) -> Standing {
       }
     }
 
+    spec reported = standing.violations
     standing.apply(rules, event) catch problem { fail Refusal { date: event.date(), problem } }
+    proof violations_after(reported, standing.violations, rules, events[..at], event)
   }
 
   standing
@@ -258,6 +262,10 @@ fn Standing.apply(edit self, rules: Rules, event: Event) {
   claim if event is :transfer(_) { @clock == old @clock and identical(@seasons, old @seasons) }
 
   // A game is reported exactly when the athlete wasn't eligible, and no report is ever withdrawn.
+  claim if succeeds {
+    is_violation_step(old @violations, @violations, rules, old @record, event)
+  }
+
   claim if event is not :game(_) { @violations == old @violations }
   claim if succeeds and event is :game(game) {
     if is_eligible(old self, rules, game.sport, game.date) {
@@ -348,8 +356,14 @@ fn Standing.restore(edit self, rules: Rules, relief: Relief) -> Bool {
 
 // A game that's played while barred counts toward its season like any other.
 fn Standing.play(edit self, rules: Rules, game: Game) {
+  proved require agrees(self, rules)
+  claim if succeeds {
+    is_violation_step(old @violations, @violations, rules, @record, :game(game))
+  }
+
   sport = rules.sports.get(game.sport) else fail Problem.unknown_sport
   bars = @bars(rules, game.sport, game.date)
+  proof bars_agree(self, bars, rules, game.sport, game.date)
   if not bars.is_empty() {
     @violations.push(Violation { date: game.date, sport: game.sport, bars })
   }
