@@ -8,11 +8,11 @@ import ./progress { Progress, TermStart }
 import ./rulebook {
   are_the_bars, are_the_violations, as_of, as_start, brings_wait, credit_units, full_time_terms,
   game_count, has_been_full_time, has_full_load, is_bar, is_brief, is_cleared, is_game_of,
-  is_report_of, is_spent, is_the_clock, is_wait, is_waived, is_waiver_of, latest_move,
-  makes_full_time, opens_full_time_term, outcome_of, school_of, seasons_spent, status_of,
-  transfer_count, when_due,
+  is_report_of, is_spent, is_the_clock, is_the_forecast, is_wait, is_waived, is_waiver_of,
+  latest_move, makes_full_time, opens_full_time_term, outcome_of, school_of, seasons_spent,
+  status_of, transfer_count, when_due,
 }
-import ./rules { AcademicYear, Checkpoint, Rules }
+import ./rules { AcademicYear, Checkpoint, Rules, Sport }
 import ./seasons { Season, SeasonId, Seasons, Status }
 import ./standing { Bar, Standing, Violation, is_reported, season_of }
 import ./transfers { Transfers, Wait }
@@ -398,4 +398,29 @@ pub proof fn reported_if_barred(
   prove record.has(:game(game)) == (record.count(event => event == :game(game)) > 0)
   prove violations.count(violation => is_report_of(violation, game))
     == if bars.is_empty() { 0 } else { record.count(event => event == :game(game)) }
+}
+
+pub proof fn forecast_agrees(
+  standing: Standing,
+  rules: Rules,
+  name: Text,
+  sport: Sport,
+  day: Date,
+) {
+  require agrees(standing, rules), rules.sports.get(name) == sport
+  require every event in standing.record { event.date() <= day }
+
+  spec id = season_of(rules, name, day)
+  claim is_the_forecast(
+    standing.seasons.next_game_spends(id, sport.free_games),
+    rules,
+    standing.record,
+    name,
+    day,
+  )
+
+  game = Event.game(Game { date: day, sport: name })
+  prove season_agrees(standing.seasons, id, rules, standing.record)
+  spent_after(rules, standing.record, game, name, id.year)
+  total_after(rules, standing.record, game, name, id.year)
 }

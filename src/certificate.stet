@@ -1,18 +1,18 @@
 // The library's entry point: `certify` turns rules and a history into an athlete's certificate.
 import json { Json }
 import time { Date }
-import ./agreement { agrees, bars_agree, reported_if_barred }
+import ./agreement { agrees, bars_agree, forecast_agrees }
 import ./clock { EligibilityClock }
-import ./history { Event, Game, History, Waiver, is_in_order }
+import ./history { Event, History, Waiver, is_in_order }
 import ./problems { Refusal }
 import ./progress { Outcome, TermStart }
 import ./rulebook {
   are_the_bars, are_the_violations, as_of, as_start, credit_units, game_count, is_the_clock,
-  makes_full_time, outcome_of, school_of, seasons_spent, status_of, when_due,
+  is_the_forecast, makes_full_time, outcome_of, school_of, seasons_spent, status_of, when_due,
 }
 import ./rules { AcademicYear, Count, Credits, Positive, Rules, Sport }
 import ./seasons { Season, SeasonId, Seasons, Status }
-import ./standing { Bar, Standing, Violation, is_eligible, is_reported, replay, season_of }
+import ./standing { Bar, Standing, Violation, is_eligible, replay, season_of }
 
 pub data Certificate is Json {
   athlete: Text,
@@ -55,6 +55,15 @@ pub data DayReport { date: Date, bars: List<Bar>, next_game_spends_season: Bool 
 
 // The athlete's standing at the end of a day.
 type Snapshot { date: Date, standing: Standing }
+  claim every event in @standing.record { event.date() <= @date }
+
+// Seven days in a row, each with the standing that the events give it.
+type Week { days: List<Snapshot>, events: ProofOnly<List<Event>> }
+  claim @days.size == 7
+  claim every at, day in @days {
+    time.days_between(@days[0].date, day.date) == at
+      and day.standing.record == as_of(@events, day.date)
+  }
 
 // The clock started no later than any day of full-time study so far.
 spec fn has_started(clock: EligibilityClock?, rules: Rules, events: [Event], today: Date) -> Bool {
@@ -77,7 +86,7 @@ spec fn are_the_checkpoints(reports: [CheckpointReport], rules: Rules, record: [
 }
 
 // Each year with a game is listed once, and the totals are those of the history.
-spec fn has_the_seasons(report: SportReport, rules: Rules, record: [Event]) -> Bool {
+pub spec fn has_the_seasons(report: SportReport, rules: Rules, record: [Event]) -> Bool {
   opaque
   (sport, seasons) = (report.sport, report.seasons)
   report.seasons_used == seasons_spent(rules, record, sport)
@@ -95,15 +104,22 @@ spec fn has_the_seasons(report: SportReport, rules: Rules, record: [Event]) -> B
     }
 }
 
+spec fn is_the_day(day: DayReport, rules: Rules, record: [Event], sport: Str) -> Bool {
+  are_the_bars(day.bars, rules, record, sport, day.date)
+    and is_the_forecast(day.next_game_spends_season, rules, record, sport, day.date)
+}
+
 // Each of the seven days is judged by what's on record by its end.
-spec fn has_the_week(report: SportReport, rules: Rules, events: [Event], on: Date) -> Bool {
+pub spec fn has_the_week(report: SportReport, rules: Rules, events: [Event], on: Date) -> Bool {
+  opaque
   report.week.size == 7 and every at, day in report.week {
     time.days_between(on, day.date) == at
-      and are_the_bars(day.bars, rules, as_of(events, day.date), report.sport, day.date)
+      and is_the_day(day, rules, as_of(events, day.date), report.sport)
   }
 }
 
 spec fn has_the_verdict(report: SportReport) -> Bool {
+  opaque
   (report.may_compete == :all_week) == (every day in report.week { day.bars.is_empty() })
     and (report.may_compete == :not_this_week)
       == every day in report.week { not day.bars.is_empty() }
@@ -134,30 +150,13 @@ pub fn certify(rules: Rules, history: History, on: Date) -> Certificate {
 
   claim if succeeds { are_the_violations(result.violations, rules, ordered) }
 
-  // Nobody is reported for a game on a day that the week clears, or let off for one that it bars.
-  claim if succeeds {
-    every report in result.sports {
-      every day in report.week {
-        game = Game { date: day.date, sport: report.sport }
-        is_reported(result.violations, game)
-          == (history.events.has(:game(game)) and not day.bars.is_empty())
-      }
-    }
-  } by {
-    reported_if_barred(result.violations, day.bars, rules, ordered, Game {
-      date: day.date,
-      sport: report.sport,
-    })
-  }
-
   // No transfer or waiver can make the clock start after any day of full-time study.
   claim if succeeds { has_started(result.clock, rules, history.events, on) }
 
   events = history.in_order()
   whole = replay(rules, events)
-  last_day = on.plus_days(6) else fail Refusal { date: on, problem: :past_calendar }
-  week = on.through(last_day).map(date => snapshot(rules, events, date))
-  today = week[0].standing
+  week = week_from(rules, events, on)
+  today = week.days[0].standing
 
   Certificate {
     athlete: history.athlete,
@@ -171,6 +170,24 @@ pub fn certify(rules: Rules, history: History, on: Date) -> Certificate {
     violations: whole.violations,
     idle_waivers: whole.idle_waivers,
     later_events: events.count(event => event.date() > on),
+  }
+}
+
+fn week_from(rules: Rules, events: [Event], on: Date) -> Week {
+  proved require is_in_order(events)
+  claim if succeeds { result.events == events and result.days[0].date == on }
+  claim if succeeds {
+    every day in result.days { agrees(day.standing, rules) }
+  }
+
+  claim if succeeds {
+    has_started(result.days[0].standing.clock, rules, events, on)
+  }
+
+  last_day = on.plus_days(6) else fail Refusal { date: on, problem: :past_calendar }
+  Week {
+    days: on.through(last_day).map(date => snapshot(rules, events, date)),
+    events: proof_only(events),
   }
 }
 
@@ -198,11 +215,13 @@ fn report_checkpoints(rules: Rules, today: Standing) -> List<CheckpointReport> {
   })
 }
 
-fn report_sport(rules: Rules, name: Str, sport: Sport, week: [Snapshot]) -> SportReport {
-  require not week.is_empty()
-  proved require every day in week { agrees(day.standing, rules) }
+fn report_sport(rules: Rules, name: Str, sport: Sport, week: Week) -> SportReport {
+  proved require every day in week.days { agrees(day.standing, rules) }
+  proved require rules.sports.get(name) == sport
   claim result.sport == name
-  claim has_the_seasons(result, rules, week[0].standing.record)
+  claim has_the_seasons(result, rules, week.days[0].standing.record)
+  claim has_the_week(result, rules, week.events, week.days[0].date)
+  claim has_the_verdict(result)
 
   // No academic year is listed twice, and only the years that are listed are charged.
   claim every late in 0..result.seasons.size {
@@ -212,21 +231,13 @@ fn report_sport(rules: Rules, name: Str, sport: Sport, week: [Snapshot]) -> Spor
   claim result.seasons_used == result.seasons.count(season => season.status == :used)
   claim result.seasons_left == max(rules.seasons_per_sport - result.seasons_used, 0)
 
-  claim result.week.size == week.size
-  claim every at, day in week {
-    result.week[at].date == day.date
-      and result.week[at].bars.is_empty() == is_eligible(day.standing, rules, name, day.date)
+  claim every at, day in week.days {
+    result.week[at].bars.is_empty() == is_eligible(day.standing, rules, name, day.date)
   }
 
-  claim every at, day in week {
-    are_the_bars(result.week[at].bars, rules, day.standing.record, name, day.date)
-  }
-
-  claim has_the_verdict(result)
-
-  seasons = week[0].standing.seasons
+  seasons = week.days[0].standing.seasons
   seasons_used = seasons.used(name)
-  days = week.map(day => report_day(rules, name, sport, day))
+  days = week.days.map(day => report_day(rules, name, sport, day))
   SportReport {
     sport: name,
     seasons_used,
@@ -263,8 +274,10 @@ fn report_seasons(seasons: Seasons, name: Str) -> List<SeasonReport> {
 
 fn report_day(rules: Rules, name: Str, sport: Sport, day: Snapshot) -> DayReport {
   proved require agrees(day.standing, rules)
-  claim are_the_bars(result.bars, rules, day.standing.record, name, day.date) by {
+  proved require rules.sports.get(name) == sport
+  claim is_the_day(result, rules, day.standing.record, name) by {
     bars_agree(day.standing, result.bars, rules, name, day.date)
+    forecast_agrees(day.standing, rules, name, sport, day.date)
   }
 
   season = season_of(rules, name, day.date)

@@ -192,6 +192,19 @@ pub spec fn seasons_spent(rules: Rules, record: [Event], sport: Str) -> Int {
   range_list(-1, 10_000).count(year => is_spent(rules, record, sport, year))
 }
 
+// The forecast is what one more game on the day would add to the sport's total.
+pub spec fn is_the_forecast(
+  spends: Bool,
+  rules: Rules,
+  record: [Event],
+  sport: Text,
+  day: Date,
+) -> Bool {
+  opaque
+  seasons_spent(rules, record + [:game(Game { date: day, sport })], sport)
+    == seasons_spent(rules, record, sport) + Int(spends)
+}
+
 // Whether this is a reason that the athlete may not compete on the day, with the right details.
 pub spec fn is_bar(bar: Bar, rules: Rules, record: [Event], sport: Str, day: Date) -> Bool {
   match bar {
