@@ -3,18 +3,18 @@
 import time { Date }
 import ./clock { EligibilityClock }
 import ./enrollment { Enrollment }
-import ./history { Event, Game, Waiver, may_follow }
+import ./history { Event, Game, Relief, Waiver, may_follow }
 import ./progress { Progress, TermStart }
 import ./rulebook {
-  are_the_bars, are_the_violations, as_of, as_start, brings_wait, credit_units, full_time_terms,
-  game_count, has_been_full_time, has_full_load, is_bar, is_brief, is_cleared, is_game_of,
-  is_report_of, is_spent, is_the_clock, is_the_forecast, is_wait, is_waived, is_waiver_of,
-  latest_move, makes_full_time, opens_full_time_term, outcome_of, school_of, seasons_spent,
-  status_of, transfer_count, when_due,
+  are_the_bars, are_the_violations, as_of, as_start, brings_wait, credit_units, finds_relief,
+  full_time_terms, game_count, has_been_full_time, has_full_load, is_bar, is_brief, is_cleared,
+  is_game_of, is_report_of, is_spent, is_the_clock, is_the_forecast, is_wait, is_waived,
+  is_waiver_of, latest_move, makes_full_time, opens_full_time_term, outcome_of, school_of,
+  seasons_spent, status_of, transfer_count, when_due,
 }
 import ./rules { AcademicYear, Checkpoint, Rules, Sport }
 import ./seasons { Season, SeasonId, Seasons, Status }
-import ./standing { Bar, Standing, Violation, is_reported, season_of }
+import ./standing { Bar, Standing, Violation, applies, is_reported, season_of }
 import ./transfers { Transfers, Wait }
 
 pub spec fn agrees(standing: Standing, rules: Rules) -> Bool {
@@ -56,7 +56,12 @@ pub spec fn excuses_agree(progress: Progress, rules: Rules, record: [Event]) -> 
 pub spec fn waits_agree(transfers: Transfers, rules: Rules, record: [Event]) -> Bool {
   opaque
   transfers.dates.size == transfer_count(record)
-    and every wait: Wait { transfers.waits.has(wait) == is_wait(wait, rules, record) }
+    and (every wait: Wait { transfers.waits.has(wait) == is_wait(wait, rules, record) })
+    and every date: Date {
+      if brings_wait(rules, record, date) {
+        any wait in transfers.waits { wait.transfer == date }
+      }
+    }
 }
 
 pub spec fn seasons_agree(seasons: Seasons, rules: Rules, record: [Event]) -> Bool {
@@ -423,4 +428,15 @@ pub proof fn forecast_agrees(
   prove season_agrees(standing.seasons, id, rules, standing.record)
   spent_after(rules, standing.record, game, name, id.year)
   total_after(rules, standing.record, game, name, id.year)
+}
+
+pub proof fn relief_agrees(standing: Standing, rules: Rules, relief: Relief) {
+  require agrees(standing, rules)
+  claim applies(relief, rules, standing) == finds_relief(rules, standing.record, relief) by {
+    cases relief
+  }
+
+  if relief is :season(id) {
+    prove season_agrees(standing.seasons, id, rules, standing.record)
+  }
 }

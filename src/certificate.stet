@@ -7,8 +7,9 @@ import ./history { Event, History, Waiver, is_in_order }
 import ./problems { Refusal }
 import ./progress { Outcome, TermStart }
 import ./rulebook {
-  are_the_bars, are_the_violations, as_of, as_start, credit_units, game_count, is_the_clock,
-  is_the_forecast, makes_full_time, outcome_of, school_of, seasons_spent, status_of, when_due,
+  are_the_bars, are_the_violations, as_of, as_start, credit_units, game_count, idle_waivers_of,
+  is_the_clock, is_the_forecast, makes_full_time, outcome_of, school_of, seasons_spent, status_of,
+  when_due,
 }
 import ./rules { AcademicYear, Count, Credits, Positive, Rules, Sport }
 import ./seasons { Season, SeasonId, Seasons, Status }
@@ -130,6 +131,8 @@ pub fn certify(rules: Rules, history: History, on: Date) -> Certificate {
   spec ordered = history.in_order()
   spec record = as_of(ordered, on)
 
+  claim if succeeds { result.athlete == history.athlete and result.on == on }
+  claim if succeeds { result.academic_year == rules.academic_year(on) }
   claim if succeeds { result.school == school_of(record) }
   claim if succeeds { is_the_clock(result.clock, rules, record) }
   claim if succeeds { result.credits.units == credit_units(record) }
@@ -149,6 +152,10 @@ pub fn certify(rules: Rules, history: History, on: Date) -> Certificate {
   }
 
   claim if succeeds { are_the_violations(result.violations, rules, ordered) }
+  claim if succeeds { result.idle_waivers == idle_waivers_of(rules, ordered) }
+  claim if succeeds {
+    result.later_events == history.events.count(event => event.date() > on)
+  }
 
   // No transfer or waiver can make the clock start after any day of full-time study.
   claim if succeeds { has_started(result.clock, rules, history.events, on) }

@@ -4,7 +4,7 @@
 // A `record` is a list of events in the order of `History.in_order`.
 import time { Date }
 import ./clock { EligibilityClock }
-import ./history { Event, Game, Relief }
+import ./history { Event, Game, Relief, Waiver }
 import ./progress { Outcome, TermStart }
 import ./rules { Checkpoint, Rules }
 import ./seasons { Status }
@@ -259,5 +259,27 @@ pub spec fn are_the_violations(violations: [Violation], rules: Rules, record: [E
       Violation { date, sport, bars } = violation
       record.has(:game(Game { date, sport }))
         and are_the_bars(bars, rules, as_of(record, date), sport, date)
+    }
+}
+
+// Whether a waiver that comes after `past` finds anything to restore.
+pub spec fn finds_relief(rules: Rules, past: [Event], relief: Relief) -> Bool {
+  match relief {
+    :season(id) => is_spent(rules, past, id.sport, id.year)
+    :clock_days(_) => any event in past { makes_full_time(rules, event) }
+    :checkpoint(term) => not is_waived(past, relief)
+      and any checkpoint in rules.checkpoints { checkpoint.before_term == term }
+    :transfer(date) => brings_wait(rules, past, date)
+  }
+}
+
+pub spec fn idle_waivers_of(rules: Rules, record: [Event]) -> [Waiver] {
+  event = record.last() else return []
+  past = record[..record.size - 1]
+  idle_waivers_of(rules, past)
+    + if event is :waiver(waiver) and not finds_relief(rules, past, waiver.restores) {
+      [waiver]
+    } else {
+      []
     }
 }

@@ -2,15 +2,15 @@
 import json { Json }
 import time { Date }
 import ./agreement {
-  agrees, bars_agree, excuses_agree, is_violation_step, seasons_after, shows_bar, starts_after,
-  term_after, term_agrees, violations_after, waits_after, waits_agree,
+  agrees, bars_agree, excuses_agree, is_violation_step, relief_agrees, seasons_after, shows_bar,
+  starts_after, term_after, term_agrees, violations_after, waits_after, waits_agree,
 }
 import ./clock { EligibilityClock }
 import ./enrollment { Enrollment }
 import ./history { Event, Game, Relief, Waiver, is_in_order, may_follow }
 import ./problems { Problem, Refusal }
 import ./progress { Progress }
-import ./rulebook { are_the_violations, is_game_of, is_the_clock, makes_full_time }
+import ./rulebook { are_the_violations, idle_waivers_of, is_game_of, is_the_clock, makes_full_time }
 import ./rules { Credits, Positive, Rules }
 import ./seasons { SeasonId, Seasons }
 import ./transfers { Transfers, Wait }
@@ -127,6 +127,7 @@ pub fn replay(rules: Rules, events: [Event]) -> Standing {
   proved require is_in_order(events)
   claim if succeeds { result.record == events and agrees(result, rules) }
   claim if succeeds { are_the_violations(result.violations, rules, events) }
+  claim if succeeds { result.idle_waivers == idle_waivers_of(rules, events) }
   claim if succeeds { starts_with_study(result.clock, rules, events) }
 
   // No game is lost, counted twice or charged to another season.
@@ -149,6 +150,7 @@ pub fn replay(rules: Rules, events: [Event]) -> Standing {
   for at, event in events {
     invariant standing.record == events[..at] and agrees(standing, rules)
     invariant are_the_violations(standing.violations, rules, events[..at])
+    invariant standing.idle_waivers == idle_waivers_of(rules, events[..at])
     invariant starts_with_study(standing.clock, rules, events[..at])
 
     invariant every done in events[..at] {
@@ -157,6 +159,7 @@ pub fn replay(rules: Rules, events: [Event]) -> Standing {
       }
     }
 
+    proof if event is :waiver(waiver) { relief_agrees(standing, rules, waiver.restores) }
     spec reported = standing.violations
     standing.apply(rules, event) catch problem { fail Refusal { date: event.date(), problem } }
     proof violations_after(reported, standing.violations, rules, events[..at], event)
@@ -194,7 +197,7 @@ spec fn changes_only(relief: Relief, before: Standing, after: Standing) -> Bool 
 }
 
 // Whether there's anything for the relief to restore.
-spec fn applies(relief: Relief, rules: Rules, standing: Standing) -> Bool {
+pub spec fn applies(relief: Relief, rules: Rules, standing: Standing) -> Bool {
   match relief {
     :season(id) => standing.seasons.is_used(id)
     :clock_days(_) => standing.clock is not none
