@@ -3,14 +3,15 @@
 import time { Date }
 import ./clock { EligibilityClock }
 import ./enrollment { Enrollment }
-import ./history { Event, Game, Relief, Waiver, may_follow }
+import ./history { Event, Game, Relief, Waiver, is_in_order, may_follow }
 import ./progress { Progress, TermStart }
 import ./rulebook {
   are_the_bars, are_the_violations, as_of, as_start, brings_wait, credit_units, finds_relief,
-  full_time_terms, game_count, has_been_full_time, has_full_load, is_bar, is_brief, is_cleared,
-  is_game_of, is_report_of, is_spent, is_the_clock, is_the_forecast, is_wait, is_waived,
-  is_waiver_of, latest_move, makes_full_time, opens_full_time_term, outcome_of, school_of,
-  seasons_spent, status_of, transfer_count, when_due,
+  follows_on, full_time_terms, game_count, has_been_full_time, has_full_load, has_transfer_on,
+  is_accepted, is_bar, is_brief, is_cleared, is_game_of, is_report_of, is_spent, is_the_clock,
+  is_the_forecast, is_wait, is_waived, is_waiver_of, latest_load, latest_move, makes_full_time,
+  makes_sense, opens_full_time_term, outcome_of, school_of, seasons_spent, status_of,
+  stays_in_range, transfer_count, when_due,
 }
 import ./rules { AcademicYear, Checkpoint, Rules, Sport }
 import ./seasons { Season, SeasonId, Seasons, Status }
@@ -35,6 +36,12 @@ pub spec fn term_agrees(enrollment: Enrollment, rules: Rules, record: [Event]) -
         and term.ends == latest.ends
         and term.is_full_time == has_full_load(rules, record)
         and term.was_ever_full_time == has_been_full_time(rules, record)
+        and term.load_changed
+          == if latest_load(record) is some(:load_change(change)) {
+            some(change.date)
+          } else {
+            none
+          }
     } else {
       enrollment.term is none
     }
@@ -56,6 +63,7 @@ pub spec fn excuses_agree(progress: Progress, rules: Rules, record: [Event]) -> 
 pub spec fn waits_agree(transfers: Transfers, rules: Rules, record: [Event]) -> Bool {
   opaque
   transfers.dates.size == transfer_count(record)
+    and (every date: Date { transfers.dates.has(date) == has_transfer_on(record, date) })
     and (every wait: Wait { transfers.waits.has(wait) == is_wait(wait, rules, record) })
     and every date: Date {
       if brings_wait(rules, record, date) {
@@ -119,13 +127,8 @@ pub proof fn term_after(rules: Rules, record: [Event], event: Event) {
   spec longer = record + [event]
   claim latest_move(longer)
     == if event is :term(_) | :transfer(_) { some(event) } else { latest_move(record) }
-  claim has_full_load(rules, longer)
-    == if event is :term(_) | :load_change(_) {
-      makes_full_time(rules, event)
-    } else {
-      has_full_load(rules, record)
-    }
-
+  claim latest_load(longer)
+    == if event is :term(_) | :load_change(_) { some(event) } else { latest_load(record) }
   claim has_been_full_time(rules, longer)
     == (makes_full_time(rules, event)
       or (event is not :term(_) and has_been_full_time(rules, record)))
@@ -438,5 +441,64 @@ pub proof fn relief_agrees(standing: Standing, rules: Rules, relief: Relief) {
 
   if relief is :season(id) {
     prove season_agrees(standing.seasons, id, rules, standing.record)
+  }
+}
+
+// The rulebook's `is_accepted`, asked of a standing in place of a record.
+pub spec fn accepts(standing: Standing, rules: Rules, event: Event) -> Bool {
+  (enrollment, transfers, credits) =
+    (standing.enrollment, standing.transfers, standing.progress.credits)
+  has_clock_room = not makes_full_time(rules, event)
+    or standing.clock is not none
+    or event.date().year + rules.clock_years <= 9999
+  match event {
+    :credits(earned) => credits.units + earned.earned.units <= Int.max_value()
+    :transfer(transfer) => enrollment.school is some(school)
+      and school != transfer.to
+      and not transfers.dates.has(transfer.date)
+      and transfer.credits_lost <= credits
+      and (transfers.dates.size < rules.free_transfers
+        or rules.transfer_wait_days == 0
+        or transfer.date.plus_days(rules.transfer_wait_days - 1) is not none)
+    :term(term) => has_clock_room
+      and term.date <= term.ends
+      and (if enrollment.school is some(school) { school == term.school })
+      and if enrollment.term is some(previous) { previous.ends < term.date }
+    :load_change(change) => has_clock_room
+      and enrollment.term is some(term)
+      and change.date <= term.ends
+      and term.load_changed != change.date
+    :waiver(waiver) => if waiver.restores is :clock_days(days) and standing.clock is some(clock) {
+      clock.last_day.plus_days(days) is not none
+    }
+    :game(game) => rules.sports.has(game.sport)
+  }
+}
+
+pub proof fn acceptance_agrees(standing: Standing, rules: Rules, event: Event) {
+  require agrees(standing, rules)
+  claim accepts(standing, rules, event) == is_accepted(rules, standing.record, event) by {
+    cases event
+  }
+}
+
+// The record up to a day is the start of the whole, so it makes sense if the whole does.
+pub proof fn start_makes_sense(rules: Rules, record: [Event], day: Date) {
+  require is_in_order(record)
+  claim if makes_sense(rules, record) { makes_sense(rules, as_of(record, day)) }
+
+  as_of_is_start(record, day)
+}
+
+proof fn as_of_is_start(record: [Event], day: Date) {
+  require is_in_order(record)
+  claim as_of(record, day) == record[..as_of(record, day).size]
+
+  if record.last() is some(last) {
+    if last.date() <= day {
+      filter_all(record, event => event.date() <= day)
+    } else {
+      as_of_is_start(record[..record.size - 1], day)
+    }
   }
 }

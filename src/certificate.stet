@@ -1,15 +1,15 @@
 // The library's entry point: `certify` turns rules and a history into an athlete's certificate.
 import json { Json }
 import time { Date }
-import ./agreement { agrees, bars_agree, forecast_agrees }
+import ./agreement { agrees, bars_agree, forecast_agrees, start_makes_sense }
 import ./clock { EligibilityClock }
 import ./history { Event, History, Waiver, is_in_order }
 import ./problems { Refusal }
 import ./progress { Outcome, TermStart }
 import ./rulebook {
   are_the_bars, are_the_violations, as_of, as_start, credit_units, game_count, idle_waivers_of,
-  is_the_clock, is_the_forecast, makes_full_time, outcome_of, school_of, seasons_spent, status_of,
-  when_due,
+  is_the_clock, is_the_forecast, makes_full_time, makes_sense, outcome_of, school_of, seasons_spent,
+  status_of, when_due,
 }
 import ./rules { AcademicYear, Count, Credits, Positive, Rules, Sport }
 import ./seasons { Season, SeasonId, Seasons, Status }
@@ -131,6 +131,7 @@ pub fn certify(rules: Rules, history: History, on: Date) -> Certificate {
   spec ordered = history.in_order()
   spec record = as_of(ordered, on)
 
+  claim succeeds == (makes_sense(rules, ordered) and on.plus_days(6) is not none)
   claim if succeeds { result.athlete == history.athlete and result.on == on }
   claim if succeeds { result.academic_year == rules.academic_year(on) }
   claim if succeeds { result.school == school_of(record) }
@@ -182,6 +183,8 @@ pub fn certify(rules: Rules, history: History, on: Date) -> Certificate {
 
 fn week_from(rules: Rules, events: [Event], on: Date) -> Week {
   proved require is_in_order(events)
+  proved require makes_sense(rules, events)
+  claim succeeds == (on.plus_days(6) is not none)
   claim if succeeds { result.events == events and result.days[0].date == on }
   claim if succeeds {
     every day in result.days { agrees(day.standing, rules) }
@@ -200,6 +203,7 @@ fn week_from(rules: Rules, events: [Event], on: Date) -> Week {
 
 fn snapshot(rules: Rules, events: [Event], date: Date) -> Snapshot {
   proved require is_in_order(events)
+  claim if makes_sense(rules, events) { succeeds }
   claim if succeeds { result.date == date }
   claim if succeeds {
     result.standing.record == as_of(events, date) and agrees(result.standing, rules)
@@ -207,6 +211,7 @@ fn snapshot(rules: Rules, events: [Event], date: Date) -> Snapshot {
 
   claim if succeeds { has_started(result.standing.clock, rules, events, date) }
 
+  proof start_makes_sense(rules, events, date)
   Snapshot { date, standing: replay(rules, events.filter(event => event.date() <= date)) }
 }
 

@@ -114,11 +114,14 @@ pub spec fn school_of(record: [Event]) -> Text? {
   }
 }
 
-// Whether the load that was set last is a full one.
-pub spec fn has_full_load(rules: Rules, record: [Event]) -> Bool {
+// The event that set the load last.
+pub spec fn latest_load(record: [Event]) -> Event? {
   opaque
-  record.find_last_where(event => event is :term(_) | :load_change(_)) is some(at)
-    and makes_full_time(rules, record[at])
+  record[try record.find_last_where(event => event is :term(_) | :load_change(_))]
+}
+
+pub spec fn has_full_load(rules: Rules, record: [Event]) -> Bool {
+  latest_load(record) is some(event) and makes_full_time(rules, event)
 }
 
 pub spec fn is_enrolled(rules: Rules, record: [Event], day: Date) -> Bool {
@@ -282,4 +285,53 @@ pub spec fn idle_waivers_of(rules: Rules, record: [Event]) -> [Waiver] {
     } else {
       []
     }
+}
+
+pub spec fn has_transfer_on(record: [Event], date: Date) -> Bool {
+  any event in record { event is :transfer(transfer) and transfer.date == date }
+}
+
+// Whether an event makes sense after `past`.
+pub spec fn follows_on(rules: Rules, past: [Event], event: Event) -> Bool {
+  match event {
+    :transfer(transfer) => school_of(past) is some(school)
+      and school != transfer.to
+      and not has_transfer_on(past, transfer.date)
+      and transfer.credits_lost.units <= credit_units(past)
+    :term(term) => term.date <= term.ends
+      and (if school_of(past) is some(school) { school == term.school })
+      and if latest_move(past) is some(:term(previous)) { previous.ends < term.date }
+    :load_change(change) => latest_move(past) is some(:term(term))
+      and change.date <= term.ends
+      and if latest_load(past) is some(:load_change(previous)) { previous.date != change.date }
+    :game(game) => rules.sports.has(game.sport)
+    :credits(_) | :waiver(_) => true
+  }
+}
+
+// Whether the credits can still be counted after an event, and the clock and any wait end by 9999.
+pub spec fn stays_in_range(rules: Rules, past: [Event], event: Event) -> Bool {
+  match event {
+    :credits(credits) => credit_units(past) + credits.earned.units <= Int.max_value()
+    :transfer(transfer) => transfer_count(past) < rules.free_transfers
+      or rules.transfer_wait_days == 0
+      or transfer.date.plus_days(rules.transfer_wait_days - 1) is not none
+    :term(_) | :load_change(_) => not makes_full_time(rules, event)
+      or (any earlier in past { makes_full_time(rules, earlier) })
+      or event.date().year + rules.clock_years <= 9999
+    :waiver(Waiver { restores: :clock_days(days), .. }) => every clock: EligibilityClock {
+      if is_the_clock(clock, rules, past) { clock.last_day.plus_days(days) is not none }
+    }
+    :waiver(_) | :game(_) => true
+  }
+}
+
+pub spec fn is_accepted(rules: Rules, past: [Event], event: Event) -> Bool {
+  opaque
+  follows_on(rules, past, event) and stays_in_range(rules, past, event)
+}
+
+pub spec fn makes_sense(rules: Rules, record: [Event]) -> Bool {
+  opaque
+  every at, event in record { is_accepted(rules, record[..at], event) }
 }

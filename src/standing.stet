@@ -2,15 +2,19 @@
 import json { Json }
 import time { Date }
 import ./agreement {
-  agrees, bars_agree, excuses_agree, is_violation_step, relief_agrees, seasons_after, shows_bar,
-  starts_after, term_after, term_agrees, violations_after, waits_after, waits_agree,
+  acceptance_agrees, accepts, agrees, bars_agree, excuses_agree, is_violation_step, relief_agrees,
+  seasons_after, shows_bar, starts_after, term_after, term_agrees, violations_after, waits_after,
+  waits_agree,
 }
 import ./clock { EligibilityClock }
 import ./enrollment { Enrollment }
 import ./history { Event, Game, Relief, Waiver, is_in_order, may_follow }
 import ./problems { Problem, Refusal }
 import ./progress { Progress }
-import ./rulebook { are_the_violations, idle_waivers_of, is_game_of, is_the_clock, makes_full_time }
+import ./rulebook {
+  are_the_violations, idle_waivers_of, is_accepted, is_game_of, is_the_clock, makes_full_time,
+  makes_sense,
+}
 import ./rules { Credits, Positive, Rules }
 import ./seasons { SeasonId, Seasons }
 import ./transfers { Transfers, Wait }
@@ -125,6 +129,7 @@ pub spec fn is_reported(violations: [Violation], game: Game) -> Bool {
 // The events have to be in the order of `History.in_order`.
 pub fn replay(rules: Rules, events: [Event]) -> Standing {
   proved require is_in_order(events)
+  claim succeeds == makes_sense(rules, events)
   claim if succeeds { result.record == events and agrees(result, rules) }
   claim if succeeds { are_the_violations(result.violations, rules, events) }
   claim if succeeds { result.idle_waivers == idle_waivers_of(rules, events) }
@@ -151,6 +156,7 @@ pub fn replay(rules: Rules, events: [Event]) -> Standing {
     invariant standing.record == events[..at] and agrees(standing, rules)
     invariant are_the_violations(standing.violations, rules, events[..at])
     invariant standing.idle_waivers == idle_waivers_of(rules, events[..at])
+    invariant every done in 0..at { is_accepted(rules, events[..done], events[done]) }
     invariant starts_with_study(standing.clock, rules, events[..at])
 
     invariant every done in events[..at] {
@@ -160,6 +166,7 @@ pub fn replay(rules: Rules, events: [Event]) -> Standing {
     }
 
     proof if event is :waiver(waiver) { relief_agrees(standing, rules, waiver.restores) }
+    proof acceptance_agrees(standing, rules, event)
     spec reported = standing.violations
     standing.apply(rules, event) catch problem { fail Refusal { date: event.date(), problem } }
     proof violations_after(reported, standing.violations, rules, events[..at], event)
@@ -236,6 +243,7 @@ fn Standing.apply(edit self, rules: Rules, event: Event) {
   claim if succeeds { @record == old @record + [event] and agrees(self, rules) }
 
   proved require @is_consistent()
+  claim succeeds == accepts(old self, rules, event)
   claim if succeeds { @is_consistent() }
   claim if succeeds and old @clock is none {
     if makes_full_time(rules, event) {
