@@ -367,6 +367,28 @@ test "certificates agree with the model in every part" (seed: u32) {
   expect certify(rules, history, on) == model_certificate(rules, history, on)
 }
 
+test "playing on a day of the week does what the certificate said it would" (seed: u32) {
+  var rng = random.new(seed)
+  Case { rules, history, on } = random_case(edit rng)
+  at = rng.below(2)
+  told = certify(rules, history, on).sports[at]
+  day = told.week[rng.below(7)]
+  var played = copy history
+  played.events.insert(
+    rng.below(history.events.size + 1),
+    :game(Game { date: day.date, sport: told.sport }),
+  )
+
+  (before, after) = (certify(rules, history, day.date), certify(rules, played, day.date))
+  expect after.sports[at].seasons_used
+    == before.sports[at].seasons_used + Int(day.next_game_spends_season)
+  expect after.sports[1 - at] == before.sports[1 - at]
+  report = Violation { date: day.date, sport: told.sport, bars: day.bars }
+  expect after.violations.count(violation => violation == report)
+    == before.violations.count(violation => violation == report) + Int(not day.bars.is_empty())
+  expect after.violations.all(violation => not violation.bars.is_empty())
+}
+
 test "the random histories reach every outcome, status and kind of idle waiver" {
   var rng = random.new(1), reached = Set<Text>()
   for _ in 0..100 {

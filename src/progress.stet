@@ -46,6 +46,9 @@ pub fn Progress.waive(edit self, before_term: Int, checkpoints: [Checkpoint]) ->
   }
 
   claim if result { @waived_terms.has(before_term) }
+  claim result
+    == (not (old @waived_terms).has(before_term)
+      and any checkpoint in checkpoints { checkpoint.before_term == before_term })
 
   checkpoints.any(checkpoint => checkpoint.before_term == before_term)
     and @waived_terms.add(before_term)
