@@ -290,8 +290,6 @@ proof fn game_keeps_bars(rules: Rules, record: [Event], game: Game, sport: Str) 
     is_the_clock(clock, rules, longer) == is_the_clock(clock, rules, record)
   }
 
-  prove credit_units(longer) == credit_units(record)
-  prove full_time_terms(rules, longer) == full_time_terms(rules, record)
   prove every checkpoint in rules.checkpoints {
     outcome_of(rules, longer, checkpoint) == outcome_of(rules, record, checkpoint)
   }
@@ -309,7 +307,6 @@ proof fn past_bars_stay(rules: Rules, record: [Event], event: Event, game: Game)
   }
 
   if event is :game(later) and later.date == game.date {
-    prove after == before + [event]
     game_keeps_bars(rules, before, later, game.sport)
   } else {
     prove after == before
@@ -401,11 +398,6 @@ pub proof fn reported_if_barred(
   }
 
   prove is_cleared(rules, as_of(record, game.date), game.sport, game.date) == bars.is_empty()
-  prove is_reported(violations, game)
-    == (violations.count(violation => is_report_of(violation, game)) > 0)
-  prove record.has(:game(game)) == (record.count(event => event == :game(game)) > 0)
-  prove violations.count(violation => is_report_of(violation, game))
-    == if bars.is_empty() { 0 } else { record.count(event => event == :game(game)) }
 }
 
 pub proof fn forecast_agrees(
@@ -435,13 +427,7 @@ pub proof fn forecast_agrees(
 
 pub proof fn relief_agrees(standing: Standing, rules: Rules, relief: Relief) {
   require agrees(standing, rules)
-  claim applies(relief, rules, standing) == finds_relief(rules, standing.record, relief) by {
-    cases relief
-  }
-
-  if relief is :season(id) {
-    prove season_agrees(standing.seasons, id, rules, standing.record)
-  }
+  claim applies(relief, rules, standing) == finds_relief(rules, standing.record, relief)
 }
 
 // The rulebook's `is_accepted`, asked of a standing in place of a record.
@@ -477,9 +463,7 @@ pub spec fn accepts(standing: Standing, rules: Rules, event: Event) -> Bool {
 
 pub proof fn acceptance_agrees(standing: Standing, rules: Rules, event: Event) {
   require agrees(standing, rules)
-  claim accepts(standing, rules, event) == is_accepted(rules, standing.record, event) by {
-    cases event
-  }
+  claim accepts(standing, rules, event) == is_accepted(rules, standing.record, event)
 }
 
 // The record up to a day is the start of the whole, so it makes sense if the whole does.

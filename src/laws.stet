@@ -140,8 +140,6 @@ proof fn one_more_game(rules: Rules, earlier: [Event], later: [Event], game: Gam
   spec (expected, actual) = (as_of(earlier, game.date) + [:game(game)], as_of(later, game.date))
   claim seasons_spent(rules, actual, game.sport) == seasons_spent(rules, expected, game.sport)
 
-  permutation_filter(later, earlier + [:game(game)], event => event.date() <= game.date)
-  prove as_of(earlier + [:game(game)], game.date) == expected
   order_is_ignored(rules, actual, expected, game.sport)
 }
 
@@ -151,7 +149,5 @@ proof fn order_is_ignored(rules: Rules, a: [Event], b: [Event], sport: Str) {
 
   prove every year in range_list(-1, 10_000) {
     is_spent(rules, a, sport, year) == is_spent(rules, b, sport, year)
-  } by {
-    prove game_count(rules, a, sport, year) == game_count(rules, b, sport, year)
   }
 }
