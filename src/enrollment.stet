@@ -5,8 +5,8 @@ import ./rules { Count }
 
 pub type Enrollment {
   pub readonly school: Text? = none,
-  pub readonly term: Term? = none,          // the latest one to begin at this school
-  pub readonly full_time_terms: Count = 0,  // at every school
+  pub readonly term: Term? = none,         // the latest one to begin at this school
+  pub readonly full_time_terms: Size = 0,  // at every school
 }
 
 pub data Term {

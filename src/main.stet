@@ -1,4 +1,8 @@
 // The command that drives the library. It's the only module that reads or prints.
+
+// The claims say nothing about a call that panics, so each index and sum is proved safe too.
+must only panic explicitly
+
 import cli
 import io
 import json

@@ -10,7 +10,7 @@ pub type Status =
   | used
   | restored  // used, and then given back by a waiver
 
-pub data Season { games: Count, status: Status }
+pub data Season { games: Size, status: Status }
 
 pub type Seasons { pub readonly played: Map<SeasonId, Season> }
 
