@@ -132,6 +132,8 @@ pub fn certify(rules: Rules, history: History, on: Date) -> Certificate {
   spec record = as_of(ordered, on)
 
   claim succeeds == (makes_sense(rules, ordered) and on.plus_days(6) is not none)
+
+  // Every part of the certificate is what src/rulebook.stet makes of the history.
   claim if succeeds { result.athlete == history.athlete and result.on == on }
   claim if succeeds { result.academic_year == rules.academic_year(on) }
   claim if succeeds { result.school == school_of(record) }

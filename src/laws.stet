@@ -4,7 +4,7 @@ import time { Date }
 import ./agreement { reported_if_barred }
 import ./certificate { SportReport, certify, has_the_seasons, has_the_week }
 import ./history { Event, Game, History }
-import ./rulebook { are_the_violations, as_of, game_count, is_spent, seasons_spent }
+import ./rulebook { are_the_violations, as_of, is_spent, seasons_spent }
 import ./rules { Rules }
 import ./standing { Violation, is_reported }
 

@@ -31,6 +31,7 @@ pub spec fn days_granted(event: Event) -> Int {
 // The clock starts on the first day of full-time study. Its last day is the one before the
 // anniversary, plus the days that waivers have granted since it started. No transfer comes into it.
 pub spec fn is_the_clock(clock: EligibilityClock?, rules: Rules, record: [Event]) -> Bool {
+  opaque
   first = record.find_where(event => makes_full_time(rules, event)) else return clock is none
   clock is some(running)
     and running.started == record[first].date()

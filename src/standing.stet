@@ -2,9 +2,9 @@
 import json { Json }
 import time { Date }
 import ./agreement {
-  acceptance_agrees, accepts, agrees, bars_agree, excuses_agree, is_violation_step, relief_agrees,
-  seasons_after, shows_bar, starts_after, term_after, term_agrees, violations_after, waits_after,
-  waits_agree,
+  acceptance_agrees, accepts, agrees, bars_agree, clock_after, excuses_agree, is_violation_step,
+  relief_agrees, seasons_after, shows_bar, starts_after, term_after, term_agrees, violations_after,
+  waits_after, waits_agree,
 }
 import ./clock { EligibilityClock }
 import ./enrollment { Enrollment }
@@ -12,8 +12,7 @@ import ./history { Event, Game, Relief, Waiver, is_in_order, may_follow }
 import ./problems { Problem, Refusal }
 import ./progress { Progress }
 import ./rulebook {
-  are_the_violations, idle_waivers_of, is_accepted, is_game_of, is_the_clock, makes_full_time,
-  makes_sense,
+  are_the_violations, idle_waivers_of, is_accepted, is_game_of, makes_full_time, makes_sense,
 }
 import ./rules { Credits, Positive, Rules }
 import ./seasons { SeasonId, Seasons }
@@ -238,13 +237,12 @@ spec fn Standing.is_consistent(self) -> Bool {
 }
 
 fn Standing.apply(edit self, rules: Rules, event: Event) {
-  proved require agrees(self, rules)
+  proved require @is_consistent() and agrees(self, rules)
   proved require every earlier in @record { may_follow(earlier, event) }
-  claim if succeeds { @record == old @record + [event] and agrees(self, rules) }
-
-  proved require @is_consistent()
   claim succeeds == accepts(old self, rules, event)
   claim if succeeds { @is_consistent() }
+  claim if succeeds { @record == old @record + [event] and agrees(self, rules) }
+
   claim if succeeds and old @clock is none {
     if makes_full_time(rules, event) {
       @clock is some(clock) and clock.started == event.date()
@@ -325,9 +323,10 @@ fn Standing.apply(edit self, rules: Rules, event: Event) {
     :game(game) => @play(rules, game)
   }
 
+  // The rest is proof, that each part of the standing still agrees with the rulebook.
   spec past = @record
   @record = proof_only(@record + [event])
-  prove is_the_clock(@clock, rules, @record)
+  proof clock_after(old @clock, @clock, rules, past, event)
   prove term_agrees(@enrollment, rules, @record) by {
     term_after(rules, past, event)
     cases event

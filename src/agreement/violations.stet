@@ -1,0 +1,112 @@
+// The replay judges a game by the events before it, and the rulebook by all those up to the end of
+// its day. These lemmas show that both report the same games.
+part of agreement
+
+// A game changes nobody's bars on its own day, so the order of a day's games doesn't matter.
+proof fn game_keeps_bars(rules: Rules, record: [Event], game: Game, sport: Str) {
+  require every earlier in record { may_follow(earlier, :game(game)) }
+
+  spec event = Event.game(game)
+  spec longer = record + [event]
+  claim every bar: Bar {
+    is_bar(bar, rules, longer, sport, game.date) == is_bar(bar, rules, record, sport, game.date)
+  }
+
+  term_after(rules, record, event)
+  waits_after(rules, record, event)
+  total_after(rules, record, event, sport, rules.academic_year(game.date))
+  prove every clock: EligibilityClock {
+    is_the_clock(clock, rules, longer) == is_the_clock(clock, rules, record)
+  }
+
+  prove every checkpoint in rules.checkpoints {
+    outcome_of(rules, longer, checkpoint) == outcome_of(rules, record, checkpoint)
+  }
+}
+
+// No event changes the bars of a game that came before it, and nor does the game itself.
+proof fn past_bars_stay(rules: Rules, record: [Event], event: Event, game: Game) {
+  require every earlier in record { may_follow(earlier, event) }
+  require record.has(:game(game)) or event == :game(game)
+
+  spec (before, after) = (as_of(record, game.date), as_of(record + [event], game.date))
+  claim every bar: Bar {
+    is_bar(bar, rules, after, game.sport, game.date)
+      == is_bar(bar, rules, before, game.sport, game.date)
+  }
+
+  if event is :game(later) and later.date == game.date {
+    game_keeps_bars(rules, before, later, game.sport)
+  } else {
+    prove after == before
+  }
+}
+
+pub proof fn violations_after(
+  before: [Violation],
+  after: [Violation],
+  rules: Rules,
+  record: [Event],
+  event: Event,
+) {
+  require every earlier in record { may_follow(earlier, event) }
+  require are_the_violations(before, rules, record),
+    is_violation_step(before, after, rules, record, event)
+
+  spec longer = record + [event]
+  claim are_the_violations(after, rules, longer)
+
+  prove as_of(record, event.date()) == record by {
+    filter_all(record, earlier => earlier.date() <= event.date())
+  }
+
+  prove every game: Game {
+    after.count(violation => is_report_of(violation, game))
+      == if is_cleared(rules, as_of(longer, game.date), game.sport, game.date) {
+        0
+      } else {
+        longer.count(each_event => each_event == :game(game))
+      }
+  } by {
+    if longer.has(:game(game)) {
+      past_bars_stay(rules, record, event, game)
+      prove is_cleared(rules, as_of(longer, game.date), game.sport, game.date)
+        == is_cleared(rules, as_of(record, game.date), game.sport, game.date)
+    } else {
+      prove record.count(each_event => each_event == :game(game)) == 0
+    }
+  }
+
+  prove every violation in after {
+    Violation { date, sport, bars } = violation
+    longer.has(:game(Game { date, sport }))
+      and are_the_bars(bars, rules, as_of(longer, date), sport, date)
+  } by {
+    prove are_the_bars(
+      violation.bars,
+      rules,
+      as_of(record, violation.date),
+      violation.sport,
+      violation.date,
+    )
+    past_bars_stay(rules, record, event, Game { date: violation.date, sport: violation.sport })
+  }
+}
+
+pub proof fn reported_if_barred(
+  violations: [Violation],
+  bars: [Bar],
+  rules: Rules,
+  record: [Event],
+  game: Game,
+) {
+  require are_the_violations(violations, rules, record)
+  require are_the_bars(bars, rules, as_of(record, game.date), game.sport, game.date)
+  claim is_reported(violations, game) == (record.has(:game(game)) and not bars.is_empty())
+
+  prove if bars.first() is some(bar) {
+    is_bar(bar, rules, as_of(record, game.date), game.sport, game.date)
+  }
+
+  prove is_cleared(rules, as_of(record, game.date), game.sport, game.date) == bars.is_empty()
+}
