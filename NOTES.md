@@ -33,6 +33,8 @@ doesn't clear an athlete.
 - Seasons, credits and the clock are reported as of the day that's asked about. Games played while
   ineligible, and waivers that restored nothing, are reported from the whole history.
 - Within a day, the order is credits, transfer, term, load change, waivers and then games.
+  Events of one kind keep the order that they're listed in.
+- A waiver that's granted ahead of the transfer that it names takes effect on the transfer's day.
 - Every event counts, even if it's the same as another. Two games on a day are two games.
 - A game that's played while barred counts toward its season like any other, so seasons used can
   pass the limit. Seasons left stop at 0.
@@ -52,6 +54,6 @@ doesn't clear an athlete.
   has to have started.
 - A waiver that finds nothing to restore changes nothing, and is listed in the certificate.
 - The names of sports and schools have to match exactly.
-- A history that makes no sense is refused whole, with the date and the reason. That covers a game
-  in a sport that the rules don't list, terms that overlap at one school, and a change of school
-  with no transfer.
+- A history that makes no sense is refused whole, with the date and the reason of its first problem.
+  src/problems.stet lists them, such as a game in a sport that the rules don't list, terms that
+  overlap at one school, and a change of school with no transfer.
