@@ -213,9 +213,9 @@ pub spec fn applies(relief: Relief, rules: Rules, standing: Standing) -> Bool {
   }
 }
 
-// What the relief names has been restored, in full and no further.
-spec fn is_granted(relief: Relief, before: Standing, after: Standing) -> Bool {
-  match relief {
+// What the waiver names has been restored, in full and no further.
+spec fn is_granted(waiver: Waiver, before: Standing, after: Standing) -> Bool {
+  match waiver.restores {
     :season(id) => after.seasons.played.get(id)?.status == :restored
       and after.seasons.used(id.sport) == before.seasons.used(id.sport) - 1
     :clock_days(days) => before.clock is some(was)
@@ -223,7 +223,10 @@ spec fn is_granted(relief: Relief, before: Standing, after: Standing) -> Bool {
       and now.started == was.started
       and time.days_between(was.last_day, now.last_day) == days
     :checkpoint(term) => after.progress.waived_terms.has(term)
-    :transfer(date) => every wait in after.transfers.waits { wait.transfer != date }
+    :transfer(date) => (any wait in before.transfers.waits {
+      wait.transfer == date and waiver.date <= wait.last_day
+    })
+      and every wait in after.transfers.waits { wait.transfer != date }
   }
 }
 
@@ -297,7 +300,7 @@ fn Standing.apply(edit self, rules: Rules, event: Event) {
   claim if event is not :waiver(_) { @idle_waivers == old @idle_waivers }
   claim if succeeds and event is :waiver(waiver) {
     if applies(waiver.restores, rules, old self) {
-      is_granted(waiver.restores, old self, self) and @idle_waivers == old @idle_waivers
+      is_granted(waiver, old self, self) and @idle_waivers == old @idle_waivers
     } else {
       self == Standing { ..old self, idle_waivers: @idle_waivers, record: @record }
         and @idle_waivers == old @idle_waivers + [waiver]

@@ -1,7 +1,10 @@
 // What the records office learns about the waivers that it puts on record.
+import random
 import ./certificate { Certificate, certify }
-import ./history { Event, History, Relief }
+import ./history { Event, History, Relief, Waiver }
+import ./model { Case, random_case }
 import ./samples { day, enrolled_from, sample_rules, transfer, waiver }
+import ./seasons { SeasonId }
 
 fn certificate_of(events: [Event]) -> Certificate {
   certify(sample_rules(), History { athlete: "Dana", events }, day("2026-09-28"))
@@ -17,4 +20,35 @@ test "a waiver that comes after the transfer's wait has ended is listed" {
   relief: Relief = :transfer(day("2025-06-02"))
   expect idle_dates(moved + [waiver("2026-06-01", relief)]).is_empty()
   expect idle_dates(moved + [waiver("2026-06-02", relief)]) == ["2026-06-02"]
+}
+
+// What a waiver might name, going by an event in the history.
+fn relief_for(event: Event) -> Relief {
+  match event {
+    :credits(_) | :load_change(_) => :clock_days(1)
+    :transfer(moved) => :transfer(moved.date)
+    :term(term) => :checkpoint(1 + term.date.day % 4)
+    :waiver(granted) => granted.restores
+    :game(game) => :season(SeasonId { sport: game.sport, year: game.date.year })
+  }
+}
+
+test "a waiver either shows in its day's certificate or is listed, and never both" (seed: u32) {
+  var rng = random.new(seed)
+  Case { rules, history, on } = random_case(edit rng)
+
+  // The waiver is the latest event, so nothing else can undo it.
+  past = history.events.filter(event => event.date() < on)
+  before = certify(rules, History { ..history, events: past }, on)
+  for restores in Set.of(past.map(event => relief_for(event))) {
+    granted = Waiver { date: on, restores }
+    after = certify(rules, History { ..history, events: past + [:waiver(granted)] }, on)
+    is_listed = after.idle_waivers == before.idle_waivers + [granted]
+    shows = Certificate { ..after, idle_waivers: before.idle_waivers } != before
+
+    // A checkpoint may be waived before the athlete is short.
+    is_in_advance = restores is :checkpoint(term)
+      and before.checkpoints.any(report => report.before_term == term and report.outcome != :short)
+    if is_in_advance { expect not shows } else { expect shows != is_listed }
+  }
 }
