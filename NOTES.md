@@ -53,6 +53,7 @@ doesn't clear an athlete.
 - A checkpoint or a transfer may be waived in advance. A season has to have been used, and the clock
   has to have started.
 - A waiver that finds nothing to restore changes nothing, and is listed in the certificate.
+  That includes one for a transfer whose wait had already ended.
 - The names of sports and schools have to match exactly.
 - A history that makes no sense is refused whole, with the date and the reason of its first problem.
   src/problems.stet lists them, such as a game in a sport that the rules don't list, terms that

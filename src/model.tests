@@ -228,7 +228,7 @@ fn Model.can_restore(self, relief: Relief) -> Bool {
     :checkpoint(before_term) => not @is_waived(relief)
       and @rules.checkpoints.any(checkpoint => checkpoint.before_term == before_term)
     :transfer(date) => not @is_waived(relief)
-      and @rules.transfer_wait_days > 0
+      and @today < plus(date, @rules.transfer_wait_days)
       and @transfers.any(transfer => transfer.date == date)
       and @transfers.count(transfer => transfer.date < date) >= @rules.free_transfers
   }

@@ -133,11 +133,18 @@ pub spec fn is_enrolled(rules: Rules, record: [Event], day: Date) -> Bool {
 
 pub spec fn transfer_count(record: [Event]) -> Int { record.count(event => event is :transfer(_)) }
 
+// Whether the waiver names the transfer on this date, and was granted before its wait would be
+// over.
+pub spec fn lifts_wait(rules: Rules, waiver: Waiver, date: Date) -> Bool {
+  waiver.restores == :transfer(date)
+    and time.days_between(date, waiver.date) < rules.transfer_wait_days
+}
+
 // Whether there was a transfer on this date that wasn't free, and whose wait hasn't been waived.
 pub spec fn brings_wait(rules: Rules, record: [Event], date: Date) -> Bool {
   opaque
   rules.transfer_wait_days > 0
-    and not is_waived(record, :transfer(date))
+    and not (any event in record { event is :waiver(waiver) and lifts_wait(rules, waiver, date) })
     and any at, event in record {
       event is :transfer(transfer)
         and transfer.date == date
@@ -267,13 +274,13 @@ pub spec fn are_the_violations(violations: [Violation], rules: Rules, record: [E
 }
 
 // Whether a waiver that comes after `past` finds anything to restore.
-pub spec fn finds_relief(rules: Rules, past: [Event], relief: Relief) -> Bool {
-  match relief {
+pub spec fn finds_relief(rules: Rules, past: [Event], waiver: Waiver) -> Bool {
+  match waiver.restores {
     :season(id) => is_spent(rules, past, id.sport, id.year)
     :clock_days(_) => any event in past { makes_full_time(rules, event) }
-    :checkpoint(term) => not is_waived(past, relief)
+    :checkpoint(term) => not is_waived(past, waiver.restores)
       and any checkpoint in rules.checkpoints { checkpoint.before_term == term }
-    :transfer(date) => brings_wait(rules, past, date)
+    :transfer(date) => brings_wait(rules, past, date) and lifts_wait(rules, waiver, date)
   }
 }
 
@@ -281,11 +288,7 @@ pub spec fn idle_waivers_of(rules: Rules, record: [Event]) -> [Waiver] {
   event = record.last() else return []
   past = record[..record.size - 1]
   idle_waivers_of(rules, past)
-    + if event is :waiver(waiver) and not finds_relief(rules, past, waiver.restores) {
-      [waiver]
-    } else {
-      []
-    }
+    + if event is :waiver(waiver) and not finds_relief(rules, past, waiver) { [waiver] } else { [] }
 }
 
 pub spec fn has_transfer_on(record: [Event], date: Date) -> Bool {

@@ -3,8 +3,8 @@ import json { Json }
 import time { Date }
 import ./agreement {
   acceptance_agrees, accepts, agrees, bars_agree, clock_after, excuses_agree, is_violation_step,
-  relief_agrees, seasons_after, shows_bar, starts_after, term_after, term_agrees, violations_after,
-  waits_after, waits_agree,
+  relief_agrees, seasons_after, shows_bar, starts_after, term_after, term_agrees, transfers_after,
+  violations_after,
 }
 import ./clock { EligibilityClock }
 import ./enrollment { Enrollment }
@@ -164,7 +164,7 @@ pub fn replay(rules: Rules, events: [Event]) -> Standing {
       }
     }
 
-    proof if event is :waiver(waiver) { relief_agrees(standing, rules, waiver.restores) }
+    proof if event is :waiver(waiver) { relief_agrees(standing, rules, waiver) }
     proof acceptance_agrees(standing, rules, event)
     spec reported = standing.violations
     standing.apply(rules, event) catch problem { fail Refusal { date: event.date(), problem } }
@@ -187,12 +187,9 @@ spec fn changes_only(relief: Relief, before: Standing, after: Standing) -> Bool 
       or after.progress.waived_terms.has(term) == before.progress.waived_terms.has(term)
   }
 
-  keeps_waits = after.transfers.waits
-    == if relief is :transfer(date) {
-      before.transfers.waits.filter(wait => wait.transfer != date)
-    } else {
-      before.transfers.waits
-    }
+  keeps_waits = after.transfers.waits == before.transfers.waits
+    or (relief is :transfer(date)
+      and after.transfers.waits == before.transfers.waits.filter(wait => wait.transfer != date))
 
   keeps_record = after.enrollment == before.enrollment
     and after.progress.credits == before.progress.credits
@@ -202,14 +199,16 @@ spec fn changes_only(relief: Relief, before: Standing, after: Standing) -> Bool 
   keeps_seasons and keeps_clock and keeps_checkpoints and keeps_waits and keeps_record
 }
 
-// Whether there's anything for the relief to restore.
-pub spec fn applies(relief: Relief, rules: Rules, standing: Standing) -> Bool {
-  match relief {
+// Whether there's anything for the waiver to restore.
+pub spec fn applies(waiver: Waiver, rules: Rules, standing: Standing) -> Bool {
+  match waiver.restores {
     :season(id) => standing.seasons.is_used(id)
     :clock_days(_) => standing.clock is not none
     :checkpoint(term) => not standing.progress.waived_terms.has(term)
       and any checkpoint in rules.checkpoints { checkpoint.before_term == term }
-    :transfer(date) => any wait in standing.transfers.waits { wait.transfer == date }
+    :transfer(date) => any wait in standing.transfers.waits {
+      wait.transfer == date and waiver.date <= wait.last_day
+    }
   }
 }
 
@@ -225,8 +224,7 @@ spec fn is_granted(waiver: Waiver, before: Standing, after: Standing) -> Bool {
     :checkpoint(term) => after.progress.waived_terms.has(term)
     :transfer(date) => (any wait in before.transfers.waits {
       wait.transfer == date and waiver.date <= wait.last_day
-    })
-      and every wait in after.transfers.waits { wait.transfer != date }
+    }) and every wait in after.transfers.waits { wait.transfer != date }
   }
 }
 
@@ -299,7 +297,7 @@ fn Standing.apply(edit self, rules: Rules, event: Event) {
   // A waiver either restores what it names, or else changes nothing and is listed.
   claim if event is not :waiver(_) { @idle_waivers == old @idle_waivers }
   claim if succeeds and event is :waiver(waiver) {
-    if applies(waiver.restores, rules, old self) {
+    if applies(waiver, rules, old self) {
       is_granted(waiver, old self, self) and @idle_waivers == old @idle_waivers
     } else {
       self == Standing { ..old self, idle_waivers: @idle_waivers, record: @record }
@@ -322,7 +320,7 @@ fn Standing.apply(edit self, rules: Rules, event: Event) {
       @enrollment.change_load(change.date, rules.is_full_time(change.load))
       @count_full_time_term(rules, change.date)
     }
-    :waiver(waiver) => if not @restore(rules, waiver.restores) { @idle_waivers.push(waiver) }
+    :waiver(waiver) => if not @restore(rules, waiver) { @idle_waivers.push(waiver) }
     :game(game) => @play(rules, game)
   }
 
@@ -338,10 +336,7 @@ fn Standing.apply(edit self, rules: Rules, event: Event) {
   proof starts_after(old @progress, @progress, rules, past, event)
   proof seasons_after(old @seasons, @seasons, rules, past, event)
   prove excuses_agree(@progress, rules, @record)
-  prove waits_agree(@transfers, rules, @record) by {
-    waits_after(rules, past, event)
-    cases event
-  }
+  proof transfers_after(old @transfers, @transfers, rules, past, event)
 }
 
 // If the term has just become a full-time one, its checkpoint falls due. The first starts the
@@ -354,8 +349,8 @@ fn Standing.count_full_time_term(edit self, rules: Rules, day: Date) {
 }
 
 // Returns false if there's nothing to restore.
-fn Standing.restore(edit self, rules: Rules, relief: Relief) -> Bool {
-  match relief {
+fn Standing.restore(edit self, rules: Rules, waiver: Waiver) -> Bool {
+  match waiver.restores {
     :season(id) => @seasons.restore(id)
     :clock_days(days) => {
       edit clock = @clock else return false
@@ -363,7 +358,7 @@ fn Standing.restore(edit self, rules: Rules, relief: Relief) -> Bool {
       true
     }
     :checkpoint(before_term) => @progress.waive(before_term, rules.checkpoints)
-    :transfer(date) => @transfers.waive(date)
+    :transfer(date) => @transfers.waive(date, waiver.date)
   }
 }
 

@@ -32,14 +32,16 @@ pub fn Transfers.add(edit self, date: Date, free_transfers: Count, wait_days: Co
   @waits.push(Wait { transfer: date, last_day })
 }
 
-// Returns false if there's no wait to lift. The transfer itself still counts.
-pub fn Transfers.waive(edit self, date: Date) -> Bool {
-  claim @waits == (old @waits).filter(wait => wait.transfer != date)
+// Returns false if there's no wait to lift, or it ended before the waiver was granted. The transfer
+// itself still counts.
+pub fn Transfers.waive(edit self, date: Date, granted: Date) -> Bool {
+  claim @waits
+    == if result { (old @waits).filter(wait => wait.transfer != date) } else { old @waits }
   claim identical(@dates, old @dates)
 
-  has_wait = @waits.any(wait => wait.transfer == date)
+  if not @waits.any(wait => wait.transfer == date and granted <= wait.last_day) { return false }
   @waits.retain(wait => wait.transfer != date)
-  has_wait
+  true
 }
 
 pub fn Transfers.waits_on(self, day: Date) -> List<Wait> {

@@ -11,9 +11,9 @@ test "the wait covers the transfer's own day, and ends on time" {
 test "only the first transfers are free, and a waiver frees no other" {
   var transfers = Transfers.new()
   for date in ["2025-06-01", "2025-07-01", "2025-08-01"] { transfers.add(day(date), 1, 365) }
-  expect not transfers.waive(day("2025-06-01"))
-  expect transfers.waive(day("2025-08-01"))
-  expect not transfers.waive(day("2025-08-01"))
+  expect not transfers.waive(day("2025-06-01"), day("2025-09-01"))
+  expect transfers.waive(day("2025-08-01"), day("2025-09-01"))
+  expect not transfers.waive(day("2025-08-01"), day("2025-09-01"))
   expect transfers.waits_on(day("2025-09-01"))
     == [Wait { transfer: day("2025-07-01"), last_day: day("2026-06-30") }]
 }

@@ -44,9 +44,9 @@ pub proof fn forecast_agrees(
   total_after(rules, standing.record, game, name, id.year)
 }
 
-pub proof fn relief_agrees(standing: Standing, rules: Rules, relief: Relief) {
+pub proof fn relief_agrees(standing: Standing, rules: Rules, waiver: Waiver) {
   require agrees(standing, rules)
-  claim applies(relief, rules, standing) == finds_relief(rules, standing.record, relief)
+  claim applies(waiver, rules, standing) == finds_relief(rules, standing.record, waiver)
 }
 
 pub proof fn acceptance_agrees(standing: Standing, rules: Rules, event: Event) {

@@ -51,14 +51,61 @@ pub proof fn starts_after(
   claim starts_agree(after, rules, record + [event])
 }
 
-pub proof fn waits_after(rules: Rules, record: [Event], event: Event) {
+proof fn waits_after(rules: Rules, record: [Event], event: Event) {
   require every earlier in record { may_follow(earlier, event) }
   claim every date: Date {
     brings_wait(rules, record + [event], date) == match event {
       :transfer(transfer) if transfer.date == date => brings_wait(rules, record, date)
         or (rules.transfer_wait_days > 0 and transfer_count(record) >= rules.free_transfers)
-      :waiver(waiver) if waiver.restores == :transfer(date) => false
+      :waiver(waiver) if lifts_wait(rules, waiver, date) => false
       else => brings_wait(rules, record, date)
     }
   }
+}
+
+// What an event does to the transfers.
+pub spec fn is_transfer_step(
+  before: Transfers,
+  after: Transfers,
+  rules: Rules,
+  event: Event,
+) -> Bool {
+  match event {
+    :transfer(Transfer { date, .. }) => after.dates.size == before.dates.size + 1
+      and (every other: Date {
+        after.dates.has(other) == (other == date or before.dates.has(other))
+      })
+      and if before.dates.size >= rules.free_transfers and rules.transfer_wait_days > 0 {
+        after.waits.last() is some(wait)
+          and after.waits == before.waits + [wait]
+          and wait.transfer == date
+          and time.days_between(date, wait.last_day) == rules.transfer_wait_days - 1
+      } else {
+        after.waits == before.waits
+      }
+    :waiver(Waiver { date: granted, restores: :transfer(date) }) => identical(
+      after.dates, before.dates,
+    )
+      and after.waits
+        == if before.waits.any(wait => wait.transfer == date and granted <= wait.last_day) {
+          before.waits.filter(wait => wait.transfer != date)
+        } else {
+          before.waits
+        }
+    else => identical(after, before)
+  }
+}
+
+pub proof fn transfers_after(
+  before: Transfers,
+  after: Transfers,
+  rules: Rules,
+  record: [Event],
+  event: Event,
+) {
+  require every earlier in record { may_follow(earlier, event) }
+  require waits_agree(before, rules, record), is_transfer_step(before, after, rules, event)
+  claim waits_agree(after, rules, record + [event]) by { cases event }
+
+  waits_after(rules, record, event)
 }
