@@ -52,3 +52,10 @@ test "a waiver either shows in its day's certificate or is listed, and never bot
     if is_in_advance { expect not shows } else { expect shows != is_listed }
   }
 }
+
+test "of two waivers granted ahead of a transfer, the later one is listed" {
+  moved = [enrolled_from("2024-08-19"), transfer("2025-06-02", "Tech")]
+  relief: Relief = :transfer(day("2025-06-02"))
+  (first, second) = (waiver("2025-05-01", relief), waiver("2025-05-20", relief))
+  expect idle_dates(moved + each([first, second], [second, first])) == ["2025-05-20"]
+}
