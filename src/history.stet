@@ -82,7 +82,7 @@ pub spec fn may_follow(early: Event, late: Event) -> Bool {
     :transfer(_) => late is not :credits(_)
     :term(_) => late is :term(_) | :load_change(_) | :waiver(_) | :game(_)
     :load_change(_) => late is :load_change(_) | :waiver(_) | :game(_)
-    :waiver(_) => late is :waiver(_) | :game(_)
+    :waiver(first) => late is :game(_) or (late is :waiver(second) and first.date <= second.date)
     :game(_) => late is :game(_)
   }
 }

@@ -2,7 +2,7 @@
 import random
 import ./certificate { Certificate, certify }
 import ./history { Event, History, Relief, Waiver }
-import ./model { Case, random_case }
+import ./model { Case, pick, plus, random_case }
 import ./samples { day, enrolled_from, sample_rules, transfer, waiver }
 import ./seasons { SeasonId }
 
@@ -58,4 +58,32 @@ test "of two waivers granted ahead of a transfer, the later one is listed" {
   relief: Relief = :transfer(day("2025-06-02"))
   (first, second) = (waiver("2025-05-01", relief), waiver("2025-05-20", relief))
   expect idle_dates(moved + each([first, second], [second, first])) == ["2025-05-20"]
+}
+
+// Games and waivers that share a day are shown in the order that they're listed in.
+fn with_sorted_lists(certificate: Certificate) -> Certificate {
+  Certificate {
+    ..certificate,
+    violations: certificate.violations.sorted_by(violation => "{violation}"),
+    idle_waivers: certificate.idle_waivers.sorted_by(idle => "{idle}"),
+  }
+}
+
+test "the certificate says the same however the events are listed" (seed: u32) {
+  var rng = random.new(seed)
+  Case { rules, history, on } = random_case(edit rng)
+
+  // More waivers, on and shortly before the days of what they name, make for more ties.
+  var events = copy history.events
+  for event in history.events {
+    for _ in 0..pick(edit rng, [0, 0, 2]) {
+      date = plus(event.date(), -rng.below(3))
+      events.push(:waiver(Waiver { date, restores: relief_for(event) }))
+    }
+  }
+
+  as_listed = certify(rules, History { ..history, events }, on)
+  rng.shuffle(edit events)
+  shuffled = certify(rules, History { ..history, events }, on)
+  expect with_sorted_lists(shuffled) == with_sorted_lists(as_listed)
 }
