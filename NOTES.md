@@ -33,7 +33,8 @@ doesn't clear an athlete.
 - Seasons, credits and the clock are reported as of the day that's asked about. Games played while
   ineligible, and waivers that restored nothing, are reported from the whole history.
 - Within a day, the order is credits, transfer, term, load change, waivers and then games.
-  Events of one kind keep the order that they're listed in.
+  Waivers go in the order that they were granted. Otherwise, events of one kind keep the order that
+  they're listed in.
 - A waiver that's granted ahead of the transfer that it names takes effect on the transfer's day.
 - Every event counts, even if it's the same as another. Two games on a day are two games.
 - A game that's played while barred counts toward its season like any other, so seasons used can

@@ -97,5 +97,9 @@ pub fn History.in_order(self) -> List<Event> {
   claim is_permutation(result, @events)
   claim is_in_order(result)
 
-  @events.sorted_by(event => (event.date(), place_in_day(event)))
+  // A waiver that waited for its transfer comes before any that was granted after it.
+  @events.sorted_by(event => {
+    dated = if event is :waiver(waiver) { waiver.date } else { event.date() }
+    (event.date(), place_in_day(event), dated)
+  })
 }

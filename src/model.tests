@@ -237,7 +237,7 @@ fn Model.can_restore(self, relief: Relief) -> Bool {
 fn model_idle_waivers(rules: Rules, events: [Event]) -> List<Waiver> {
   var granted = List<Waiver>(), idle = List<Waiver>()
   waivers = events.filter_map(event => if event is :waiver(waiver) { waiver } else { none })
-  for waiver in waivers.sorted_by(waiver => takes_effect(waiver)) {
+  for waiver in waivers.sorted_by(waiver => (takes_effect(waiver), waiver.date)) {
     then = Model { ..Model.new(rules, events, takes_effect(waiver)), waivers: granted }
     if not then.can_restore(waiver.restores) { idle.push(waiver) }
     granted.push(waiver)
