@@ -39,6 +39,17 @@ test "the forecast changes when a new academic year begins midweek" {
     == [false, false, true, true, true, true, true]
 }
 
+test "a later game that's on record has already taken its free place" {
+  // Football has four free games, and the fourth is on the Saturday of this week.
+  events = [enrolled_from("2026-08-20")]
+    + ["09-05", "09-12", "09-19", "10-03"].map(date => game("2026-{date}", "football"))
+  played = events + [game("2026-09-30", "football")]
+  expect certificate_on("2026-10-04", events).sports[0].seasons_used == 0
+  expect certificate_on("2026-10-04", played).sports[0].seasons_used == 1
+  expect certificate_on("2026-09-28", events).sports[0].week
+    .all(each_day => each_day.next_game_spends_season)
+}
+
 test "a waiver after a fifth season doesn't leave one over" {
   played =
     [enrolled_from("2020-08-20")] + [2021, 2022, 2023, 2024, 2025].map(year => game("{year}-04-01"))
