@@ -89,7 +89,41 @@ spec fn came_true(told: SportReport, before: SportReport, after: SportReport, ga
   }
 }
 
-// The rest are steps toward those two.
+// The athlete is `told` that a game won't spend a season, and plays it. Once every game on record
+// has been played too, they've used no more seasons than if they had stayed out.
+pub proof fn free_game_costs_nothing(
+  rules: Rules,
+  history: History,
+  played: History,
+  game: Game,
+  on: Date,
+  until: Date,
+) {
+  require is_permutation(played.events, history.events + [:game(game)])
+  require game.date <= until, has_no_game_after(history.events, game.sport, until)
+  claim if certify(rules, history, on) returns told
+      and certify(rules, history, until) returns before
+      and certify(rules, played, until) returns after {
+    every at, report in told.sports { cost_nothing(report, before.sports[at], after.sports[at], game) }
+  }
+}
+
+spec fn has_no_game_after(events: [Event], sport: Str, day: Date) -> Bool {
+  every event in events {
+    if event is :game(game) and game.sport == sport { game.date <= day }
+  }
+}
+
+spec fn cost_nothing(told: SportReport, before: SportReport, after: SportReport, game: Game) -> Bool {
+  opaque
+  every day in told.week {
+    if told.sport == game.sport and day.date == game.date and not day.next_game_spends_season {
+      after.seasons_used == before.seasons_used
+    }
+  }
+}
+
+// The rest are steps toward those three.
 
 proof fn matching_reports(
   report: SportReport,

@@ -389,6 +389,21 @@ test "playing on a day of the week does what the certificate said it would" (see
   expect after.violations.all(violation => not violation.bars.is_empty())
 }
 
+test "a game that's forecast as free costs no season in the end" (seed: u32) {
+  var rng = random.new(seed)
+  Case { rules, history, on } = random_case(edit rng)
+  end = history.events.map(event => event.date()).sorted().last() else on
+  until = plus(max(end, on), 7)
+  unplayed = certify(rules, history, until)
+  for at, told in certify(rules, history, on).sports {
+    for day in told.week.filter(day => not day.next_game_spends_season) {
+      events = history.events + [:game(Game { date: day.date, sport: told.sport })]
+      played = certify(rules, History { ..history, events }, until)
+      expect played.sports[at].seasons_used == unplayed.sports[at].seasons_used
+    }
+  }
+}
+
 test "the random histories reach every outcome, status and kind of idle waiver" {
   var rng = random.new(1), reached = Set<Text>()
   for _ in 0..100 {
