@@ -16,6 +16,10 @@ doesn't clear an athlete.
 6. **What if an athlete plays on in a season that was given back?** The next game spends it again.
    So a waiver that's meant to cover a whole year has to be dated after that year's last game.
 7. **May an athlete with no seasons left play a few games for free?** No.
+8. **Does the forecast count games that are on record for later days?** Yes. If the year's games,
+   with those, are exactly the free ones, one more "would spend a season". So the forecast for a
+   past day can differ from the one that was given then. The alternative is to ignore later games,
+   which can call a game free that ends up costing a season.
 
 ## What must always hold
 1. I use at most one season per sport in an academic year, however many games I play, and for
@@ -28,8 +32,8 @@ doesn't clear an athlete.
 6. I'm cleared for a day exactly when nothing bars me on that day.
 
 ## Other rules
-- A day is judged by the events dated up to and including it. So an event that's already recorded
-  for later in the week counts from its own day, and the week assumes no other games.
+- A day's bars go by the events dated up to and including it. So an event that's already recorded
+  for later in the week counts from its own day. A forecast assumes no games but those on record.
 - Seasons, credits and the clock are reported as of the day that's asked about. Games played while
   ineligible, and waivers that restored nothing, are reported from the whole history.
 - Within a day, the order is credits, transfer, term, load change, waivers and then games.

@@ -11,9 +11,9 @@ import ./rulebook {
   are_the_bars, are_the_violations, as_of, as_start, brings_wait, credit_units, days_granted,
   days_past_anniversary, finds_relief, full_time_terms, game_count, has_been_full_time,
   has_full_load, has_transfer_on, is_accepted, is_bar, is_brief, is_cleared, is_game_of,
-  is_report_of, is_spent, is_the_clock, is_the_forecast, is_wait, is_waived, is_waiver_of,
-  latest_load, latest_move, lifts_wait, makes_full_time, makes_sense, opens_full_time_term,
-  outcome_of, school_of, seasons_spent, status_of, transfer_count,
+  is_report_of, is_spent, is_the_clock, is_wait, is_waived, is_waiver_of, latest_load, latest_move,
+  lifts_wait, makes_full_time, makes_sense, opens_full_time_term, outcome_of, school_of,
+  seasons_added, seasons_spent, status_of, transfer_count,
 }
 import ./rules { AcademicYear, Rules, Sport }
 import ./seasons { Season, SeasonId, Seasons, Status }

@@ -1,7 +1,7 @@
 // The library's entry point: `certify` turns rules and a history into an athlete's certificate.
 import json { Json }
 import time { Date }
-import ./agreement { agrees, bars_agree, forecast_agrees, start_makes_sense }
+import ./agreement { agrees, bars_agree, forecast_agrees, season_agrees, start_makes_sense }
 import ./clock { EligibilityClock }
 import ./history { Event, History, Waiver, is_in_order }
 import ./problems { Refusal }
@@ -105,17 +105,16 @@ pub spec fn has_the_seasons(report: SportReport, rules: Rules, record: [Event]) 
     }
 }
 
-spec fn is_the_day(day: DayReport, rules: Rules, record: [Event], sport: Str) -> Bool {
-  are_the_bars(day.bars, rules, record, sport, day.date)
-    and is_the_forecast(day.next_game_spends_season, rules, record, sport, day.date)
+spec fn is_the_day(day: DayReport, rules: Rules, events: [Event], sport: Str) -> Bool {
+  are_the_bars(day.bars, rules, as_of(events, day.date), sport, day.date)
+    and is_the_forecast(day.next_game_spends_season, rules, events, sport, day.date)
 }
 
-// Each of the seven days is judged by what's on record by its end.
+// Each of the seven days has the bars that the record gives it by its end, and its forecast.
 pub spec fn has_the_week(report: SportReport, rules: Rules, events: [Event], on: Date) -> Bool {
   opaque
   report.week.size == 7 and every at, day in report.week {
-    time.days_between(on, day.date) == at
-      and is_the_day(day, rules, as_of(events, day.date), report.sport)
+    time.days_between(on, day.date) == at and is_the_day(day, rules, events, report.sport)
   }
 }
 
@@ -176,7 +175,7 @@ pub fn certify(rules: Rules, history: History, on: Date) -> Certificate {
     clock: today.clock,
     credits: today.progress.credits,
     checkpoints: report_checkpoints(rules, today),
-    sports: rules.sports.map((name, sport) => report_sport(rules, name, sport, week)),
+    sports: rules.sports.map((name, sport) => report_sport(rules, name, sport, week, whole)),
     violations: whole.violations,
     idle_waivers: whole.idle_waivers,
     later_events: events.count(event => event.date() > on),
@@ -229,7 +228,8 @@ fn report_checkpoints(rules: Rules, today: Standing) -> List<CheckpointReport> {
   })
 }
 
-fn report_sport(rules: Rules, name: Str, sport: Sport, week: Week) -> SportReport {
+fn report_sport(rules: Rules, name: Str, sport: Sport, week: Week, whole: Standing) -> SportReport {
+  proved require agrees(whole, rules) and whole.record == week.events
   proved require every day in week.days { agrees(day.standing, rules) }
   proved require rules.sports.get(name) == sport
   claim result.sport == name
@@ -250,8 +250,12 @@ fn report_sport(rules: Rules, name: Str, sport: Sport, week: Week) -> SportRepor
   }
 
   seasons = week.days[0].standing.seasons
+  prove every year: AcademicYear {
+    season_agrees(seasons, SeasonId { sport: name, year }, rules, week.days[0].standing.record)
+  }
+
   seasons_used = seasons.used(name)
-  days = week.days.map(day => report_day(rules, name, sport, day))
+  days = week.days.map(day => report_day(rules, name, sport, day, whole))
   SportReport {
     sport: name,
     seasons_used,
@@ -286,19 +290,24 @@ fn report_seasons(seasons: Seasons, name: Str) -> List<SeasonReport> {
   })
 }
 
-fn report_day(rules: Rules, name: Str, sport: Sport, day: Snapshot) -> DayReport {
-  proved require agrees(day.standing, rules)
+fn report_day(rules: Rules, name: Str, sport: Sport, day: Snapshot, whole: Standing) -> DayReport {
+  proved require agrees(day.standing, rules) and agrees(whole, rules)
+  proved require day.standing.record == as_of(whole.record, day.date)
   proved require rules.sports.get(name) == sport
-  claim is_the_day(result, rules, day.standing.record, name) by {
+  claim is_the_day(result, rules, whole.record, name) by {
     bars_agree(day.standing, result.bars, rules, name, day.date)
     forecast_agrees(day.standing, rules, name, sport, day.date)
   }
 
   season = season_of(rules, name, day.date)
+  spends_at_once = day.standing.seasons.next_game_spends(season, sport.free_games)
+
+  // If later games on record take the rest of the free ones, one more is one too many.
+  spends_later = whole.seasons.games(season) == sport.free_games
   DayReport {
     date: day.date,
     bars: day.standing.bars(rules, name, day.date),
-    next_game_spends_season: day.standing.seasons.next_game_spends(season, sport.free_games),
+    next_game_spends_season: spends_at_once or spends_later,
   }
 }
 

@@ -1,10 +1,15 @@
 // Promises to the athlete, proved by comparing real certificates and their parts. These use none of
 // the rulebook's words, so they hold even if it has a mistake. None of this is built.
+part laws/later_games
+
 import time { Date }
 import ./agreement { reported_if_barred }
 import ./certificate { SportReport, certify, has_the_seasons, has_the_week }
 import ./history { Event, Game, History }
-import ./rulebook { are_the_violations, as_of, is_spent, seasons_spent }
+import ./rulebook {
+  are_the_violations, as_of, free_games_of, game_count, is_brief, is_game_of, is_spent,
+  is_the_forecast, is_waiver_of, seasons_added, seasons_spent,
+}
 import ./rules { Rules }
 import ./standing { Violation, is_reported }
 
@@ -38,8 +43,8 @@ spec fn has_matching_reports(
 }
 
 // The athlete is `told` a forecast for a day, and then plays that game, which may be listed
-// anywhere. Their certificate for that day has one more season used if they were told so, and
-// otherwise none.
+// anywhere. Their certificate for that day has no more seasons used, unless they were told so. If
+// they were, and no later game in the sport is on record, it has one more.
 pub proof fn forecast_comes_true(
   rules: Rules,
   history: History,
@@ -51,7 +56,9 @@ pub proof fn forecast_comes_true(
   claim if certify(rules, history, on) returns told
       and certify(rules, history, game.date) returns before
       and certify(rules, played, game.date) returns after {
-    every at, report in told.sports { came_true(report, before.sports[at], after.sports[at], game) }
+    every at, report in told.sports {
+      came_true(report, before.sports[at], after.sports[at], game, history.events)
+    }
   }
 
   if certify(rules, history, on) returns told
@@ -61,7 +68,7 @@ pub proof fn forecast_comes_true(
       and played.in_order() returns later {
     prove before.sports.size == told.sports.size, after.sports.size == told.sports.size
     prove every at, report in told.sports {
-      came_true(report, before.sports[at], after.sports[at], game)
+      came_true(report, before.sports[at], after.sports[at], game, history.events)
     } by {
       prove told.sports.map(sport => sport.sport)[at] == report.sport
       prove before.sports.map(sport => sport.sport)[at] == report.sport,
@@ -71,6 +78,7 @@ pub proof fn forecast_comes_true(
         before.sports[at],
         after.sports[at],
         rules,
+        history.events,
         earlier,
         later,
         game,
@@ -80,11 +88,19 @@ pub proof fn forecast_comes_true(
   }
 }
 
-spec fn came_true(told: SportReport, before: SportReport, after: SportReport, game: Game) -> Bool {
+spec fn came_true(
+  told: SportReport,
+  before: SportReport,
+  after: SportReport,
+  game: Game,
+  events: [Event],
+) -> Bool {
   opaque
+  added = after.seasons_used - before.seasons_used
   every day in told.week {
     if told.sport == game.sport and day.date == game.date {
-      after.seasons_used == before.seasons_used + Int(day.next_game_spends_season)
+      added == Int(day.next_game_spends_season)
+        or (added == 0 and not has_no_game_after(events, game.sport, game.date))
     }
   }
 }
@@ -104,7 +120,35 @@ pub proof fn free_game_costs_nothing(
   claim if certify(rules, history, on) returns told
       and certify(rules, history, until) returns before
       and certify(rules, played, until) returns after {
-    every at, report in told.sports { cost_nothing(report, before.sports[at], after.sports[at], game) }
+    every at, report in told.sports {
+      cost_nothing(report, before.sports[at], after.sports[at], game)
+    }
+  }
+
+  if certify(rules, history, on) returns told
+      and certify(rules, history, until) returns before
+      and certify(rules, played, until) returns after
+      and history.in_order() returns earlier
+      and played.in_order() returns later {
+    prove before.sports.size == told.sports.size, after.sports.size == told.sports.size
+    prove every at, report in told.sports {
+      cost_nothing(report, before.sports[at], after.sports[at], game)
+    } by {
+      prove told.sports.map(sport => sport.sport)[at] == report.sport
+      prove before.sports.map(sport => sport.sport)[at] == report.sport,
+        after.sports.map(sport => sport.sport)[at] == report.sport
+      free_game_of_sport(
+        report,
+        before.sports[at],
+        after.sports[at],
+        rules,
+        earlier,
+        later,
+        game,
+        on,
+        until,
+      )
+    }
   }
 }
 
@@ -114,7 +158,12 @@ spec fn has_no_game_after(events: [Event], sport: Str, day: Date) -> Bool {
   }
 }
 
-spec fn cost_nothing(told: SportReport, before: SportReport, after: SportReport, game: Game) -> Bool {
+spec fn cost_nothing(
+  told: SportReport,
+  before: SportReport,
+  after: SportReport,
+  game: Game,
+) -> Bool {
   opaque
   every day in told.week {
     if told.sport == game.sport and day.date == game.date and not day.next_game_spends_season {
@@ -153,28 +202,58 @@ proof fn forecast_of_sport(
   before: SportReport,
   after: SportReport,
   rules: Rules,
+  events: [Event],
   earlier: [Event],
   later: [Event],
   game: Game,
   on: Date,
 ) {
-  require is_permutation(later, earlier + [:game(game)])
+  require is_permutation(earlier, events), is_permutation(later, earlier + [:game(game)])
   require before.sport == told.sport, after.sport == told.sport
   require has_the_week(told, rules, earlier, on)
   require has_the_seasons(before, rules, as_of(earlier, game.date))
   require has_the_seasons(after, rules, as_of(later, game.date))
-  claim came_true(told, before, after, game)
+  claim came_true(told, before, after, game, events)
 
-  one_more_game(rules, earlier, later, game)
+  one_more_game(rules, earlier, later, game, game.date)
+  if has_no_game_after(events, game.sport, game.date) {
+    all_games_count(rules, earlier, game, game.date)
+    last_free_game(rules, as_of(earlier, game.date), game)
+  }
 }
 
-proof fn one_more_game(rules: Rules, earlier: [Event], later: [Event], game: Game) {
+proof fn free_game_of_sport(
+  told: SportReport,
+  before: SportReport,
+  after: SportReport,
+  rules: Rules,
+  earlier: [Event],
+  later: [Event],
+  game: Game,
+  on: Date,
+  until: Date,
+) {
   require is_permutation(later, earlier + [:game(game)])
+  require game.date <= until, has_no_game_after(earlier, game.sport, until)
+  require before.sport == told.sport, after.sport == told.sport
+  require has_the_week(told, rules, earlier, on)
+  require has_the_seasons(before, rules, as_of(earlier, until))
+  require has_the_seasons(after, rules, as_of(later, until))
+  claim cost_nothing(told, before, after, game)
 
-  spec (expected, actual) = (as_of(earlier, game.date) + [:game(game)], as_of(later, game.date))
-  claim seasons_spent(rules, actual, game.sport) == seasons_spent(rules, expected, game.sport)
+  one_more_game(rules, earlier, later, game, until)
+  stays_free(rules, earlier, game, until)
+}
 
-  order_is_ignored(rules, actual, expected, game.sport)
+proof fn one_more_game(rules: Rules, earlier: [Event], later: [Event], game: Game, until: Date) {
+  require is_permutation(later, earlier + [:game(game)]), game.date <= until
+
+  spec (without, actual) = (as_of(earlier, until), as_of(later, until))
+  claim seasons_spent(rules, actual, game.sport)
+    == seasons_spent(rules, without, game.sport)
+      + seasons_added(rules, without, game.sport, game.date)
+
+  order_is_ignored(rules, actual, without + [:game(game)], game.sport)
 }
 
 proof fn order_is_ignored(rules: Rules, a: [Event], b: [Event], sport: Str) {

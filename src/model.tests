@@ -108,11 +108,6 @@ fn Model.used_years(self, sport: Str) -> List<Int> {
   })
 }
 
-fn Model.next_game_spends(self, sport: Str) -> Bool {
-  played_on = Model { ..self, games: @games + [Game { date: @today, sport }] }
-  played_on.used_years(sport).size > @used_years(sport).size
-}
-
 fn Model.bars(self, sport: Str) -> List<Bar> {
   var bars = List<Bar>()
   if not @is_full_time() { bars.push(:not_full_time) }
@@ -176,13 +171,40 @@ fn model_checkpoint(model: Model, events: [Event], checkpoint: Checkpoint) -> Ch
   }
 }
 
+// Whether one more game on the model's day would leave more seasons used on the day `then`.
+fn spends_by(model: Model, events: [Event], sport: Str, then: Date) -> Bool {
+  played = events + [:game(Game { date: model.today, sport })]
+  Model.new(model.rules, played, then).used_years(sport).size
+    > Model.new(model.rules, events, then).used_years(sport).size
+}
+
+// The day of the sport's last game in the model's academic year, or its own day if that's later.
+fn last_game_day(model: Model, events: [Event], sport: Str) -> Date {
+  var last = model.today
+  for event in events {
+    if event is :game(game)
+        and game.sport == sport
+        and model.year_of(game.date) == model.year_of(model.today) {
+      last = max(last, game.date)
+    }
+  }
+
+  last
+}
+
+// A game spends a season if it has by the end of its own day, or by its year's last game.
+fn model_forecast(model: Model, events: [Event], sport: Str) -> Bool {
+  spends_by(model, events, sport, model.today)
+    or spends_by(model, events, sport, last_game_day(model, events, sport))
+}
+
 fn model_sport(model: Model, events: [Event], sport: Str) -> SportReport {
   week = List.filled_by(7, offset => {
     then = Model.new(model.rules, events, plus(model.today, offset))
     DayReport {
       date: then.today,
       bars: then.bars(sport),
-      next_game_spends_season: then.next_game_spends(sport),
+      next_game_spends_season: model_forecast(then, events, sport),
     }
   })
 
@@ -380,8 +402,12 @@ test "playing on a day of the week does what the certificate said it would" (see
   )
 
   (before, after) = (certify(rules, history, day.date), certify(rules, played, day.date))
-  expect after.sports[at].seasons_used
-    == before.sports[at].seasons_used + Int(day.next_game_spends_season)
+  last = last_game_day(Model { rules, today: day.date }, history.events, told.sport)
+  added_at_once = after.sports[at].seasons_used - before.sports[at].seasons_used
+  added_later = certify(rules, played, last).sports[at].seasons_used
+    - certify(rules, history, last).sports[at].seasons_used
+  expect added_at_once >= 0 and added_later >= 0
+  expect max(added_at_once, added_later) == Int(day.next_game_spends_season)
   expect after.sports[1 - at] == before.sports[1 - at]
   report = Violation { date: day.date, sport: told.sport, bars: day.bars }
   expect after.violations.count(violation => violation == report)

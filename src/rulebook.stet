@@ -173,8 +173,12 @@ pub spec fn game_count(rules: Rules, record: [Event], sport: Str, year: Int) -> 
   record.count(event => is_game_of(rules, event, sport, year))
 }
 
+pub spec fn free_games_of(rules: Rules, sport: Str) -> Int {
+  rules.sports.get(sport)?.free_games else 0
+}
+
 pub spec fn is_brief(rules: Rules, record: [Event], sport: Str, year: Int) -> Bool {
-  game_count(rules, record, sport, year) <= (rules.sports.get(sport)?.free_games else 0)
+  game_count(rules, record, sport, year) <= free_games_of(rules, sport)
 }
 
 // A season is spent by more than its free games, unless a waiver that names it came after them all.
@@ -203,7 +207,15 @@ pub spec fn seasons_spent(rules: Rules, record: [Event], sport: Str) -> Int {
   range_list(-1, 10_000).count(year => is_spent(rules, record, sport, year))
 }
 
-// The forecast is what one more game on the day would add to the sport's total.
+// What one more game on the day would add to the sport's total.
+pub spec fn seasons_added(rules: Rules, record: [Event], sport: Text, day: Date) -> Int {
+  opaque
+  seasons_spent(rules, record + [:game(Game { date: day, sport })], sport)
+    - seasons_spent(rules, record, sport)
+}
+
+// One more game spends a season if it does so on its own day, or if the games on record for its
+// year, even later ones, are exactly the free games.
 pub spec fn is_the_forecast(
   spends: Bool,
   rules: Rules,
@@ -212,8 +224,9 @@ pub spec fn is_the_forecast(
   day: Date,
 ) -> Bool {
   opaque
-  seasons_spent(rules, record + [:game(Game { date: day, sport })], sport)
-    == seasons_spent(rules, record, sport) + Int(spends)
+  added = seasons_added(rules, as_of(record, day), sport, day)
+  games = game_count(rules, record, sport, rules.academic_year(day))
+  0 <= added <= 1 and spends == (added == 1 or games == free_games_of(rules, sport))
 }
 
 // Whether this is a reason that the athlete may not compete on the day, with the right details.

@@ -30,13 +30,8 @@ pub proof fn forecast_agrees(
   require every event in standing.record { event.date() <= day }
 
   spec id = season_of(rules, name, day)
-  claim is_the_forecast(
-    standing.seasons.next_game_spends(id, sport.free_games),
-    rules,
-    standing.record,
-    name,
-    day,
-  )
+  claim seasons_added(rules, standing.record, name, day)
+    == Int(standing.seasons.next_game_spends(id, sport.free_games))
 
   game = Event.game(Game { date: day, sport: name })
   prove season_agrees(standing.seasons, id, rules, standing.record)

@@ -1,0 +1,86 @@
+// What one more game does to a record that may have later ones.
+part of laws
+
+proof fn all_games_count(rules: Rules, record: [Event], game: Game, until: Date) {
+  require has_no_game_after(record, game.sport, until)
+
+  spec year = rules.academic_year(game.date)
+  claim game_count(rules, as_of(record, until), game.sport, year)
+    == game_count(rules, record, game.sport, year)
+}
+
+// A game can only change whether its own year is spent, whatever its place in the record.
+proof fn only_its_year(rules: Rules, record: [Event], game: Game) {
+  spec (longer, sport, year) = (record + [:game(game)], game.sport, rules.academic_year(game.date))
+  claim seasons_added(rules, record, sport, game.date)
+    == Int(is_spent(rules, longer, sport, year)) - Int(is_spent(rules, record, sport, year))
+
+  years = range_list(-1, 10_000)
+  prove every at, other in years {
+    at == year + 1 or is_spent(rules, longer, sport, other) == is_spent(rules, record, sport, other)
+  }
+
+  count_differs_at(
+    years,
+    year + 1,
+    other => is_spent(rules, longer, sport, other),
+    other => is_spent(rules, record, sport, other),
+  )
+}
+
+proof fn last_free_game(rules: Rules, record: [Event], game: Game) {
+  require every event in record { event.date() <= game.date }
+  claim if game_count(rules, record, game.sport, rules.academic_year(game.date))
+      == free_games_of(rules, game.sport) {
+    seasons_added(rules, record, game.sport, game.date) == 1
+  }
+
+  only_its_year(rules, record, game)
+}
+
+proof fn stays_free(rules: Rules, record: [Event], game: Game, until: Date) {
+  require game.date <= until, has_no_game_after(record, game.sport, until)
+  claim if is_the_forecast(false, rules, record, game.sport, game.date) {
+    seasons_added(rules, as_of(record, until), game.sport, game.date) == 0
+  }
+
+  all_games_count(rules, record, game, until)
+  only_its_year(rules, as_of(record, until), game)
+  only_its_year(rules, as_of(record, game.date), game)
+  spent_at_once(rules, record, game, until)
+}
+
+// If a game spends a season that was given back, it does so on its own day.
+proof fn spent_at_once(rules: Rules, record: [Event], game: Game, until: Date) {
+  require game.date <= until, has_no_game_after(record, game.sport, until)
+
+  spec (sport, year) = (game.sport, rules.academic_year(game.date))
+  spec (then, now) = (as_of(record, until), as_of(record, game.date))
+  spec spends_again = not is_brief(rules, then, sport, year)
+    and not is_spent(rules, then, sport, year)
+    and is_spent(rules, then + [:game(game)], sport, year)
+  claim if spends_again {
+    not is_spent(rules, now, sport, year) and is_spent(rules, now + [:game(game)], sport, year)
+  }
+
+  if spends_again {
+    prove every event in then {
+      if is_waiver_of(event, sport, year) { event.date() <= game.date }
+    }
+
+    prove every event in then {
+      if is_game_of(rules, event, sport, year) { event.date() <= game.date }
+    }
+
+    prove every event in record {
+      if is_game_of(rules, event, sport, year) { event.date() <= game.date }
+    }
+
+    prove game_count(rules, now, sport, year) == game_count(rules, record, sport, year)
+    all_games_count(rules, record, game, until)
+    prove every event in now { then.has(event) }
+    prove every event in then {
+      if is_waiver_of(event, sport, year) { now.has(event) }
+    }
+  }
+}
