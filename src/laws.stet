@@ -70,7 +70,6 @@ pub proof fn forecast_comes_true(
     prove every at, report in told.sports {
       came_true(report, before.sports[at], after.sports[at], game, history.events)
     } by {
-      prove told.sports.map(sport => sport.sport)[at] == report.sport
       prove before.sports.map(sport => sport.sport)[at] == report.sport,
         after.sports.map(sport => sport.sport)[at] == report.sport
       forecast_of_sport(

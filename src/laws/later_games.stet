@@ -16,9 +16,6 @@ proof fn only_its_year(rules: Rules, record: [Event], game: Game) {
     == Int(is_spent(rules, longer, sport, year)) - Int(is_spent(rules, record, sport, year))
 
   years = range_list(-1, 10_000)
-  prove every at, other in years {
-    at == year + 1 or is_spent(rules, longer, sport, other) == is_spent(rules, record, sport, other)
-  }
 
   count_differs_at(
     years,
@@ -66,10 +63,6 @@ proof fn spent_at_once(rules: Rules, record: [Event], game: Game, until: Date) {
   if spends_again {
     prove every event in then {
       if is_waiver_of(event, sport, year) { event.date() <= game.date }
-    }
-
-    prove every event in then {
-      if is_game_of(rules, event, sport, year) { event.date() <= game.date }
     }
 
     prove every event in record {
