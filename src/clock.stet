@@ -8,7 +8,7 @@ import ./rules { Positive }
 pub data EligibilityClock is Json { started: Date, last_day: Date }
 
 // The clock runs out as its anniversary begins. In most years, February 29's is March 1.
-pub fn EligibilityClock.start(day: Date, years: Positive) -> EligibilityClock {
+internal fn EligibilityClock.start(day: Date, years: Positive) -> EligibilityClock {
   claim fails == (day.year + years > 9999)
   claim if succeeds { result.started == day and result.last_day >= day }
   claim if succeeds { days_past_anniversary(result.last_day, day, years) == -1 }
@@ -21,7 +21,7 @@ pub fn EligibilityClock.start(day: Date, years: Positive) -> EligibilityClock {
 }
 
 // The days are added to the clock's own end, even if that has passed.
-pub fn EligibilityClock.extend(edit self, days: Positive) {
+internal fn EligibilityClock.extend(edit self, days: Positive) {
   claim @started == old @started
   claim @last_day >= old @last_day
   claim if succeeds { time.days_between(old @last_day, @last_day) == days }
@@ -29,4 +29,4 @@ pub fn EligibilityClock.extend(edit self, days: Positive) {
   @last_day = @last_day.plus_days(days) else fail Problem.past_calendar
 }
 
-pub fn EligibilityClock.has_run_out(self, day: Date) -> Bool { day > @last_day }
+internal fn EligibilityClock.has_run_out(self, day: Date) -> Bool { day > @last_day }

@@ -33,7 +33,9 @@ pub type Relief =
   | checkpoint(before_term: Positive)
   | transfer(date: Date)
 
-pub fn History.read(source: [u8]) -> History { json.decode_strict<History>(source) }
+pub fn History.read(source: [u8]) -> History fails json.Error {
+  json.decode_strict<History>(source)
+}
 
 // The day that the event takes effect. A waiver that's granted ahead of a transfer waits for it.
 pub fn Event.date(self) -> Date {

@@ -40,7 +40,7 @@ pub type Checkpoints = List<Checkpoint>
 // An athlete may appear in `free_games` games in an academic year without using a season.
 pub data Sport { free_games: Count }
 
-pub fn Rules.read(source: [u8]) -> Rules { json.decode_strict<Rules>(source) }
+pub fn Rules.read(source: [u8]) -> Rules fails json.Error { json.decode_strict<Rules>(source) }
 
 pub fn Rules.academic_year(self, date: Date) -> AcademicYear {
   // The date is on or after that year's first day, and before the next year's.
