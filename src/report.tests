@@ -1,6 +1,9 @@
+import random
+import time { Date }
 import ./certificate { certify }
 import ./history { Event, History }
-import ./samples { day, enrolled_from, game, load_change, sample_rules, waiver }
+import ./model { Case, random_case }
+import ./samples { day, earn, enrolled_from, game, load_change, sample_rules, term, waiver }
 import ./seasons { SeasonId }
 
 fn text_on(date: Str, events: [Event], athlete: Str = "Dana") -> Text {
@@ -53,4 +56,53 @@ test "waivers that restored nothing are listed" {
 
 test "a name can't forge a line" {
   expect not text_on("2026-07-30", [], athlete: "Dana\nCredits: 120").contains("\nCredits: 120")
+}
+
+test "each checkpoint's line says how it stands" {
+  // The checkpoints are 24, 48 and 72 credits, before terms 3, 5 and 7.
+  terms = List.filled_by(7, at => term("{2020 + at}-09-01", "{2020 + at}-12-15"))
+  events = terms + [earn("2020-12-15", 24), waiver("2024-10-01", :checkpoint(5))]
+  expect text_on("2026-10-01", events).contains("""
+    Credits: 24
+      24 before term 3: met (had 24 on 2022-09-01)
+      48 before term 5: waived (had 24 on 2024-09-01)
+      72 before term 7: short (had 24 on 2026-09-01)
+    """)
+}
+
+// What a sport's section says of a day: its state and forecast, and how many bars are below it.
+fn printed_day(section: Str, date: Date) -> (Text, Int)? {
+  var found: Text? = none, bars = 0
+  for line in section.lines() {
+    if line.starts_with("    - ") {
+      if found is not none { bars += 1 }
+    } else if found is not none {
+      break
+    } else if line.trim().cut_text(": ") is (dates, some(state)) and dates.size >= 10 {
+      if dates.first_bytes(10) <= "{date}" and "{date}" <= dates.last_bytes(10) { found = state }
+    }
+  }
+
+  (try found, bars)
+}
+
+test "the report gives each day of the week the certificate's answers" (seed: u32) {
+  var rng = random.new(seed)
+  Case { rules, history, on } = random_case(edit rng)
+  certificate = certify(rules, history, on)
+  sections = text(certificate).split_text("\n\n").map(section => "{section}")
+  for at, sport in certificate.sports {
+    section = sections[at + 1]
+    expect section.starts_with("{sport.sport}: {sport.seasons_left} season")
+    for shown in sport.week {
+      state = if shown.bars.is_empty() { "cleared" } else { "barred" }
+      would = if shown.next_game_spends_season { "would" } else { "would not" }
+      expect printed_day(section, shown.date)
+        == ("{state}; one more appearance {would} spend a season", shown.bars.size)
+    }
+  }
+
+  lines = sections[certificate.sports.size + 1].lines()
+  expect lines.filter(line => line.starts_with("  2")).map(line => "{line.trim()}")
+    == certificate.violations.map(violation => "{violation.date} {violation.sport}")
 }
