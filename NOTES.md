@@ -12,14 +12,23 @@ doesn't clear an athlete.
    term begins. The history has no grades, so there's no grade average.
 4. **What is "this week"?** It's the day that's asked about and the six days after it.
 5. **Does a waiver reach back?** No. It applies from its date, and a game that was played while
-   barred stays reported.
+   barred stays reported. But days on the clock are added to its old end, so 365 days that are
+   granted a year after it ran out clear no day. The alternative is to run them from the waiver.
 6. **What if an athlete plays on in a season that was given back?** The next game spends it again.
    So a waiver that's meant to cover a whole year has to be dated after that year's last game.
+   One that's dated on the day of that game, such as the day of an injury, doesn't save the season.
 7. **May an athlete with no seasons left play a few games for free?** No.
 8. **Does the forecast count games that are on record for later days?** Yes. If the year's games,
    with those, are exactly the free ones, one more "would spend a season". So the forecast for a
    past day can differ from the one that was given then. The alternative is to ignore later games,
    which can call a game free that ends up costing a season.
+9. **Which school is a load change about on the day of a transfer?** The new one. So a withdrawal
+   from the old school on that day refuses the history, or, if the new term begins that day too,
+   bars the athlete for that term. Leave it out, since the transfer ends the old term. The
+   alternative is for a load change to name its school.
+10. **Does a term count if its load drops below full time on its first day?** Yes. It starts the
+    clock and counts toward the checkpoints, though the athlete is never cleared in it. The
+    alternative is to go by the load at the end of that day.
 
 ## What must always hold
 1. I use at most one season per sport in an academic year, however many games I play, and for
