@@ -1,6 +1,6 @@
 // These tests run the real main on a simulated machine.
 import server/scenarios { CommandResult, run_command, start_command, write_file }
-import ./samples { rules_json }
+import ./samples { load_change, rules_json, term, transfer }
 
 const dana_json: [u8] = embed "../examples/dana.json"
 const dana_report: Str = embed "../examples/dana.txt"
@@ -42,6 +42,23 @@ test "input that's refused exits with 1, and prints no certificate" with scenari
     write_file("bad", dana_json.replace(`"to": "Tech"`, `"to": "Poly"`))
     expect run_command("rules bad --on 2026-09-28")
       == refused("on 2025-08-25: the term is at another school, and no transfer to it is on record")
+  })
+}
+
+test "a load change that can't be placed on a transfer's day exits with 1" with scenarios {
+  (state_ends, tech_begins, message) = each(
+    ("2024-12-13", "2024-09-03", "the load change could be about either school"),
+    ("2024-09-02", "2024-09-09", "the load changes outside any term"),
+  )
+  events = [
+    term("2024-08-19", state_ends),
+    load_change("2024-09-03", 0),
+    transfer("2024-09-03", "Tech"),
+    term(tech_begins, "2024-12-13", "Tech", 15),
+  ]
+  with_tool(() => {
+    write_file("moved", json.encode(History { athlete: "Dana", events }))
+    expect run_command("rules moved --on 2024-10-07") == refused("on 2024-09-03: {message}")
   })
 }
 

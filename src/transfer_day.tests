@@ -1,0 +1,109 @@
+// Which school a load change is about, when it's on the day of a transfer.
+import ./certificate { Certificate, certify }
+import ./history { Event, History }
+import ./progress { TermStart }
+import ./rules { Credits, Rules }
+import ./samples { day, earn, game, load_change, sample_rules, term, transfer }
+import ./standing { Violation }
+
+// An athlete moves from State to Tech on September 3, and plays for Tech in October.
+fn moving(
+  state_ends: Str = "2024-12-13",
+  state_load: Credits = 12,
+  tech_begins: Str = "2024-09-09",
+) -> List<Event> {
+  [
+    term("2024-08-19", state_ends, "State", state_load),
+    transfer("2024-09-03", "Tech"),
+    term(tech_begins, "2024-12-13", "Tech", 15),
+    game("2024-10-05"),
+  ]
+}
+
+fn change_to(load: Credits) -> Event { load_change("2024-09-03", load) }
+
+fn certificate_of(events: [Event], on: Str = "2024-10-07") -> Certificate {
+  rules = Rules { ..sample_rules(), free_transfers: 1 }
+  certify(rules, History { athlete: "Dana", events }, day(on))
+}
+
+fn refusal_of(events: [Event]) -> Text? {
+  _ = certificate_of(events) catch refusal { return "{refusal.date}: {refusal.problem.message}" }
+  none
+}
+
+fn Certificate.is_all_clear(self) -> Bool {
+  @sports.all(sport => sport.may_compete == :all_week) and @violations.is_empty()
+}
+
+fn not_full_time(date: Str) -> Violation {
+  Violation { date: day(date), sport: "track", bars: [:not_full_time] }
+}
+
+test "a withdrawal from the old school changes nothing at the new one" {
+  events = moving(state_ends: each("2024-12-13", "2024-09-03"))
+  certificate = certificate_of(events + [change_to(0)])
+  expect certificate.is_all_clear()
+  expect certificate.sports[1].seasons_left == 3
+  expect certificate == certificate_of(events)
+}
+
+test "a change that both schools' terms cover is refused, whatever their loads" {
+  events = moving(each("2024-12-13", "2024-09-03"), each(12, 0), tech_begins: "2024-09-03")
+  expect refusal_of(events + [change_to(0)])
+    == "2024-09-03: the load change could be about either school"
+}
+
+test "both schools' terms may cover the day if no load changes on it" {
+  expect certificate_of(moving(tech_begins: "2024-09-03")).is_all_clear()
+}
+
+test "a rise to full time at the old school counts, and the transfer still ends that term" {
+  events = moving(state_load: 6)
+    + [change_to(12), game("2024-09-03"), term("2025-01-13", "2025-05-09", "Tech")]
+  certificate = certificate_of(events, on: "2025-01-13")
+  expect certificate.clock?.started == day("2024-09-03")
+  expect certificate.clock?.last_day == day("2029-09-02")
+  expect certificate.checkpoints[0].when_due?.date == day("2025-01-13")
+  expect certificate.checkpoints[0].outcome == :short
+  expect certificate.violations == [not_full_time("2024-09-03")]
+}
+
+test "a rise at the old school comes after the day's credits, and before the transfer loses any" {
+  certificate = certificate_of([
+    term("2023-08-21", "2023-12-15"),
+    term("2024-01-15", "2024-05-10"),
+    term("2024-08-19", "2024-12-13", load: 6),
+    transfer("2024-09-03", "Tech", credits_lost: 6),
+    change_to(12),
+    earn("2024-09-03", 24),
+  ])
+  expect certificate.checkpoints[0].when_due == TermStart { date: day("2024-09-03"), credits: 24 }
+}
+
+test "a change that only the new school's term covers is about that term" {
+  events = moving(state_ends: "2024-09-02", tech_begins: "2024-09-03")
+  certificate = certificate_of(events + [change_to(9)])
+  for sport in certificate.sports {
+    expect sport.week.all(shown => shown.bars == [:not_full_time])
+  }
+
+  expect certificate.violations == [not_full_time("2024-10-05")]
+}
+
+test "a change that neither school's term covers is refused" {
+  expect refusal_of(moving(state_ends: "2024-09-02") + [change_to(0)])
+    == "2024-09-03: the load changes outside any term"
+}
+
+test "a term that an earlier transfer ended covers nothing" {
+  events = [
+    term("2024-08-19", "2024-12-13"),
+    transfer("2024-08-26", "Poly"),
+    transfer("2024-09-03", "State"),
+    change_to(12),
+  ]
+  expect refusal_of(events) == "2024-09-03: the load changes outside any term"
+  returned = certificate_of(events + [term("2024-09-03", "2024-12-13", load: 6)])
+  expect not returned.sports[1].week[0].bars.has(:not_full_time)
+}
