@@ -95,6 +95,17 @@ pub spec fn is_in_order(events: [Event]) -> Bool {
   }
 }
 
+// Whether there's a transfer on the day, and it ends a term that covers that day.
+pub spec fn leaves_midterm(events: [Event], day: Date) -> Bool {
+  opaque
+  (any event in events { event is :transfer(transfer) and transfer.date == day })
+    and any event in events {
+      event is :term(term) and term.date < day <= term.ends and every other in events {
+        if other is :transfer(earlier) { not (term.date < earlier.date < day) }
+      }
+    }
+}
+
 pub fn History.in_order(self) -> List<Event> {
   claim is_permutation(result, @events)
   claim is_in_order(result)

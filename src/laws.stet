@@ -5,7 +5,7 @@ part laws/later_games
 import time { Date }
 import ./agreement { reported_if_barred }
 import ./certificate { SportReport, certify, has_the_seasons, has_the_week }
-import ./history { Event, Game, History }
+import ./history { Event, Game, History, Term, leaves_midterm }
 import ./rulebook {
   are_the_violations, as_of, free_games_of, game_count, is_brief, is_game_of, is_spent,
   is_the_forecast, is_waiver_of, seasons_added, seasons_spent,
@@ -171,7 +171,41 @@ spec fn cost_nothing(
   }
 }
 
-// The rest are steps toward those three.
+// A term's own load decides whether the athlete is enrolled full time in it, whatever has changed
+// at the school that they left.
+pub proof fn load_stays_at_its_school(rules: Rules, history: History, term: Term, on: Date) {
+  require history.events.has(:term(term))
+  claim if certify(rules, history, on) returns issued {
+    every report in issued.sports { goes_by_own_load(report, rules, history.events, term) }
+  }
+}
+
+spec fn goes_by_own_load(report: SportReport, rules: Rules, events: [Event], term: Term) -> Bool {
+  opaque
+  every day in report.week {
+    if covers(events, term, day.date) and has_no_change_of_its_own(events, term, day.date) {
+      day.bars.has(:not_full_time) == (term.load < rules.full_time_credits)
+    }
+  }
+}
+
+// The day is in the term, and the athlete hasn't transferred since it began.
+spec fn covers(events: [Event], term: Term, day: Date) -> Bool {
+  term.date <= day <= term.ends and every event in events {
+    if event is :transfer(transfer) { not (term.date < transfer.date <= day) }
+  }
+}
+
+// Any load change in the term up to that day could be about a school that the athlete was leaving.
+spec fn has_no_change_of_its_own(events: [Event], term: Term, day: Date) -> Bool {
+  every event in events {
+    if event is :load_change(change) and term.date <= change.date <= day {
+      leaves_midterm(events, change.date)
+    }
+  }
+}
+
+// The rest are steps toward those four.
 
 proof fn matching_reports(
   report: SportReport,

@@ -1,6 +1,10 @@
 // Which school a load change is about, when it's on the day of a transfer.
+import random
+import time { Date }
 import ./certificate { Certificate, certify }
-import ./history { Event, History }
+import ./history { Event, History, LoadChange }
+import ./model { Case, pick, random_case }
+import ./problems { Refusal }
 import ./progress { TermStart }
 import ./rules { Credits, Rules }
 import ./samples { day, earn, game, load_change, sample_rules, term, transfer }
@@ -106,4 +110,34 @@ test "a term that an earlier transfer ended covers nothing" {
   expect refusal_of(events) == "2024-09-03: the load changes outside any term"
   returned = certificate_of(events + [term("2024-09-03", "2024-12-13", load: 6)])
   expect not returned.sports[1].week[0].bars.has(:not_full_time)
+}
+
+// Whether the athlete is enrolled full time on each day of the week.
+fn full_time_days(rules: Rules, events: [Event], on: Date) -> List<Bool> {
+  certificate = certify(rules, History { athlete: "Dana", events }, on)
+  certificate.sports[0].week.map(shown => not shown.bars.has(:not_full_time))
+}
+
+test "no load change in a term that's being left is taken for the new school's" (seed: u32) {
+  var rng = random.new(seed)
+  Case { rules, history, .. } = random_case(edit rng)
+  var term_ends: Date? = none
+  for event in history.in_order() {
+    if event is :term(term) { term_ends = term.ends }
+    :transfer(moved) = event else continue
+    date = moved.date
+    if not (term_ends.take() is some(last_day) and date <= last_day) { continue }
+
+    unchanged = history.events.filter(other => other is not :load_change(_) or other.date() != date)
+    load = Credits.units(pick(edit rng, [0, 1199, 1200, 1500]))
+    changed = unchanged + [:load_change(LoadChange { date, load })]
+    if unchanged.any(other => other is :term(_) and other.date() == date) {
+      expect full_time_days(rules, changed, date) fails Refusal { .. }
+    } else {
+      for later in unchanged.filter(other => other is :term(_) and other.date() > date) + [event] {
+        expect full_time_days(rules, changed, later.date())
+          == full_time_days(rules, unchanged, later.date())
+      }
+    }
+  }
 }
