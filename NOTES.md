@@ -22,13 +22,9 @@ doesn't clear an athlete.
    with those, are exactly the free ones, one more "would spend a season". So the forecast for a
    past day can differ from the one that was given then. The alternative is to ignore later games,
    which can call a game free that ends up costing a season.
-9. **Which school is a load change about on the day of a transfer?** The new one. So a withdrawal
-   from the old school on that day refuses the history, or, if the new term begins that day too,
-   bars the athlete for that term. Leave it out, since the transfer ends the old term. The
-   alternative is for a load change to name its school.
-10. **Does a term count if its load drops below full time on its first day?** Yes. It starts the
-    clock and counts toward the checkpoints, though the athlete is never cleared in it. The
-    alternative is to go by the load at the end of that day.
+9. **Does a term count if its load drops below full time on its first day?** Yes. It starts the
+   clock and counts toward the checkpoints, though the athlete is never cleared in it. The
+   alternative is to go by the load at the end of that day.
 
 ## What must always hold
 1. I use at most one season per sport in an academic year, however many games I play, and for
@@ -39,6 +35,7 @@ doesn't clear an athlete.
 5. When I'm told that one more appearance won't spend a season, it doesn't. When I'm told that it
    will, it does.
 6. I'm cleared for a day exactly when nothing bars me on that day.
+7. A load change at the school that I'm leaving is never taken for my load at the new one.
 
 ## Other rules
 - A day's bars go by the events dated up to and including it. So an event that's already recorded
@@ -46,8 +43,11 @@ doesn't clear an athlete.
 - Seasons, credits and the clock are reported as of the day that's asked about. Games played while
   ineligible, and waivers that restored nothing, are reported from the whole history.
 - Within a day, the order is credits, transfer, term, load change, waivers and then games.
-  Waivers go in the order that they were granted. Otherwise, events of one kind keep the order that
-  they're listed in.
+  A load change that's about the school being left comes just before the transfer. Waivers go in
+  the order that they were granted. Otherwise, events of one kind keep the order that they're
+  listed in.
+- A term that begins on a transfer's day has to be at the new school. A term that a transfer has
+  ended covers no later day, even if the athlete comes back.
 - A waiver that's granted ahead of the transfer that it names takes effect on the transfer's day.
 - Every event counts, even if it's the same as another. Two games on a day are two games.
 - A game that's played while barred counts toward its season like any other, so seasons used can

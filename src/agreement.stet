@@ -8,12 +8,12 @@ import ./enrollment { Enrollment }
 import ./history { Event, Game, Transfer, Waiver, is_in_order, may_follow }
 import ./progress { Progress, TermStart }
 import ./rulebook {
-  are_the_bars, are_the_violations, as_of, as_start, brings_wait, credit_units, days_granted,
-  days_past_anniversary, finds_relief, full_time_terms, game_count, has_been_full_time,
-  has_full_load, has_transfer_on, is_accepted, is_bar, is_brief, is_cleared, is_game_of,
-  is_report_of, is_spent, is_the_clock, is_wait, is_waived, is_waiver_of, latest_load, latest_move,
-  lifts_wait, makes_full_time, makes_sense, opens_full_time_term, outcome_of, school_of,
-  seasons_added, seasons_spent, status_of, transfer_count,
+  are_the_bars, are_the_violations, as_of, as_start, brings_wait, credit_units, day_left_midterm,
+  days_granted, days_past_anniversary, finds_relief, full_time_terms, game_count,
+  has_been_full_time, has_full_load, has_transfer_on, is_accepted, is_bar, is_brief, is_cleared,
+  is_game_of, is_report_of, is_spent, is_the_clock, is_wait, is_waived, is_waiver_of, latest_load,
+  latest_move, lifts_wait, makes_full_time, makes_sense, opens_full_time_term, outcome_of,
+  school_of, seasons_added, seasons_spent, status_of, transfer_count,
 }
 import ./rules { AcademicYear, Rules, Sport }
 import ./seasons { Season, SeasonId, Seasons, Status }
@@ -33,6 +33,7 @@ pub spec fn agrees(standing: Standing, rules: Rules) -> Bool {
 
 pub spec fn term_agrees(enrollment: Enrollment, rules: Rules, record: [Event]) -> Bool {
   enrollment.school == school_of(record)
+    and enrollment.left_midterm == day_left_midterm(record)
     and if latest_move(record) is some(:term(latest)) {
       enrollment.term is some(term)
         and term.ends == latest.ends
@@ -128,6 +129,7 @@ pub spec fn accepts(standing: Standing, rules: Rules, event: Event) -> Bool {
     :load_change(change) => has_clock_room
       and enrollment.term is some(term)
       and change.date <= term.ends
+      and enrollment.left_midterm != change.date
       and term.load_changed != change.date
     :waiver(waiver) => if waiver.restores is :clock_days(days) and standing.clock is some(clock) {
       clock.last_day.plus_days(days) is not none

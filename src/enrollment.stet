@@ -5,8 +5,9 @@ import ./rules { Count }
 
 pub type Enrollment {
   pub readonly school: Text? = none,
-  pub readonly term: Term? = none,         // the latest one to begin at this school
-  pub readonly full_time_terms: Size = 0,  // at every school
+  pub readonly term: Term? = none,          // the latest one to begin at this school
+  pub readonly full_time_terms: Size = 0,   // at every school
+  pub readonly left_midterm: Date? = none,  // the latest transfer's day, if the old term covered it
 }
 
 pub data Term {
@@ -46,6 +47,7 @@ pub fn Enrollment.change_load(edit self, day: Date, is_full_time: Bool) {
 
   edit term = @term else fail Problem.load_outside_term
   if day > term.ends { fail Problem.load_outside_term }
+  if @left_midterm == day { fail Problem.either_school }
   if term.load_changed == day { fail Problem.two_loads }
 
   term.load_changed = day
@@ -57,7 +59,7 @@ pub fn Enrollment.change_load(edit self, day: Date, is_full_time: Bool) {
 }
 
 // Ends the term at the old school. The athlete isn't enrolled until one begins at the new school.
-pub fn Enrollment.transfer(edit self, to: Str) {
+pub fn Enrollment.transfer(edit self, day: Date, to: Str) {
   claim @full_time_terms == old @full_time_terms
   claim if succeeds { @term is none }
 
@@ -65,5 +67,6 @@ pub fn Enrollment.transfer(edit self, to: Str) {
   if current == to { fail Problem.same_school }
 
   @school = to
+  @left_midterm = if @term is some(term) and day <= term.ends { day } else { none }
   @term = none
 }

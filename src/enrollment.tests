@@ -34,7 +34,7 @@ test "a term counts once, however its load changes" {
 
 test "a transfer ends the term, and the count of terms carries over" {
   var enrollment = in_fall_term()
-  enrollment.transfer("Tech")
+  enrollment.transfer(day("2025-10-01"), "Tech")
   expect not enrollment.is_full_time(day("2025-10-01"), 45)
   enrollment.begin_term("Tech", day("2025-10-01"), day("2025-12-20"), true)
   expect enrollment.full_time_terms == 2
@@ -43,12 +43,12 @@ test "a transfer ends the term, and the count of terms carries over" {
 test "enrollment that makes no sense is refused" {
   var fresh = Enrollment.new(), enrolled = in_fall_term()
   (begins, ends) = (day("2026-01-12"), day("2026-05-10"))
-  expect fresh.transfer("Tech") fails :no_school_to_leave
+  expect fresh.transfer(begins, "Tech") fails :no_school_to_leave
   expect fresh.change_load(begins, true) fails :load_outside_term
   expect enrolled.begin_term("State", ends, begins, true) fails :term_ends_early
   expect enrolled.begin_term("State", day("2025-12-15"), ends, true) fails :terms_overlap
   expect enrolled.begin_term("Tech", begins, ends, true) fails :missing_transfer
-  expect enrolled.transfer("State") fails :same_school
+  expect enrolled.transfer(begins, "State") fails :same_school
   expect enrolled.change_load(day("2025-12-16"), true) fails :load_outside_term
   enrolled.change_load(day("2025-12-15"), false)
   expect enrolled.change_load(day("2025-12-15"), true) fails :two_loads

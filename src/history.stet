@@ -1,6 +1,7 @@
 // An athlete's history, as the records office supplies it.
 import json { Json }
 import time { Date }
+import ./rulebook { has_transfer_on }
 import ./rules { Credits, Name, Positive }
 import ./seasons { SeasonId }
 
@@ -66,16 +67,18 @@ pub fn Event.date(self) -> Date {
 
 // The order of events within a day. Credits come before the checkpoint that a term brings, and
 // games come last, so that everything else on their day applies to them.
-table place_in_day(event: Event) -> Int {
-  :credits(_)     => 0
-  :transfer(_)    => 1
-  :term(_)        => 2
-  :load_change(_) => 3
-  :waiver(_)      => 4
-  :game(_)        => 5
+table place_in_day(event: Event, is_at_old_school: Bool) -> Int {
+  :credits(_)     | _     => 0
+  :load_change(_) | true  => 1
+  :transfer(_)    | _     => 2
+  :term(_)        | _     => 3
+  :load_change(_) | false => 4
+  :waiver(_)      | _     => 5
+  :game(_)        | _     => 6
 }
 
 // Whether `late` may come after `early`. This is written without `place_in_day`, which it checks.
+// A load change's place depends on the rest of the history, so `places_load_changes` gives that.
 pub spec fn may_follow(early: Event, late: Event) -> Bool {
   if early.date() != late.date() { return early.date() < late.date() }
 
@@ -83,7 +86,7 @@ pub spec fn may_follow(early: Event, late: Event) -> Bool {
     :credits(_) => true
     :transfer(_) => late is not :credits(_)
     :term(_) => late is :term(_) | :load_change(_) | :waiver(_) | :game(_)
-    :load_change(_) => late is :load_change(_) | :waiver(_) | :game(_)
+    :load_change(_) => late is not :credits(_)
     :waiver(first) => late is :game(_) or (late is :waiver(second) and first.date <= second.date)
     :game(_) => late is :game(_)
   }
@@ -95,24 +98,98 @@ pub spec fn is_in_order(events: [Event]) -> Bool {
   }
 }
 
-// Whether there's a transfer on the day, and it ends a term that covers that day.
-pub spec fn leaves_midterm(events: [Event], day: Date) -> Bool {
+// Whether the first transfer since the term began is on this day, and the term covers it.
+pub spec fn is_left_on(events: [Event], term: Term, day: Date) -> Bool {
   opaque
-  (any event in events { event is :transfer(transfer) and transfer.date == day })
-    and any event in events {
-      event is :term(term) and term.date < day <= term.ends and every other in events {
-        if other is :transfer(earlier) { not (term.date < earlier.date < day) }
+  term.date < day <= term.ends and has_transfer_on(events, day) and every event in events {
+    if event is :transfer(earlier) { not (term.date < earlier.date < day) }
+  }
+}
+
+pub spec fn leaves_midterm(events: [Event], day: Date) -> Bool {
+  any event in events { event is :term(term) and is_left_on(events, term, day) }
+}
+
+// Whether the day is a transfer's, and the old school's term covers it but the new school's
+// doesn't.
+pub spec fn is_old_school_day(events: [Event], day: Date) -> Bool {
+  opaque
+  leaves_midterm(events, day)
+    and not any event in events { event is :term(term) and term.date == day }
+}
+
+// A load change comes before its day's transfer or term exactly when it's about the old school.
+pub spec fn places_load_changes(record: [Event], events: [Event]) -> Bool {
+  opaque
+  every at, event in record {
+    every other_at, other in record {
+      if event is :load_change(change)
+          and other is :transfer(_) | :term(_)
+          and other.date() == change.date {
+        (at < other_at) == is_old_school_day(events, change.date)
       }
     }
+  }
+}
+
+// The days of transfers that only the old school's term covers.
+fn History.old_school_days(self) -> Set<Date> {
+  claim every day: Date { result.has(day) == is_old_school_day(@events, day) }
+
+  terms = @events.filter_map(event => if event is :term(term) { term } else { none })
+  transfers = @events.filter(event => event is :transfer(_)).map(event => event.date()).sorted()
+  prove every term: Term { terms.has(term) == @events.has(:term(term)) }
+  prove every day: Date { transfers.has(day) == has_transfer_on(@events, day) }
+  prove every term in terms {
+    every day: Date {
+      (term.day_left(transfers) == day) == is_left_on(@events, term, day)
+    }
+  }
+
+  left = Set.of(terms.filter_map(term => term.day_left(transfers)))
+  prove every day: Date {
+    left.has(day) == any term in terms { term.day_left(transfers) == day }
+  }
+
+  prove every day: Date {
+    left.has(day) == any term in terms { is_left_on(@events, term, day) }
+  }
+
+  prove every day: Date { left.has(day) == leaves_midterm(@events, day) }
+  begun = Set.of(terms.map(term => term.date))
+  prove every day: Date {
+    begun.has(day) == any event in @events { event is :term(term) and term.date == day }
+  }
+
+  left.difference(begun)
+}
+
+// The day of the transfer that ends the term, if one does.
+fn Term.day_left(self, transfers: [Date]) -> Date? {
+  claim if transfers.is_sorted() {
+    every day: Date {
+      (result == day)
+        == (transfers.has(day)
+          and @date < day <= @ends
+          and every other in transfers { not (@date < other < day) })
+    }
+  }
+
+  next = try transfers.get(transfers.partition_point(day => day <= @date))
+  if next <= @ends { next } else { none }
 }
 
 pub fn History.in_order(self) -> List<Event> {
   claim is_permutation(result, @events)
   claim is_in_order(result)
+  claim places_load_changes(result, @events)
+
+  old_school_days = @old_school_days()
 
   // A waiver that waited for its transfer comes before any that was granted after it.
   @events.sorted_by(event => {
     dated = if event is :waiver(waiver) { waiver.date } else { event.date() }
-    (event.date(), place_in_day(event), dated)
+    is_at_old_school = event is :load_change(change) and old_school_days.has(change.date)
+    (event.date(), place_in_day(event, is_at_old_school), dated)
   })
 }

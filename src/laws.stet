@@ -1,14 +1,18 @@
 // Promises to the athlete, proved by comparing real certificates and their parts. These use none of
 // the rulebook's words, so they hold even if it has a mistake. None of this is built.
-part laws/later_games
+part laws/later_games, laws/own_load
 
 import time { Date }
-import ./agreement { reported_if_barred }
+import ./agreement { as_of_is_start, reported_if_barred, term_after }
 import ./certificate { SportReport, certify, has_the_seasons, has_the_week }
-import ./history { Event, Game, History, Term, leaves_midterm }
+import ./history {
+  Event, Game, History, LoadChange, Term, is_in_order, is_left_on, is_old_school_day,
+  leaves_midterm, may_follow, places_load_changes,
+}
 import ./rulebook {
-  are_the_violations, as_of, free_games_of, game_count, is_brief, is_game_of, is_spent,
-  is_the_forecast, is_waiver_of, seasons_added, seasons_spent,
+  are_the_bars, day_left_midterm, has_transfer_on, is_accepted, is_enrolled, latest_load,
+  latest_move, makes_sense, are_the_violations, as_of, free_games_of, game_count, is_brief,
+  is_game_of, is_spent, is_the_forecast, is_waiver_of, seasons_added, seasons_spent,
 }
 import ./rules { Rules }
 import ./standing { Violation, is_reported }
@@ -177,6 +181,14 @@ pub proof fn load_stays_at_its_school(rules: Rules, history: History, term: Term
   require history.events.has(:term(term))
   claim if certify(rules, history, on) returns issued {
     every report in issued.sports { goes_by_own_load(report, rules, history.events, term) }
+  }
+
+  if certify(rules, history, on) returns issued and history.in_order() returns ordered {
+    prove every report in issued.sports {
+      goes_by_own_load(report, rules, history.events, term)
+    } by {
+      own_load_of_sport(report, rules, history.events, ordered, term, on)
+    }
   }
 }
 

@@ -158,7 +158,13 @@ fn model_checkpoint(model: Model, events: [Event], checkpoint: Checkpoint) -> Ch
   date = model.full_time_terms().sorted().get(before_term - 1)
     else return CheckpointReport { before_term, required, outcome: :not_due, when_due: none }
 
-  credits = Model.new(model.rules, events, date).credits()
+  // If no term began that day, the load rose just before any transfer, which had yet to lose
+  // credits.
+  var credits = Model.new(model.rules, events, date).credits()
+  if not model.terms.any(term => term.date == date) {
+    credits += model.transfers.filter(moved => moved.date == date).sum(moved => moved.credits_lost)
+  }
+
   CheckpointReport {
     before_term,
     required,
@@ -326,7 +332,9 @@ fn random_events(edit rng: random.Rng, days: [Date]) -> List<Event> {
       events.push(:credits(Earned { date, earned }))
     }
 
+    var leaves_midterm = false
     if has_enrolled and rng.below(10) == 0 {
+      leaves_midterm = term_ends is some(last_day) and date <= last_day
       credits_lost = min(credits, Credits.units(pick(edit rng, [0, 1, 1200])))
       credits -= credits_lost
       school += 1
@@ -342,10 +350,11 @@ fn random_events(edit rng: random.Rng, days: [Date]) -> List<Event> {
       term_ends = ends
       has_enrolled = true
       events.push(:term(Term { date, ends, school: "{school % 2}", load }))
-      if rng.below(6) == 0 {
+      if not leaves_midterm and rng.below(6) == 0 {
         events.push(:load_change(LoadChange { date, load: if load >= 12 { 0 } else { 12 } }))
       }
-    } else if is_in_term and rng.below(4) == 0 {
+    } else if (is_in_term or leaves_midterm)
+        and rng.below(if leaves_midterm { 2 } else { 4 }) == 0 {
       events.push(:load_change(LoadChange { date, load }))
     }
 

@@ -7,6 +7,7 @@ pub table Problem    | message: Str {
   terms_overlap      | "the term begins before the previous one has ended"
   missing_transfer   | "the term is at another school, and no transfer to it is on record"
   load_outside_term  | "the load changes outside any term"
+  either_school      | "the load change could be about either school"
   two_loads          | "the load changes twice on one day"
   no_school_to_leave | "the transfer comes before any term"
   same_school        | "the transfer is to the school that the athlete is already at"

@@ -1,6 +1,7 @@
 // Puts clerical mistakes into random histories, and compares `certify`'s refusals with a slow model
 // that searches the history for each kind of problem.
 import random
+import time { Date }
 import ./certificate { certify }
 import ./history { Event, Game, History, LoadChange, Term, Transfer }
 import ./model { Case, model_certificate, pick, plus, random_case }
@@ -10,15 +11,31 @@ import ./samples { day, earn, enrolled_from, sample_rules, term, transfer, waive
 // When an event happens: its day, its kind's turn in the day, and its place in the listing.
 type Turn = (Date, Int, Int)
 
+// Whether there's a transfer on the day, and the term of the school that it leaves covers the day.
+fn old_term_covers(events: [Event], date: Date) -> Bool {
+  moves = events.filter(event => event is :transfer(_)).map(event => event.date())
+  moves.has(date) and events.any(event => {
+    event is :term(term)
+      and term.date < date <= term.ends
+      and not moves.any(moved => term.date < moved < date)
+  })
+}
+
+fn is_about_old_school(events: [Event], date: Date) -> Bool {
+  old_term_covers(events, date)
+    and not events.any(event => event is :term(term) and term.date == date)
+}
+
 // A waiver is never the cause of one of the model's problems, so its turn doesn't matter.
 fn turn_of(events: [Event], at: Int) -> Turn {
   match events[at] {
     :credits(earned) => (earned.date, 0, at)
-    :transfer(moved) => (moved.date, 1, at)
-    :term(term) => (term.date, 2, at)
-    :load_change(change) => (change.date, 3, at)
-    :waiver(granted) => (granted.date, 4, at)
-    :game(game) => (game.date, 5, at)
+    :transfer(moved) => (moved.date, 2, at)
+    :term(term) => (term.date, 3, at)
+    :load_change(change) =>
+      (change.date, if is_about_old_school(events, change.date) { 1 } else { 4 }, at)
+    :waiver(granted) => (granted.date, 5, at)
+    :game(game) => (game.date, 6, at)
   }
 }
 
@@ -56,6 +73,10 @@ fn model_problem(rules: Rules, events: [Event], at: Int) -> Problem? {
     }
     :load_change(change) => {
       if terms_here.all(term => term.ends < change.date) { return :load_outside_term }
+      if terms.any(term => term.date == change.date) and old_term_covers(events, change.date) {
+        return :either_school
+      }
+
       if loads.any(other => other.date == change.date) { return :two_loads }
     }
     :game(game) => if not rules.sports.has(game.sport) { return :unknown_sport }

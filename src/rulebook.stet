@@ -308,6 +308,14 @@ pub spec fn has_transfer_on(record: [Event], date: Date) -> Bool {
   any event in record { event is :transfer(transfer) and transfer.date == date }
 }
 
+// The day of the latest transfer, if the old school's term covered that day.
+pub spec fn day_left_midterm(record: [Event]) -> Date? {
+  opaque
+  at = try record.find_last_where(event => event is :transfer(_))
+  day = record[at].date()
+  if latest_move(record[..at]) is some(:term(term)) and day <= term.ends { day } else { none }
+}
+
 // Whether an event makes sense after `past`.
 pub spec fn follows_on(rules: Rules, past: [Event], event: Event) -> Bool {
   match event {
@@ -320,6 +328,7 @@ pub spec fn follows_on(rules: Rules, past: [Event], event: Event) -> Bool {
       and if latest_move(past) is some(:term(previous)) { previous.ends < term.date }
     :load_change(change) => latest_move(past) is some(:term(term))
       and change.date <= term.ends
+      and day_left_midterm(past) != change.date
       and if latest_load(past) is some(:load_change(previous)) { previous.date != change.date }
     :game(game) => rules.sports.has(game.sport)
     :credits(_) | :waiver(_) => true

@@ -308,7 +308,7 @@ fn Standing.apply(edit self, rules: Rules, event: Event) {
   match event {
     :credits(credits) => @progress.earn(credits.earned)
     :transfer(transfer) => {
-      @enrollment.transfer(transfer.to)
+      @enrollment.transfer(transfer.date, transfer.to)
       @transfers.add(transfer.date, rules.free_transfers, rules.transfer_wait_days)
       @progress.lose(transfer.credits_lost)
     }

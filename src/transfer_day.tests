@@ -100,6 +100,19 @@ test "a change that neither school's term covers is refused" {
     == "2024-09-03: the load changes outside any term"
 }
 
+test "a rise at the old school may be dated the day before, if both terms cover its day" {
+  events = moving(state_load: 6, tech_begins: "2024-09-03") + [load_change("2024-09-02", 12)]
+  expect certificate_of(events).clock?.started == day("2024-09-02")
+  expect certificate_of(events).is_all_clear()
+}
+
+test "a day's other mistakes are still named" {
+  events = moving() + [change_to(0)]
+  expect refusal_of(events + [change_to(6)]) == "2024-09-03: the load changes twice on one day"
+  expect refusal_of([change_to(0), transfer("2024-09-03", "Tech")])
+    == "2024-09-03: the transfer comes before any term"
+}
+
 test "a term that an earlier transfer ended covers nothing" {
   events = [
     term("2024-08-19", "2024-12-13"),

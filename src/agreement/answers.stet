@@ -57,7 +57,7 @@ pub proof fn start_makes_sense(rules: Rules, record: [Event], day: Date) {
   as_of_is_start(record, day)
 }
 
-proof fn as_of_is_start(record: [Event], day: Date) {
+pub proof fn as_of_is_start(record: [Event], day: Date) {
   require is_in_order(record)
   claim as_of(record, day) == record[..as_of(record, day).size]
 

@@ -31,6 +31,12 @@ pub proof fn term_after(rules: Rules, record: [Event], event: Event) {
   claim has_been_full_time(rules, longer)
     == (makes_full_time(rules, event)
       or (event is not :term(_) and has_been_full_time(rules, record)))
+  claim day_left_midterm(longer)
+    == if event is :transfer(Transfer { date, .. }) {
+      if latest_move(record) is some(:term(term)) and date <= term.ends { some(date) } else { none }
+    } else {
+      day_left_midterm(record)
+    }
 }
 
 pub proof fn starts_after(

@@ -1,0 +1,116 @@
+// Why a load change at the old school can't reach a term at the new one.
+part of laws
+
+proof fn own_load_of_sport(
+  report: SportReport,
+  rules: Rules,
+  events: [Event],
+  record: [Event],
+  term: Term,
+  on: Date,
+) {
+  require is_permutation(record, events), events.has(:term(term))
+  require is_in_order(record), places_load_changes(record, events), makes_sense(rules, record)
+  require has_the_week(report, rules, record, on)
+  claim goes_by_own_load(report, rules, events, term)
+
+  prove every day in report.week {
+    if covers(events, term, day.date) and has_no_change_of_its_own(events, term, day.date) {
+      day.bars.has(:not_full_time) == (term.load < rules.full_time_credits)
+    }
+  } by {
+    prove are_the_bars(day.bars, rules, as_of(record, day.date), report.sport, day.date)
+    own_load_on(rules, events, record, term, day.date)
+  }
+}
+
+proof fn own_load_on(rules: Rules, events: [Event], record: [Event], term: Term, day: Date) {
+  require is_permutation(record, events), events.has(:term(term))
+  require is_in_order(record), places_load_changes(record, events), makes_sense(rules, record)
+  require covers(events, term, day), has_no_change_of_its_own(events, term, day)
+  claim is_enrolled(rules, as_of(record, day), day) == (term.load >= rules.full_time_credits)
+
+  if record.find(:term(term)) is some(at) {
+    end = as_of(record, day).size
+    as_of_is_start(record, day)
+    prove as_of(record, day).has(:term(term))
+    prove at < end
+    prove every later in at + 1..end { term.date <= record[later].date() <= day }
+    prove every later in at + 1..end { record[later] is not :transfer(_) }
+    prove every later in at + 1..end { record[later] is not :load_change(_) } by {
+      if record[later] is :load_change(change) {
+        prove leaves_midterm(events, change.date)
+        prove has_transfer_on(events, change.date)
+        prove change.date == term.date
+        prove not is_old_school_day(events, change.date)
+        is_refused_as_either(rules, events, record, later, change)
+      }
+    }
+
+    term_stands(rules, record, term, at, end)
+  }
+}
+
+// A load change that isn't placed before its transfer is accepted only if the old term was over.
+proof fn is_refused_as_either(
+  rules: Rules,
+  events: [Event],
+  record: [Event],
+  at: Int,
+  change: LoadChange,
+) {
+  require is_permutation(record, events), 0 <= at < record.size, record[at] == :load_change(change)
+  require is_in_order(record), places_load_changes(record, events), makes_sense(rules, record)
+  require not is_old_school_day(events, change.date)
+  claim not leaves_midterm(events, change.date)
+
+  day = change.date
+  prove is_accepted(rules, record[..at], record[at])
+  prove every begun, event in record {
+    if event is :term(term) { not is_left_on(events, term, day) }
+  } by {
+    if event is :term(term) and is_left_on(events, term, day) {
+      prove is_left_on(record, term, day)
+      prove has_transfer_on(record, day)
+      prove has_transfer_on(record[..at], day)
+      prove begun < at
+      leaving_is_kept(rules, record, term, day, begun, at)
+    }
+  }
+}
+
+// The term is the latest until the transfer that ends it, whose day is kept from then on.
+proof fn leaving_is_kept(rules: Rules, record: [Event], term: Term, day: Date, at: Int, end: Int) {
+  require 0 <= at < end <= record.size, record[at] == :term(term), record[end - 1].date() <= day
+  require is_in_order(record), makes_sense(rules, record), is_left_on(record, term, day)
+  claim if has_transfer_on(record[..end], day) {
+    day_left_midterm(record[..end]) == day
+  } else {
+    latest_move(record[..end]) == record[at]
+  }
+
+  (past, event) = (record[..end - 1], record[end - 1])
+  prove record[..end] == past + [event]
+  prove is_accepted(rules, past, event)
+  term_after(rules, past, event)
+  if end > at + 1 {
+    prove may_follow(record[at], event), may_follow(record[end - 2], event)
+    leaving_is_kept(rules, record, term, day, at, end - 1)
+  }
+}
+
+// No other term can begin within this one, so only a transfer or a load change alters it.
+proof fn term_stands(rules: Rules, record: [Event], term: Term, at: Int, end: Int) {
+  require 0 <= at < end <= record.size, record[at] == :term(term), makes_sense(rules, record)
+  require every later in at + 1..end {
+    record[later].date() <= term.ends and record[later] is not :transfer(_) | :load_change(_)
+  }
+
+  claim latest_move(record[..end]) == record[at], latest_load(record[..end]) == record[at]
+
+  (past, event) = (record[..end - 1], record[end - 1])
+  prove record[..end] == past + [event]
+  prove is_accepted(rules, past, event)
+  term_after(rules, past, event)
+  if end > at + 1 { term_stands(rules, record, term, at, end - 1) }
+}
