@@ -33,7 +33,8 @@ doesn't clear an athlete.
 3. A waiver restores only what it names.
 4. Every game that I played while ineligible is reported, whatever happened afterward.
 5. When I'm told that one more appearance won't spend a season, it doesn't. When I'm told that it
-   will, it does.
+   will, it does, whatever games are on record for later: on its own day, or on the day of its
+   year's last game in that sport.
 6. I'm cleared for a day exactly when nothing bars me on that day.
 7. A load change at the school that I'm leaving is never taken for my load at the new one.
 

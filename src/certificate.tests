@@ -50,6 +50,24 @@ test "a later game that's on record has already taken its free place" {
     .all(each_day => each_day.next_game_spends_season)
 }
 
+fn football_on(date: Str, dates: [Str]) -> SportReport {
+  rules = Rules { ..sample_rules(), free_transfers: 1 }
+  games = dates.map(played => game("2024-{played}", "football"))
+  events = [term("2024-08-19", "2024-12-13")] + games
+  certify(rules, History { athlete: "Dana", events }, day("2024-{date}")).sports[0]
+}
+
+test "a later game that's on record doesn't cost a season while a free place is left" {
+  expect not football_on("09-25", ["09-07", "09-14", "10-05"]).week[0].next_game_spends_season
+}
+
+test "a game that takes a later one's free place spends the season on that one's day" {
+  dates: List<Str> = ["09-07", "09-14", "09-21", "10-05"]
+  expect football_on("09-25", dates).week[0].next_game_spends_season
+  expect football_on("09-25", dates + ["09-25"]).seasons_used == 0
+  expect football_on("10-05", dates + ["09-25"]).seasons_used == 1
+}
+
 test "a waiver after a fifth season doesn't leave one over" {
   played =
     [enrolled_from("2020-08-20")] + [2021, 2022, 2023, 2024, 2025].map(year => game("{year}-04-01"))

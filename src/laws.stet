@@ -108,6 +108,84 @@ spec fn came_true(
   }
 }
 
+// The athlete is `told` that a game will spend a season, and plays it. Whatever is on record for
+// later, they've used one more than if they had stayed out, either on the game's own day or on
+// `last`, the day of its year's last game in the sport.
+pub proof fn costly_game_spends_season(
+  rules: Rules,
+  history: History,
+  played: History,
+  game: Game,
+  on: Date,
+  last: Date,
+) {
+  require is_permutation(played.events, history.events + [:game(game)])
+  require is_last_game_day(rules, played.events, game, last)
+  claim if certify(rules, history, on) returns told
+      and certify(rules, history, game.date) returns before
+      and certify(rules, played, game.date) returns after
+      and certify(rules, history, last) returns last_before
+      and certify(rules, played, last) returns last_after {
+    every at, report in told.sports {
+      if warns_of(report, game) {
+        has_one_more(before.sports[at], after.sports[at])
+          or has_one_more(last_before.sports[at], last_after.sports[at])
+      }
+    }
+  }
+
+  if certify(rules, history, on) returns told
+      and certify(rules, history, game.date) returns before
+      and certify(rules, played, game.date) returns after
+      and certify(rules, history, last) returns last_before
+      and certify(rules, played, last) returns last_after
+      and history.in_order() returns earlier
+      and played.in_order() returns later {
+    prove before.sports.size == told.sports.size, after.sports.size == told.sports.size
+    prove last_before.sports.size == told.sports.size, last_after.sports.size == told.sports.size
+    prove is_last_game_day(rules, later, game, last)
+    prove every at, report in told.sports {
+      if warns_of(report, game) {
+        has_one_more(before.sports[at], after.sports[at])
+          or has_one_more(last_before.sports[at], last_after.sports[at])
+      }
+    } by {
+      prove told.sports.map(sport => sport.sport)[at] == game.sport
+      prove before.sports.map(sport => sport.sport)[at] == game.sport,
+        after.sports.map(sport => sport.sport)[at] == game.sport
+      prove last_before.sports.map(sport => sport.sport)[at] == game.sport,
+        last_after.sports.map(sport => sport.sport)[at] == game.sport
+      warning_holds(report, rules, earlier, later, game, on, last)
+      added_by(before.sports[at], after.sports[at], rules, earlier, later, game, game.date)
+      added_by(last_before.sports[at], last_after.sports[at], rules, earlier, later, game, last)
+    }
+  }
+}
+
+// Of the games in this one's sport and academic year, the latest is on `last`.
+spec fn is_last_game_day(rules: Rules, events: [Event], game: Game, last: Date) -> Bool {
+  opaque
+  year = rules.academic_year(game.date)
+  rules.academic_year(last) == year
+    and events.has(:game(Game { date: last, sport: game.sport }))
+    and every event in events {
+      if event is :game(other)
+          and other.sport == game.sport
+          and rules.academic_year(other.date) == year {
+        other.date <= last
+      }
+    }
+}
+
+spec fn warns_of(told: SportReport, game: Game) -> Bool {
+  told.sport == game.sport
+    and any day in told.week { day.date == game.date and day.next_game_spends_season }
+}
+
+spec fn has_one_more(before: SportReport, after: SportReport) -> Bool {
+  after.seasons_used == before.seasons_used + 1
+}
+
 // The athlete is `told` that a game won't spend a season, and plays it. Once every game on record
 // has been played too, they've used no more seasons than if they had stayed out.
 pub proof fn free_game_costs_nothing(
@@ -217,7 +295,7 @@ spec fn has_no_change_of_its_own(events: [Event], term: Term, day: Date) -> Bool
   }
 }
 
-// The rest are steps toward those four.
+// The rest are steps toward those five.
 
 proof fn matching_reports(
   report: SportReport,
@@ -263,7 +341,7 @@ proof fn forecast_of_sport(
   one_more_game(rules, earlier, later, game, game.date)
   if has_no_game_after(events, game.sport, game.date) {
     all_games_count(rules, earlier, game, game.date)
-    last_free_game(rules, as_of(earlier, game.date), game)
+    last_free_game(rules, as_of(earlier, game.date), game, game.date)
   }
 }
 
@@ -288,6 +366,25 @@ proof fn free_game_of_sport(
 
   one_more_game(rules, earlier, later, game, until)
   stays_free(rules, earlier, game, until)
+}
+
+proof fn added_by(
+  before: SportReport,
+  after: SportReport,
+  rules: Rules,
+  earlier: [Event],
+  later: [Event],
+  game: Game,
+  until: Date,
+) {
+  require is_permutation(later, earlier + [:game(game)]), game.date <= until
+  require before.sport == game.sport, after.sport == game.sport
+  require has_the_seasons(before, rules, as_of(earlier, until))
+  require has_the_seasons(after, rules, as_of(later, until))
+  claim has_one_more(before, after)
+    == (seasons_added(rules, as_of(earlier, until), game.sport, game.date) == 1)
+
+  one_more_game(rules, earlier, later, game, until)
 }
 
 proof fn one_more_game(rules: Rules, earlier: [Event], later: [Event], game: Game, until: Date) {

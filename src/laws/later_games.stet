@@ -25,14 +25,44 @@ proof fn only_its_year(rules: Rules, record: [Event], game: Game) {
   )
 }
 
-proof fn last_free_game(rules: Rules, record: [Event], game: Game) {
-  require every event in record { event.date() <= game.date }
+// A game that's one too many has spent the season by the end of any day with a game of that year.
+proof fn last_free_game(rules: Rules, record: [Event], game: Game, last: Date) {
+  require every event in record { event.date() <= last }
+  require (record + [:game(game)]).has(:game(Game { date: last, sport: game.sport }))
+  require rules.academic_year(last) == rules.academic_year(game.date)
   claim if game_count(rules, record, game.sport, rules.academic_year(game.date))
       == free_games_of(rules, game.sport) {
     seasons_added(rules, record, game.sport, game.date) == 1
   }
 
   only_its_year(rules, record, game)
+}
+
+proof fn warning_holds(
+  told: SportReport,
+  rules: Rules,
+  earlier: [Event],
+  later: [Event],
+  game: Game,
+  on: Date,
+  last: Date,
+) {
+  require is_permutation(later, earlier + [:game(game)]), is_last_game_day(rules, later, game, last)
+  require has_the_week(told, rules, earlier, on), warns_of(told, game)
+  claim game.date <= last
+  claim seasons_added(rules, as_of(earlier, game.date), game.sport, game.date) == 1
+    or seasons_added(rules, as_of(earlier, last), game.sport, game.date) == 1
+
+  (sport, year, then) = (game.sport, rules.academic_year(game.date), as_of(earlier, last))
+  prove is_the_forecast(true, rules, earlier, sport, game.date)
+  prove later.has(:game(game))
+  prove every event in earlier {
+    if is_game_of(rules, event, sport, year) { event.date() <= last }
+  }
+
+  prove game_count(rules, then, sport, year) == game_count(rules, earlier, sport, year)
+  prove (then + [:game(game)]).has(:game(Game { date: last, sport }))
+  last_free_game(rules, then, game, last)
 }
 
 proof fn stays_free(rules: Rules, record: [Event], game: Game, until: Date) {
