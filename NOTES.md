@@ -1,30 +1,7 @@
 # Notes
 
 ## Open questions about the spec
-SPEC.md is a brief, so each of these was decided here. Where in doubt, the choice is the one that
-doesn't clear an athlete.
-
-1. **What kind of clock is it?** It's a number of calendar years from the first day of full-time
-   enrollment. A clock that counts semesters isn't supported.
-2. **What is brief participation?** It's no more than a sport's `free_games` in one academic year.
-   There's no share of the schedule, and no exemption for exhibitions or the postseason.
-3. **What is a checkpoint?** It's a total of credits that's due when the athlete's Nth full-time
-   term begins. The history has no grades, so there's no grade average.
-4. **What is "this week"?** It's the day that's asked about and the six days after it.
-5. **Does a waiver reach back?** No. It applies from its date, and a game that was played while
-   barred stays reported. But days on the clock are added to its old end, so 365 days that are
-   granted a year after it ran out clear no day. The alternative is to run them from the waiver.
-6. **What if an athlete plays on in a season that was given back?** The next game spends it again.
-   So a waiver that's meant to cover a whole year has to be dated after that year's last game.
-   One that's dated on the day of that game, such as the day of an injury, doesn't save the season.
-7. **May an athlete with no seasons left play a few games for free?** No.
-8. **Does the forecast count games that are on record for later days?** Yes. If the year's games,
-   with those, are exactly the free ones, one more "would spend a season". So the forecast for a
-   past day can differ from the one that was given then. The alternative is to ignore later games,
-   which can call a game free that ends up costing a season.
-9. **Does a term count if its load drops below full time on its first day?** Yes. It starts the
-   clock and counts toward the checkpoints, though the athlete is never cleared in it. The
-   alternative is to go by the load at the end of that day.
+None.
 
 ## What must always hold
 1. I use at most one season per sport in an academic year, however many games I play, and for
@@ -39,6 +16,25 @@ doesn't clear an athlete.
 7. A load change at the school that I'm leaving is never taken for my load at the new one.
 
 ## Other rules
+- The clock is a number of calendar years from the first day of full-time enrollment. A clock that
+  counts semesters isn't supported.
+- Brief participation is no more than a sport's `free_games` in one academic year. There's no share
+  of the schedule, and no exemption for exhibitions or the postseason.
+- A checkpoint is a total of credits that's due when the athlete's Nth full-time term begins. The
+  history has no grades, so there's no grade average.
+- "This week" is the day that's asked about and the six days after it.
+- A waiver doesn't reach back. It applies from its date, and a game that was played while barred
+  stays reported. But days on the clock are added to its old end, so 365 days that are granted a
+  year after it ran out clear no day.
+- If an athlete plays on in a season that was given back, the next game spends it again. So a waiver
+  that's meant to cover a whole year has to be dated after that year's last game. One that's dated
+  on the day of that game doesn't save the season.
+- An athlete with no seasons left may not play a few games for free.
+- The forecast counts games that are on record for later days. If the year's games, with those, are
+  exactly the free ones, one more "would spend a season". So the forecast for a past day can differ
+  from the one that was given then.
+- A term counts even if its load drops below full time on its first day. It starts the clock and
+  counts toward the checkpoints, though that day doesn't clear the athlete.
 - A day's bars go by the events dated up to and including it. So an event that's already recorded
   for later in the week counts from its own day. A forecast assumes no games but those on record.
 - Seasons, credits and the clock are reported as of the day that's asked about. Games played while
