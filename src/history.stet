@@ -138,7 +138,6 @@ fn History.old_school_days(self) -> Set<Date> {
 
   terms = @events.filter_map(event => if event is :term(term) { term } else { none })
   transfers = @events.filter(event => event is :transfer(_)).map(event => event.date()).sorted()
-  prove every term: Term { terms.has(term) == @events.has(:term(term)) }
   prove every day: Date { transfers.has(day) == has_transfer_on(@events, day) }
   prove every term in terms {
     every day: Date {
@@ -149,10 +148,6 @@ fn History.old_school_days(self) -> Set<Date> {
   left = Set.of(terms.filter_map(term => term.day_left(transfers)))
   prove every day: Date {
     left.has(day) == any term in terms { term.day_left(transfers) == day }
-  }
-
-  prove every day: Date {
-    left.has(day) == any term in terms { is_left_on(@events, term, day) }
   }
 
   prove every day: Date { left.has(day) == leaves_midterm(@events, day) }

@@ -215,7 +215,6 @@ pub proof fn free_game_costs_nothing(
     prove every at, report in told.sports {
       cost_nothing(report, before.sports[at], after.sports[at], game)
     } by {
-      prove told.sports.map(sport => sport.sport)[at] == report.sport
       prove before.sports.map(sport => sport.sport)[at] == report.sport,
         after.sports.map(sport => sport.sport)[at] == report.sport
       free_game_of_sport(

@@ -33,16 +33,12 @@ proof fn own_load_on(rules: Rules, events: [Event], record: [Event], term: Term,
   if record.find(:term(term)) is some(at) {
     end = as_of(record, day).size
     as_of_is_start(record, day)
-    prove as_of(record, day).has(:term(term))
-    prove at < end
     prove every later in at + 1..end { term.date <= record[later].date() <= day }
     prove every later in at + 1..end { record[later] is not :transfer(_) }
     prove every later in at + 1..end { record[later] is not :load_change(_) } by {
       if record[later] is :load_change(change) {
-        prove leaves_midterm(events, change.date)
-        prove has_transfer_on(events, change.date)
+        // It shares a day with a transfer, so that's the term's first day, which both terms cover.
         prove change.date == term.date
-        prove not is_old_school_day(events, change.date)
         is_refused_as_either(rules, events, record, later, change)
       }
     }
@@ -70,10 +66,7 @@ proof fn is_refused_as_either(
     if event is :term(term) { not is_left_on(events, term, day) }
   } by {
     if event is :term(term) and is_left_on(events, term, day) {
-      prove is_left_on(record, term, day)
       prove has_transfer_on(record, day)
-      prove has_transfer_on(record[..at], day)
-      prove begun < at
       leaving_is_kept(rules, record, term, day, begun, at)
     }
   }
@@ -90,9 +83,7 @@ proof fn leaving_is_kept(rules: Rules, record: [Event], term: Term, day: Date, a
   }
 
   (past, event) = (record[..end - 1], record[end - 1])
-  prove record[..end] == past + [event]
   prove is_accepted(rules, past, event)
-  term_after(rules, past, event)
   if end > at + 1 {
     prove may_follow(record[at], event), may_follow(record[end - 2], event)
     leaving_is_kept(rules, record, term, day, at, end - 1)
@@ -108,9 +99,5 @@ proof fn term_stands(rules: Rules, record: [Event], term: Term, at: Int, end: In
 
   claim latest_move(record[..end]) == record[at], latest_load(record[..end]) == record[at]
 
-  (past, event) = (record[..end - 1], record[end - 1])
-  prove record[..end] == past + [event]
-  prove is_accepted(rules, past, event)
-  term_after(rules, past, event)
   if end > at + 1 { term_stands(rules, record, term, at, end - 1) }
 }
