@@ -34,7 +34,7 @@ None.
   exactly the free ones, one more "would spend a season". So the forecast for a past day can differ
   from the one that was given then.
 - A term counts even if its load drops below full time on its first day. It starts the clock and
-  counts toward the checkpoints, though that day doesn't clear the athlete.
+  counts toward the checkpoints, though the athlete is never cleared in it unless the load rises.
 - A day's bars go by the events dated up to and including it. So an event that's already recorded
   for later in the week counts from its own day. A forecast assumes no games but those on record.
 - Seasons, credits and the clock are reported as of the day that's asked about. Games played while
