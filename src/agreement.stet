@@ -5,15 +5,15 @@ part agreement/answers, agreement/season_steps, agreement/steps, agreement/viola
 import time { Date }
 import ./clock { EligibilityClock }
 import ./enrollment { Enrollment }
-import ./history { Event, Game, Transfer, Waiver, is_in_order, may_follow }
+import ./history { Event, Game, Transfer, Waiver, has_transfer_on, is_in_order, may_follow }
 import ./progress { Progress, TermStart }
 import ./rulebook {
   are_the_bars, are_the_violations, as_of, as_start, brings_wait, credit_units, day_left_midterm,
   days_granted, days_past_anniversary, finds_relief, full_time_terms, game_count,
-  has_been_full_time, has_full_load, has_transfer_on, is_accepted, is_bar, is_brief, is_cleared,
-  is_game_of, is_report_of, is_spent, is_the_clock, is_wait, is_waived, is_waiver_of, latest_load,
-  latest_move, lifts_wait, makes_full_time, makes_sense, opens_full_time_term, outcome_of,
-  school_of, seasons_added, seasons_spent, status_of, transfer_count,
+  has_been_full_time, has_full_load, is_accepted, is_bar, is_brief, is_cleared, is_game_of,
+  is_report_of, is_spent, is_the_clock, is_wait, is_waived, is_waiver_of, latest_load, latest_move,
+  lifts_wait, makes_full_time, makes_sense, opens_full_time_term, outcome_of, school_of,
+  seasons_added, seasons_spent, status_of, transfer_count,
 }
 import ./rules { AcademicYear, Rules, Sport }
 import ./seasons { Season, SeasonId, Seasons, Status }

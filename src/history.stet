@@ -1,7 +1,6 @@
 // An athlete's history, as the records office supplies it.
 import json { Json }
 import time { Date }
-import ./rulebook { has_transfer_on }
 import ./rules { Credits, Name, Positive }
 import ./seasons { SeasonId }
 
@@ -96,6 +95,10 @@ pub spec fn is_in_order(events: [Event]) -> Bool {
   every late in 0..events.size {
     every early in 0..late { may_follow(events[early], events[late]) }
   }
+}
+
+pub spec fn has_transfer_on(record: [Event], date: Date) -> Bool {
+  any event in record { event is :transfer(transfer) and transfer.date == date }
 }
 
 // Whether the first transfer since the term began is on this day, and the term covers it.

@@ -6,13 +6,13 @@ import time { Date }
 import ./agreement { as_of_is_start, reported_if_barred, term_after }
 import ./certificate { SportReport, certify, has_the_seasons, has_the_week }
 import ./history {
-  Event, Game, History, LoadChange, Term, is_in_order, is_left_on, is_old_school_day,
-  leaves_midterm, may_follow, places_load_changes,
+  Event, Game, History, LoadChange, Term, has_transfer_on, is_in_order, is_left_on,
+  is_old_school_day, leaves_midterm, may_follow, places_load_changes,
 }
 import ./rulebook {
-  are_the_bars, day_left_midterm, has_transfer_on, is_accepted, is_enrolled, latest_load,
-  latest_move, makes_sense, are_the_violations, as_of, free_games_of, game_count, is_brief,
-  is_game_of, is_spent, is_the_forecast, is_waiver_of, seasons_added, seasons_spent,
+  are_the_bars, day_left_midterm, is_accepted, is_enrolled, latest_load, latest_move, makes_sense,
+  are_the_violations, as_of, free_games_of, game_count, is_brief, is_game_of, is_spent,
+  is_the_forecast, is_waiver_of, seasons_added, seasons_spent,
 }
 import ./rules { Rules }
 import ./standing { Violation, is_reported }

@@ -4,7 +4,7 @@
 // A `record` is a list of events in the order of `History.in_order`.
 import time { Date }
 import ./clock { EligibilityClock }
-import ./history { Event, Game, Relief, Waiver }
+import ./history { Event, Game, Relief, Waiver, has_transfer_on }
 import ./progress { Outcome, TermStart }
 import ./rules { Checkpoint, Rules }
 import ./seasons { Status }
@@ -302,10 +302,6 @@ pub spec fn idle_waivers_of(rules: Rules, record: [Event]) -> [Waiver] {
   past = record[..record.size - 1]
   idle_waivers_of(rules, past)
     + if event is :waiver(waiver) and not finds_relief(rules, past, waiver) { [waiver] } else { [] }
-}
-
-pub spec fn has_transfer_on(record: [Event], date: Date) -> Bool {
-  any event in record { event is :transfer(transfer) and transfer.date == date }
 }
 
 // The day of the latest transfer, if the old school's term covered that day.
