@@ -10,9 +10,9 @@ import ./history {
   is_old_school_day, leaves_midterm, may_follow, places_load_changes,
 }
 import ./rulebook {
-  are_the_bars, day_left_midterm, is_accepted, is_enrolled, latest_load, latest_move, makes_sense,
-  are_the_violations, as_of, free_games_of, game_count, is_brief, is_game_of, is_spent,
-  is_the_forecast, is_waiver_of, seasons_added, seasons_spent,
+  are_the_bars, are_the_violations, as_of, day_left_midterm, free_games_of, game_count, is_accepted,
+  is_brief, is_enrolled, is_game_of, is_spent, is_the_forecast, is_waiver_of, latest_load,
+  latest_move, makes_sense, seasons_added, seasons_spent,
 }
 import ./rules { Rules }
 import ./standing { Violation, is_reported }
