@@ -1,27 +1,45 @@
 # Notes
 
 ## Open questions about the spec
-None.
+1. Should a waiver be listed as restoring nothing if it names a full-time term whose minimum can no
+   longer bar the athlete, because two later terms have counted? Today it isn't listed, since the
+   term has a minimum that wasn't yet excused. It clears no day either way.
 
 ## What must always hold
 1. I use at most one season per sport in an academic year, however many games I play, and for
    however many schools.
 2. Transferring never restarts my clock.
-3. A waiver restores only what it names.
+3. A waiver restores only what it names. One for credits, for an average or for a term excuses that
+   alone.
 4. Every game that I played while ineligible is reported, whatever happened afterward.
 5. When I'm told that one more appearance won't spend a season, it doesn't. When I'm told that it
    will, it does, whatever games are on record for later: on its own day, or on the day of its
    year's last game in that sport.
 6. I'm cleared for a day exactly when nothing bars me on that day.
 7. A load change at the school that I'm leaving is never taken for my load at the new one.
+8. A vacation term never changes my clock, or the days on which I count as enrolled full time.
+9. I'm never cleared while my average or my previous term's credits are below what's due and not
+   waived. No transfer changes either number.
 
 ## Other rules
 - The clock is a number of calendar years from the first day of full-time enrollment. A clock that
   counts semesters isn't supported.
 - Brief participation is no more than a sport's `free_games` in one academic year. There's no share
   of the schedule, and no exemption for exhibitions or the postseason.
-- A checkpoint is a total of credits that's due when the athlete's Nth full-time term begins. The
-  history has no grades, so there's no grade average.
+- A checkpoint is a total of credits, and perhaps a grade average, that's due when the athlete's Nth
+  full-time term begins.
+- The average is all grade points so far over all graded credits, from every school, cut to two
+  decimals. With nothing graded, it counts as 0. There's no top to the scale, and a course that's
+  taken again counts both times.
+- From the day that a term counts as full time until the next one does, the athlete is barred
+  whenever the previous full-time term has earned less than `term_credits`. Part-time and vacation
+  terms in between are passed over. A term that was dropped or cut short by a transfer still owes
+  its minimum.
+- A term has earned the credits that name it, each from its own date, and even if they come after a
+  transfer. Credits that are lost in a transfer come off the total only.
+- A vacation term is never full time, whatever its load. Its credits and grades count toward the
+  total and the average. For its school, overlaps, transfers and placing a load change, it's a term
+  like any other.
 - "This week" is the day that's asked about and the six days after it.
 - A waiver doesn't reach back. It applies from its date, and a game that was played while barred
   stays reported. But days on the clock are added to its old end, so 365 days that are granted a
@@ -37,8 +55,8 @@ None.
   counts toward the checkpoints, though the athlete is never cleared in it unless the load rises.
 - A day's bars go by the events dated up to and including it. So an event that's already recorded
   for later in the week counts from its own day. A forecast assumes no games but those on record.
-- Seasons, credits and the clock are reported as of the day that's asked about. Games played while
-  ineligible, and waivers that restored nothing, are reported from the whole history.
+- Seasons, credits, the average and the clock are reported as of the day that's asked about. Games
+  played while ineligible, and waivers that restored nothing, are reported from the whole history.
 - Within a day, the order is credits, transfer, term, load change, waivers and then games.
   A load change that's about the school being left comes just before the transfer. Waivers go in
   the order that they were granted. Otherwise, events of one kind keep the order that they're
@@ -55,17 +73,22 @@ None.
 - An athlete isn't enrolled before a term's `date`. To cover a preseason, date the term from the
   day that they report.
 - A break ends early if a part-time term begins or the athlete transfers. There's no break after a
-  term that ends part time.
+  term that ends part time. A vacation term neither ends nor lengthens a break, and brings none.
 - A term that was full time at any point counts toward the checkpoints, at whichever school.
 - A checkpoint that has fallen due bars the athlete whenever their credits are below it. So making
-  them up lifts the bar at once, and losing some in a transfer can bring it back.
+  them up lifts the bar at once, and losing some in a transfer can bring it back. Its
+  average works the same way, so later grades can lift that bar or bring it back.
 - Each transfer's wait runs by the calendar, whether or not the athlete is enrolled or transfers
   again. A waived transfer still counts as a transfer.
-- A checkpoint or a transfer may be waived in advance. A season has to have been used, and the clock
-  has to have started.
+- A checkpoint's credits, its average or a transfer may be waived in advance. A season has to have
+  been used, the clock has to have started, and a term has to have counted as full time. A waiver
+  that comes too early for its term excuses nothing later, so it has to be granted again.
 - A waiver that finds nothing to restore changes nothing, and is listed in the certificate.
-  That includes one for a transfer whose wait had already ended.
+  That includes one for a transfer whose wait had already ended, and one for an average or a term's
+  minimum that the rules don't ask for, or that's already excused.
 - The names of sports and schools have to match exactly.
 - A history that makes no sense is refused whole, with the date and the reason of its first problem.
   src/problems.stet lists them, such as a game in a sport that the rules don't list, terms that
   overlap at one school, and a change of school with no transfer.
+- Grades whose sums or average are too large to count are refused as credits are, with "the credits
+  add up to more than can be counted".
