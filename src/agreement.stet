@@ -11,9 +11,9 @@ import ./rulebook {
   are_the_bars, are_the_violations, as_of, as_start, brings_wait, credit_units, day_left_midterm,
   days_granted, days_past_anniversary, finds_relief, full_time_terms, game_count,
   has_been_full_time, has_full_load, is_accepted, is_bar, is_brief, is_cleared, is_game_of,
-  is_report_of, is_spent, is_the_clock, is_wait, is_waived, is_waiver_of, latest_load, latest_move,
-  lifts_wait, makes_full_time, makes_sense, opens_full_time_term, outcome_of, school_of,
-  seasons_added, seasons_spent, status_of, transfer_count,
+  is_report_of, is_spent, is_the_clock, is_vacation, is_wait, is_waived, is_waiver_of, latest_load,
+  latest_move, lifts_wait, makes_full_time, makes_sense, opens_full_time_term, outcome_of,
+  school_of, seasons_added, seasons_spent, status_of, transfer_count, without_vacations,
 }
 import ./rules { AcademicYear, Rules, Sport }
 import ./seasons { Season, SeasonId, Seasons, Status }
@@ -32,13 +32,22 @@ pub spec fn agrees(standing: Standing, rules: Rules) -> Bool {
 }
 
 pub spec fn term_agrees(enrollment: Enrollment, rules: Rules, record: [Event]) -> Bool {
+  regular = without_vacations(record)
+  full_time_ends = if latest_move(regular) is some(:term(term)) and has_full_load(rules, regular) {
+    some(term.ends)
+  } else {
+    none
+  }
+
   enrollment.school == school_of(record)
+    and enrollment.full_time_ends == full_time_ends
     and enrollment.left_midterm == day_left_midterm(record)
     and if latest_move(record) is some(:term(latest)) {
       enrollment.term is some(term)
         and term.ends == latest.ends
-        and term.is_full_time == has_full_load(rules, record)
-        and term.was_ever_full_time == has_been_full_time(rules, record)
+        and term.is_vacation == latest.vacation
+        and (latest.vacation or latest_move(regular) == latest_move(record))
+        and term.was_ever_full_time == (not latest.vacation and has_been_full_time(rules, regular))
         and term.load_changed
           == if latest_load(record) is some(:load_change(change)) {
             some(change.date)
@@ -111,6 +120,7 @@ pub spec fn accepts(standing: Standing, rules: Rules, event: Event) -> Bool {
   (enrollment, transfers, credits) =
     (standing.enrollment, standing.transfers, standing.progress.credits)
   has_clock_room = not makes_full_time(rules, event)
+    or is_vacation(standing.record, event)
     or standing.clock is not none
     or event.date().year + rules.clock_years <= 9999
   match event {

@@ -9,7 +9,7 @@ import ./progress { Outcome, TermStart }
 import ./rulebook {
   are_the_bars, are_the_violations, as_of, as_start, credit_units, game_count, idle_waivers_of,
   is_the_clock, is_the_forecast, makes_full_time, makes_sense, outcome_of, school_of, seasons_spent,
-  status_of, when_due,
+  status_of, when_due, without_vacations,
 }
 import ./rules { AcademicYear, Count, Credits, Positive, Rules, Sport }
 import ./seasons { Season, SeasonId, Seasons, Status }
@@ -68,10 +68,8 @@ type Week { days: List<Snapshot>, events: ProofOnly<List<Event>> }
 
 // The clock started no later than any day of full-time study so far.
 spec fn has_started(clock: EligibilityClock?, rules: Rules, events: [Event], today: Date) -> Bool {
-  every event in events {
-    if makes_full_time(rules, event) and event.date() <= today {
-      clock is some(running) and running.started <= event.date()
-    }
+  every event in without_vacations(as_of(events, today)) {
+    if makes_full_time(rules, event) { clock is some(running) and running.started <= event.date() }
   }
 }
 
@@ -160,7 +158,7 @@ pub fn certify(rules: Rules, history: History, on: Date) -> Certificate {
   }
 
   // No transfer or waiver can make the clock start after any day of full-time study.
-  claim if succeeds { has_started(result.clock, rules, history.events, on) }
+  claim if succeeds { has_started(result.clock, rules, ordered, on) }
 
   events = history.in_order()
   whole = replay(rules, events)

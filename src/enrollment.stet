@@ -8,11 +8,14 @@ pub type Enrollment {
   pub readonly term: Term? = none,          // the latest one to begin at this school
   pub readonly full_time_terms: Size = 0,   // at every school
   pub readonly left_midterm: Date? = none,  // the latest transfer's day, if the old term covered it
+
+  // When the latest term at this school ends, if it's full time. Vacation terms are passed over.
+  pub readonly full_time_ends: Date? = none,
 }
 
 pub data Term {
   ends: Date,
-  is_full_time: Bool,
+  is_vacation: Bool,
   was_ever_full_time: Bool,
   load_changed: Date? = none,
 }
@@ -21,13 +24,25 @@ pub fn Enrollment.new() -> Enrollment { Enrollment {} }
 
 // The day can't be before the latest event, since only the latest term is kept.
 pub fn Enrollment.is_full_time(self, day: Date, break_days: Count) -> Bool {
-  @term is some(term) and term.is_full_time and time.days_between(term.ends, day) <= break_days
+  @full_time_ends is some(ends) and time.days_between(ends, day) <= break_days
 }
 
-pub fn Enrollment.begin_term(edit self, school: Str, begins: Date, ends: Date, is_full_time: Bool) {
-  claim if succeeds { @full_time_terms == old @full_time_terms + Int(is_full_time) }
-  claim if succeeds {
-    @term is some(term) and term.ends == ends and term.is_full_time == is_full_time
+pub fn Enrollment.begin_term(
+  edit self,
+  school: Str,
+  begins: Date,
+  ends: Date,
+  is_full_load: Bool,
+  is_vacation: Bool = false,
+) {
+  claim if succeeds { @term is some(term) and term.ends == ends }
+  claim if succeeds and not is_vacation {
+    @full_time_terms == old @full_time_terms + Int(is_full_load)
+      and @full_time_ends == if is_full_load { some(ends) } else { none }
+  }
+
+  claim if is_vacation {
+    @full_time_terms == old @full_time_terms and @full_time_ends == old @full_time_ends
   }
 
   if ends < begins { fail Problem.term_ends_early }
@@ -35,15 +50,20 @@ pub fn Enrollment.begin_term(edit self, school: Str, begins: Date, ends: Date, i
   if @term is some(previous) and begins <= previous.ends { fail Problem.terms_overlap }
 
   @school = school
-  @term = Term { ends, is_full_time, was_ever_full_time: is_full_time }
-  if is_full_time { @full_time_terms += 1 }
+  @term = Term { ends, is_vacation, was_ever_full_time: false }
+  @set_load(is_full_load)
 }
 
-// A term counts once it has been full time on any day, so dropping courses doesn't put off a
-// checkpoint.
-pub fn Enrollment.change_load(edit self, day: Date, is_full_time: Bool) {
+pub fn Enrollment.change_load(edit self, day: Date, is_full_load: Bool) {
   claim @full_time_terms >= old @full_time_terms
-  claim if succeeds { @term is some(term) and term.is_full_time == is_full_time }
+  claim if succeeds {
+    @term is some(term)
+      and if term.is_vacation {
+        @full_time_terms == old @full_time_terms and @full_time_ends == old @full_time_ends
+      } else {
+        @full_time_ends == if is_full_load { some(term.ends) } else { none }
+      }
+  }
 
   edit term = @term else fail Problem.load_outside_term
   if day > term.ends { fail Problem.load_outside_term }
@@ -51,8 +71,19 @@ pub fn Enrollment.change_load(edit self, day: Date, is_full_time: Bool) {
   if term.load_changed == day { fail Problem.two_loads }
 
   term.load_changed = day
-  term.is_full_time = is_full_time
-  if is_full_time and not term.was_ever_full_time {
+  @set_load(is_full_load)
+}
+
+// A term counts once it has been full time on any day, so dropping courses doesn't put off a
+// checkpoint. A vacation term's load changes nothing.
+fn Enrollment.set_load(edit self, is_full_load: Bool) {
+  require @term is not none
+
+  edit term = @term else never
+  if term.is_vacation { return }
+
+  @full_time_ends = if is_full_load { term.ends } else { none }
+  if is_full_load and not term.was_ever_full_time {
     term.was_ever_full_time = true
     @full_time_terms += 1
   }
@@ -61,7 +92,7 @@ pub fn Enrollment.change_load(edit self, day: Date, is_full_time: Bool) {
 // Ends the term at the old school. The athlete isn't enrolled until one begins at the new school.
 pub fn Enrollment.transfer(edit self, day: Date, to: Str) {
   claim @full_time_terms == old @full_time_terms
-  claim if succeeds { @term is none }
+  claim if succeeds { @term is none and @full_time_ends is none }
 
   current = @school else fail Problem.no_school_to_leave
   if current == to { fail Problem.same_school }
@@ -69,4 +100,5 @@ pub fn Enrollment.transfer(edit self, day: Date, to: Str) {
   @school = to
   @left_midterm = if @term is some(term) and day <= term.ends { day } else { none }
   @term = none
+  @full_time_ends = none
 }

@@ -21,7 +21,8 @@ pub data Earned { date: Date, earned: Credits }
 pub data Transfer { date: Date, to: Name, credits_lost: Credits = 0 }
 
 // `load` is the credits that the athlete is taking. A withdrawal changes it to 0.
-pub data Term { date: Date, ends: Date, school: Name, load: Credits }
+// A vacation term is never full time, whatever its load.
+pub data Term { date: Date, ends: Date, school: Name, load: Credits, vacation: Bool = false }
 pub data LoadChange { date: Date, load: Credits }
 pub data Game { date: Date, sport: Text }
 pub data Waiver { date: Date, restores: Relief }

@@ -253,9 +253,9 @@ spec fn cost_nothing(
 }
 
 // A term's own load decides whether the athlete is enrolled full time in it, whatever has changed
-// at the school that they left.
+// at the school that they left. A vacation term's load decides nothing.
 pub proof fn load_stays_at_its_school(rules: Rules, history: History, term: Term, on: Date) {
-  require history.events.has(:term(term))
+  require history.events.has(:term(term)), not term.vacation
   claim if certify(rules, history, on) returns issued {
     every report in issued.sports { goes_by_own_load(report, rules, history.events, term) }
   }

@@ -52,15 +52,25 @@ fn Model.is_waived(self, relief: Relief) -> Bool {
   @waivers.any(waiver => waiver.restores == relief)
 }
 
+fn Model.regular_terms(self) -> List<Term> { @terms.filter(term => not term.vacation) }
+
+// A load change is about the latest term to have begun by its day.
+fn Model.regular_loads(self) -> List<LoadChange> {
+  @loads.filter(load => {
+    @terms.filter(term => term.date <= load.date).max_by(term => term.date)?.vacation == false
+  })
+}
+
 fn Model.full_time_days(self) -> List<Date> {
-  @terms.filter(term => term.load >= @rules.full_time_credits).map(term => term.date)
-    + @loads.filter(load => load.load >= @rules.full_time_credits).map(load => load.date)
+  @regular_terms().filter(term => term.load >= @rules.full_time_credits).map(term => term.date)
+    + @regular_loads().filter(load => load.load >= @rules.full_time_credits).map(load => load.date)
 }
 
 // The first full-time day of each term that has had one.
 fn Model.full_time_terms(self) -> List<Date> {
+  days = @full_time_days()
   @terms.filter_map(term => {
-    @full_time_days()
+    days
       .filter(day => day >= term.date and not @terms.any(later => term.date < later.date <= day))
       .min_by(day => day)
   })
@@ -72,8 +82,8 @@ fn Model.school(self) -> Text? {
 }
 
 fn Model.is_full_time(self) -> Bool {
-  term = @terms.max_by(term => term.date) else return false
-  changes = @loads.filter(change => change.date >= term.date)
+  term = @regular_terms().max_by(term => term.date) else return false
+  changes = @regular_loads().filter(change => change.date >= term.date)
   load = changes.max_by(change => change.date)?.load else term.load
   load >= @rules.full_time_credits
     and @today <= plus(term.ends, @rules.break_days)
@@ -349,7 +359,8 @@ fn random_events(edit rng: random.Rng, days: [Date]) -> List<Event> {
       ends = plus(date, pick(edit rng, [0, 1, 120, 300]))
       term_ends = ends
       has_enrolled = true
-      events.push(:term(Term { date, ends, school: "{school % 2}", load }))
+      vacation = rng.below(4) == 0
+      events.push(:term(Term { date, ends, school: "{school % 2}", load, vacation }))
       if not leaves_midterm and rng.below(6) == 0 {
         events.push(:load_change(LoadChange { date, load: if load >= 12 { 0 } else { 12 } }))
       }

@@ -105,7 +105,7 @@ fn make_mistake(edit rng: random.Rng, edit events: List<Event>) {
     1 => events.push(events[at])
     2 => {
       ends = plus(date, pick(edit rng, [-1, 0, 1, 30]))
-      events.push(:term(Term { date, ends, school, load: 12 }))
+      events.push(:term(Term { date, ends, school, load: 12, vacation: rng.below(3) == 0 }))
     }
     3 | 4 => {
       credits_lost = Credits.units(pick(edit rng, [0, 1, 1200, 9000]))

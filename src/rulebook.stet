@@ -16,6 +16,23 @@ pub spec fn as_of(record: [Event], day: Date) -> [Event] {
   record.filter(event => event.date() <= day)
 }
 
+// Whether the event is a vacation term, or changes the load of one.
+pub spec fn is_vacation(past: [Event], event: Event) -> Bool {
+  match event {
+    :term(term) => term.vacation
+    :load_change(_) => latest_move(past) is some(:term(term)) and term.vacation
+    else => false
+  }
+}
+
+// The clock, full-time enrollment and the count of terms go by this, and not by the whole record.
+pub spec fn without_vacations(record: [Event]) -> [Event] {
+  event = record.last() else return []
+  past = record[..record.size - 1]
+  without_vacations(past) + if is_vacation(past, event) { [] } else { [event] }
+}
+
+// This is for an event that isn't part of a vacation.
 pub spec fn makes_full_time(rules: Rules, event: Event) -> Bool {
   match event {
     :term(term) => term.load >= rules.full_time_credits
@@ -32,11 +49,12 @@ pub spec fn days_granted(event: Event) -> Int {
 // anniversary, plus the days that waivers have granted since it started. No transfer comes into it.
 pub spec fn is_the_clock(clock: EligibilityClock?, rules: Rules, record: [Event]) -> Bool {
   opaque
-  first = record.find_where(event => makes_full_time(rules, event)) else return clock is none
+  regular = without_vacations(record)
+  first = regular.find_where(event => makes_full_time(rules, event)) else return clock is none
   clock is some(running)
-    and running.started == record[first].date()
+    and running.started == regular[first].date()
     and days_past_anniversary(running.last_day, running.started, rules.clock_years)
-      == record[first..].sum(event => days_granted(event)) - 1
+      == regular[first..].sum(event => days_granted(event)) - 1
 }
 
 // In a year with no February 29, `day_number` takes that date for March 1.
@@ -66,7 +84,9 @@ pub spec fn has_been_full_time(rules: Rules, record: [Event]) -> Bool {
 }
 
 pub spec fn opens_full_time_term(rules: Rules, past: [Event], event: Event) -> Bool {
-  makes_full_time(rules, event) and (event is :term(_) or not has_been_full_time(rules, past))
+  makes_full_time(rules, event)
+    and not is_vacation(past, event)
+    and (event is :term(_) or not has_been_full_time(rules, without_vacations(past)))
 }
 
 pub spec data Start { date: Date, credit_units: Int }
@@ -126,9 +146,10 @@ pub spec fn has_full_load(rules: Rules, record: [Event]) -> Bool {
 }
 
 pub spec fn is_enrolled(rules: Rules, record: [Event], day: Date) -> Bool {
-  latest_move(record) is some(:term(term))
+  regular = without_vacations(record)
+  latest_move(regular) is some(:term(term))
     and time.days_between(term.ends, day) <= rules.break_days
-    and has_full_load(rules, record)
+    and has_full_load(rules, regular)
 }
 
 pub spec fn transfer_count(record: [Event]) -> Int { record.count(event => event is :transfer(_)) }
@@ -290,7 +311,7 @@ pub spec fn are_the_violations(violations: [Violation], rules: Rules, record: [E
 pub spec fn finds_relief(rules: Rules, past: [Event], waiver: Waiver) -> Bool {
   match waiver.restores {
     :season(id) => is_spent(rules, past, id.sport, id.year)
-    :clock_days(_) => any event in past { makes_full_time(rules, event) }
+    :clock_days(_) => any event in without_vacations(past) { makes_full_time(rules, event) }
     :checkpoint(term) => not is_waived(past, waiver.restores)
       and any checkpoint in rules.checkpoints { checkpoint.before_term == term }
     :transfer(date) => brings_wait(rules, past, date) and lifts_wait(rules, waiver, date)
@@ -339,7 +360,8 @@ pub spec fn stays_in_range(rules: Rules, past: [Event], event: Event) -> Bool {
       or rules.transfer_wait_days == 0
       or transfer.date.plus_days(rules.transfer_wait_days - 1) is not none
     :term(_) | :load_change(_) => not makes_full_time(rules, event)
-      or (any earlier in past { makes_full_time(rules, earlier) })
+      or is_vacation(past, event)
+      or (any earlier in without_vacations(past) { makes_full_time(rules, earlier) })
       or event.date().year + rules.clock_years <= 9999
     :waiver(Waiver { restores: :clock_days(days), .. }) => every clock: EligibilityClock {
       if is_the_clock(clock, rules, past) { clock.last_day.plus_days(days) is not none }

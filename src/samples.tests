@@ -15,6 +15,10 @@ pub fn term(begins: Str, ends: Str, school: Str = "State", load: Credits = 12) -
   :term(Term { date: day(begins), ends: day(ends), school, load })
 }
 
+pub fn vacation(begins: Str, ends: Str, school: Str = "State", load: Credits = 12) -> Event {
+  :term(Term { date: day(begins), ends: day(ends), school, load, vacation: true })
+}
+
 // One long term stands for steady enrollment, and brings no checkpoint.
 pub fn enrolled_from(begins: Str, school: Str = "State") -> Event {
   term(begins, "2040-01-01", school)

@@ -12,7 +12,8 @@ import ./history { Event, Game, Relief, Waiver, is_in_order, may_follow }
 import ./problems { Problem, Refusal }
 import ./progress { Progress }
 import ./rulebook {
-  are_the_violations, idle_waivers_of, is_accepted, is_game_of, makes_full_time, makes_sense,
+  are_the_violations, idle_waivers_of, is_accepted, is_game_of, is_vacation, makes_full_time,
+  makes_sense, without_vacations,
 }
 import ./rules { Credits, Positive, Rules }
 import ./seasons { SeasonId, Seasons }
@@ -60,9 +61,8 @@ pub fn season_of(rules: Rules, sport: Str, day: Date) -> SeasonId {
 // The five conditions for competing.
 pub spec fn is_eligible(standing: Standing, rules: Rules, sport: Str, day: Date) -> Bool {
   (progress, season) = (standing.progress, season_of(rules, sport, day))
-  is_enrolled = standing.enrollment.term is some(term)
-    and term.is_full_time
-    and day.day_number() <= term.ends.day_number() + rules.break_days
+  is_enrolled = standing.enrollment.full_time_ends is some(ends)
+    and day.day_number() <= ends.day_number() + rules.break_days
   is_in_time = if standing.clock is some(clock) { day <= clock.last_day } else { true }
   has_season =
     standing.seasons.used(sport) - Int(standing.seasons.is_used(season)) < rules.seasons_per_sport
@@ -132,7 +132,9 @@ pub fn replay(rules: Rules, events: [Event]) -> Standing {
   claim if succeeds { result.record == events and agrees(result, rules) }
   claim if succeeds { are_the_violations(result.violations, rules, events) }
   claim if succeeds { result.idle_waivers == idle_waivers_of(rules, events) }
-  claim if succeeds { starts_with_study(result.clock, rules, events) }
+  claim if succeeds {
+    starts_with_study(result.clock, rules, without_vacations(events))
+  }
 
   // No game is lost, counted twice or charged to another season.
   claim if succeeds {
@@ -156,7 +158,7 @@ pub fn replay(rules: Rules, events: [Event]) -> Standing {
     invariant are_the_violations(standing.violations, rules, events[..at])
     invariant standing.idle_waivers == idle_waivers_of(rules, events[..at])
     invariant every done in 0..at { is_accepted(rules, events[..done], events[done]) }
-    invariant starts_with_study(standing.clock, rules, events[..at])
+    invariant starts_with_study(standing.clock, rules, without_vacations(events[..at]))
 
     invariant every done in events[..at] {
       if done is :game(game) and not is_on_clock(standing.clock, game.date) {
@@ -232,7 +234,7 @@ spec fn is_granted(waiver: Waiver, before: Standing, after: Standing) -> Bool {
 spec fn Standing.is_consistent(self) -> Bool {
   @progress.term_starts.size == @enrollment.full_time_terms
     and (@clock is none) == (@enrollment.full_time_terms == 0)
-    and if @enrollment.term is some(term) and (term.is_full_time or term.was_ever_full_time) {
+    and if @enrollment.full_time_ends is not none or @enrollment.term?.was_ever_full_time == true {
       @clock is not none
     }
 }
@@ -245,7 +247,7 @@ fn Standing.apply(edit self, rules: Rules, event: Event) {
   claim if succeeds { @record == old @record + [event] and agrees(self, rules) }
 
   claim if succeeds and old @clock is none {
-    if makes_full_time(rules, event) {
+    if makes_full_time(rules, event) and not is_vacation(old @record, event) {
       @clock is some(clock) and clock.started == event.date()
     } else {
       @clock is none
@@ -270,6 +272,10 @@ fn Standing.apply(edit self, rules: Rules, event: Event) {
   }
 
   claim if event is :transfer(_) { @clock == old @clock and identical(@seasons, old @seasons) }
+
+  claim if is_vacation(old @record, event) {
+    @clock == old @clock and @enrollment.full_time_ends == old @enrollment.full_time_ends
+  }
 
   // A game is reported exactly when the athlete wasn't eligible, and no report is ever withdrawn.
   claim if succeeds {
@@ -313,7 +319,8 @@ fn Standing.apply(edit self, rules: Rules, event: Event) {
       @progress.lose(transfer.credits_lost)
     }
     :term(term) => {
-      @enrollment.begin_term(term.school, term.date, term.ends, rules.is_full_time(term.load))
+      is_full_load = rules.is_full_time(term.load)
+      @enrollment.begin_term(term.school, term.date, term.ends, is_full_load, term.vacation)
       @count_full_time_term(rules, term.date)
     }
     :load_change(change) => {

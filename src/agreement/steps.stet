@@ -13,7 +13,7 @@ pub proof fn clock_after(
     some(was) => after is some(now)
       and now.started == was.started
       and time.days_between(was.last_day, now.last_day) == days_granted(event)
-    none if makes_full_time(rules, event) => after is some(now)
+    none if makes_full_time(rules, event) and not is_vacation(record, event) => after is some(now)
       and now.started == event.date()
       and days_past_anniversary(now.last_day, now.started, rules.clock_years) == -1
     none => after is none

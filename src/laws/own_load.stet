@@ -9,7 +9,7 @@ proof fn own_load_of_sport(
   term: Term,
   on: Date,
 ) {
-  require is_permutation(record, events), events.has(:term(term))
+  require is_permutation(record, events), events.has(:term(term)), not term.vacation
   require is_in_order(record), places_load_changes(record, events), makes_sense(rules, record)
   require has_the_week(report, rules, record, on)
   claim goes_by_own_load(report, rules, events, term)
@@ -25,7 +25,7 @@ proof fn own_load_of_sport(
 }
 
 proof fn own_load_on(rules: Rules, events: [Event], record: [Event], term: Term, day: Date) {
-  require is_permutation(record, events), events.has(:term(term))
+  require is_permutation(record, events), events.has(:term(term)), not term.vacation
   require is_in_order(record), places_load_changes(record, events), makes_sense(rules, record)
   require covers(events, term, day), has_no_change_of_its_own(events, term, day)
   claim is_enrolled(rules, as_of(record, day), day) == (term.load >= rules.full_time_credits)

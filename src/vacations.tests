@@ -1,0 +1,93 @@
+// A vacation term is never full time, but is otherwise a term like any other.
+import random
+import time { Date }
+import ./certificate { Certificate, certify }
+import ./history { Event, History }
+import ./model { Case, random_case }
+import ./problems { Problem }
+import ./rules { Credits }
+import ./samples { day, game, load_change, sample_rules, term, transfer, vacation }
+
+fn certificate_on(date: Str, events: [Event]) -> Certificate {
+  certify(sample_rules(), History { athlete: "Dana", events }, day(date))
+}
+
+fn problem_of(events: [Event]) -> Problem? {
+  _ = certificate_on("2025-02-03", events) catch refusal { return refusal.problem }
+  none
+}
+
+fn Certificate.full_time_days(self) -> List<Bool> {
+  @sports[0].week.map(shown => not shown.bars.has(:not_full_time))
+}
+
+fn autumn(load: Credits = 12) -> Event { term("2024-08-19", "2024-12-13", load: load) }
+
+test "a vacation term starts no clock and clears no day, whatever its load" {
+  summer: List<Event> = each(
+    [vacation("2024-06-10", "2024-08-02")],
+    [vacation("2024-06-10", "2024-08-02", load: 3), load_change("2024-06-17", 15)],
+  )
+  certificate = certificate_on("2024-07-30", summer + [game("2024-07-06")])
+  expect certificate.clock is none
+  expect certificate.school == "State"
+  expect not certificate.full_time_days().has(true)
+  expect certificate.violations[0].bars == [:not_full_time]
+}
+
+test "a vacation term brings no checkpoint" {
+  events = [autumn(), vacation("2024-12-30", "2025-01-10"), term("2025-01-13", "2025-05-09")]
+  expect certificate_on("2025-02-03", events).checkpoints[0].outcome == :not_due
+}
+
+test "a vacation term neither ends nor lengthens a break" {
+  // The break's last day is 2025-01-27.
+  winter = vacation("2024-12-30", each("2025-01-10", "2025-02-28"), load: each(3, 12))
+  changes: List<Event> = each([], [load_change("2025-01-06", 0)], [load_change("2025-01-06", 15)])
+  events = [autumn(), winter] + changes
+  expect certificate_on("2025-01-25", events).full_time_days()
+    == [true, true, true, false, false, false, false]
+}
+
+test "a rise in a vacation term doesn't count for the part-time term before it" {
+  events = [autumn(load: 6), vacation("2024-12-30", "2025-01-10"), load_change("2025-01-06", 15)]
+  expect certificate_on("2025-01-06", events).clock is none
+  expect not certificate_on("2025-01-06", events).full_time_days().has(true)
+}
+
+test "a vacation term has a school, can't overlap, and places a load change" {
+  winter = vacation("2024-12-30", "2025-01-10")
+  (moved, dropped) = (transfer("2025-01-06", "Tech"), load_change("2025-01-06", 0))
+  expect problem_of([autumn(), vacation("2024-12-30", "2025-01-10", "Tech")]) == :missing_transfer
+  expect problem_of([autumn(), vacation("2024-12-13", "2025-01-10")]) == :terms_overlap
+  expect problem_of([winter, term("2025-01-10", "2025-05-09")]) == :terms_overlap
+  expect problem_of([winter, dropped, load_change("2025-01-06", 3)]) == :two_loads
+  expect problem_of([winter, load_change("2025-01-11", 3)]) == :load_outside_term
+  expect problem_of([winter, moved, dropped]) is none
+  expect problem_of([winter, moved, dropped, term("2025-01-06", "2025-05-09", "Tech")])
+    == :either_school
+}
+
+fn is_in_vacation(events: [Event], date: Date) -> Bool {
+  begun = events.filter(event => event is :term(_) and event.date() <= date)
+  begun.max_by(event => event.date()) is some(:term(latest)) and latest.vacation
+}
+
+test "without its vacation terms, a history has the same clock and full-time days" (seed: u32) {
+  var rng = random.new(seed)
+  Case { rules, history, .. } = random_case(edit rng)
+
+  // A transfer needs a school to leave, so both histories begin with a part-time term.
+  events = history.events + [term("2019-08-20", "2019-12-15", "0", 3)]
+  regular = events.filter(event => {
+    event is not :term(_) | :load_change(_) or not is_in_vacation(events, event.date())
+  })
+
+  for event in events.filter(event => event is :term(_) | :load_change(_)) {
+    whole = certify(rules, History { ..history, events }, event.date())
+    without = certify(rules, History { ..history, events: regular }, event.date())
+    expect whole.clock == without.clock
+    expect whole.full_time_days() == without.full_time_days()
+    expect whole.checkpoints == without.checkpoints
+  }
+}
