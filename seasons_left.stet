@@ -64,5 +64,8 @@ pub type AcademicYear = rules.AcademicYear
 pub type Count = rules.Count
 pub type Credits = rules.Credits
 pub type FullLoad = rules.FullLoad
+pub type Gpa = rules.Gpa
+pub type GradedCredits = rules.GradedCredits
 pub type Name = rules.Name
+pub type Points = rules.Points
 pub type Positive = rules.Positive

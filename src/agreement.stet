@@ -5,15 +5,17 @@ part agreement/answers, agreement/season_steps, agreement/steps, agreement/viola
 import time { Date }
 import ./clock { EligibilityClock }
 import ./enrollment { Enrollment }
-import ./history { Event, Game, Transfer, Waiver, has_transfer_on, is_in_order, may_follow }
+import ./grades { Grades }
+import ./history { Earned, Event, Game, Transfer, Waiver, has_transfer_on, is_in_order, may_follow }
 import ./progress { Progress, TermStart }
 import ./rulebook {
   are_the_bars, are_the_violations, as_of, as_start, brings_wait, credit_units, day_left_midterm,
   days_granted, days_past_anniversary, finds_relief, full_time_terms, game_count,
   has_been_full_time, has_full_load, is_accepted, is_bar, is_brief, is_cleared, is_game_of,
-  is_report_of, is_spent, is_the_clock, is_vacation, is_wait, is_waived, is_waiver_of, latest_load,
-  latest_move, lifts_wait, makes_full_time, makes_sense, opens_full_time_term, outcome_of,
-  school_of, seasons_added, seasons_spent, status_of, transfer_count, without_vacations,
+  is_report_of, is_spent, graded_units, gpa_units, point_units, is_the_gpa, is_the_clock,
+  is_vacation, is_wait, is_waived, is_waiver_of, latest_load, latest_move, lifts_wait,
+  makes_full_time, makes_sense, opens_full_time_term, outcome_of, school_of, seasons_added,
+  seasons_spent, status_of, transfer_count, without_vacations,
 }
 import ./rules { AcademicYear, Rules, Sport }
 import ./seasons { Season, SeasonId, Seasons, Status }
@@ -24,11 +26,19 @@ pub spec fn agrees(standing: Standing, rules: Rules) -> Bool {
   record = standing.record
   is_the_clock(standing.clock, rules, record)
     and standing.progress.credits.units == credit_units(record)
+    and grades_agree(standing.grades, record)
     and term_agrees(standing.enrollment, rules, record)
     and starts_agree(standing.progress, rules, record)
     and excuses_agree(standing.progress, rules, record)
     and waits_agree(standing.transfers, rules, record)
     and seasons_agree(standing.seasons, rules, record)
+}
+
+pub spec fn grades_agree(grades: Grades, record: [Event]) -> Bool {
+  opaque
+  grades.graded.units == graded_units(record)
+    and grades.points.units == point_units(record)
+    and is_the_gpa(grades.average, record)
 }
 
 pub spec fn term_agrees(enrollment: Enrollment, rules: Rules, record: [Event]) -> Bool {
@@ -125,6 +135,7 @@ pub spec fn accepts(standing: Standing, rules: Rules, event: Event) -> Bool {
     or event.date().year + rules.clock_years <= 9999
   match event {
     :credits(earned) => credits.units + earned.earned.units <= Int.max_value()
+      and has_room_for(standing.grades, earned)
     :transfer(transfer) => enrollment.school is some(school)
       and school != transfer.to
       and not transfers.dates.has(transfer.date)
@@ -145,6 +156,16 @@ pub spec fn accepts(standing: Standing, rules: Rules, event: Event) -> Bool {
       clock.last_day.plus_days(days) is not none
     }
     :game(game) => rules.sports.has(game.sport)
+  }
+}
+
+pub spec fn has_room_for(grades: Grades, earned: Earned) -> Bool {
+  if earned.graded is some(more_graded) and earned.points is some(more_points) {
+    graded = grades.graded.units + more_graded.units
+    points = grades.points.units + more_points.units
+    graded <= Int.max_value()
+      and points <= Int.max_value()
+      and 100 * points / graded <= Int.max_value()
   }
 }
 

@@ -8,10 +8,10 @@ import ./problems { Refusal }
 import ./progress { Outcome, TermStart }
 import ./rulebook {
   are_the_bars, are_the_violations, as_of, as_start, credit_units, game_count, idle_waivers_of,
-  is_the_clock, is_the_forecast, makes_full_time, makes_sense, outcome_of, school_of, seasons_spent,
-  status_of, when_due, without_vacations,
+  is_the_clock, is_the_forecast, is_the_gpa, makes_full_time, makes_sense, outcome_of, school_of,
+  seasons_spent, status_of, when_due, without_vacations,
 }
-import ./rules { AcademicYear, Count, Credits, Positive, Rules, Sport }
+import ./rules { AcademicYear, Count, Credits, Gpa, Positive, Rules, Sport }
 import ./seasons { Season, SeasonId, Seasons, Status }
 import ./standing { Bar, Standing, Violation, is_eligible, replay, season_of }
 
@@ -22,6 +22,7 @@ pub data Certificate is Json {
   school: Text?,
   clock: EligibilityClock?,
   credits: Credits,
+  gpa: Gpa?,  // once anything is graded
   checkpoints: List<CheckpointReport>,
   sports: List<SportReport>,
 
@@ -136,6 +137,7 @@ pub fn certify(rules: Rules, history: History, on: Date) -> Certificate {
   claim if succeeds { result.school == school_of(record) }
   claim if succeeds { is_the_clock(result.clock, rules, record) }
   claim if succeeds { result.credits.units == credit_units(record) }
+  claim if succeeds { is_the_gpa(result.gpa, record) }
   claim if succeeds { are_the_checkpoints(result.checkpoints, rules, record) }
   claim if succeeds {
     result.sports.map(report => report.sport) == rules.sports.keys()
@@ -172,6 +174,7 @@ pub fn certify(rules: Rules, history: History, on: Date) -> Certificate {
     school: today.enrollment.school,
     clock: today.clock,
     credits: today.progress.credits,
+    gpa: today.grades.average,
     checkpoints: report_checkpoints(rules, today),
     sports: rules.sports.map((name, sport) => report_sport(rules, name, sport, week, whole)),
     violations: whole.violations,

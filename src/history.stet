@@ -1,7 +1,7 @@
 // An athlete's history, as the records office supplies it.
 import json { Json }
 import time { Date }
-import ./rules { Credits, Name, Positive }
+import ./rules { Credits, GradedCredits, Name, Points, Positive }
 import ./seasons { SeasonId }
 
 // The events may be in any order.
@@ -17,7 +17,13 @@ pub type Event =
 
 pub Event is Json { tag = :member("type") }
 
-pub data Earned { date: Date, earned: Credits }
+pub data Earned {
+  date: Date,
+  earned: Credits,
+  graded: GradedCredits? = none,  // the credits that got a grade, whether passed or failed
+  points: Points? = none,
+} where (graded is none) == (points is none), "must give both graded and points, or neither"
+
 pub data Transfer { date: Date, to: Name, credits_lost: Credits = 0 }
 
 // `load` is the credits that the athlete is taking. A withdrawal changes it to 0.

@@ -41,6 +41,11 @@ test "an event that can't be read is refused, and not skipped" {
     `{"type": "game", "sport": "track"}`,
     `{"type": "credits", "date": "2025-08-25", "earned": -3}`,
     `{"type": "credits", "date": "2025-08-25", "earned": 23.999}`,
+    `{"type": "credits", "date": "2025-08-25", "earned": 3, "points": 9}`,
+    `{"type": "credits", "date": "2025-08-25", "earned": 3, "graded": 3}`,
+    `{"type": "credits", "date": "2025-08-25", "earned": 3, "graded": 0, "points": 0}`,
+    `{"type": "credits", "date": "2025-08-25", "earned": 3, "graded": 3, "points": -1}`,
+    `{"type": "credits", "date": "2025-08-25", "earned": 3, "graded": 3, "points": 8.999}`,
     `{"type": "transfer", "date": "2025-08-25", "to": "Tech", "credit_lost": 6}`,
     `{"type": "transfer", "date": "2025-08-25", "to": " "}`,
   )

@@ -8,7 +8,7 @@ import ./certificate {
 import ./clock { EligibilityClock }
 import ./history { Earned, Event, Game, History, LoadChange, Relief, Term, Transfer, Waiver }
 import ./progress { Outcome, TermStart }
-import ./rules { Checkpoint, Credits, Rules, Sport, YearStart }
+import ./rules { Checkpoint, Credits, Gpa, Points, Rules, Sport, YearStart }
 import ./seasons { SeasonId, Status }
 import ./standing { Bar, Shortfall, Violation }
 import ./transfers { Wait }
@@ -105,6 +105,17 @@ fn Model.clock(self) -> EligibilityClock? {
 
 fn Model.credits(self) -> Credits {
   @earned.sum(earned => earned.earned) - @transfers.sum(transfer => transfer.credits_lost)
+}
+
+// The most hundredths that the points are enough for.
+fn Model.gpa(self) -> Gpa? {
+  graded = @earned.sum(earned => earned.graded?.units else 0)
+  points = @earned.sum(earned => earned.points?.units else 0)
+  if graded == 0 { return none }
+
+  var hundredths = 0
+  while (hundredths + 1) * graded <= 100 * points { hundredths += 1 }
+  Gpa.units(hundredths)
 }
 
 fn Model.used_years(self, sport: Str) -> List<Int> {
@@ -300,6 +311,7 @@ pub fn model_certificate(rules: Rules, history: History, on: Date) -> Certificat
     school: model.school(),
     clock: model.clock(),
     credits: model.credits(),
+    gpa: model.gpa(),
     checkpoints: rules.checkpoints.map(checkpoint => model_checkpoint(model, events, checkpoint)),
     sports: rules.sports.keys().map(sport => model_sport(model, events, sport)),
     violations: model_violations(rules, events),
@@ -331,15 +343,25 @@ fn random_rules(edit rng: random.Rng) -> Rules {
   }
 }
 
+// Many averages are 2, or within a hundredth of it.
+fn random_credits(edit rng: random.Rng, date: Date) -> Earned {
+  earned = Credits.units(pick(edit rng, [1, 1199, 1200]))
+  if rng.below(3) == 0 { return Earned { date, earned } }
+
+  graded = pick(edit rng, [1, 300, 1200])
+  points = pick(edit rng, [0, 2 * graded - 1, 2 * graded, 2 * graded, 4 * graded])
+  Earned { date, earned, graded: Credits.units(graded), points: Points.units(points) }
+}
+
 // Makes a history that makes sense, in no order, with many events that share a day.
 fn random_events(edit rng: random.Rng, days: [Date]) -> List<Event> {
   var events = List<Event>(), school = 0, term_ends: Date? = none, has_enrolled = false
   var credits: Credits = 0, transfer_day = days[0]
   for date in days {
     if rng.below(4) == 0 {
-      earned = Credits.units(pick(edit rng, [1, 1199, 1200]))
-      credits += earned
-      events.push(:credits(Earned { date, earned }))
+      earned = random_credits(edit rng, date)
+      credits += earned.earned
+      events.push(:credits(earned))
     }
 
     var leaves_midterm = false

@@ -29,6 +29,7 @@ fn summary_lines(certificate: Certificate) -> List<Text> {
     "Credits: {credits_text(certificate.credits)}",
   ]
   for checkpoint in certificate.checkpoints { lines.push("  {checkpoint_text(checkpoint)}") }
+  if certificate.gpa is some(gpa) { lines.push("Grade average: {gpa}") }
   if certificate.later_events > 0 {
     lines.push(
       "The history has {certificate.later_events.with_noun("event", "events")} after this day."

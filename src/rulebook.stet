@@ -6,7 +6,7 @@ import time { Date }
 import ./clock { EligibilityClock }
 import ./history { Event, Game, Relief, Waiver, has_transfer_on }
 import ./progress { Outcome, TermStart }
-import ./rules { Checkpoint, Rules }
+import ./rules { Checkpoint, Gpa, Rules }
 import ./seasons { Status }
 import ./standing { Bar, Violation }
 import ./transfers { Wait }
@@ -74,6 +74,24 @@ pub spec fn credit_units(record: [Event]) -> Int {
     :transfer(transfer) => -transfer.credits_lost.units
     else => 0
   })
+}
+
+pub spec fn graded_units(record: [Event]) -> Int {
+  record.sum(event => if event is :credits(credits) { credits.graded?.units else 0 } else { 0 })
+}
+
+pub spec fn point_units(record: [Event]) -> Int {
+  record.sum(event => if event is :credits(credits) { credits.points?.units else 0 } else { 0 })
+}
+
+// The grade average in hundredths, rounded down. With nothing graded, it counts as 0.
+pub spec fn gpa_units(record: [Event]) -> Int {
+  opaque
+  if graded_units(record) > 0 { 100 * point_units(record) / graded_units(record) } else { 0 }
+}
+
+pub spec fn is_the_gpa(gpa: Gpa?, record: [Event]) -> Bool {
+  (gpa is none) == (graded_units(record) == 0) and (gpa?.units else 0) == gpa_units(record)
 }
 
 // Whether the latest term has been full time at any point.
@@ -352,10 +370,14 @@ pub spec fn follows_on(rules: Rules, past: [Event], event: Event) -> Bool {
   }
 }
 
-// Whether the credits can still be counted after an event, and the clock and any wait end by 9999.
+// Whether the credits and grades can still be counted after an event, and the clock and any wait
+// end by 9999.
 pub spec fn stays_in_range(rules: Rules, past: [Event], event: Event) -> Bool {
   match event {
     :credits(credits) => credit_units(past) + credits.earned.units <= Int.max_value()
+      and graded_units(past + [event]) <= Int.max_value()
+      and point_units(past + [event]) <= Int.max_value()
+      and gpa_units(past + [event]) <= Int.max_value()
     :transfer(transfer) => transfer_count(past) < rules.free_transfers
       or rules.transfer_wait_days == 0
       or transfer.date.plus_days(rules.transfer_wait_days - 1) is not none

@@ -5,6 +5,9 @@ import time { Date }
 pub type Count = Int where it >= 0
 pub type Positive = Int where it >= 1
 pub type Credits = Decimal(2) where it >= 0
+pub type GradedCredits = Credits where it > 0
+pub type Points = Decimal(2) where it >= 0
+pub type Gpa = Decimal(2) where it >= 0
 pub type Name = Text where not it.is_blank(), "can't be blank"
 
 // An academic year goes by the calendar year that it starts in, so 2026 is 2026-27.

@@ -1,7 +1,7 @@
 // Values that several modules' tests share.
 import time { Date }
 import ./history { Earned, Event, Game, LoadChange, Relief, Term, Transfer, Waiver }
-import ./rules { Credits, Rules }
+import ./rules { Credits, GradedCredits, Points, Rules }
 
 pub const rules_json: [u8] = embed "../examples/rules.json"
 
@@ -29,6 +29,11 @@ pub fn load_change(date: Str, load: Credits) -> Event {
 }
 
 pub fn earn(date: Str, earned: Credits) -> Event { :credits(Earned { date: day(date), earned }) }
+
+// The credits are all graded and all earned.
+pub fn grade(date: Str, graded: GradedCredits, points: Points) -> Event {
+  :credits(Earned { date: day(date), earned: graded, graded, points })
+}
 
 pub fn transfer(date: Str, to: Str, credits_lost: Credits = 0) -> Event {
   :transfer(Transfer { date: day(date), to, credits_lost })

@@ -8,7 +8,8 @@ import ./agreement {
 }
 import ./clock { EligibilityClock }
 import ./enrollment { Enrollment }
-import ./history { Event, Game, Relief, Waiver, is_in_order, may_follow }
+import ./grades { Grades }
+import ./history { Earned, Event, Game, Relief, Waiver, is_in_order, may_follow }
 import ./problems { Problem, Refusal }
 import ./progress { Progress }
 import ./rulebook {
@@ -23,6 +24,7 @@ pub type Standing {
   pub readonly enrollment: Enrollment,
   pub readonly clock: EligibilityClock? = none,  // until the first day of full-time study
   pub readonly progress: Progress,
+  pub readonly grades: Grades,
   pub readonly transfers: Transfers,
   pub readonly seasons: Seasons,
   pub readonly violations: List<Violation> = [],
@@ -49,6 +51,7 @@ pub fn Standing.new() -> Standing {
   Standing {
     enrollment: Enrollment.new(),
     progress: Progress.new(),
+    grades: Grades.new(),
     transfers: Transfers.new(),
     seasons: Seasons.new(),
   }
@@ -196,6 +199,9 @@ spec fn changes_only(relief: Relief, before: Standing, after: Standing) -> Bool 
   keeps_record = after.enrollment == before.enrollment
     and after.progress.credits == before.progress.credits
     and after.progress.term_starts == before.progress.term_starts
+    and after.grades.graded == before.grades.graded
+    and after.grades.points == before.grades.points
+    and after.grades.average == before.grades.average
     and identical(after.transfers.dates, before.transfers.dates)
 
   keeps_seasons and keeps_clock and keeps_checkpoints and keeps_waits and keeps_record
@@ -272,6 +278,7 @@ fn Standing.apply(edit self, rules: Rules, event: Event) {
   }
 
   claim if event is :transfer(_) { @clock == old @clock and identical(@seasons, old @seasons) }
+  claim if event is :transfer(_) { identical(@grades, old @grades) }
 
   claim if is_vacation(old @record, event) {
     @clock == old @clock and @enrollment.full_time_ends == old @enrollment.full_time_ends
@@ -312,7 +319,7 @@ fn Standing.apply(edit self, rules: Rules, event: Event) {
   }
 
   match event {
-    :credits(credits) => @progress.earn(credits.earned)
+    :credits(credits) => @earn(credits)
     :transfer(transfer) => {
       @enrollment.transfer(transfer.date, transfer.to)
       @transfers.add(transfer.date, rules.free_transfers, rules.transfer_wait_days)
@@ -344,6 +351,13 @@ fn Standing.apply(edit self, rules: Rules, event: Event) {
   proof seasons_after(old @seasons, @seasons, rules, past, event)
   prove excuses_agree(@progress, rules, @record)
   proof transfers_after(old @transfers, @transfers, rules, past, event)
+}
+
+fn Standing.earn(edit self, credits: Earned) {
+  @progress.earn(credits.earned)
+  if credits.graded is some(graded) and credits.points is some(points) {
+    @grades.add(graded, points)
+  }
 }
 
 // If the term has just become a full-time one, its checkpoint falls due. The first starts the
