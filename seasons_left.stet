@@ -4,6 +4,7 @@ pub module
 import time { Date }
 import ./src/certificate
 import ./src/clock
+import ./src/grades
 import ./src/history
 import ./src/problems
 import ./src/progress
@@ -47,11 +48,13 @@ pub type SeasonReport = certificate.SeasonReport
 pub type Verdict = certificate.Verdict
 pub type DayReport = certificate.DayReport
 pub type EligibilityClock = clock.EligibilityClock
+pub type GpaOutcome = grades.GpaOutcome
 pub type Outcome = progress.Outcome
 pub type TermStart = progress.TermStart
 pub type Status = seasons.Status
 pub type Bar = standing.Bar
 pub type Shortfall = standing.Shortfall
+pub type LowGpa = standing.LowGpa
 pub type Violation = standing.Violation
 pub type Wait = transfers.Wait
 

@@ -26,7 +26,7 @@ pub spec fn agrees(standing: Standing, rules: Rules) -> Bool {
   record = standing.record
   is_the_clock(standing.clock, rules, record)
     and standing.progress.credits.units == credit_units(record)
-    and grades_agree(standing.grades, record)
+    and grades_agree(standing.grades, rules, record)
     and term_agrees(standing.enrollment, rules, record)
     and starts_agree(standing.progress, rules, record)
     and excuses_agree(standing.progress, rules, record)
@@ -34,11 +34,17 @@ pub spec fn agrees(standing: Standing, rules: Rules) -> Bool {
     and seasons_agree(standing.seasons, rules, record)
 }
 
-pub spec fn grades_agree(grades: Grades, record: [Event]) -> Bool {
+pub spec fn grades_agree(grades: Grades, rules: Rules, record: [Event]) -> Bool {
   opaque
   grades.graded.units == graded_units(record)
     and grades.points.units == point_units(record)
     and is_the_gpa(grades.average, record)
+    and every checkpoint in rules.checkpoints {
+      if checkpoint.gpa is not none {
+        grades.waived_terms.has(checkpoint.before_term)
+          == is_waived(record, :gpa(checkpoint.before_term))
+      }
+    }
 }
 
 pub spec fn term_agrees(enrollment: Enrollment, rules: Rules, record: [Event]) -> Bool {
@@ -120,6 +126,12 @@ pub spec fn shows_bar(standing: Standing, bar: Bar, rules: Rules, sport: Str, da
         checkpoint.before_term == short.before_term
           and checkpoint.credits == short.required
           and standing.progress.outcome(checkpoint) == :short
+      }
+    :low_gpa(low) => low.gpa == standing.grades.counted_average()
+      and any checkpoint in rules.checkpoints {
+        checkpoint.before_term == low.before_term
+          and checkpoint.gpa == low.required
+          and standing.gpa_outcome(checkpoint) == :short
       }
     :transfer_wait(wait) => standing.transfers.waits.has(wait) and day <= wait.last_day
   }

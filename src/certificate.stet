@@ -3,13 +3,14 @@ import json { Json }
 import time { Date }
 import ./agreement { agrees, bars_agree, forecast_agrees, season_agrees, start_makes_sense }
 import ./clock { EligibilityClock }
+import ./grades { GpaOutcome }
 import ./history { Event, History, Waiver, is_in_order }
 import ./problems { Refusal }
 import ./progress { Outcome, TermStart }
 import ./rulebook {
-  are_the_bars, are_the_violations, as_of, as_start, credit_units, game_count, idle_waivers_of,
-  is_the_clock, is_the_forecast, is_the_gpa, makes_full_time, makes_sense, outcome_of, school_of,
-  seasons_spent, status_of, when_due, without_vacations,
+  are_the_bars, are_the_violations, as_of, as_start, credit_units, game_count, gpa_outcome_of,
+  idle_waivers_of, is_the_clock, is_the_forecast, is_the_gpa, makes_full_time, makes_sense,
+  outcome_of, school_of, seasons_spent, status_of, when_due, without_vacations,
 }
 import ./rules { AcademicYear, Count, Credits, Gpa, Positive, Rules, Sport }
 import ./seasons { Season, SeasonId, Seasons, Status }
@@ -22,7 +23,7 @@ pub data Certificate is Json {
   school: Text?,
   clock: EligibilityClock?,
   credits: Credits,
-  gpa: Gpa?,  // once anything is graded
+  gpa: Gpa? = none,  // once anything is graded
   checkpoints: List<CheckpointReport>,
   sports: List<SportReport>,
 
@@ -37,6 +38,10 @@ pub data CheckpointReport {
   required: Credits,
   outcome: Outcome,
   when_due: TermStart?,
+
+  // These two are there if the checkpoint asks for an average. `outcome` is about credits alone.
+  required_gpa: Gpa? = none,
+  gpa_outcome: GpaOutcome? = none,
 }
 
 pub data SportReport {
@@ -82,6 +87,8 @@ spec fn are_the_checkpoints(reports: [CheckpointReport], rules: Rules, record: [
       and reports[at].required == checkpoint.credits
       and reports[at].outcome == outcome_of(rules, record, checkpoint)
       and reports[at].when_due.map(due => as_start(due)) == when_due(rules, record, checkpoint)
+      and reports[at].required_gpa == checkpoint.gpa
+      and reports[at].gpa_outcome == gpa_outcome_of(rules, record, checkpoint)
   }
 }
 
@@ -226,6 +233,8 @@ fn report_checkpoints(rules: Rules, today: Standing) -> List<CheckpointReport> {
     required: checkpoint.credits,
     outcome: today.progress.outcome(checkpoint),
     when_due: today.progress.when_due(checkpoint),
+    required_gpa: checkpoint.gpa,
+    gpa_outcome: today.gpa_outcome(checkpoint),
   })
 }
 

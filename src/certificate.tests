@@ -147,11 +147,22 @@ test "the JSON lists each kind of idle waiver, and leaves out a school and a clo
     ].join("")
 }
 
-data Names is Json { outcomes: List<Outcome>, statuses: List<Status>, verdicts: List<Verdict> }
+data Names is Json {
+  outcomes: List<Outcome>,
+  statuses: List<Status>,
+  verdicts: List<Verdict>,
+  gpa_outcomes: List<GpaOutcome>,
+}
 
 test "the JSON names every outcome, status and verdict" {
-  expect json.encode(Names { outcomes: Outcome.all, statuses: Status.all, verdicts: Verdict.all })
+  expect json.encode(Names {
+    outcomes: Outcome.all,
+    statuses: Status.all,
+    verdicts: Verdict.all,
+    gpa_outcomes: GpaOutcome.all,
+  })
     == `{"outcomes":["not_due","met","made_up","waived","short"],`
       + `"statuses":["brief","used","restored"],`
-      + `"verdicts":["all_week","some_days","not_this_week"]}`
+      + `"verdicts":["all_week","some_days","not_this_week"],`
+      + `"gpa_outcomes":["not_due","met","waived","short"]}`
 }

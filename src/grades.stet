@@ -1,12 +1,15 @@
-// The athlete's grades at every school, and their average.
+// The athlete's grades at every school, and how their average stands at each checkpoint.
 import ./problems { Problem }
-import ./rules { Credits, Gpa, GradedCredits, Points }
+import ./rules { Checkpoint, Credits, Gpa, GradedCredits, Points }
 
 pub type Grades {
   pub readonly graded: Credits = 0,
   pub readonly points: Points = 0,
   pub readonly average: Gpa? = none,  // until anything is graded
+  pub readonly waived_terms: Set<Int> = Set(),
 }
+
+pub type GpaOutcome = not_due | met | waived | short
 
 pub fn Grades.new() -> Grades { Grades {} }
 
@@ -24,4 +27,28 @@ pub fn Grades.add(edit self, graded: GradedCredits, points: Points) {
   @points = @points.checked_add(points) else fail Problem.too_many_credits
   units = @points.units.mul_div(100, @graded.units, :floor) else fail Problem.too_many_credits
   @average = Gpa.units(units)
+}
+
+// With nothing graded, the average counts as 0.
+pub fn Grades.counted_average(self) -> Gpa { @average else 0 }
+
+// Returns false if no checkpoint asks for an average before that term, or it's already waived.
+pub fn Grades.waive(edit self, before_term: Int, checkpoints: [Checkpoint]) -> Bool {
+  checkpoints.any(
+    checkpoint => checkpoint.before_term == before_term and checkpoint.gpa is not none
+  ) and @waived_terms.add(before_term)
+}
+
+// Returns none if the checkpoint asks for no average.
+pub fn Grades.outcome(self, checkpoint: Checkpoint, full_time_terms: Int) -> GpaOutcome? {
+  required = try checkpoint.gpa
+  if full_time_terms < checkpoint.before_term {
+    :not_due
+  } else if @counted_average() >= required {
+    :met
+  } else if @waived_terms.has(checkpoint.before_term) {
+    :waived
+  } else {
+    :short
+  }
 }

@@ -1,9 +1,26 @@
+import json
 import ./certificate { Certificate, certify }
 import ./history { Event, History }
-import ./samples { day, enrolled_from, grade, sample_rules, transfer }
+import ./report
+import ./rules { Rules }
+import ./samples { day, enrolled_from, game, grade, sample_rules, term, transfer, waiver }
+import ./standing { Bar, LowGpa }
 
 fn certificate_on(date: Str, events: [Event]) -> Certificate {
-  certify(sample_rules(), History { athlete: "Dana", events }, day(date))
+  checkpoints: List<Checkpoint> = [
+    Checkpoint { before_term: 2, credits: 12, gpa: 1.8 },
+    Checkpoint { before_term: 3, credits: 0, gpa: 2 },
+    Checkpoint { before_term: 4, credits: 0 },
+  ]
+  certify(Rules { ..sample_rules(), checkpoints }, History { athlete: "Dana", events }, day(date))
+}
+
+fn bars_on(date: Str, events: [Event]) -> List<Bar> {
+  certificate_on(date, events).sports[0].week[0].bars
+}
+
+fn two_terms() -> List<Event> {
+  [term("2024-08-19", "2024-12-13"), term("2025-01-13", "2025-05-09")]
 }
 
 test "the average is all points over all graded credits, and is never rounded up" {
@@ -38,4 +55,79 @@ test "grades that are too large to count are refused" {
   grades.add(1, most)
   expect grades.average?.units == most.units
   expect grades.add(each(0.01, 92233720368547758.07), 0.01) fails :too_many_credits
+}
+
+test "an average bars once it's due, and later grades lift the bar or bring it back" {
+  events = two_terms()
+    + [grade("2024-12-17", 15, 15), grade("2025-02-01", 15, 39), grade("2025-03-01", 0.01, 0)]
+  expect bars_on("2025-01-12", events).is_empty()
+  expect bars_on("2025-01-13", events)
+    == [:low_gpa(LowGpa { before_term: 2, required: 1.8, gpa: 1 })]
+  expect bars_on("2025-02-01", events).is_empty()
+  expect bars_on("2025-03-01", events)
+    == [:low_gpa(LowGpa { before_term: 2, required: 1.8, gpa: 1.79 })]
+}
+
+test "each checkpoint gives its own bar, between those for credits and for transfers" {
+  events = two_terms() + [transfer("2025-06-02", "Tech"), enrolled_from("2025-08-25", "Tech")]
+  expect json.encode(bars_on("2025-09-01", events))
+    == [
+      `[{"type":"short_of_credits","before_term":2,"required":12.00,"credits":0.00},`,
+      `{"type":"low_gpa","before_term":2,"required":1.80,"gpa":0.00},`,
+      `{"type":"low_gpa","before_term":3,"required":2.00,"gpa":0.00},`,
+      `{"type":"transfer_wait","transfer":"2025-06-02","last_day":"2026-06-01"}]`,
+    ].join("")
+}
+
+test "a waiver excuses a checkpoint's credits or its average, and not both" {
+  events = two_terms() + [grade("2024-12-17", 3, 3)]
+  expect bars_on("2025-02-03", events + [waiver("2024-01-01", :gpa(2))]) is [:short_of_credits(_)]
+  expect bars_on("2025-02-03", events + [waiver("2024-01-01", :checkpoint(2))]) is [:low_gpa(_)]
+  expect bars_on("2025-02-03", events + [waiver("2024-01-01", :gpa(3))]).size == 2
+}
+
+test "a waiver is listed if no such average is asked for, or it's already excused" {
+  events = [2, 2, 3, 4, 5].map(before_term => waiver("2024-01-01", :gpa(before_term)))
+  certificate = certificate_on("2025-02-03", events)
+  expect certificate.idle_waivers.map(idle => idle.restores) == [:gpa(2), :gpa(4), :gpa(5)]
+  expect json.encode(certificate).contains(`{"date":"2024-01-01","restores":{"gpa":5}}`)
+}
+
+test "the JSON gives the average, and its outcome only where one is asked for" {
+  events = two_terms() + [grade("2024-12-17", 3, 3)]
+  expected = [
+    `"credits":3.00,"gpa":1.00,"checkpoints":[{"before_term":2,"required":12.00,"outcome":"short",`,
+    `"when_due":{"date":"2025-01-13","credits":3.00},"required_gpa":1.80,"gpa_outcome":"short"},`,
+    `{"before_term":3,"required":0.00,"outcome":"not_due",`,
+    `"required_gpa":2.00,"gpa_outcome":"not_due"},`,
+    `{"before_term":4,"required":0.00,"outcome":"not_due"}]`,
+  ]
+  expect json.encode(certificate_on("2025-02-03", events)).contains(expected.join(""))
+}
+
+test "the report words the average, its outcomes, its bar and its waiver" {
+  expect report.text(certificate_on("2025-02-03", two_terms())).contains("""
+    Grade average: nothing graded, which counts as 0
+      1.80 before term 2: short
+      2.00 before term 3: not due yet
+    """)
+
+  events = two_terms() + [
+    grade("2024-12-17", 15, 28.5),
+    enrolled_from("2025-08-25"),
+    game("2025-08-30"),
+    waiver("2025-09-01", :gpa(3)),
+    waiver("2025-09-01", :gpa(4)),
+  ]
+  printed = report.text(certificate_on("2025-09-01", events))
+  expect printed.contains(
+    "Grade average: 1.90\n  1.80 before term 2: met\n  2.00 before term 3: waived\n\n"
+  )
+  expect printed.contains("""
+      2025-08-30 track
+        - a grade average of 1.90, below the 2.00 due before term 3
+
+    Waivers that found nothing to restore: 1
+      2025-09-01 for the grade average due before term 4
+    """)
 }

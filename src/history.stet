@@ -37,7 +37,8 @@ pub data Waiver { date: Date, restores: Relief }
 pub type Relief =
   | season(SeasonId)
   | clock_days(Positive)
-  | checkpoint(before_term: Positive)
+  | checkpoint(before_term: Positive)  // its credits alone
+  | gpa(before_term: Positive)
   | transfer(date: Date)
 
 pub fn History.read(source: [u8]) -> History fails json.Error {

@@ -6,11 +6,12 @@ import ./certificate {
   Certificate, CheckpointReport, DayReport, SeasonReport, SportReport, Verdict, certify,
 }
 import ./clock { EligibilityClock }
+import ./grades { GpaOutcome }
 import ./history { Earned, Event, Game, History, LoadChange, Relief, Term, Transfer, Waiver }
 import ./progress { Outcome, TermStart }
 import ./rules { Checkpoint, Credits, Gpa, Points, Rules, Sport, YearStart }
 import ./seasons { SeasonId, Status }
-import ./standing { Bar, Shortfall, Violation }
+import ./standing { Bar, LowGpa, Shortfall, Violation }
 import ./transfers { Wait }
 
 // What's on record by the end of `today`.
@@ -118,6 +119,17 @@ fn Model.gpa(self) -> Gpa? {
   Gpa.units(hundredths)
 }
 
+fn Model.gpa_outcome(self, checkpoint: Checkpoint) -> GpaOutcome? {
+  is_due = @full_time_terms().size >= checkpoint.before_term
+  is_met = (@gpa() else 0) >= try checkpoint.gpa
+  match (is_due, is_met, @is_waived(:gpa(checkpoint.before_term))) {
+    (false, _, _) => :not_due
+    (true, true, _) => :met
+    (true, false, true) => :waived
+    (true, false, false) => :short
+  }
+}
+
 fn Model.used_years(self, sport: Str) -> List<Int> {
   games = @games.filter(game => game.sport == sport)
   Set.of(games.map(game => @year_of(game.date))).keys().filter(year => {
@@ -143,6 +155,16 @@ fn Model.bars(self, sport: Str) -> List<Bar> {
         and credits < required
         and not @is_waived(:checkpoint(before_term)) {
       bars.push(:short_of_credits(Shortfall { before_term, required, credits }))
+    }
+  }
+
+  for checkpoint in @rules.checkpoints {
+    if checkpoint.gpa is some(required) and @gpa_outcome(checkpoint) == :short {
+      bars.push(:low_gpa(LowGpa {
+        before_term: checkpoint.before_term,
+        required,
+        gpa: @gpa() else 0,
+      }))
     }
   }
 
@@ -176,8 +198,16 @@ fn Model.seasons(self, sport: Str) -> List<SeasonReport> {
 
 fn model_checkpoint(model: Model, events: [Event], checkpoint: Checkpoint) -> CheckpointReport {
   (before_term, required) = (checkpoint.before_term, checkpoint.credits)
-  date = model.full_time_terms().sorted().get(before_term - 1)
-    else return CheckpointReport { before_term, required, outcome: :not_due, when_due: none }
+  report = CheckpointReport {
+    before_term,
+    required,
+    outcome: :not_due,
+    when_due: none,
+    required_gpa: checkpoint.gpa,
+    gpa_outcome: model.gpa_outcome(checkpoint),
+  }
+
+  date = model.full_time_terms().sorted().get(before_term - 1) else return report
 
   // If no term began that day, the load rose just before any transfer, which had yet to lose
   // credits.
@@ -187,8 +217,7 @@ fn model_checkpoint(model: Model, events: [Event], checkpoint: Checkpoint) -> Ch
   }
 
   CheckpointReport {
-    before_term,
-    required,
+    ..report,
     outcome: match (model.credits() >= required, credits >= required) {
       (true, true) => :met
       (true, false) => :made_up
@@ -276,6 +305,9 @@ fn Model.can_restore(self, relief: Relief) -> Bool {
     :clock_days(_) => @clock() is not none
     :checkpoint(before_term) => not @is_waived(relief)
       and @rules.checkpoints.any(checkpoint => checkpoint.before_term == before_term)
+    :gpa(before_term) => not @is_waived(relief)
+      and @rules.checkpoints.first_where(checkpoint => checkpoint.before_term == before_term)?.gpa
+        is not none
     :transfer(date) => not @is_waived(relief)
       and @today < plus(date, @rules.transfer_wait_days)
       and @transfers.any(transfer => transfer.date == date)
@@ -322,6 +354,10 @@ pub fn model_certificate(rules: Rules, history: History, on: Date) -> Certificat
 
 pub fn pick(edit rng: random.Rng, choices: [Int]) -> Int { choices[rng.below(choices.size)] }
 
+fn random_gpa(edit rng: random.Rng) -> Gpa? {
+  if rng.below(3) == 0 { none } else { Gpa.units(pick(edit rng, [0, 199, 200, 200])) }
+}
+
 // The limits are small, so that a short history runs into all of them.
 fn random_rules(edit rng: random.Rng) -> Rules {
   Rules {
@@ -333,8 +369,8 @@ fn random_rules(edit rng: random.Rng) -> Rules {
     free_transfers: pick(edit rng, [0, 1]),
     transfer_wait_days: pick(edit rng, [0, 1, 2, 90]),
     checkpoints: [
-      Checkpoint { before_term: 2, credits: 12 },
-      Checkpoint { before_term: 4, credits: 36 },
+      Checkpoint { before_term: 2, credits: 12, gpa: random_gpa(edit rng) },
+      Checkpoint { before_term: 4, credits: 36, gpa: random_gpa(edit rng) },
     ],
     sports: Map.of_pairs([
       ("football", Sport { free_games: 2 }),
@@ -397,11 +433,12 @@ fn random_events(edit rng: random.Rng, days: [Date]) -> List<Event> {
       :season(SeasonId { sport, year: date.year - rng.below(2) }),
       :clock_days(pick(edit rng, [1, 200])),
       :checkpoint(1 + rng.below(4)),
+      :gpa(1 + rng.below(4)),
       :transfer(transfer_day),
       :transfer(plus(date, 1)),
     ]
     for _ in 0..pick(edit rng, [0, 0, 0, 0, 1, 1, 3]) {
-      events.push(:waiver(Waiver { date, restores: reliefs[rng.below(6)] }))
+      events.push(:waiver(Waiver { date, restores: reliefs[rng.below(reliefs.size)] }))
     }
 
     for _ in 0..rng.below(3) { events.push(:game(Game { date, sport })) }
@@ -477,7 +514,11 @@ test "the random histories reach every outcome, status and kind of idle waiver" 
   for _ in 0..100 {
     Case { rules, history, on } = random_case(edit rng)
     certificate = certify(rules, history, on)
-    for checkpoint in certificate.checkpoints { reached.add(checkpoint.outcome.name) }
+    for checkpoint in certificate.checkpoints {
+      reached.add(checkpoint.outcome.name)
+      if checkpoint.gpa_outcome is some(outcome) { reached.add("gpa {outcome.name}") }
+    }
+
     for sport in certificate.sports {
       reached.add(sport.may_compete.name)
       for season in sport.seasons { reached.add(season.status.name) }
@@ -488,10 +529,12 @@ test "the random histories reach every outcome, status and kind of idle waiver" 
         :season(_) => "season"
         :clock_days(_) => "clock"
         :checkpoint(_) => "checkpoint"
+        :gpa(_) => "gpa"
         :transfer(_) => "transfer"
       })
     }
   }
 
-  expect reached.size == Outcome.all.size + Verdict.all.size + Status.all.size + 4
+  expect reached.size
+    == Outcome.all.size + GpaOutcome.all.size + Verdict.all.size + Status.all.size + 5
 }

@@ -1,6 +1,7 @@
 // Words a certificate for people to read.
 import printf
 import ./certificate { Certificate, CheckpointReport, DayReport, SportReport, Verdict }
+import ./grades { GpaOutcome }
 import ./history { Relief }
 import ./progress { Outcome }
 import ./rules { AcademicYear, Credits }
@@ -29,7 +30,7 @@ fn summary_lines(certificate: Certificate) -> List<Text> {
     "Credits: {credits_text(certificate.credits)}",
   ]
   for checkpoint in certificate.checkpoints { lines.push("  {checkpoint_text(checkpoint)}") }
-  if certificate.gpa is some(gpa) { lines.push("Grade average: {gpa}") }
+  lines.append(gpa_lines(certificate))
   if certificate.later_events > 0 {
     lines.push(
       "The history has {certificate.later_events.with_noun("event", "events")} after this day."
@@ -47,6 +48,20 @@ fn checkpoint_text(checkpoint: CheckpointReport) -> Text {
   }
 
   line
+}
+
+// There are none if nothing is graded and the rules ask for no average.
+fn gpa_lines(certificate: Certificate) -> List<Text> {
+  checkpoints = certificate.checkpoints.filter_map(checkpoint => {
+    (required, outcome) = (try checkpoint.required_gpa, try checkpoint.gpa_outcome)
+    "  {required} before term {checkpoint.before_term}: {gpa_outcome_text(outcome)}"
+  })
+
+  match certificate.gpa {
+    some(gpa) => ["Grade average: {gpa}"] + checkpoints
+    none if checkpoints.is_empty() => []
+    none => ["Grade average: nothing graded, which counts as 0"] + checkpoints
+  }
 }
 
 fn sport_lines(sport: SportReport) -> List<Text> {
@@ -103,6 +118,8 @@ fn bar_text(bar: Bar) -> Text {
       (credits, required) = (credits_text(short.credits), credits_text(short.required))
       "{credits} of the {required} credits due before term {short.before_term}"
     }
+    :low_gpa(low) =>
+      "a grade average of {low.gpa}, below the {low.required} due before term {low.before_term}"
     :transfer_wait(wait) => "waiting through {wait.last_day} after the transfer of {wait.transfer}"
   }
 }
@@ -112,6 +129,7 @@ fn relief_text(relief: Relief) -> Text {
     :season(id) => "the {year_text(id.year)} {id.sport} season"
     :clock_days(days) => "{days.with_noun("day", "days")} on the clock"
     :checkpoint(before_term) => "the checkpoint before term {before_term}"
+    :gpa(before_term) => "the grade average due before term {before_term}"
     :transfer(date) => "the transfer of {date}"
   }
 }
@@ -132,6 +150,13 @@ table outcome_text(outcome: Outcome) -> Str {
   :not_due => "not due yet"
   :met     => "met"
   :made_up => "made up"
+  :waived  => "waived"
+  :short   => "short"
+}
+
+table gpa_outcome_text(outcome: GpaOutcome) -> Str {
+  :not_due => "not due yet"
+  :met     => "met"
   :waived  => "waived"
   :short   => "short"
 }

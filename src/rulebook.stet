@@ -4,6 +4,7 @@
 // A `record` is a list of events in the order of `History.in_order`.
 import time { Date }
 import ./clock { EligibilityClock }
+import ./grades { GpaOutcome }
 import ./history { Event, Game, Relief, Waiver, has_transfer_on }
 import ./progress { Outcome, TermStart }
 import ./rules { Checkpoint, Gpa, Rules }
@@ -137,6 +138,13 @@ pub spec fn outcome_of(rules: Rules, record: [Event], checkpoint: Checkpoint) ->
       :short
     }
   }
+}
+
+pub spec fn gpa_outcome_of(rules: Rules, record: [Event], checkpoint: Checkpoint) -> GpaOutcome? {
+  required = try checkpoint.gpa
+  if when_due(rules, record, checkpoint) is none { return :not_due }
+  if gpa_units(record) >= required.units { return :met }
+  if is_waived(record, :gpa(checkpoint.before_term)) { :waived } else { :short }
 }
 
 // The latest term or transfer, which says where the athlete is.
@@ -283,6 +291,11 @@ pub spec fn is_bar(bar: Bar, rules: Rules, record: [Event], sport: Str, day: Dat
           and checkpoint.credits == short.required
           and outcome_of(rules, record, checkpoint) == :short
       }
+    :low_gpa(low) => low.gpa.units == gpa_units(record) and any checkpoint in rules.checkpoints {
+      checkpoint.before_term == low.before_term
+        and checkpoint.gpa == low.required
+        and gpa_outcome_of(rules, record, checkpoint) == :short
+    }
     :transfer_wait(wait) => is_wait(wait, rules, record) and day <= wait.last_day
   }
 }
@@ -332,6 +345,9 @@ pub spec fn finds_relief(rules: Rules, past: [Event], waiver: Waiver) -> Bool {
     :clock_days(_) => any event in without_vacations(past) { makes_full_time(rules, event) }
     :checkpoint(term) => not is_waived(past, waiver.restores)
       and any checkpoint in rules.checkpoints { checkpoint.before_term == term }
+    :gpa(term) => not is_waived(past, waiver.restores) and any checkpoint in rules.checkpoints {
+      checkpoint.before_term == term and checkpoint.gpa is not none
+    }
     :transfer(date) => brings_wait(rules, past, date) and lifts_wait(rules, waiver, date)
   }
 }

@@ -32,8 +32,9 @@ pub type FullLoad = Credits where it > 0
 pub data YearStart { month: time.Month, day: time.Day }
   where Date.of(2001, month, day) is not none, "must be a day that every year has"
 
-// The total of credits that's due when the athlete's full-time term of this number begins.
-pub data Checkpoint { before_term: Positive, credits: Credits }
+// The total of credits, and any grade average, that's due when the athlete's full-time term of this
+// number begins.
+pub data Checkpoint { before_term: Positive, credits: Credits, gpa: Gpa? = none }
 
 // A waiver names a checkpoint by its term, so no two may share one.
 pub type Checkpoints = List<Checkpoint>

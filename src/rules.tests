@@ -17,6 +17,10 @@ test "a rule that's missing, misspelled or out of range is refused" {
   expect read_with(`"clock_years": 5`, `"clock_years": 0`) fails json.Error { .. }
   expect read_with(`"free_games": 4`, `"free_games": -1`) fails json.Error { .. }
   expect read_with(`"full_time_credits": 12`, `"full_time_credits": 0`) fails json.Error { .. }
+  expect read_with(
+    `"credits": 24`,
+    `"credits": 24, "gpa": ` + each("-1", "1.799"),
+  ) fails json.Error { .. }
   expect read_with(`"month": 8, "day": 1`, `"month": 2, "day": 29`) fails json.Error { .. }
 }
 

@@ -8,7 +8,7 @@ import ./agreement {
 }
 import ./clock { EligibilityClock }
 import ./enrollment { Enrollment }
-import ./grades { Grades }
+import ./grades { GpaOutcome, Grades }
 import ./history { Earned, Event, Game, Relief, Waiver, is_in_order, may_follow }
 import ./problems { Problem, Refusal }
 import ./progress { Progress }
@@ -16,7 +16,7 @@ import ./rulebook {
   are_the_violations, idle_waivers_of, is_accepted, is_game_of, is_vacation, makes_full_time,
   makes_sense, without_vacations,
 }
-import ./rules { Credits, Positive, Rules }
+import ./rules { Checkpoint, Credits, Gpa, Positive, Rules }
 import ./seasons { SeasonId, Seasons }
 import ./transfers { Transfers, Wait }
 
@@ -38,11 +38,13 @@ pub type Bar =
   | clock_ran_out(EligibilityClock)
   | no_seasons_left
   | short_of_credits(Shortfall)
+  | low_gpa(LowGpa)
   | transfer_wait(Wait)
 
 pub Bar is Json { tag = :member("type") }
 
 pub data Shortfall { before_term: Positive, required: Credits, credits: Credits }
+pub data LowGpa { before_term: Positive, required: Gpa, gpa: Gpa }
 
 // A game that was played while barred.
 pub data Violation is Json { date: Date, sport: Text, bars: List<Bar> }
@@ -61,7 +63,7 @@ pub fn season_of(rules: Rules, sport: Str, day: Date) -> SeasonId {
   SeasonId { sport, year: rules.academic_year(day) }
 }
 
-// The five conditions for competing.
+// The six conditions for competing.
 pub spec fn is_eligible(standing: Standing, rules: Rules, sport: Str, day: Date) -> Bool {
   (progress, season) = (standing.progress, season_of(rules, sport, day))
   is_enrolled = standing.enrollment.full_time_ends is some(ends)
@@ -75,9 +77,15 @@ pub spec fn is_eligible(standing: Standing, rules: Rules, sport: Str, day: Date)
       or progress.waived_terms.has(checkpoint.before_term)
   }
 
+  has_grades = every checkpoint in rules.checkpoints {
+    progress.term_starts.size < checkpoint.before_term
+      or (standing.grades.average else 0) >= (checkpoint.gpa else 0)
+      or standing.grades.waived_terms.has(checkpoint.before_term)
+  }
+
   has_waited = every wait in standing.transfers.waits { day > wait.last_day }
 
-  is_enrolled and is_in_time and has_season and has_credits and has_waited
+  is_enrolled and is_in_time and has_season and has_credits and has_grades and has_waited
 }
 
 // Every reason that the athlete may not compete on a day, which can't be before the latest event.
@@ -92,7 +100,10 @@ pub fn Standing.bars(self, rules: Rules, sport: Str, day: Date) -> List<Bar> {
     bars.push(:no_seasons_left)
   }
 
-  bars + @credit_bars(rules) + @transfers.waits_on(day).map(wait => Bar.transfer_wait(wait))
+  bars
+    + @credit_bars(rules)
+    + @gpa_bars(rules)
+    + @transfers.waits_on(day).map(wait => Bar.transfer_wait(wait))
 }
 
 fn Standing.credit_bars(self, rules: Rules) -> List<Bar> {
@@ -103,6 +114,21 @@ fn Standing.credit_bars(self, rules: Rules) -> List<Bar> {
       required: checkpoint.credits,
       credits: @progress.credits,
     }))
+}
+
+pub fn Standing.gpa_outcome(self, checkpoint: Checkpoint) -> GpaOutcome? {
+  @grades.outcome(checkpoint, @progress.term_starts.size)
+}
+
+fn Standing.gpa_bars(self, rules: Rules) -> List<Bar> {
+  rules.checkpoints.filter_map(checkpoint => {
+    if checkpoint.gpa is some(required) and @gpa_outcome(checkpoint) == :short {
+      gpa = @grades.counted_average()
+      Bar.low_gpa(LowGpa { before_term: checkpoint.before_term, required, gpa })
+    } else {
+      none
+    }
+  })
 }
 
 // The clock started on the first day of full-time study at any school, if there has been one.
@@ -192,6 +218,11 @@ spec fn changes_only(relief: Relief, before: Standing, after: Standing) -> Bool 
       or after.progress.waived_terms.has(term) == before.progress.waived_terms.has(term)
   }
 
+  keeps_averages = every term: Int {
+    (relief is :gpa(named) and named == term)
+      or after.grades.waived_terms.has(term) == before.grades.waived_terms.has(term)
+  }
+
   keeps_waits = after.transfers.waits == before.transfers.waits
     or (relief is :transfer(date)
       and after.transfers.waits == before.transfers.waits.filter(wait => wait.transfer != date))
@@ -204,7 +235,12 @@ spec fn changes_only(relief: Relief, before: Standing, after: Standing) -> Bool 
     and after.grades.average == before.grades.average
     and identical(after.transfers.dates, before.transfers.dates)
 
-  keeps_seasons and keeps_clock and keeps_checkpoints and keeps_waits and keeps_record
+  keeps_seasons
+    and keeps_clock
+    and keeps_checkpoints
+    and keeps_averages
+    and keeps_waits
+    and keeps_record
 }
 
 // Whether there's anything for the waiver to restore.
@@ -214,6 +250,10 @@ pub spec fn applies(waiver: Waiver, rules: Rules, standing: Standing) -> Bool {
     :clock_days(_) => standing.clock is not none
     :checkpoint(term) => not standing.progress.waived_terms.has(term)
       and any checkpoint in rules.checkpoints { checkpoint.before_term == term }
+    :gpa(term) => not standing.grades.waived_terms.has(term)
+      and any checkpoint in rules.checkpoints {
+        checkpoint.before_term == term and checkpoint.gpa is not none
+      }
     :transfer(date) => any wait in standing.transfers.waits {
       wait.transfer == date and waiver.date <= wait.last_day
     }
@@ -230,6 +270,7 @@ spec fn is_granted(waiver: Waiver, before: Standing, after: Standing) -> Bool {
       and now.started == was.started
       and time.days_between(was.last_day, now.last_day) == days
     :checkpoint(term) => after.progress.waived_terms.has(term)
+    :gpa(term) => after.grades.waived_terms.has(term)
     :transfer(date) => (any wait in before.transfers.waits {
       wait.transfer == date and waiver.date <= wait.last_day
     }) and every wait in after.transfers.waits { wait.transfer != date }
@@ -379,6 +420,7 @@ fn Standing.restore(edit self, rules: Rules, waiver: Waiver) -> Bool {
       true
     }
     :checkpoint(before_term) => @progress.waive(before_term, rules.checkpoints)
+    :gpa(before_term) => @grades.waive(before_term, rules.checkpoints)
     :transfer(date) => @transfers.waive(date, waiver.date)
   }
 }

@@ -25,6 +25,7 @@ test "a waiver that comes after the transfer's wait has ended is listed" {
 // What a waiver might name, going by an event in the history.
 fn relief_for(event: Event) -> Relief {
   match event {
+    :credits(earned) if earned.graded is not none => :gpa(1 + earned.date.day % 4)
     :credits(_) | :load_change(_) => :clock_days(1)
     :transfer(moved) => :transfer(moved.date)
     :term(term) => :checkpoint(1 + term.date.day % 4)
@@ -47,8 +48,12 @@ test "a waiver either shows in its day's certificate or is listed, and never bot
     shows = Certificate { ..after, idle_waivers: before.idle_waivers } != before
 
     // A checkpoint may be waived before the athlete is short.
-    is_in_advance = restores is :checkpoint(term)
-      and before.checkpoints.any(report => report.before_term == term and report.outcome != :short)
+    is_in_advance = before.checkpoints.any(report => {
+      (restores == :checkpoint(report.before_term) and report.outcome != :short)
+        or (restores == :gpa(report.before_term)
+          and report.gpa_outcome is some(:not_due | :met | :waived))
+    })
+
     if is_in_advance { expect not shows } else { expect shows != is_listed }
   }
 }
