@@ -11,13 +11,13 @@ import ./progress { Progress, TermStart }
 import ./rulebook {
   are_the_bars, are_the_violations, as_of, as_start, brings_wait, credit_units, day_left_midterm,
   days_granted, days_past_anniversary, finds_relief, full_time_terms, game_count,
-  has_been_full_time, has_full_load, is_accepted, is_bar, is_brief, is_cleared, is_game_of,
-  is_report_of, is_spent, graded_units, gpa_units, point_units, is_the_gpa, is_the_clock,
-  is_vacation, is_wait, is_waived, is_waiver_of, latest_load, latest_move, lifts_wait,
+  has_been_full_time, has_full_load, has_term_on, term_units, is_accepted, is_bar, is_brief,
+  is_cleared, is_game_of, is_report_of, is_spent, graded_units, gpa_units, point_units, is_the_gpa,
+  is_the_clock, is_vacation, is_wait, is_waived, is_waiver_of, latest_load, latest_move, lifts_wait,
   makes_full_time, makes_sense, opens_full_time_term, outcome_of, school_of, seasons_added,
   seasons_spent, status_of, transfer_count, without_vacations,
 }
-import ./rules { AcademicYear, Rules, Sport }
+import ./rules { AcademicYear, Credits, Rules, Sport }
 import ./seasons { Season, SeasonId, Seasons, Status }
 import ./standing { Bar, Standing, Violation, applies, is_reported, season_of }
 import ./transfers { Transfers, Wait }
@@ -27,6 +27,7 @@ pub spec fn agrees(standing: Standing, rules: Rules) -> Bool {
   is_the_clock(standing.clock, rules, record)
     and standing.progress.credits.units == credit_units(record)
     and grades_agree(standing.grades, rules, record)
+    and earnings_agree(standing.term_credits.earned, record)
     and term_agrees(standing.enrollment, rules, record)
     and starts_agree(standing.progress, rules, record)
     and excuses_agree(standing.progress, rules, record)
@@ -45,6 +46,14 @@ pub spec fn grades_agree(grades: Grades, rules: Rules, record: [Event]) -> Bool 
           == is_waived(record, :gpa(checkpoint.before_term))
       }
     }
+}
+
+pub spec fn earnings_agree(earned: Map<Date, Credits>, record: [Event]) -> Bool {
+  opaque
+  every term: Date {
+    earned.has(term) == has_term_on(record, term)
+      and (earned.get(term)?.units else 0) == term_units(record, term)
+  }
 }
 
 pub spec fn term_agrees(enrollment: Enrollment, rules: Rules, record: [Event]) -> Bool {
@@ -148,6 +157,10 @@ pub spec fn accepts(standing: Standing, rules: Rules, event: Event) -> Bool {
   match event {
     :credits(earned) => credits.units + earned.earned.units <= Int.max_value()
       and has_room_for(standing.grades, earned)
+      and if earned.term is some(term) {
+        standing.term_credits.earned.get(term) is some(so_far)
+          and so_far.units + earned.earned.units <= Int.max_value()
+      }
     :transfer(transfer) => enrollment.school is some(school)
       and school != transfer.to
       and not transfers.dates.has(transfer.date)

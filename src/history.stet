@@ -22,6 +22,7 @@ pub data Earned {
   earned: Credits,
   graded: GradedCredits? = none,  // the credits that got a grade, whether passed or failed
   points: Points? = none,
+  term: Date? = none,  // the first day of the term that earned them
 } where (graded is none) == (points is none), "must give both graded and points, or neither"
 
 pub data Transfer { date: Date, to: Name, credits_lost: Credits = 0 }

@@ -379,23 +379,24 @@ fn random_rules(edit rng: random.Rng) -> Rules {
   }
 }
 
-// Many averages are 2, or within a hundredth of it.
-fn random_credits(edit rng: random.Rng, date: Date) -> Earned {
+// Most name one of the latest terms. Many averages are 2, or within a hundredth of it.
+fn random_credits(edit rng: random.Rng, date: Date, first_days: [Date]) -> Earned {
+  term = first_days.get(first_days.size - rng.below(4))
   earned = Credits.units(pick(edit rng, [1, 1199, 1200]))
-  if rng.below(3) == 0 { return Earned { date, earned } }
+  if rng.below(3) == 0 { return Earned { date, earned, term } }
 
   graded = pick(edit rng, [1, 300, 1200])
   points = pick(edit rng, [0, 2 * graded - 1, 2 * graded, 2 * graded, 4 * graded])
-  Earned { date, earned, graded: Credits.units(graded), points: Points.units(points) }
+  Earned { date, earned, graded: Credits.units(graded), points: Points.units(points), term }
 }
 
 // Makes a history that makes sense, in no order, with many events that share a day.
 fn random_events(edit rng: random.Rng, days: [Date]) -> List<Event> {
   var events = List<Event>(), school = 0, term_ends: Date? = none, has_enrolled = false
-  var credits: Credits = 0, transfer_day = days[0]
+  var credits: Credits = 0, transfer_day = days[0], first_days = List<Date>()
   for date in days {
     if rng.below(4) == 0 {
-      earned = random_credits(edit rng, date)
+      earned = random_credits(edit rng, date, first_days)
       credits += earned.earned
       events.push(:credits(earned))
     }
@@ -417,6 +418,7 @@ fn random_events(edit rng: random.Rng, days: [Date]) -> List<Event> {
       ends = plus(date, pick(edit rng, [0, 1, 120, 300]))
       term_ends = ends
       has_enrolled = true
+      first_days.push(date)
       vacation = rng.below(4) == 0
       events.push(:term(Term { date, ends, school: "{school % 2}", load, vacation }))
       if not leaves_midterm and rng.below(6) == 0 {

@@ -15,6 +15,7 @@ pub table Problem    | message: Str {
   too_many_credits   | "the credits add up to more than can be counted"
   lost_unearned      | "the transfer loses more credits than the athlete has"
   two_transfers      | "there are two transfers on one day"
+  no_earlier_term    | "the credits name no earlier term"
   unknown_sport      | "the game is in a sport that the rules don't list"
 }
 

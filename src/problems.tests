@@ -3,7 +3,7 @@
 import random
 import time { Date }
 import ./certificate { certify }
-import ./history { Event, Game, History, LoadChange, Term, Transfer }
+import ./history { Earned, Event, Game, History, LoadChange, Term, Transfer }
 import ./model { Case, model_certificate, pick, plus, random_case }
 import ./rules { Credits, Rules }
 import ./samples { day, earn, enrolled_from, sample_rules, term, transfer, waiver }
@@ -80,7 +80,12 @@ fn model_problem(rules: Rules, events: [Event], at: Int) -> Problem? {
       if loads.any(other => other.date == change.date) { return :two_loads }
     }
     :game(game) => if not rules.sports.has(game.sport) { return :unknown_sport }
-    :credits(_) | :waiver(_) => {}
+    :credits(earned) => if earned.term is some(named)
+        and not (named < earned.date
+          and events.any(event => event is :term(term) and term.date == named)) {
+      return :no_earlier_term
+    }
+    :waiver(_) => {}
   }
 
   none
@@ -100,7 +105,7 @@ fn make_mistake(edit rng: random.Rng, edit events: List<Event>) {
   at = rng.below(events.size)
   date = plus(turn_of(events, at).0, pick(edit rng, [-1, 0, 0, 1]))
   school = "{rng.below(3)}"
-  match rng.below(7) {
+  match rng.below(8) {
     0 => _ = events.remove(at)
     1 => events.push(events[at])
     2 => {
@@ -112,6 +117,7 @@ fn make_mistake(edit rng: random.Rng, edit events: List<Event>) {
       events.push(:transfer(Transfer { date, to: school, credits_lost }))
     }
     5 => events.push(:load_change(LoadChange { date, load: 12 }))
+    6 => events.push(:credits(Earned { date, earned: 3, term: events[at].date() }))
     else => events.push(:game(Game { date, sport: if school == "0" { "Track" } else { "track" } }))
   }
 }

@@ -77,6 +77,19 @@ pub spec fn credit_units(record: [Event]) -> Int {
   })
 }
 
+pub spec fn has_term_on(record: [Event], first_day: Date) -> Bool {
+  any event in record { event is :term(term) and term.date == first_day }
+}
+
+// The credits that name the term, in hundredths. No transfer comes into it.
+pub spec fn term_units(record: [Event], term: Date) -> Int {
+  record.sum(event => if event is :credits(credits) and credits.term == term {
+    credits.earned.units
+  } else {
+    0
+  })
+}
+
 pub spec fn graded_units(record: [Event]) -> Int {
   record.sum(event => if event is :credits(credits) { credits.graded?.units else 0 } else { 0 })
 }
@@ -382,7 +395,10 @@ pub spec fn follows_on(rules: Rules, past: [Event], event: Event) -> Bool {
       and day_left_midterm(past) != change.date
       and if latest_load(past) is some(:load_change(previous)) { previous.date != change.date }
     :game(game) => rules.sports.has(game.sport)
-    :credits(_) | :waiver(_) => true
+    :credits(credits) => if credits.term is some(term) {
+      has_term_on(past, term) and term < credits.date
+    }
+    :waiver(_) => true
   }
 }
 
@@ -391,6 +407,7 @@ pub spec fn follows_on(rules: Rules, past: [Event], event: Event) -> Bool {
 pub spec fn stays_in_range(rules: Rules, past: [Event], event: Event) -> Bool {
   match event {
     :credits(credits) => credit_units(past) + credits.earned.units <= Int.max_value()
+      and (if credits.term is some(term) { term_units(past + [event], term) <= Int.max_value() })
       and graded_units(past + [event]) <= Int.max_value()
       and point_units(past + [event]) <= Int.max_value()
       and gpa_units(past + [event]) <= Int.max_value()

@@ -30,6 +30,10 @@ pub fn load_change(date: Str, load: Credits) -> Event {
 
 pub fn earn(date: Str, earned: Credits) -> Event { :credits(Earned { date: day(date), earned }) }
 
+pub fn earn_in(first_day: Str, date: Str, earned: Credits) -> Event {
+  :credits(Earned { date: day(date), earned, term: day(first_day) })
+}
+
 // The credits are all graded and all earned.
 pub fn grade(date: Str, graded: GradedCredits, points: Points) -> Event {
   :credits(Earned { date: day(date), earned: graded, graded, points })

@@ -18,6 +18,7 @@ import ./rulebook {
 }
 import ./rules { Checkpoint, Credits, Gpa, Positive, Rules }
 import ./seasons { SeasonId, Seasons }
+import ./term_credits { TermCredits }
 import ./transfers { Transfers, Wait }
 
 pub type Standing {
@@ -25,6 +26,7 @@ pub type Standing {
   pub readonly clock: EligibilityClock? = none,  // until the first day of full-time study
   pub readonly progress: Progress,
   pub readonly grades: Grades,
+  pub readonly term_credits: TermCredits,
   pub readonly transfers: Transfers,
   pub readonly seasons: Seasons,
   pub readonly violations: List<Violation> = [],
@@ -54,6 +56,7 @@ pub fn Standing.new() -> Standing {
     enrollment: Enrollment.new(),
     progress: Progress.new(),
     grades: Grades.new(),
+    term_credits: TermCredits.new(),
     transfers: Transfers.new(),
     seasons: Seasons.new(),
   }
@@ -233,6 +236,7 @@ spec fn changes_only(relief: Relief, before: Standing, after: Standing) -> Bool 
     and after.grades.graded == before.grades.graded
     and after.grades.points == before.grades.points
     and after.grades.average == before.grades.average
+    and identical(after.term_credits.earned, before.term_credits.earned)
     and identical(after.transfers.dates, before.transfers.dates)
 
   keeps_seasons
@@ -319,7 +323,9 @@ fn Standing.apply(edit self, rules: Rules, event: Event) {
   }
 
   claim if event is :transfer(_) { @clock == old @clock and identical(@seasons, old @seasons) }
-  claim if event is :transfer(_) { identical(@grades, old @grades) }
+  claim if event is :transfer(_) {
+    identical(@grades, old @grades) and identical(@term_credits, old @term_credits)
+  }
 
   claim if is_vacation(old @record, event) {
     @clock == old @clock and @enrollment.full_time_ends == old @enrollment.full_time_ends
@@ -369,6 +375,7 @@ fn Standing.apply(edit self, rules: Rules, event: Event) {
     :term(term) => {
       is_full_load = rules.is_full_time(term.load)
       @enrollment.begin_term(term.school, term.date, term.ends, is_full_load, term.vacation)
+      @term_credits.begin_term(term.date)
       @count_full_time_term(rules, term.date)
     }
     :load_change(change) => {
@@ -395,6 +402,7 @@ fn Standing.apply(edit self, rules: Rules, event: Event) {
 }
 
 fn Standing.earn(edit self, credits: Earned) {
+  if credits.term is some(term) { @term_credits.earn(term, credits.earned) }
   @progress.earn(credits.earned)
   if credits.graded is some(graded) and credits.points is some(points) {
     @grades.add(graded, points)

@@ -2,7 +2,7 @@
 import random
 import time { Date }
 import ./certificate { Certificate, certify }
-import ./history { Event, History }
+import ./history { Earned, Event, History }
 import ./model { Case, random_case }
 import ./problems { Problem }
 import ./rules { Credits }
@@ -79,8 +79,11 @@ test "without its vacation terms, a history has the same clock and full-time day
 
   // A transfer needs a school to leave, so both histories begin with a part-time term.
   events = history.events + [term("2019-08-20", "2019-12-15", "0", 3)]
-  regular = events.filter(event => {
-    event is not :term(_) | :load_change(_) or not is_in_vacation(events, event.date())
+  regular = events.filter_map(event => match event {
+    :term(_) | :load_change(_) if is_in_vacation(events, event.date()) => none
+    // The term that they name may be gone.
+    :credits(earned) => Event.credits(Earned { ..earned, term: none })
+    else => event
   })
 
   for event in events.filter(event => event is :term(_) | :load_change(_)) {

@@ -46,6 +46,7 @@ pub proof fn relief_agrees(standing: Standing, rules: Rules, waiver: Waiver) {
 
 pub proof fn acceptance_agrees(standing: Standing, rules: Rules, event: Event) {
   require agrees(standing, rules)
+  require every earlier in standing.record { may_follow(earlier, event) }
   claim accepts(standing, rules, event) == is_accepted(rules, standing.record, event)
 }
 
