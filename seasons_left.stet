@@ -11,6 +11,7 @@ import ./src/progress
 import ./src/rules
 import ./src/seasons
 import ./src/standing
+import ./src/term_credits
 import ./src/transfers
 
 // Reports an athlete's seasons, their week from `on`, and the games they played while ineligible.
@@ -55,6 +56,7 @@ pub type Status = seasons.Status
 pub type Bar = standing.Bar
 pub type Shortfall = standing.Shortfall
 pub type LowGpa = standing.LowGpa
+pub type ShortTerm = term_credits.ShortTerm
 pub type Violation = standing.Violation
 pub type Wait = transfers.Wait
 

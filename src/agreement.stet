@@ -9,17 +9,18 @@ import ./grades { Grades }
 import ./history { Earned, Event, Game, Transfer, Waiver, has_transfer_on, is_in_order, may_follow }
 import ./progress { Progress, TermStart }
 import ./rulebook {
-  are_the_bars, are_the_violations, as_of, as_start, brings_wait, credit_units, day_left_midterm,
-  days_granted, days_past_anniversary, finds_relief, full_time_terms, game_count,
-  has_been_full_time, has_full_load, has_term_on, term_units, is_accepted, is_bar, is_brief,
-  is_cleared, is_game_of, is_report_of, is_spent, graded_units, gpa_units, point_units, is_the_gpa,
-  is_the_clock, is_vacation, is_wait, is_waived, is_waiver_of, latest_load, latest_move, lifts_wait,
-  makes_full_time, makes_sense, opens_full_time_term, outcome_of, school_of, seasons_added,
-  seasons_spent, status_of, transfer_count, without_vacations,
+  are_the_bars, are_the_violations, as_of, as_start, brings_wait, counted_terms, is_term_waived,
+  previous_term, credit_units, day_left_midterm, days_granted, days_past_anniversary, finds_relief,
+  full_time_terms, game_count, has_been_full_time, has_full_load, has_term_on, term_units,
+  is_accepted, is_bar, is_brief, is_cleared, is_game_of, is_report_of, is_spent, graded_units,
+  gpa_units, point_units, is_the_gpa, is_the_clock, is_vacation, is_wait, is_waived, is_waiver_of,
+  latest_load, latest_move, lifts_wait, makes_full_time, makes_sense, opens_full_time_term,
+  outcome_of, school_of, seasons_added, seasons_spent, status_of, transfer_count, without_vacations,
 }
 import ./rules { AcademicYear, Credits, Rules, Sport }
 import ./seasons { Season, SeasonId, Seasons, Status }
 import ./standing { Bar, Standing, Violation, applies, is_reported, season_of }
+import ./term_credits { TermCredits }
 import ./transfers { Transfers, Wait }
 
 pub spec fn agrees(standing: Standing, rules: Rules) -> Bool {
@@ -28,6 +29,7 @@ pub spec fn agrees(standing: Standing, rules: Rules) -> Bool {
     and standing.progress.credits.units == credit_units(record)
     and grades_agree(standing.grades, rules, record)
     and earnings_agree(standing.term_credits.earned, record)
+    and minimums_agree(standing.term_credits, rules, record)
     and term_agrees(standing.enrollment, rules, record)
     and starts_agree(standing.progress, rules, record)
     and excuses_agree(standing.progress, rules, record)
@@ -56,6 +58,17 @@ pub spec fn earnings_agree(earned: Map<Date, Credits>, record: [Event]) -> Bool 
   }
 }
 
+pub spec fn minimums_agree(terms: TermCredits, rules: Rules, record: [Event]) -> Bool {
+  opaque
+  terms.latest == counted_terms(rules, record).last()
+    and terms.previous == previous_term(rules, record)
+    and every term: Date {
+      terms.full_time.has(term) == counted_terms(rules, record).has(term)
+        and terms.waived.has(term)
+          == (rules.term_credits is not none and is_term_waived(rules, record, term))
+    }
+}
+
 pub spec fn term_agrees(enrollment: Enrollment, rules: Rules, record: [Event]) -> Bool {
   regular = without_vacations(record)
   full_time_ends = if latest_move(regular) is some(:term(term)) and has_full_load(rules, regular) {
@@ -69,6 +82,7 @@ pub spec fn term_agrees(enrollment: Enrollment, rules: Rules, record: [Event]) -
     and enrollment.left_midterm == day_left_midterm(record)
     and if latest_move(record) is some(:term(latest)) {
       enrollment.term is some(term)
+        and term.begins == latest.date
         and term.ends == latest.ends
         and term.is_vacation == latest.vacation
         and (latest.vacation or latest_move(regular) == latest_move(record))
@@ -142,6 +156,7 @@ pub spec fn shows_bar(standing: Standing, bar: Bar, rules: Rules, sport: Str, da
           and checkpoint.gpa == low.required
           and standing.gpa_outcome(checkpoint) == :short
       }
+    :short_term(short) => standing.term_credits.shortfall(rules.term_credits) == short
     :transfer_wait(wait) => standing.transfers.waits.has(wait) and day <= wait.last_day
   }
 }

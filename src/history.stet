@@ -40,6 +40,7 @@ pub type Relief =
   | clock_days(Positive)
   | checkpoint(before_term: Positive)  // its credits alone
   | gpa(before_term: Positive)
+  | term(first_day: Date)
   | transfer(date: Date)
 
 pub fn History.read(source: [u8]) -> History fails json.Error {

@@ -29,6 +29,7 @@ test "a waiver names exactly one thing" {
   expect read_relief(`{"clock_days": 365}`) == :clock_days(365)
   expect read_relief(`{"checkpoint": 3}`) == :checkpoint(3)
   expect read_relief(`{"gpa": 3}`) == :gpa(3)
+  expect read_relief(`{"term": "2024-08-19"}`) == :term(day("2024-08-19"))
   expect read_relief(`{"transfer": "2025-06-01"}`) == :transfer(day("2025-06-01"))
   expect read_relief(
     each(`{}`, `{"clock_days": 0}`, `{"clock_days": 1, "checkpoint": 3}`)

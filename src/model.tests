@@ -12,6 +12,7 @@ import ./progress { Outcome, TermStart }
 import ./rules { Checkpoint, Credits, Gpa, Points, Rules, Sport, YearStart }
 import ./seasons { SeasonId, Status }
 import ./standing { Bar, LowGpa, Shortfall, Violation }
+import ./term_credits { ShortTerm }
 import ./transfers { Wait }
 
 // What's on record by the end of `today`.
@@ -130,6 +131,31 @@ fn Model.gpa_outcome(self, checkpoint: Checkpoint) -> GpaOutcome? {
   }
 }
 
+// The day that the term with this first day came to count as full time, if it has.
+fn Model.counted_on(self, first_day: Date) -> Date? {
+  if not @terms.any(term => term.date == first_day) { return none }
+  @full_time_days()
+    .filter(day => day >= first_day and not @terms.any(later => first_day < later.date <= day))
+    .min_by(day => day)
+}
+
+fn Model.is_term_waived(self, first_day: Date) -> Bool {
+  @counted_on(first_day) is some(counted)
+    and @waivers.any(waiver => waiver.restores == :term(first_day) and waiver.date >= counted)
+}
+
+fn Model.short_term(self) -> ShortTerm? {
+  required = try @rules.term_credits
+  counted = try @full_time_terms().sorted().reversed().get(1)
+  term = try @terms.map(each_term => each_term.date).filter(date => date <= counted).max()
+  credits = @earned.filter(earned => earned.term == term).sum(earned => earned.earned)
+  if credits >= required or @is_term_waived(term) {
+    none
+  } else {
+    ShortTerm { term, required, credits }
+  }
+}
+
 fn Model.used_years(self, sport: Str) -> List<Int> {
   games = @games.filter(game => game.sport == sport)
   Set.of(games.map(game => @year_of(game.date))).keys().filter(year => {
@@ -168,6 +194,7 @@ fn Model.bars(self, sport: Str) -> List<Bar> {
     }
   }
 
+  if @short_term() is some(short) { bars.push(:short_term(short)) }
   for earlier, date in @transfers.map(transfer => transfer.date).sorted() {
     last_day = plus(date, @rules.transfer_wait_days - 1)
     if earlier >= @rules.free_transfers and @today <= last_day and not @is_waived(:transfer(date)) {
@@ -308,6 +335,9 @@ fn Model.can_restore(self, relief: Relief) -> Bool {
     :gpa(before_term) => not @is_waived(relief)
       and @rules.checkpoints.first_where(checkpoint => checkpoint.before_term == before_term)?.gpa
         is not none
+    :term(first_day) => @rules.term_credits is not none
+      and @counted_on(first_day) is not none
+      and not @is_term_waived(first_day)
     :transfer(date) => not @is_waived(relief)
       and @today < plus(date, @rules.transfer_wait_days)
       and @transfers.any(transfer => transfer.date == date)
@@ -372,6 +402,7 @@ fn random_rules(edit rng: random.Rng) -> Rules {
       Checkpoint { before_term: 2, credits: 12, gpa: random_gpa(edit rng) },
       Checkpoint { before_term: 4, credits: 36, gpa: random_gpa(edit rng) },
     ],
+    term_credits: if rng.below(3) == 0 { none } else { Credits.units(pick(edit rng, [1, 1200])) },
     sports: Map.of_pairs([
       ("football", Sport { free_games: 2 }),
       ("track", Sport { free_games: 0 }),
@@ -436,10 +467,12 @@ fn random_events(edit rng: random.Rng, days: [Date]) -> List<Event> {
       :clock_days(pick(edit rng, [1, 200])),
       :checkpoint(1 + rng.below(4)),
       :gpa(1 + rng.below(4)),
+      :term(first_days.get(first_days.size - 1 - rng.below(3)) else date),
+      :term(plus(date, 1)),
       :transfer(transfer_day),
       :transfer(plus(date, 1)),
     ]
-    for _ in 0..pick(edit rng, [0, 0, 0, 0, 1, 1, 3]) {
+    for _ in 0..pick(edit rng, [0, 0, 0, 1, 1, 2, 3]) {
       events.push(:waiver(Waiver { date, restores: reliefs[rng.below(reliefs.size)] }))
     }
 
@@ -532,11 +565,12 @@ test "the random histories reach every outcome, status and kind of idle waiver" 
         :clock_days(_) => "clock"
         :checkpoint(_) => "checkpoint"
         :gpa(_) => "gpa"
+        :term(_) => "term"
         :transfer(_) => "transfer"
       })
     }
   }
 
   expect reached.size
-    == Outcome.all.size + GpaOutcome.all.size + Verdict.all.size + Status.all.size + 5
+    == Outcome.all.size + GpaOutcome.all.size + Verdict.all.size + Status.all.size + 6
 }

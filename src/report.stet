@@ -120,6 +120,10 @@ fn bar_text(bar: Bar) -> Text {
     }
     :low_gpa(low) =>
       "a grade average of {low.gpa}, below the {low.required} due before term {low.before_term}"
+    :short_term(short) => {
+      (credits, required) = (credits_text(short.credits), credits_text(short.required))
+      "{credits} of the {required} credits due from the term that began on {short.term}"
+    }
     :transfer_wait(wait) => "waiting through {wait.last_day} after the transfer of {wait.transfer}"
   }
 }
@@ -130,6 +134,7 @@ fn relief_text(relief: Relief) -> Text {
     :clock_days(days) => "{days.with_noun("day", "days")} on the clock"
     :checkpoint(before_term) => "the checkpoint before term {before_term}"
     :gpa(before_term) => "the grade average due before term {before_term}"
+    :term(first_day) => "the credits due from the term that began on {first_day}"
     :transfer(date) => "the transfer of {date}"
   }
 }

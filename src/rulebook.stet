@@ -131,6 +131,34 @@ pub spec fn full_time_terms(rules: Rules, record: [Event]) -> [Start] {
   full_time_terms(rules, past) + if opens_full_time_term(rules, past, event) { [start] } else { [] }
 }
 
+// The first day of each term that has counted as full time, at any school.
+pub spec fn counted_terms(rules: Rules, record: [Event]) -> [Date] {
+  event = record.last() else return []
+  past = record[..record.size - 1]
+  counted_terms(rules, past)
+    + if opens_full_time_term(rules, past, event) and latest_move(record) is some(:term(term)) {
+      [term.date]
+    } else {
+      []
+    }
+}
+
+// The full-time term before the latest one.
+pub spec fn previous_term(rules: Rules, record: [Event]) -> Date? {
+  terms = counted_terms(rules, record)
+  terms.get(terms.size - 2)
+}
+
+// Whether a waiver has named the term since it counted as full time.
+pub spec fn is_term_waived(rules: Rules, record: [Event], term: Date) -> Bool {
+  opaque
+  any at, event in record {
+    event is :waiver(waiver)
+      and waiver.restores == :term(term)
+      and counted_terms(rules, record[..at]).has(term)
+  }
+}
+
 pub spec fn when_due(rules: Rules, record: [Event], checkpoint: Checkpoint) -> Start? {
   full_time_terms(rules, record).get(checkpoint.before_term - 1)
 }
@@ -309,6 +337,11 @@ pub spec fn is_bar(bar: Bar, rules: Rules, record: [Event], sport: Str, day: Dat
         and checkpoint.gpa == low.required
         and gpa_outcome_of(rules, record, checkpoint) == :short
     }
+    :short_term(short) => previous_term(rules, record) == short.term
+      and rules.term_credits == short.required
+      and short.credits.units == term_units(record, short.term)
+      and short.credits < short.required
+      and not is_term_waived(rules, record, short.term)
     :transfer_wait(wait) => is_wait(wait, rules, record) and day <= wait.last_day
   }
 }
@@ -361,6 +394,9 @@ pub spec fn finds_relief(rules: Rules, past: [Event], waiver: Waiver) -> Bool {
     :gpa(term) => not is_waived(past, waiver.restores) and any checkpoint in rules.checkpoints {
       checkpoint.before_term == term and checkpoint.gpa is not none
     }
+    :term(term) => rules.term_credits is not none
+      and counted_terms(rules, past).has(term)
+      and not is_term_waived(rules, past, term)
     :transfer(date) => brings_wait(rules, past, date) and lifts_wait(rules, waiver, date)
   }
 }

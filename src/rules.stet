@@ -13,7 +13,8 @@ pub type Name = Text where not it.is_blank(), "can't be blank"
 // An academic year goes by the calendar year that it starts in, so 2026 is 2026-27.
 pub type AcademicYear = Int where -1 <= it <= 9999
 
-// No field has a default, since a rule that was left out by mistake could clear an athlete.
+// A rule that was left out by mistake could clear an athlete. So only those that an association
+// may not have are optional, and a misspelled name is refused.
 pub data Rules is Json {
   year_starts: YearStart,
   clock_years: Positive,
@@ -23,6 +24,7 @@ pub data Rules is Json {
   free_transfers: Count,
   transfer_wait_days: Count,
   checkpoints: Checkpoints,
+  term_credits: Credits? = none,  // the least that a full-time term has to earn
   sports: Map<Text, Sport>,
 }
 

@@ -21,6 +21,8 @@ test "a rule that's missing, misspelled or out of range is refused" {
     `"credits": 24`,
     `"credits": 24, "gpa": ` + each("-1", "1.799"),
   ) fails json.Error { .. }
+  expect read_with(`"sports"`, `"term_credits": -6, "sports"`) fails json.Error { .. }
+  expect read_with(`"sports"`, `"term_credit": 6, "sports"`) fails json.Error { .. }
   expect read_with(`"month": 8, "day": 1`, `"month": 2, "day": 29`) fails json.Error { .. }
 }
 

@@ -18,7 +18,7 @@ import ./rulebook {
 }
 import ./rules { Checkpoint, Credits, Gpa, Positive, Rules }
 import ./seasons { SeasonId, Seasons }
-import ./term_credits { TermCredits }
+import ./term_credits { ShortTerm, TermCredits }
 import ./transfers { Transfers, Wait }
 
 pub type Standing {
@@ -41,6 +41,7 @@ pub type Bar =
   | no_seasons_left
   | short_of_credits(Shortfall)
   | low_gpa(LowGpa)
+  | short_term(ShortTerm)
   | transfer_wait(Wait)
 
 pub Bar is Json { tag = :member("type") }
@@ -66,7 +67,7 @@ pub fn season_of(rules: Rules, sport: Str, day: Date) -> SeasonId {
   SeasonId { sport, year: rules.academic_year(day) }
 }
 
-// The six conditions for competing.
+// The seven conditions for competing.
 pub spec fn is_eligible(standing: Standing, rules: Rules, sport: Str, day: Date) -> Bool {
   (progress, season) = (standing.progress, season_of(rules, sport, day))
   is_enrolled = standing.enrollment.full_time_ends is some(ends)
@@ -86,9 +87,20 @@ pub spec fn is_eligible(standing: Standing, rules: Rules, sport: Str, day: Date)
       or standing.grades.waived_terms.has(checkpoint.before_term)
   }
 
+  terms = standing.term_credits
+  has_term_credits = if terms.previous is some(term) and rules.term_credits is some(minimum) {
+    (terms.earned.get(term) else 0) >= minimum or terms.waived.has(term)
+  }
+
   has_waited = every wait in standing.transfers.waits { day > wait.last_day }
 
-  is_enrolled and is_in_time and has_season and has_credits and has_grades and has_waited
+  is_enrolled
+    and is_in_time
+    and has_season
+    and has_credits
+    and has_grades
+    and has_term_credits
+    and has_waited
 }
 
 // Every reason that the athlete may not compete on a day, which can't be before the latest event.
@@ -103,10 +115,9 @@ pub fn Standing.bars(self, rules: Rules, sport: Str, day: Date) -> List<Bar> {
     bars.push(:no_seasons_left)
   }
 
-  bars
-    + @credit_bars(rules)
-    + @gpa_bars(rules)
-    + @transfers.waits_on(day).map(wait => Bar.transfer_wait(wait))
+  bars.append(@credit_bars(rules) + @gpa_bars(rules))
+  if @term_credits.shortfall(rules.term_credits) is some(short) { bars.push(:short_term(short)) }
+  bars + @transfers.waits_on(day).map(wait => Bar.transfer_wait(wait))
 }
 
 fn Standing.credit_bars(self, rules: Rules) -> List<Bar> {
@@ -226,6 +237,11 @@ spec fn changes_only(relief: Relief, before: Standing, after: Standing) -> Bool 
       or after.grades.waived_terms.has(term) == before.grades.waived_terms.has(term)
   }
 
+  keeps_minimums = every term: Date {
+    (relief is :term(named) and named == term)
+      or after.term_credits.waived.has(term) == before.term_credits.waived.has(term)
+  }
+
   keeps_waits = after.transfers.waits == before.transfers.waits
     or (relief is :transfer(date)
       and after.transfers.waits == before.transfers.waits.filter(wait => wait.transfer != date))
@@ -237,12 +253,16 @@ spec fn changes_only(relief: Relief, before: Standing, after: Standing) -> Bool 
     and after.grades.points == before.grades.points
     and after.grades.average == before.grades.average
     and identical(after.term_credits.earned, before.term_credits.earned)
+    and identical(after.term_credits.full_time, before.term_credits.full_time)
+    and after.term_credits.latest == before.term_credits.latest
+    and after.term_credits.previous == before.term_credits.previous
     and identical(after.transfers.dates, before.transfers.dates)
 
   keeps_seasons
     and keeps_clock
     and keeps_checkpoints
     and keeps_averages
+    and keeps_minimums
     and keeps_waits
     and keeps_record
 }
@@ -258,6 +278,9 @@ pub spec fn applies(waiver: Waiver, rules: Rules, standing: Standing) -> Bool {
       and any checkpoint in rules.checkpoints {
         checkpoint.before_term == term and checkpoint.gpa is not none
       }
+    :term(term) => rules.term_credits is not none
+      and standing.term_credits.full_time.has(term)
+      and not standing.term_credits.waived.has(term)
     :transfer(date) => any wait in standing.transfers.waits {
       wait.transfer == date and waiver.date <= wait.last_day
     }
@@ -275,6 +298,7 @@ spec fn is_granted(waiver: Waiver, before: Standing, after: Standing) -> Bool {
       and time.days_between(was.last_day, now.last_day) == days
     :checkpoint(term) => after.progress.waived_terms.has(term)
     :gpa(term) => after.grades.waived_terms.has(term)
+    :term(term) => after.term_credits.waived.has(term)
     :transfer(date) => (any wait in before.transfers.waits {
       wait.transfer == date and waiver.date <= wait.last_day
     }) and every wait in after.transfers.waits { wait.transfer != date }
@@ -409,11 +433,15 @@ fn Standing.earn(edit self, credits: Earned) {
   }
 }
 
-// If the term has just become a full-time one, its checkpoint falls due. The first starts the
-// clock.
+// If the term has just become a full-time one, its checkpoint falls due, and so does the previous
+// one's minimum. The first starts the clock.
 fn Standing.count_full_time_term(edit self, rules: Rules, day: Date) {
+  require @enrollment.term is not none
+
   if @enrollment.full_time_terms == @progress.term_starts.size { return }
 
+  term = @enrollment.term else never
+  @term_credits.count_as_full_time(term.begins)
   @progress.begin_full_time_term(day)
   if @clock is none { @clock = EligibilityClock.start(day, rules.clock_years) }
 }
@@ -429,6 +457,7 @@ fn Standing.restore(edit self, rules: Rules, waiver: Waiver) -> Bool {
     }
     :checkpoint(before_term) => @progress.waive(before_term, rules.checkpoints)
     :gpa(before_term) => @grades.waive(before_term, rules.checkpoints)
+    :term(first_day) => @term_credits.waive(first_day, rules.term_credits)
     :transfer(date) => @transfers.waive(date, waiver.date)
   }
 }

@@ -1,13 +1,29 @@
+import json
 import ./certificate { Certificate, certify }
 import ./history { Event, History }
 import ./problems { Refusal }
-import ./samples { day, earn_in, sample_rules, term, transfer, vacation }
+import ./report
+import ./rules { Rules }
+import ./samples {
+  day, earn, earn_in, game, load_change, sample_rules, term, transfer, vacation, waiver,
+}
 
-fn certificate_on(date: Str, events: [Event]) -> Certificate {
-  certify(sample_rules(), History { athlete: "Dana", events }, day(date))
+fn certificate_on(date: Str, events: [Event], term_credits: Credits? = 6) -> Certificate {
+  rules = Rules { ..sample_rules(), term_credits }
+  certify(rules, History { athlete: "Dana", events }, day(date))
+}
+
+// The term that bars the athlete on the day, and what it has earned.
+fn short_on(date: Str, events: [Event]) -> Text? {
+  for bar in certificate_on(date, events).sports[0].week[0].bars {
+    if bar is :short_term(short) { return "{short.term}: {short.credits}" }
+  }
+
+  none
 }
 
 fn autumn(load: Credits = 12) -> Event { term("2024-08-19", "2024-12-13", load: load) }
+fn spring(load: Credits = 12) -> Event { term("2025-01-13", "2025-05-09", load: load) }
 
 test "credits may name any term that began before their day, even at a school that was left" {
   named = each(autumn(), autumn(load: 3), vacation("2024-08-19", "2024-12-13"))
@@ -33,4 +49,91 @@ test "a term's credits can be too many to count, though a transfer has lowered t
     earn_in("2024-08-19", "2025-01-07", 0.01),
   ]
   expect certificate_on("2025-02-03", events) fails Refusal { problem: :too_many_credits, .. }
+}
+
+test "a term's minimum is due from the day that the next one counts, until another does" {
+  events = [
+    autumn(),
+    earn_in("2024-08-19", "2024-12-17", 5.99),
+    spring(load: 6),
+    load_change("2025-01-20", 12),
+    earn_in("2025-01-13", "2025-05-13", 3),
+    term("2025-08-25", "2025-12-12"),
+  ]
+  expect short_on("2025-01-19", events) is none
+  expect short_on(each("2025-01-20", "2025-08-24"), events) == "2024-08-19: 5.99"
+  expect short_on("2025-08-25", events) == "2025-01-13: 3.00"
+}
+
+test "a part-time or vacation term is passed over, and its credits help no other" {
+  between = each(spring(load: 11.99), vacation("2025-01-13", "2025-05-09"))
+  events = [
+    autumn(),
+    between,
+    earn_in("2025-01-13", "2025-05-13", 9),
+    earn("2025-05-13", 9),
+    term("2025-08-25", "2025-12-12"),
+  ]
+  expect short_on("2025-08-25", events) == "2024-08-19: 0.00"
+}
+
+test "a transfer neither takes a term's credits nor excuses it" {
+  moved = [
+    autumn(),
+    earn_in("2024-08-19", "2024-12-17", 3),
+    transfer("2025-01-06", "Tech", credits_lost: 3),
+    term("2025-01-13", "2025-05-09", "Tech"),
+  ]
+  expect short_on("2025-02-03", moved) == "2024-08-19: 3.00"
+  expect short_on("2025-02-03", moved + [earn_in("2024-08-19", "2025-02-03", 3)]) is none
+  expect json.encode(certificate_on("2025-02-03", moved).sports[0].week[0].bars)
+    == `[{"type":"short_term","term":"2024-08-19","required":6.00,"credits":3.00},`
+      + `{"type":"transfer_wait","transfer":"2025-01-06","last_day":"2026-01-05"}]`
+}
+
+test "a term may be waived from the day that it counts as full time, and only once" {
+  events = [autumn(load: 6), load_change("2024-09-02", 12), spring()]
+  early = waiver("2024-09-01", :term(day("2024-08-19")))
+  timely = waiver("2024-09-02", :term(day("2024-08-19")))
+  expect short_on("2025-02-03", events + [early]) == "2024-08-19: 0.00"
+  expect short_on("2025-02-03", events + [early, timely]) is none
+  expect certificate_on("2025-02-03", events + [early, timely, timely]).idle_waivers
+      .map(idle => "{idle.date}")
+    == ["2024-09-01", "2024-09-02"]
+}
+
+test "a term's waiver excuses no other term, and no checkpoint" {
+  events = [autumn(), spring(), term("2025-08-25", "2025-12-12")]
+  (first, second) = (day("2024-08-19"), day("2025-01-13"))
+  late = certificate_on("2025-09-01", events + [waiver("2025-09-01", :term(first))])
+  expect late == certificate_on("2025-09-01", events)
+  waived = certificate_on("2025-09-01", events + [waiver("2025-09-01", :term(second))])
+  expect waived.sports[0].week[0].bars is [:short_of_credits(_)]
+  expect short_on("2025-09-01", events + [waiver("2025-09-01", :checkpoint(3))])
+    == "2025-01-13: 0.00"
+}
+
+test "with no minimum in the rules, no term bars, and a term's waiver is listed" {
+  events = [autumn(), spring(), waiver("2025-02-01", :term(day("2024-08-19")))]
+  certificate = certificate_on("2025-01-20", events, term_credits: none)
+  expect certificate.sports[0].may_compete == :all_week
+  expect json.encode(certificate)
+    .contains(`"idle_waivers":[{"date":"2025-02-01","restores":{"term":"2024-08-19"}}]`)
+}
+
+test "the report words a term's bar and its waiver" {
+  events = [
+    autumn(),
+    earn_in("2024-08-19", "2024-12-17", 4.5),
+    spring(),
+    game("2025-02-01"),
+    waiver("2025-02-02", :term(day("2024-08-20"))),
+  ]
+  expect report.text(certificate_on("2025-02-03", events)).contains("""
+      2025-02-01 track
+        - 4.5 of the 6 credits due from the term that began on 2024-08-19
+
+    Waivers that found nothing to restore: 1
+      2025-02-02 for the credits due from the term that began on 2024-08-20
+    """)
 }

@@ -23,14 +23,14 @@ test "a waiver that comes after the transfer's wait has ended is listed" {
 }
 
 // What a waiver might name, going by an event in the history.
-fn relief_for(event: Event) -> Relief {
+fn reliefs_for(event: Event) -> List<Relief> {
   match event {
-    :credits(earned) if earned.graded is not none => :gpa(1 + earned.date.day % 4)
-    :credits(_) | :load_change(_) => :clock_days(1)
-    :transfer(moved) => :transfer(moved.date)
-    :term(term) => :checkpoint(1 + term.date.day % 4)
-    :waiver(granted) => granted.restores
-    :game(game) => :season(SeasonId { sport: game.sport, year: game.date.year })
+    :credits(earned) => [:clock_days(1), :gpa(1 + earned.date.day % 4)]
+    :load_change(_) => [:clock_days(1)]
+    :transfer(moved) => [:transfer(moved.date)]
+    :term(term) => [:checkpoint(1 + term.date.day % 4), :term(term.date)]
+    :waiver(granted) => [granted.restores]
+    :game(game) => [:season(SeasonId { sport: game.sport, year: game.date.year })]
   }
 }
 
@@ -41,7 +41,7 @@ test "a waiver either shows in its day's certificate or is listed, and never bot
   // The waiver is the latest event, so nothing else can undo it.
   past = history.events.filter(event => event.date() < on)
   before = certify(rules, History { ..history, events: past }, on)
-  for restores in Set.of(past.map(event => relief_for(event))) {
+  for restores in Set.of(past.flat_map(event => reliefs_for(event))) {
     granted = Waiver { date: on, restores }
     after = certify(rules, History { ..history, events: past + [:waiver(granted)] }, on)
     is_listed = after.idle_waivers == before.idle_waivers + [granted]
@@ -54,7 +54,12 @@ test "a waiver either shows in its day's certificate or is listed, and never bot
           and report.gpa_outcome is some(:not_due | :met | :waived))
     })
 
-    if is_in_advance { expect not shows } else { expect shows != is_listed }
+    // So may a term, and its waiver only shows while that term would bar the athlete.
+    is_unneeded = restores is :term(first_day)
+      and not before.sports[0].week[0].bars.any(
+        bar => bar is :short_term(short) and short.term == first_day
+      )
+    if is_in_advance or is_unneeded { expect not shows } else { expect shows != is_listed }
   }
 }
 
@@ -83,7 +88,7 @@ test "the certificate says the same however the events are listed" (seed: u32) {
   for event in history.events {
     for _ in 0..pick(edit rng, [0, 0, 2]) {
       date = plus(event.date(), -rng.below(3))
-      events.push(:waiver(Waiver { date, restores: relief_for(event) }))
+      for restores in reliefs_for(event) { events.push(:waiver(Waiver { date, restores })) }
     }
   }
 
