@@ -62,6 +62,33 @@ test "a load change that can't be placed on a transfer's day exits with 1" with 
   })
 }
 
+test "credits with no earlier term, or with half a grade, exit with 1" with scenarios {
+  (members, message): (Str, Str) = each(
+    (
+      `"date": "2024-12-17", "term": "2024-08-20"`,
+      "on 2024-12-17: the credits name no earlier term",
+    ),
+    (
+      `"date": "2024-08-19", "term": "2024-08-19"`,
+      "on 2024-08-19: the credits name no earlier term",
+    ),
+    (
+      `"date": "2024-12-17", "points": 9`,
+      `in the history: "events[1]": must give both graded and points, or neither`,
+    ),
+    (
+      `"date": "2024-12-17", "graded": 0, "points": 0`,
+      `in the history: "events[1].graded": must be more than 0`,
+    ),
+  )
+  autumn = json.encode(term("2024-08-19", "2024-12-13", load: 15))
+  credits = `{"type": "credits", "earned": 3, ` + members + "}"
+  with_tool(() => {
+    write_file("bad", `{"athlete": "Dana", "events": [` + "{autumn}, {credits}]}")
+    expect run_command("rules bad --on 2025-02-03") == refused(message)
+  })
+}
+
 test "a missing file or a wrong option exits with 2" with scenarios {
   with_tool(() => {
     expect run_command("rules x --on 2026-09-28")

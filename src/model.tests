@@ -574,3 +574,18 @@ test "the random histories reach every outcome, status and kind of idle waiver" 
   expect reached.size
     == Outcome.all.size + GpaOutcome.all.size + Verdict.all.size + Status.all.size + 6
 }
+
+test "the random histories reach cleared days, and days that only an average or a term bars" {
+  var rng = random.new(1), cleared = 0, low_gpa = 0, short_term = 0
+  for _ in 0..200 {
+    Case { rules, history, on } = random_case(edit rng)
+    match certify(rules, history, on).sports[0].week[0].bars {
+      [] => cleared += 1
+      [:low_gpa(_)] => low_gpa += 1
+      [:short_term(_)] => short_term += 1
+      else => {}
+    }
+  }
+
+  expect cleared > 0 and low_gpa > 0 and short_term > 0
+}
