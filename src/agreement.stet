@@ -17,7 +17,7 @@ import ./rulebook {
   latest_load, latest_move, lifts_wait, makes_full_time, makes_sense, opens_full_time_term,
   outcome_of, school_of, seasons_added, seasons_spent, status_of, transfer_count, without_vacations,
 }
-import ./rules { AcademicYear, Credits, Rules, Sport }
+import ./rules { AcademicYear, Rules, Sport }
 import ./seasons { Season, SeasonId, Seasons, Status }
 import ./standing { Bar, Standing, Violation, applies, is_reported, season_of }
 import ./term_credits { TermCredits }
@@ -28,7 +28,7 @@ pub spec fn agrees(standing: Standing, rules: Rules) -> Bool {
   is_the_clock(standing.clock, rules, record)
     and standing.progress.credits.units == credit_units(record)
     and grades_agree(standing.grades, rules, record)
-    and earnings_agree(standing.term_credits.earned, record)
+    and earnings_agree(standing.term_credits, record)
     and minimums_agree(standing.term_credits, rules, record)
     and term_agrees(standing.enrollment, rules, record)
     and starts_agree(standing.progress, rules, record)
@@ -50,23 +50,19 @@ pub spec fn grades_agree(grades: Grades, rules: Rules, record: [Event]) -> Bool 
     }
 }
 
-pub spec fn earnings_agree(earned: Map<Date, Credits>, record: [Event]) -> Bool {
+pub spec fn earnings_agree(terms: TermCredits, record: [Event]) -> Bool {
   opaque
-  every term: Date {
-    earned.has(term) == has_term_on(record, term)
-      and (earned.get(term)?.units else 0) == term_units(record, term)
-  }
+  (if latest_move(record) is some(:term(latest)) { terms.begun.last() == latest.date })
+    and (every term: Date { terms.begun.has(term) == has_term_on(record, term) })
+    and every term: Date { terms.credits(term).units == term_units(record, term) }
 }
 
 pub spec fn minimums_agree(terms: TermCredits, rules: Rules, record: [Event]) -> Bool {
   opaque
-  terms.latest == counted_terms(rules, record).last()
-    and terms.previous == previous_term(rules, record)
-    and every term: Date {
-      terms.full_time.has(term) == counted_terms(rules, record).has(term)
-        and terms.waived.has(term)
-          == (rules.term_credits is not none and is_term_waived(rules, record, term))
-    }
+  terms.full_time == counted_terms(rules, record) and every term: Date {
+    terms.waived.has(term)
+      == (rules.term_credits is not none and is_term_waived(rules, record, term))
+  }
 }
 
 pub spec fn term_agrees(enrollment: Enrollment, rules: Rules, record: [Event]) -> Bool {
@@ -82,7 +78,6 @@ pub spec fn term_agrees(enrollment: Enrollment, rules: Rules, record: [Event]) -
     and enrollment.left_midterm == day_left_midterm(record)
     and if latest_move(record) is some(:term(latest)) {
       enrollment.term is some(term)
-        and term.begins == latest.date
         and term.ends == latest.ends
         and term.is_vacation == latest.vacation
         and (latest.vacation or latest_move(regular) == latest_move(record))
@@ -173,8 +168,8 @@ pub spec fn accepts(standing: Standing, rules: Rules, event: Event) -> Bool {
     :credits(earned) => credits.units + earned.earned.units <= Int.max_value()
       and has_room_for(standing.grades, earned)
       and if earned.term is some(term) {
-        standing.term_credits.earned.get(term) is some(so_far)
-          and so_far.units + earned.earned.units <= Int.max_value()
+        standing.term_credits.begun.has(term)
+          and standing.term_credits.credits(term).units + earned.earned.units <= Int.max_value()
       }
     :transfer(transfer) => enrollment.school is some(school)
       and school != transfer.to

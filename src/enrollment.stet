@@ -14,7 +14,6 @@ pub type Enrollment {
 }
 
 pub data Term {
-  begins: Date,
   ends: Date,
   is_vacation: Bool,
   was_ever_full_time: Bool,
@@ -51,7 +50,7 @@ pub fn Enrollment.begin_term(
   if @term is some(previous) and begins <= previous.ends { fail Problem.terms_overlap }
 
   @school = school
-  @term = Term { begins, ends, is_vacation, was_ever_full_time: false }
+  @term = Term { ends, is_vacation, was_ever_full_time: false }
   @set_load(is_full_load)
 }
 

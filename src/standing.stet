@@ -88,8 +88,9 @@ pub spec fn is_eligible(standing: Standing, rules: Rules, sport: Str, day: Date)
   }
 
   terms = standing.term_credits
-  has_term_credits = if terms.previous is some(term) and rules.term_credits is some(minimum) {
-    (terms.earned.get(term) else 0) >= minimum or terms.waived.has(term)
+  previous = terms.full_time.get(terms.full_time.size - 2)
+  has_term_credits = if previous is some(term) and rules.term_credits is some(minimum) {
+    terms.credits(term) >= minimum or terms.waived.has(term)
   }
 
   has_waited = every wait in standing.transfers.waits { day > wait.last_day }
@@ -253,9 +254,8 @@ spec fn changes_only(relief: Relief, before: Standing, after: Standing) -> Bool 
     and after.grades.points == before.grades.points
     and after.grades.average == before.grades.average
     and identical(after.term_credits.earned, before.term_credits.earned)
-    and identical(after.term_credits.full_time, before.term_credits.full_time)
-    and after.term_credits.latest == before.term_credits.latest
-    and after.term_credits.previous == before.term_credits.previous
+    and after.term_credits.begun == before.term_credits.begun
+    and after.term_credits.full_time == before.term_credits.full_time
     and identical(after.transfers.dates, before.transfers.dates)
 
   keeps_seasons
@@ -436,12 +436,9 @@ fn Standing.earn(edit self, credits: Earned) {
 // If the term has just become a full-time one, its checkpoint falls due, and so does the previous
 // one's minimum. The first starts the clock.
 fn Standing.count_full_time_term(edit self, rules: Rules, day: Date) {
-  require @enrollment.term is not none
-
   if @enrollment.full_time_terms == @progress.term_starts.size { return }
 
-  term = @enrollment.term else never
-  @term_credits.count_as_full_time(term.begins)
+  @term_credits.count_latest_as_full_time()
   @progress.begin_full_time_term(day)
   if @clock is none { @clock = EligibilityClock.start(day, rules.clock_years) }
 }
