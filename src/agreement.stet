@@ -1,6 +1,10 @@
 // Says when each part of a standing is what the rulebook makes of a record. The replay keeps all of
 // these true, which is how the rulebook reaches the certificate. None of this is built.
-part agreement/answers, agreement/season_steps, agreement/steps, agreement/violations
+part agreement/academic_steps
+part agreement/answers
+part agreement/season_steps
+part agreement/steps
+part agreement/violations
 
 import time { Date }
 import ./clock { EligibilityClock }
@@ -13,14 +17,17 @@ import ./rulebook {
   previous_term, credit_units, day_left_midterm, days_granted, days_past_anniversary, finds_relief,
   full_time_terms, game_count, has_been_full_time, has_full_load, has_term_on, term_units,
   is_accepted, is_bar, is_brief, is_cleared, is_game_of, is_report_of, is_spent, graded_units,
-  gpa_units, point_units, is_the_gpa, is_the_clock, is_vacation, is_wait, is_waived, is_waiver_of,
-  latest_load, latest_move, lifts_wait, makes_full_time, makes_sense, opens_full_time_term,
-  outcome_of, school_of, seasons_added, seasons_spent, status_of, transfer_count, without_vacations,
+  gpa_outcome_of, gpa_units, point_units, is_the_gpa, is_the_clock, is_vacation, is_wait, is_waived,
+  is_waiver_of, latest_load, latest_move, lifts_wait, makes_full_time, makes_sense,
+  opens_full_time_term, outcome_of, school_of, seasons_added, seasons_spent, status_of,
+  transfer_count, without_vacations,
 }
 import ./rules { AcademicYear, Rules, Sport }
 import ./seasons { Season, SeasonId, Seasons, Status }
-import ./standing { Bar, Standing, Violation, applies, is_reported, season_of }
-import ./term_credits { TermCredits }
+import ./standing {
+  Bar, LowGpa, Standing, Violation, applies, is_reported, season_of, starts_with_study,
+}
+import ./term_credits { ShortTerm, TermCredits }
 import ./transfers { Transfers, Wait }
 
 pub spec fn agrees(standing: Standing, rules: Rules) -> Bool {
@@ -145,14 +152,17 @@ pub spec fn shows_bar(standing: Standing, bar: Bar, rules: Rules, sport: Str, da
           and checkpoint.credits == short.required
           and standing.progress.outcome(checkpoint) == :short
       }
-    :low_gpa(low) => low.gpa == standing.grades.counted_average()
-      and any checkpoint in rules.checkpoints {
-        checkpoint.before_term == low.before_term
-          and checkpoint.gpa == low.required
-          and standing.gpa_outcome(checkpoint) == :short
-      }
+    :low_gpa(low) => shows_low_gpa(standing, low, rules)
     :short_term(short) => standing.term_credits.shortfall(rules.term_credits) == short
     :transfer_wait(wait) => standing.transfers.waits.has(wait) and day <= wait.last_day
+  }
+}
+
+pub spec fn shows_low_gpa(standing: Standing, low: LowGpa, rules: Rules) -> Bool {
+  low.gpa == standing.grades.counted_average() and any checkpoint in rules.checkpoints {
+    checkpoint.before_term == low.before_term
+      and checkpoint.gpa == low.required
+      and standing.gpa_outcome(checkpoint) == :short
   }
 }
 

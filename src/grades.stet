@@ -15,6 +15,11 @@ pub fn Grades.new() -> Grades { Grades {} }
 
 // The average is cut to two decimals, since rounding up could clear an athlete who is short.
 pub fn Grades.add(edit self, graded: GradedCredits, points: Points) {
+  spec all_graded = old @graded.units + graded.units
+  spec all_points = old @points.units + points.units
+  claim fails
+    == (max(all_graded, all_points) > Int.max_value()
+      or 100 * all_points / all_graded > Int.max_value())
   claim if succeeds {
     @graded == old @graded + graded and @points == old @points + points
   }
@@ -34,6 +39,18 @@ pub fn Grades.counted_average(self) -> Gpa { @average else 0 }
 
 // Returns false if no checkpoint asks for an average before that term, or it's already waived.
 pub fn Grades.waive(edit self, before_term: Int, checkpoints: [Checkpoint]) -> Bool {
+  claim result
+    == (not (old @waived_terms).has(before_term) and any checkpoint in checkpoints {
+      checkpoint.before_term == before_term and checkpoint.gpa is not none
+    })
+
+  claim every other: Int {
+    @waived_terms.has(other)
+      == ((old @waived_terms).has(other) or (result and other == before_term))
+  }
+
+  claim if not result { self == old self }
+
   checkpoints.any(
     checkpoint => checkpoint.before_term == before_term and checkpoint.gpa is not none
   ) and @waived_terms.add(before_term)

@@ -3,7 +3,7 @@
 part laws/later_games, laws/own_load
 
 import time { Date }
-import ./agreement { as_of_is_start, reported_if_barred, term_after }
+import ./agreement { as_of_is_start, regular_after, reported_if_barred, term_after }
 import ./certificate { SportReport, certify, has_the_seasons, has_the_week }
 import ./history {
   Event, Game, History, LoadChange, Term, has_transfer_on, is_in_order, is_left_on,
@@ -12,7 +12,7 @@ import ./history {
 import ./rulebook {
   are_the_bars, are_the_violations, as_of, day_left_midterm, free_games_of, game_count, is_accepted,
   is_brief, is_enrolled, is_game_of, is_spent, is_the_forecast, is_waiver_of, latest_load,
-  latest_move, makes_sense, seasons_added, seasons_spent,
+  latest_move, makes_sense, seasons_added, seasons_spent, without_vacations,
 }
 import ./rules { Rules }
 import ./standing { Violation, is_reported }

@@ -2,9 +2,10 @@
 import json { Json }
 import time { Date }
 import ./agreement {
+  earnings_after, grades_after, minimums_after, terms_are_earlier, study_after, regular_after,
   acceptance_agrees, accepts, agrees, bars_agree, clock_after, excuses_agree, is_violation_step,
-  relief_agrees, seasons_after, shows_bar, starts_after, term_after, term_agrees, transfers_after,
-  violations_after,
+  relief_agrees, seasons_after, shows_bar, shows_low_gpa, starts_after, term_after, term_agrees,
+  transfers_after, violations_after,
 }
 import ./clock { EligibilityClock }
 import ./enrollment { Enrollment }
@@ -136,6 +137,10 @@ pub fn Standing.gpa_outcome(self, checkpoint: Checkpoint) -> GpaOutcome? {
 }
 
 fn Standing.gpa_bars(self, rules: Rules) -> List<Bar> {
+  claim every bar: Bar {
+    result.has(bar) == (bar is :low_gpa(low) and shows_low_gpa(self, low, rules))
+  }
+
   rules.checkpoints.filter_map(checkpoint => {
     if checkpoint.gpa is some(required) and @gpa_outcome(checkpoint) == :short {
       gpa = @grades.counted_average()
@@ -212,8 +217,12 @@ pub fn replay(rules: Rules, events: [Event]) -> Standing {
 
     proof if event is :waiver(waiver) { relief_agrees(standing, rules, waiver) }
     proof acceptance_agrees(standing, rules, event)
-    spec reported = standing.violations
+    spec (reported, clock) = (standing.violations, standing.clock)
     standing.apply(rules, event) catch problem { fail Refusal { date: event.date(), problem } }
+    prove without_vacations(events[..at + 1])
+      == without_vacations(events[..at])
+        + if is_vacation(events[..at], event) { [] } else { [event] }
+    proof study_after(clock, standing.clock, rules, events[..at], event)
     proof violations_after(reported, standing.violations, rules, events[..at], event)
   }
 
@@ -399,6 +408,7 @@ fn Standing.apply(edit self, rules: Rules, event: Event) {
     :term(term) => {
       is_full_load = rules.is_full_time(term.load)
       @enrollment.begin_term(term.school, term.date, term.ends, is_full_load, term.vacation)
+      proof terms_are_earlier(@term_credits, @record, event)
       @term_credits.begin_term(term.date)
       @count_full_time_term(rules, term.date)
     }
@@ -415,11 +425,17 @@ fn Standing.apply(edit self, rules: Rules, event: Event) {
   @record = proof_only(@record + [event])
   proof clock_after(old @clock, @clock, rules, past, event)
   prove term_agrees(@enrollment, rules, @record) by {
+    regular_after(past, event)
+    term_after(rules, without_vacations(past), event)
     term_after(rules, past, event)
     cases event
   }
 
   proof starts_after(old @progress, @progress, rules, past, event)
+  proof grades_after(old @grades, @grades, rules, past, event)
+  proof earnings_after(old @term_credits, @term_credits, past, event)
+  proof term_after(rules, past, event)
+  proof minimums_after(old @term_credits, @term_credits, rules, past, event)
   proof seasons_after(old @seasons, @seasons, rules, past, event)
   prove excuses_agree(@progress, rules, @record)
   proof transfers_after(old @transfers, @transfers, rules, past, event)
@@ -445,6 +461,8 @@ fn Standing.count_full_time_term(edit self, rules: Rules, day: Date) {
 
 // Returns false if there's nothing to restore.
 fn Standing.restore(edit self, rules: Rules, waiver: Waiver) -> Bool {
+  claim if succeeds { result == applies(waiver, rules, old self) }
+
   match waiver.restores {
     :season(id) => @seasons.restore(id)
     :clock_days(days) => {

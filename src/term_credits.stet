@@ -32,12 +32,30 @@ pub fn TermCredits.count_latest_as_full_time(edit self) {
 
 // A day's credits come before its term, so one that begins on that day isn't found.
 pub fn TermCredits.earn(edit self, term: Date, credits: Credits) {
+  claim succeeds
+    == ((old @begun).has(term)
+      and (old self).credits(term).units + credits.units <= Int.max_value())
+  claim if succeeds {
+    @credits(term).units == (old self).credits(term).units + credits.units
+  }
+
+  claim every other: Date {
+    other == term or @credits(other) == (old self).credits(other)
+  }
+
   if not is_among(@begun, term) { fail Problem.no_earlier_term }
   @earned[term] = @credits(term).checked_add(credits) else fail Problem.too_many_credits
 }
 
 // Returns false if the term has no minimum, or it's already waived.
 pub fn TermCredits.waive(edit self, term: Date, minimum: Credits?) -> Bool {
+  claim result == (minimum is not none and @full_time.has(term) and not (old @waived).has(term))
+  claim every other: Date {
+    @waived.has(other) == ((old @waived).has(other) or (result and other == term))
+  }
+
+  claim if not result { self == old self }
+
   minimum is not none and is_among(@full_time, term) and @waived.add(term)
 }
 

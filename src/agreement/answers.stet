@@ -11,6 +11,16 @@ pub proof fn bars_agree(standing: Standing, bars: [Bar], rules: Rules, sport: St
     standing.progress.outcome(checkpoint) == outcome_of(rules, record, checkpoint)
   }
 
+  prove standing.grades.counted_average().units == gpa_units(record)
+  prove every checkpoint in rules.checkpoints {
+    standing.gpa_outcome(checkpoint) == gpa_outcome_of(rules, record, checkpoint)
+  }
+
+  prove every short: ShortTerm {
+    (standing.term_credits.shortfall(rules.term_credits) == short)
+      == is_bar(:short_term(short), rules, record, sport, day)
+  }
+
   prove season_agrees(standing.seasons, season_of(rules, sport, day), rules, record)
   prove every bar: Bar {
     shows_bar(standing, bar, rules, sport, day) == is_bar(bar, rules, record, sport, day)
@@ -41,7 +51,9 @@ pub proof fn forecast_agrees(
 
 pub proof fn relief_agrees(standing: Standing, rules: Rules, waiver: Waiver) {
   require agrees(standing, rules)
-  claim applies(waiver, rules, standing) == finds_relief(rules, standing.record, waiver)
+  claim applies(waiver, rules, standing) == finds_relief(rules, standing.record, waiver) by {
+    cases waiver.restores
+  }
 }
 
 pub proof fn acceptance_agrees(standing: Standing, rules: Rules, event: Event) {

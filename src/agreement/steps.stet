@@ -20,6 +20,43 @@ pub proof fn clock_after(
   }
 
   claim is_the_clock(after, rules, record + [event])
+
+  regular_after(record, event)
+}
+
+pub proof fn study_after(
+  before: EligibilityClock?,
+  after: EligibilityClock?,
+  rules: Rules,
+  record: [Event],
+  event: Event,
+) {
+  require every earlier in record { may_follow(earlier, event) }
+  require starts_with_study(before, rules, without_vacations(record))
+  require match before {
+    some(was) => after is some(now) and now.started == was.started
+    none if makes_full_time(rules, event) and not is_vacation(record, event) =>
+      after is some(now) and now.started == event.date()
+    none => after is none
+  }
+
+  claim starts_with_study(after, rules, without_vacations(record + [event]))
+
+  regular_after(record, event)
+  regular_is_on_record(record)
+}
+
+pub proof fn regular_after(record: [Event], event: Event) {
+  claim without_vacations(record + [event])
+    == if is_vacation(record, event) {
+      without_vacations(record)
+    } else {
+      without_vacations(record) + [event]
+    }
+}
+
+pub proof fn regular_is_on_record(record: [Event]) {
+  claim every event in without_vacations(record) { record.has(event) }
 }
 
 pub proof fn term_after(rules: Rules, record: [Event], event: Event) {

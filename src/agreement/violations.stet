@@ -2,6 +2,21 @@
 // its day. These lemmas show that both report the same games.
 part of agreement
 
+proof fn game_keeps_clock(clock: EligibilityClock, rules: Rules, record: [Event], game: Game) {
+  claim is_the_clock(clock, rules, record + [:game(game)]) == is_the_clock(clock, rules, record)
+
+  regular = without_vacations(record)
+  longer = regular + [:game(game)]
+  prove without_vacations(record + [:game(game)]) == longer
+  prove longer.find_where(event => makes_full_time(rules, event))
+    == regular.find_where(event => makes_full_time(rules, event))
+  if regular.find_where(event => makes_full_time(rules, event)) is some(first) {
+    prove longer[first..] == regular[first..] + [:game(game)]
+    prove longer[first..].sum(event => days_granted(event))
+      == regular[first..].sum(event => days_granted(event))
+  }
+}
+
 // A game changes nobody's bars on its own day, so the order of a day's games doesn't matter.
 proof fn game_keeps_bars(rules: Rules, record: [Event], game: Game, sport: Str) {
   require every earlier in record { may_follow(earlier, :game(game)) }
@@ -12,11 +27,22 @@ proof fn game_keeps_bars(rules: Rules, record: [Event], game: Game, sport: Str) 
     is_bar(bar, rules, longer, sport, game.date) == is_bar(bar, rules, record, sport, game.date)
   }
 
-  term_after(rules, record, event)
+  regular_after(record, event)
+  term_after(rules, without_vacations(record), event)
+  term_waivers_after(rules, record, event)
   waits_after(rules, record, event)
   total_after(rules, record, event, sport, rules.academic_year(game.date))
   prove every clock: EligibilityClock {
     is_the_clock(clock, rules, longer) == is_the_clock(clock, rules, record)
+  } by {
+    game_keeps_clock(clock, rules, record, game)
+  }
+
+  prove gpa_units(longer) == gpa_units(record),
+    counted_terms(rules, longer) == counted_terms(rules, record)
+  prove every term: Date { term_units(longer, term) == term_units(record, term) }
+  prove every checkpoint in rules.checkpoints {
+    gpa_outcome_of(rules, longer, checkpoint) == gpa_outcome_of(rules, record, checkpoint)
   }
 
   prove every checkpoint in rules.checkpoints {

@@ -97,7 +97,15 @@ proof fn term_stands(rules: Rules, record: [Event], term: Term, at: Int, end: In
     record[later].date() <= term.ends and record[later] is not :transfer(_) | :load_change(_)
   }
 
+  spec regular = without_vacations(record[..end])
   claim latest_move(record[..end]) == record[at], latest_load(record[..end]) == record[at]
+  claim if not term.vacation {
+    latest_move(regular) == record[at] and latest_load(regular) == record[at]
+  }
 
+  (past, event) = (record[..end - 1], record[end - 1])
+  prove record[..end] == past + [event], is_accepted(rules, past, event)
   if end > at + 1 { term_stands(rules, record, term, at, end - 1) }
+  regular_after(past, event)
+  term_after(rules, without_vacations(past), event)
 }
