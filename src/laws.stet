@@ -1,21 +1,23 @@
 // Promises to the athlete, proved by comparing real certificates and their parts. These use none of
 // the rulebook's words, so they hold even if it has a mistake. None of this is built.
-part laws/later_games, laws/own_load
+part laws/later_games, laws/own_load, laws/same_study, laws/vacation_days
 
 import time { Date }
 import ./agreement { as_of_is_start, regular_after, reported_if_barred, term_after }
 import ./certificate { SportReport, certify, has_the_seasons, has_the_week }
+import ./clock { EligibilityClock }
 import ./history {
   Event, Game, History, LoadChange, Term, has_transfer_on, is_in_order, is_left_on,
   is_old_school_day, leaves_midterm, may_follow, places_load_changes,
 }
 import ./rulebook {
-  are_the_bars, are_the_violations, as_of, day_left_midterm, free_games_of, game_count, is_accepted,
-  is_brief, is_enrolled, is_game_of, is_spent, is_the_forecast, is_waiver_of, latest_load,
-  latest_move, makes_sense, seasons_added, seasons_spent, without_vacations,
+  are_the_bars, are_the_violations, as_of, day_left_midterm, days_granted, days_past_anniversary,
+  is_the_clock, is_vacation, makes_full_time, free_games_of, game_count, is_accepted, is_brief,
+  is_enrolled, is_game_of, is_spent, is_the_forecast, is_waiver_of, latest_load, latest_move,
+  makes_sense, seasons_added, seasons_spent, without_vacations,
 }
 import ./rules { Rules }
-import ./standing { Violation, is_reported }
+import ./standing { Violation, is_reported, starts_with_study }
 
 // Nobody is reported for a game on a day that the week clears, or let off for one that it bars.
 pub proof fn reports_match_week(rules: Rules, history: History, on: Date) {
@@ -294,7 +296,73 @@ spec fn has_no_change_of_its_own(events: [Event], term: Term, day: Date) -> Bool
   }
 }
 
-// The rest are steps toward those five.
+// Add, drop or alter any vacation terms and their load changes, along with any credits and games.
+// The clock stays the same, and so do the days on which the athlete is enrolled full time.
+pub proof fn vacations_change_nothing(rules: Rules, history: History, altered: History, on: Date) {
+  require is_permutation(study_of(history.events), study_of(altered.events))
+  claim if certify(rules, history, on) returns before
+      and certify(rules, altered, on) returns after {
+    before.clock == after.clock
+      and every at, report in before.sports { has_same_full_time_days(report, after.sports[at]) }
+  }
+
+  if certify(rules, history, on) returns before
+      and certify(rules, altered, on) returns after
+      and history.in_order() returns record
+      and altered.in_order() returns other {
+    same_study_until(rules, history.events, record, altered.events, other, on)
+    same_clock(before.clock, after.clock, rules, as_of(record, on), as_of(other, on))
+    prove after.sports.size == before.sports.size
+    prove every at, report in before.sports {
+      has_same_full_time_days(report, after.sports[at])
+    } by {
+      same_days_of_sport(
+        report,
+        after.sports[at],
+        rules,
+        history.events,
+        record,
+        altered.events,
+        other,
+        on,
+      )
+    }
+  }
+}
+
+// The transfers and waivers, and the terms and load changes outside vacations.
+spec fn study_of(events: [Event]) -> [Event] {
+  events.filter(event => is_about_study(event) and not is_in_vacation(events, event))
+}
+
+spec fn is_about_study(event: Event) -> Bool { event is not :credits(_) | :game(_) }
+
+spec fn is_in_vacation(events: [Event], event: Event) -> Bool {
+  opaque
+  match event {
+    :term(term) => term.vacation
+    :load_change(change) => any other in events {
+      other is :term(term) and term.vacation and reaches(events, term, change.date)
+    }
+    else => false
+  }
+}
+
+// The day is in the term, and no transfer has ended the term before that day.
+spec fn reaches(events: [Event], term: Term, day: Date) -> Bool {
+  term.date <= day <= term.ends and every event in events {
+    if event is :transfer(transfer) { not (term.date < transfer.date < day) }
+  }
+}
+
+spec fn has_same_full_time_days(report: SportReport, other: SportReport) -> Bool {
+  opaque
+  report.week.size == other.week.size and every at, day in report.week {
+    day.bars.has(:not_full_time) == other.week[at].bars.has(:not_full_time)
+  }
+}
+
+// The rest are steps toward those six.
 
 proof fn matching_reports(
   report: SportReport,
