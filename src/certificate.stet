@@ -80,7 +80,11 @@ spec fn has_started(clock: EligibilityClock?, rules: Rules, events: [Event], tod
 }
 
 // Each checkpoint is listed, with its outcome and when it fell due.
-spec fn are_the_checkpoints(reports: [CheckpointReport], rules: Rules, record: [Event]) -> Bool {
+pub spec fn are_the_checkpoints(
+  reports: [CheckpointReport],
+  rules: Rules,
+  record: [Event],
+) -> Bool {
   opaque
   reports.size == rules.checkpoints.size and every at, checkpoint in rules.checkpoints {
     reports[at].before_term == checkpoint.before_term

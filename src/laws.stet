@@ -1,23 +1,26 @@
 // Promises to the athlete, proved by comparing real certificates and their parts. These use none of
 // the rulebook's words, so they hold even if it has a mistake. None of this is built.
-part laws/later_games, laws/own_load, laws/same_study, laws/vacation_days
+part laws/in_good_standing, laws/later_games, laws/own_load, laws/same_study, laws/vacation_days
 
 import time { Date }
 import ./agreement { as_of_is_start, regular_after, reported_if_barred, term_after }
-import ./certificate { SportReport, certify, has_the_seasons, has_the_week }
+import ./certificate { SportReport, are_the_checkpoints, certify, has_the_seasons, has_the_week }
 import ./clock { EligibilityClock }
 import ./history {
-  Event, Game, History, LoadChange, Term, has_transfer_on, is_in_order, is_left_on,
+  Event, Game, History, LoadChange, Relief, Term, has_transfer_on, is_in_order, is_left_on,
   is_old_school_day, leaves_midterm, may_follow, places_load_changes,
 }
 import ./rulebook {
-  are_the_bars, are_the_violations, as_of, day_left_midterm, days_granted, days_past_anniversary,
-  is_the_clock, is_vacation, makes_full_time, free_games_of, game_count, is_accepted, is_brief,
-  is_enrolled, is_game_of, is_spent, is_the_forecast, is_waiver_of, latest_load, latest_move,
-  makes_sense, seasons_added, seasons_spent, without_vacations,
+  are_the_bars, are_the_violations, as_of, counted_terms, gpa_units, graded_units,
+  has_been_full_time, is_bar, is_term_waived, is_waived, point_units, previous_term, term_units,
+  when_due, day_left_midterm, days_granted, days_past_anniversary, is_the_clock, is_vacation,
+  makes_full_time, free_games_of, game_count, is_accepted, is_brief, is_enrolled, is_game_of,
+  is_spent, is_the_forecast, is_waiver_of, latest_load, latest_move, makes_sense, seasons_added,
+  seasons_spent, without_vacations,
 }
-import ./rules { Rules }
-import ./standing { Violation, is_reported, starts_with_study }
+import ./rules { Checkpoint, Credits, Gpa, Rules }
+import ./standing { Bar, LowGpa, Violation, is_reported, starts_with_study }
+import ./term_credits { ShortTerm }
 
 // Nobody is reported for a game on a day that the week clears, or let off for one that it bars.
 pub proof fn reports_match_week(rules: Rules, history: History, on: Date) {
@@ -362,7 +365,143 @@ spec fn has_same_full_time_days(report: SportReport, other: SportReport) -> Bool
   }
 }
 
-// The rest are steps toward those six.
+// An athlete who's cleared has the points for each average that's due, or a waiver that names it.
+pub proof fn cleared_has_the_average(
+  rules: Rules,
+  history: History,
+  on: Date,
+  report: SportReport,
+) {
+  claim if certify(rules, history, on) returns issued
+      and issued.sports.has(report)
+      and is_cleared_on(report, on) {
+    every at, checkpoint in rules.checkpoints {
+      if checkpoint.gpa is some(required) and issued.checkpoints[at].when_due is not none {
+        has_average(history.events, required, on)
+          or is_granted_by(history.events, :gpa(checkpoint.before_term), on)
+      }
+    }
+  }
+
+  if certify(rules, history, on) returns issued
+      and issued.sports.has(report)
+      and is_cleared_on(report, on)
+      and history.in_order() returns record {
+    nothing_bars(report, rules, record, on)
+    prove are_the_checkpoints(issued.checkpoints, rules, as_of(record, on))
+    prove issued.checkpoints.size == rules.checkpoints.size
+    prove every at, checkpoint in rules.checkpoints {
+      if checkpoint.gpa is some(required) and issued.checkpoints[at].when_due is not none {
+        has_average(history.events, required, on)
+          or is_granted_by(history.events, :gpa(checkpoint.before_term), on)
+      }
+    } by {
+      if checkpoint.gpa is some(required) and issued.checkpoints[at].when_due is not none {
+        average_holds(rules, history.events, record, checkpoint, required, report.sport, on)
+      }
+    }
+  }
+}
+
+// An athlete who's cleared after `later` has begun earned the minimum in the term before it, or
+// has a waiver that names that term, whatever vacation terms and transfers came between.
+pub proof fn cleared_has_the_term_credits(
+  rules: Rules,
+  history: History,
+  earlier: Term,
+  later: Term,
+  on: Date,
+  report: SportReport,
+) {
+  require are_latest_two(rules, history.events, earlier, later, on)
+  claim if certify(rules, history, on) returns issued
+      and issued.sports.has(report)
+      and is_cleared_on(report, on)
+      and rules.term_credits is some(required) {
+    earned_by(history.events, earlier.date, on) >= required.units
+      or is_granted_by(history.events, :term(earlier.date), on)
+  }
+
+  if certify(rules, history, on) returns issued
+      and issued.sports.has(report)
+      and is_cleared_on(report, on)
+      and rules.term_credits is some(required)
+      and history.in_order() returns record {
+    nothing_bars(report, rules, record, on)
+    previous_is_earlier(rules, history.events, record, earlier, later, on)
+    minimum_holds(rules, history.events, record, earlier.date, required, report.sport, on)
+  }
+}
+
+spec fn is_cleared_on(report: SportReport, on: Date) -> Bool {
+  any day in report.week { day.date == on and day.bars.is_empty() }
+}
+
+spec fn is_granted_by(events: [Event], relief: Relief, day: Date) -> Bool {
+  any event in events {
+    event is :waiver(waiver) and waiver.restores == relief and waiver.date <= day
+  }
+}
+
+// This multiplies and doesn't divide, so no rounding can help the athlete.
+spec fn has_average(events: [Event], required: Gpa, day: Date) -> Bool {
+  graded = graded_by(events, day)
+  required == 0 or (graded > 0 and 100 * points_by(events, day) >= required.units * graded)
+}
+
+// These three are in hundredths, and no transfer comes into them.
+spec fn graded_by(events: [Event], day: Date) -> Int {
+  events.sum(event => if event is :credits(credits) and credits.date <= day {
+    credits.graded?.units else 0
+  } else {
+    0
+  })
+}
+
+spec fn points_by(events: [Event], day: Date) -> Int {
+  events.sum(event => if event is :credits(credits) and credits.date <= day {
+    credits.points?.units else 0
+  } else {
+    0
+  })
+}
+
+spec fn earned_by(events: [Event], term: Date, day: Date) -> Int {
+  events.sum(
+    event => if event is :credits(credits) and credits.date <= day and credits.term == term {
+      credits.earned.units
+    } else {
+      0
+    }
+  )
+}
+
+spec fn begins_full_time(rules: Rules, term: Term) -> Bool {
+  not term.vacation and term.load >= rules.full_time_credits
+}
+
+// Vacation terms aside, these are the latest two to have begun by the day, and both began full
+// time.
+spec fn are_latest_two(
+  rules: Rules,
+  events: [Event],
+  earlier: Term,
+  later: Term,
+  day: Date,
+) -> Bool {
+  events.has(:term(earlier))
+    and events.has(:term(later))
+    and begins_full_time(rules, earlier)
+    and begins_full_time(rules, later)
+    and earlier.date < later.date <= day
+    and every event in events {
+      if event is :term(other) and earlier.date < other.date <= day {
+        other.vacation or other == later
+      }
+    }
+}
+
+// The rest are steps toward those eight.
 
 proof fn matching_reports(
   report: SportReport,
