@@ -315,7 +315,6 @@ pub proof fn vacations_change_nothing(rules: Rules, history: History, altered: H
       and altered.in_order() returns other {
     same_study_until(rules, history.events, record, altered.events, other, on)
     same_clock(before.clock, after.clock, rules, as_of(record, on), as_of(other, on))
-    prove after.sports.size == before.sports.size
     prove every at, report in before.sports {
       has_same_full_time_days(report, after.sports[at])
     } by {

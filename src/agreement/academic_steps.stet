@@ -32,17 +32,11 @@ pub proof fn grades_after(
 ) {
   require grades_agree(before, rules, record), is_grade_step(before, after, rules, event)
   claim grades_agree(after, rules, record + [event])
-
-  prove after.graded.units == graded_units(record + [event])
-  prove after.points.units == point_units(record + [event])
-  prove is_the_gpa(after.average, record + [event])
 }
 
 pub proof fn terms_are_earlier(terms: TermCredits, record: [Event], event: Event) {
   require earnings_agree(terms, record), every earlier in record { may_follow(earlier, event) }
   claim every term in terms.begun { term <= event.date() }
-
-  prove every term in terms.begun { has_term_on(record, term) }
 }
 
 // What an event does to the terms that have begun, and to their credits.
@@ -66,13 +60,6 @@ pub proof fn earnings_after(
 ) {
   require earnings_agree(before, record), is_earning_step(before, after, event)
   claim earnings_agree(after, record + [event])
-
-  prove latest_move(record + [event])
-    == if event is :term(_) | :transfer(_) { some(event) } else { latest_move(record) }
-  prove every term: Date { after.begun.has(term) == has_term_on(record + [event], term) }
-  prove every term: Date {
-    after.credits(term).units == term_units(record + [event], term)
-  }
 }
 
 proof fn term_waivers_after(rules: Rules, record: [Event], event: Event) {
@@ -119,7 +106,4 @@ pub proof fn minimums_after(
   require minimums_agree(before, rules, record), earnings_agree(after, record + [event])
   require is_minimum_step(before, after, rules, record, event)
   claim minimums_agree(after, rules, record + [event])
-
-  term_waivers_after(rules, record, event)
-  prove after.full_time == counted_terms(rules, record + [event])
 }

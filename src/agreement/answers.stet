@@ -54,6 +54,16 @@ pub proof fn relief_agrees(standing: Standing, rules: Rules, waiver: Waiver) {
   claim applies(waiver, rules, standing) == finds_relief(rules, standing.record, waiver) by {
     cases waiver.restores
   }
+
+  // These steps keep the search short.
+  if waiver.restores is :season(id) {
+    prove season_agrees(standing.seasons, id, rules, standing.record)
+    prove standing.seasons.is_used(id) == is_spent(rules, standing.record, id.sport, id.year)
+  }
+
+  // There's a clock once there has been full-time study.
+  prove (standing.clock is not none)
+    == any event in without_vacations(standing.record) { makes_full_time(rules, event) }
 }
 
 pub proof fn acceptance_agrees(standing: Standing, rules: Rules, event: Event) {

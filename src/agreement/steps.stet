@@ -42,7 +42,6 @@ pub proof fn study_after(
 
   claim starts_with_study(after, rules, without_vacations(record + [event]))
 
-  regular_after(record, event)
   regular_is_on_record(record)
 }
 

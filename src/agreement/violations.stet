@@ -8,12 +8,8 @@ proof fn game_keeps_clock(clock: EligibilityClock, rules: Rules, record: [Event]
   regular = without_vacations(record)
   longer = regular + [:game(game)]
   prove without_vacations(record + [:game(game)]) == longer
-  prove longer.find_where(event => makes_full_time(rules, event))
-    == regular.find_where(event => makes_full_time(rules, event))
   if regular.find_where(event => makes_full_time(rules, event)) is some(first) {
     prove longer[first..] == regular[first..] + [:game(game)]
-    prove longer[first..].sum(event => days_granted(event))
-      == regular[first..].sum(event => days_granted(event))
   }
 }
 

@@ -4,8 +4,6 @@ part of laws
 proof fn nothing_bars(report: SportReport, rules: Rules, record: [Event], on: Date) {
   require has_the_week(report, rules, record, on), is_cleared_on(report, on)
   claim every bar: Bar { not is_bar(bar, rules, as_of(record, on), report.sport, on) }
-
-  prove are_the_bars([], rules, as_of(record, on), report.sport, on)
 }
 
 proof fn average_holds(
@@ -26,8 +24,6 @@ proof fn average_holds(
 
   past = as_of(record, on)
   sums_by_date(events, record, on)
-  prove graded_units(past) >= 0, point_units(past) >= 0
-  prove gpa_units(past) >= 0
   if gpa_units(past) < required.units {
     low = LowGpa { before_term: checkpoint.before_term, required, gpa: Gpa.units(gpa_units(past)) }
     prove not is_bar(:low_gpa(low), rules, past, sport, on)
@@ -54,12 +50,7 @@ proof fn counted_once(rules: Rules, record: [Event], term: Term, at: Int, end: I
   claim counted_terms(rules, record[..end]) == counted_terms(rules, record[..at]) + [term.date]
   claim has_been_full_time(rules, without_vacations(record[..end]))
 
-  (past, event) = (record[..end - 1], record[end - 1])
-  prove record[..end] == past + [event]
   if end > at + 1 { counted_once(rules, record, term, at, end - 1) }
-  regular_after(past, event)
-  term_after(rules, past, event)
-  term_after(rules, without_vacations(past), event)
 }
 
 proof fn previous_is_earlier(
@@ -110,12 +101,9 @@ proof fn minimum_holds(
   claim earned_by(events, term, on) >= required.units or is_granted_by(events, :term(term), on)
 
   past = as_of(record, on)
-  sums_by_date(events, record, on)
-  prove term_units(past, term) >= 0
   if term_units(past, term) < required.units {
     short = ShortTerm { term, required, credits: Credits.units(term_units(past, term)) }
     prove not is_bar(:short_term(short), rules, past, sport, on)
-    prove is_term_waived(rules, past, term)
     prove is_waived(past, :term(term))
   }
 }

@@ -34,7 +34,6 @@ proof fn own_load_on(rules: Rules, events: [Event], record: [Event], term: Term,
     end = as_of(record, day).size
     as_of_is_start(record, day)
     prove every later in at + 1..end { term.date <= record[later].date() <= day }
-    prove every later in at + 1..end { record[later] is not :transfer(_) }
     prove every later in at + 1..end { record[later] is not :load_change(_) } by {
       if record[later] is :load_change(change) {
         // It shares a day with a transfer, so that's the term's first day, which both terms cover.
@@ -103,9 +102,5 @@ proof fn term_stands(rules: Rules, record: [Event], term: Term, at: Int, end: In
     latest_move(regular) == record[at] and latest_load(regular) == record[at]
   }
 
-  (past, event) = (record[..end - 1], record[end - 1])
-  prove record[..end] == past + [event], is_accepted(rules, past, event)
   if end > at + 1 { term_stands(rules, record, term, at, end - 1) }
-  regular_after(past, event)
-  term_after(rules, without_vacations(past), event)
 }

@@ -19,10 +19,8 @@ proof fn study_until(rules: Rules, events: [Event], record: [Event], day: Date) 
   as_of_is_start(record, day)
   start_without_vacations(rules, events, record, past.size)
   nothing_clashes(rules, events, record)
-  prove without_vacations(past) == regular
   prove is_in_order(past), has_no_clash(past)
   prove is_in_order(regular), has_no_clash(regular)
-  prove is_permutation(regular.filter(event => is_about_study(event)), as_of(study_of(events), day))
 }
 
 // Both are in order, and they differ at most in their credits and games.
@@ -51,7 +49,6 @@ proof fn same_study_until(
 
   study_until(rules, events, record, day)
   study_until(rules, other_events, other, day)
-  prove is_permutation(as_of(study_of(events), day), as_of(study_of(other_events), day))
 }
 
 proof fn same_events(a: [Event], b: [Event]) {
@@ -62,11 +59,6 @@ proof fn same_events(a: [Event], b: [Event]) {
 
   claim every event in b {
     if is_about_study(event) { a.has(event) }
-  }
-
-  prove every event: Event {
-    a.filter(each_event => is_about_study(each_event)).has(event)
-      == b.filter(each_event => is_about_study(each_event)).has(event)
   }
 }
 
@@ -114,11 +106,6 @@ proof fn same_enrollment(rules: Rules, record: [Event], other: [Event], day: Dat
 
 spec fn days_granted_since(record: [Event], day: Date) -> Int {
   record.sum(event => if event.date() >= day { days_granted(event) } else { 0 })
-}
-
-proof fn same_days_granted(a: [Event], b: [Event], day: Date) {
-  require is_permutation(a, b)
-  claim days_granted_since(a, day) == days_granted_since(b, day)
 }
 
 proof fn same_last_day(a: Date, b: Date, started: Date, years: Int) {
@@ -174,10 +161,6 @@ proof fn same_clock(
   clock_goes_by_dates(other_clock, rules, other)
   prove clock?.started == other_clock?.started
   if clock is some(one) and other_clock is some(another) {
-    study = without_vacations(record).filter(event => is_about_study(event))
-    other_study = without_vacations(other).filter(event => is_about_study(event))
-    prove one.started == another.started
-    same_days_granted(study, other_study, one.started)
     same_last_day(one.last_day, another.last_day, one.started, rules.clock_years)
   }
 }
@@ -200,7 +183,6 @@ proof fn same_days_of_sport(
   prove every at, day in report.week {
     day.bars.has(:not_full_time) == other_report.week[at].bars.has(:not_full_time)
   } by {
-    prove other_report.week[at].date == day.date
     prove are_the_bars(day.bars, rules, as_of(record, day.date), report.sport, day.date)
     prove are_the_bars(
       other_report.week[at].bars,

@@ -31,9 +31,6 @@ proof fn stays_latest(rules: Rules, record: [Event], term: Term, at: Int, end: I
 
   claim latest_move(record[..end]) == record[at]
 
-  (past, event) = (record[..end - 1], record[end - 1])
-  prove record[..end] == past + [event], is_accepted(rules, past, event)
-  term_after(rules, past, event)
   if end > at + 1 { stays_latest(rules, record, term, at, end - 1) }
 }
 
@@ -41,9 +38,6 @@ proof fn term_comes_first(rules: Rules, events: [Event], record: [Event], early:
   require is_record_of(record, events, rules), 0 <= early < late < record.size
   require record[early] is :load_change(_), record[late] is :term(_)
   claim record[early].date() != record[late].date()
-
-  prove events.has(record[late])
-  prove not is_old_school_day(events, record[late].date())
 }
 
 proof fn no_clash_at(rules: Rules, events: [Event], record: [Event], early: Int, late: Int) {
@@ -51,19 +45,17 @@ proof fn no_clash_at(rules: Rules, events: [Event], record: [Event], early: Int,
   claim not clashes(record[early], record[late])
 
   if clashes(record[early], record[late]) {
-    prove is_accepted(rules, record[..early], record[early])
     prove is_accepted(rules, record[..late], record[late])
     prove every between in early + 1..late { record[between].date() == record[early].date() }
     if record[early] is :term(term) {
-      prove every between in early + 1..late { record[between] is not :transfer(_) }
+      // A second term on the day would overlap the first.
       stays_latest(rules, record, term, early, late)
     } else if record[late] is :term(_) {
+      // A term comes before its day's load change.
       term_comes_first(rules, events, record, early, late)
     } else {
+      // A second load change on the day is refused.
       prove record[..late][early] is :load_change(_)
-      last = record[..late].find_last_where(event => event is :term(_) | :load_change(_)) else early
-      prove early <= last < late, latest_load(record[..late]) == record[last]
-      if record[last] is :term(_) { term_comes_first(rules, events, record, early, last) }
     }
   }
 }
@@ -94,18 +86,13 @@ proof fn change_is_in(
   require events.has(:term(term)), reaches(events, term, change.date)
   claim latest_move(record[..at]) == :term(term)
 
-  prove record.has(:term(term))
-
   if record.find(:term(term)) is some(begun) {
     if begun > at { term_comes_first(rules, events, record, at, begun) }
-    prove begun < at
     prove every later in begun + 1..at { record[later] is not :transfer(_) } by {
       if record[later] is :transfer(transfer) {
         prove events.has(record[later]),
           may_follow(record[begun], record[later]),
           may_follow(record[later], record[at])
-        prove transfer.date == change.date, is_left_on(events, term, change.date)
-        prove not is_old_school_day(events, change.date)
         is_refused_as_either(rules, events, record, at, change)
       }
     }
@@ -163,9 +150,7 @@ proof fn start_without_vacations(rules: Rules, events: [Event], record: [Event],
     == record[..end].filter(event => not is_in_vacation(events, event))
 
   if end > 0 {
-    prove record[..end] == record[..end - 1] + [record[end - 1]]
     start_without_vacations(rules, events, record, end - 1)
     vacation_goes_by_date(rules, events, record, end - 1)
-    regular_after(record[..end - 1], record[end - 1])
   }
 }
