@@ -25,3 +25,21 @@ STET
 
 stet run src/main.stet > open
 echo "football track" | diff - open
+
+# The types for grades and each term's credits are offered too.
+cat > src/main.stet <<'STET'
+import time { Date }
+import records/seasons_left { Gpa, GpaOutcome, GradedCredits, Earned, LowGpa, Points, ShortTerm }
+
+fn main() {
+  date = Date { year: 2024, month: 8, day: 19 }
+  (graded, points, gpa): (GradedCredits, Points, Gpa) = (3, 4.5, 1.5)
+  earned = Earned { date, earned: 3, graded, points, term: date }
+  low = LowGpa { before_term: 3, required: 1.8, gpa }
+  short = ShortTerm { term: date, required: 6, credits: earned.earned }
+  Console.print("{low.gpa} {short.credits} {GpaOutcome.short.name}")
+}
+STET
+
+stet run src/main.stet > offered
+echo "1.50 3.00 short" | diff - offered
