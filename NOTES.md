@@ -1,9 +1,10 @@
 # Notes
 
 ## Open questions about the spec
-1. Should a waiver be listed as restoring nothing if it names a full-time term whose minimum can no
-   longer bar the athlete, because two later terms have counted? Today it isn't listed, since the
-   term has a minimum that wasn't yet excused. It clears no day either way.
+1. Should an exhibition that's played while ineligible be reported? The ticket on exhibitions says
+   that the certificate reads as though one hadn't been played. But SPEC.md says that games played
+   while ineligible are always reported, and the ticket doesn't lift that. So today it's reported
+   like any other game, with nothing to mark it as an exhibition. It still costs no season.
 
 ## What must always hold
 1. I use at most one season per sport in an academic year, however many games I play, and for
@@ -11,21 +12,27 @@
 2. Transferring never restarts my clock.
 3. A waiver restores only what it names. One for credits, for an average or for a term excuses that
    alone.
-4. Every game that I played while ineligible is reported, whatever happened afterward.
+4. Every game that I played while ineligible is reported, whatever happened afterward. That
+   includes exhibitions.
 5. When I'm told that one more appearance won't spend a season, it doesn't. When I'm told that it
-   will, it does, whatever games are on record for later: on its own day, or on the day of its
-   year's last game in that sport.
+   will, an ordinary game does, whatever games are on record for later: on its own day, or on the
+   day of its year's last ordinary game in that sport.
 6. I'm cleared for a day exactly when nothing bars me on that day.
 7. A load change at the school that I'm leaving is never taken for my load at the new one.
 8. A vacation term never changes my clock, or the days on which I count as enrolled full time.
 9. I'm never cleared while my average or my previous term's credits are below what's due and not
    waived. No transfer changes either number.
+10. An exhibition never costs me a season or a free game.
+11. A history with no exhibitions gets the answers that it got before they could be marked.
 
 ## Other rules
 - The clock is a number of calendar years from the first day of full-time enrollment. A clock that
   counts semesters isn't supported.
 - Brief participation is no more than a sport's `free_games` in one academic year. There's no share
-  of the schedule, and no exemption for exhibitions or the postseason.
+  of the schedule, and no exemption for the postseason.
+- An exhibition is left out of the seasons and the forecast, so where a rule about those says
+  "game", it means an ordinary one. A year with nothing but exhibitions isn't listed. Each sport
+  shows how many were played in it, over all years, up to and including the day that's asked about.
 - A checkpoint is a total of credits, and perhaps a grade average, that's due when the athlete's Nth
   full-time term begins.
 - The average is all grade points so far over all graded credits, from every school, cut to two
@@ -86,6 +93,8 @@
 - A waiver that finds nothing to restore changes nothing, and is listed in the certificate.
   That includes one for a transfer whose wait had already ended, and one for an average or a term's
   minimum that the rules don't ask for, or that's already excused.
+- A waiver for a full-time term that's no longer the previous one isn't listed as restoring nothing,
+  since the term had a minimum to excuse. It clears no day.
 - The names of sports and schools have to match exactly.
 - A history that makes no sense is refused whole, with the date and the reason of its first problem.
   src/problems.stet lists them, such as a game in a sport that the rules don't list, terms that
