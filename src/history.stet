@@ -31,7 +31,9 @@ pub data Transfer { date: Date, to: Name, credits_lost: Credits = 0 }
 // A vacation term is never full time, whatever its load.
 pub data Term { date: Date, ends: Date, school: Name, load: Credits, vacation: Bool = false }
 pub data LoadChange { date: Date, load: Credits }
-pub data Game { date: Date, sport: Text }
+
+// An exhibition, such as a scrimmage, counts toward no season.
+pub data Game { date: Date, sport: Text, exhibition: Bool = false }
 pub data Waiver { date: Date, restores: Relief }
 
 // The one thing that a waiver names.

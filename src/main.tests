@@ -89,6 +89,30 @@ test "credits with no earlier term, or with half a grade, exit with 1" with scen
   })
 }
 
+test "an exhibition in an unknown sport, or one that's marked wrongly, exits with 1"
+    with scenarios {
+  unknown_sport = "on 2024-09-07: the game is in a sport that the rules don't list"
+  (members, message): (Str, Str) = each(
+    (`"type": "game", "sport": "polo"`, unknown_sport),
+    (`"type": "game", "sport": "polo", "exhibition": true`, unknown_sport),
+    (
+      `"type": "game", "sport": "football", "exhibition": "yes"`,
+      `in the history: "events[2].exhibition": must be true or false`,
+    ),
+    (
+      `"type": "term", "ends": "2024-12-13", "school": "State", "load": 15, "exhibition": true`,
+      `in the history: "events[2]": line 1: the name at column 332 isn't allowed here`,
+    ),
+  )
+  autumn = json.encode(term("2024-08-19", "2024-12-13", load: 15))
+  spring = json.encode(term("2025-01-13", "2025-05-09", load: 15))
+  event = `{"date": "2024-09-07", ` + members + "}"
+  with_tool(() => {
+    write_file("bad", `{"athlete": "Dana", "events": [` + "{autumn}, {spring}, {event}]}")
+    expect run_command("rules bad --on 2024-09-30") == refused(message)
+  })
+}
+
 test "a missing file or a wrong option exits with 2" with scenarios {
   with_tool(() => {
     expect run_command("rules x --on 2026-09-28")

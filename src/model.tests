@@ -24,7 +24,8 @@ type Model {
   terms: List<Term> = [],
   loads: List<LoadChange> = [],
   waivers: List<Waiver> = [],
-  games: List<Game> = [],
+  games: List<Game> = [],  // the ordinary ones
+  exhibitions: List<Game> = [],
 }
 
 fn Model.new(rules: Rules, events: [Event], today: Date) -> Model {
@@ -36,6 +37,7 @@ fn Model.new(rules: Rules, events: [Event], today: Date) -> Model {
       :term(term) => if term.date <= today { model.terms.push(term) }
       :load_change(load) => if load.date <= today { model.loads.push(load) }
       :waiver(waiver) => if waiver.date <= today { model.waivers.push(waiver) }
+      :game(game) if game.exhibition => if game.date <= today { model.exhibitions.push(game) }
       :game(game) => if game.date <= today { model.games.push(game) }
     }
   }
@@ -261,11 +263,12 @@ fn spends_by(model: Model, events: [Event], sport: Str, then: Date) -> Bool {
     > Model.new(model.rules, events, then).used_years(sport).size
 }
 
-// The day of the sport's last game in the model's academic year, or its own day if that's later.
+// The day of the sport's last ordinary game in the model's year, or its own day if that's later.
 fn last_game_day(model: Model, events: [Event], sport: Str) -> Date {
   var last = model.today
   for event in events {
     if event is :game(game)
+        and not game.exhibition
         and game.sport == sport
         and model.year_of(game.date) == model.year_of(model.today) {
       last = max(last, game.date)
@@ -366,6 +369,7 @@ pub fn model_certificate(rules: Rules, history: History, on: Date) -> Certificat
     + model.loads.size
     + model.waivers.count(waiver => takes_effect(waiver) <= on)
     + model.games.size
+    + model.exhibitions.size
   Certificate {
     athlete: history.athlete,
     on,
@@ -478,6 +482,7 @@ fn random_events(edit rng: random.Rng, days: [Date]) -> List<Event> {
 
     for _ in 0..rng.below(3) { events.push(:game(Game { date, sport })) }
     if rng.below(8) == 0 { events.push(:game(Game { date, sport: "track" })) }
+    if rng.below(4) == 0 { events.push(:game(Game { date, sport, exhibition: true })) }
   }
 
   rng.shuffle(edit events)

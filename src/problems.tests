@@ -118,7 +118,10 @@ fn make_mistake(edit rng: random.Rng, edit events: List<Event>) {
     }
     5 => events.push(:load_change(LoadChange { date, load: 12 }))
     6 => events.push(:credits(Earned { date, earned: 3, term: events[at].date() }))
-    else => events.push(:game(Game { date, sport: if school == "0" { "Track" } else { "track" } }))
+    else => {
+      sport = if school == "0" { "Track" } else { "track" }
+      events.push(:game(Game { date, sport, exhibition: rng.below(3) == 0 }))
+    }
   }
 }
 

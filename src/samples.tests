@@ -48,3 +48,7 @@ pub fn waiver(date: Str, restores: Relief) -> Event {
 }
 
 pub fn game(date: Str, sport: Str = "track") -> Event { :game(Game { date: day(date), sport }) }
+
+pub fn exhibition(date: Str, sport: Str = "track") -> Event {
+  :game(Game { date: day(date), sport, exhibition: true })
+}

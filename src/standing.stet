@@ -477,7 +477,8 @@ fn Standing.restore(edit self, rules: Rules, waiver: Waiver) -> Bool {
   }
 }
 
-// A game that's played while barred counts toward its season like any other.
+// A game that's played while barred counts toward its season like any other. An exhibition counts
+// toward none, but is still reported if it's played while barred.
 fn Standing.play(edit self, rules: Rules, game: Game) {
   proved require agrees(self, rules)
   claim if succeeds {
@@ -491,5 +492,7 @@ fn Standing.play(edit self, rules: Rules, game: Game) {
     @violations.push(Violation { date: game.date, sport: game.sport, bars })
   }
 
-  @seasons.add_game(season_of(rules, game.sport, game.date), sport.free_games)
+  if not game.exhibition {
+    @seasons.add_game(season_of(rules, game.sport, game.date), sport.free_games)
+  }
 }
