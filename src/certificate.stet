@@ -49,6 +49,7 @@ pub data SportReport {
   seasons_used: Count,  // over the limit if the athlete played on with none left
   seasons_left: Count,
   seasons: List<SeasonReport>,
+  exhibitions: Positive? = none,  // how many were played up to `on`, if any
   may_compete: Verdict,
   week: List<DayReport>,  // seven days, of which the first is `on`
 }
@@ -275,6 +276,7 @@ fn report_sport(rules: Rules, name: Str, sport: Sport, week: Week, whole: Standi
     seasons_used,
     seasons_left: max(rules.seasons_per_sport - seasons_used, 0),
     seasons: report_seasons(seasons, name),
+    exhibitions: week.days[0].standing.exhibitions.get(name),
     may_compete: verdict(days),
     week: days,
   }

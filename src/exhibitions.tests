@@ -2,7 +2,8 @@
 import json
 import ./certificate { Certificate, SeasonReport, SportReport, certify }
 import ./history { Event, History }
-import ./samples { day, exhibition, game, sample_rules, term, waiver }
+import ./report
+import ./samples { day, earn, exhibition, game, sample_rules, term, waiver }
 import ./seasons { SeasonId }
 import ./standing { Violation }
 
@@ -31,6 +32,7 @@ test "an exhibition takes none of the free games" {
   football = football_after_opener(`, "exhibition": true`)
   expect football.seasons == [SeasonReport { year: 2024, games: 4, status: :brief }]
   expect football.seasons_left == 4
+  expect football.exhibitions == 1
   expect football.forecasts() == List.filled(7, true)
 }
 
@@ -38,13 +40,16 @@ test "a game that isn't marked as an exhibition is an ordinary one" {
   football = football_after_opener(each(`, "exhibition": false`, ""))
   expect football.seasons == [SeasonReport { year: 2024, games: 5, status: :used }]
   expect football.seasons_left == 3
+  expect football.exhibitions is none
 }
 
 test "an exhibition is a later event until its day, and never changes the forecast" {
-  (date, later_events) = each(("2024-09-23", 2), ("2024-10-05", 1))
+  (date, exhibitions, later_events): (Str, Int?, Int) =
+    each(("2024-09-23", none, 2), ("2024-10-05", 1, 1))
   events = september_games(["07", "14", "21"]) + [exhibition("2024-10-05", "football")]
   certificate = certificate_on(date, events)
   football = certificate.sports[0]
+  expect football.exhibitions == exhibitions
   expect certificate.later_events == later_events
   expect football.seasons == [SeasonReport { year: 2024, games: 3, status: :brief }]
   expect football.forecasts() == List.filled(7, false)
@@ -60,6 +65,7 @@ test "an exhibition doesn't spend again a season that was given back" {
   track = certificate.sports[1]
   expect track.seasons == [SeasonReport { year: 2024, games: 1, status: :restored }]
   expect track.seasons_left == 4
+  expect track.exhibitions == 1
   expect certificate.idle_waivers == []
 }
 
@@ -68,6 +74,7 @@ test "a year of nothing but exhibitions isn't listed, and leaves a waiver nothin
   certificate = certificate_on("2025-04-14", events)
   track = certificate.sports[1]
   expect track.seasons == []
+  expect track.exhibitions == 2
   expect certificate.idle_waivers.map(idle => Event.waiver(idle)) == [track_waiver()]
 }
 
@@ -82,4 +89,40 @@ test "an exhibition and an ordinary game on one barred day are both reported" {
   certificate = certificate_on("2024-09-30", [exhibition("2024-08-10"), game("2024-08-10")])
   expect certificate.violations.size == 2
   expect certificate.sports[1].seasons == [SeasonReport { year: 2024, games: 1, status: :used }]
+}
+
+test "exhibitions are shown for their own sport alone" {
+  certificate = certificate_on("2025-01-20", [exhibition("2025-01-18"), exhibition("2025-01-18")])
+  expect report.text(certificate).contains("""
+    football: 4 seasons left, 0 used; may compete all week
+      2025-01-20 to 2025-01-26: cleared; one more appearance would not spend a season
+
+    track: 4 seasons left, 0 used; may compete all week
+      Exhibitions, not counted: 2
+      2025-01-20 to 2025-01-26: cleared; one more appearance would spend a season
+
+    """)
+
+  written = json.encode(certificate)
+  expect written.count("exhibitions") == 1
+  expect written.contains(
+    `{"sport":"track","seasons_used":0,"seasons_left":4,"seasons":[],"exhibitions":2,"may_compete":`
+  )
+}
+
+test "the exhibitions of all years are printed together, between the years and the week" {
+  certificate = certificate_on("2025-09-01", [
+    earn("2025-05-13", 24),
+    term("2025-08-25", "2025-12-12", load: 15),
+    game("2024-09-07", "football"),
+    exhibition("2025-04-19", "football"),
+    exhibition("2025-08-30", "football"),
+  ])
+  expect report.text(certificate).contains("""
+    football: 4 seasons left, 0 used; may compete all week
+      2024-25: 1 game, too few to use the season
+      Exhibitions, not counted: 2
+      2025-09-01 to 2025-09-07: cleared; one more appearance would not spend a season
+
+    """)
 }

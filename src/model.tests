@@ -295,11 +295,13 @@ fn model_sport(model: Model, events: [Event], sport: Str) -> SportReport {
   })
 
   seasons_used = model.used_years(sport).size
+  exhibitions = model.exhibitions.count(game => game.sport == sport)
   SportReport {
     sport,
     seasons_used,
     seasons_left: max(model.rules.seasons_per_sport - seasons_used, 0),
     seasons: model.seasons(sport),
+    exhibitions: if exhibitions == 0 { none } else { exhibitions },
     may_compete: match week.count(day => day.bars.is_empty()) {
       7 => :all_week
       0 => :not_this_week

@@ -74,6 +74,7 @@ fn sport_lines(sport: SportReport) -> List<Text> {
     lines.push("  {year_text(season.year)}: {games}, {status_text(season.status)}")
   }
 
+  if sport.exhibitions is some(count) { lines.push("  Exhibitions, not counted: {count}") }
   for days in sport.week.chunks_by(day => (day.bars, day.next_game_spends_season)) {
     lines.append(day_lines(days))
   }

@@ -30,6 +30,7 @@ pub type Standing {
   pub readonly term_credits: TermCredits,
   pub readonly transfers: Transfers,
   pub readonly seasons: Seasons,
+  pub readonly exhibitions: Map<Text, Positive> = Map(),  // how many were played in each sport
   pub readonly violations: List<Violation> = [],
   pub readonly idle_waivers: List<Waiver> = [],  // those that found nothing to restore
   pub readonly record: ProofOnly<List<Event>> = proof_only([]),  // the events so far
@@ -492,7 +493,9 @@ fn Standing.play(edit self, rules: Rules, game: Game) {
     @violations.push(Violation { date: game.date, sport: game.sport, bars })
   }
 
-  if not game.exhibition {
+  if game.exhibition {
+    @exhibitions[game.sport] = (@exhibitions.get(game.sport) else 0) + 1
+  } else {
     @seasons.add_game(season_of(rules, game.sport, game.date), sport.free_games)
   }
 }
