@@ -113,6 +113,18 @@ test "a term's waiver excuses no other term, and no checkpoint" {
     == "2025-01-13: 0.00"
 }
 
+test "a waiver for a term that's no longer the previous one isn't listed" {
+  certificate = certificate_on("2025-09-01", [
+    autumn(load: 15),
+    spring(load: 15),
+    earn_in("2025-01-13", "2025-05-13", 24),
+    term("2025-08-25", "2025-12-12", load: 15),
+    waiver("2025-08-28", :term(day("2024-08-19"))),
+  ])
+  expect certificate.sports.map(sport => sport.may_compete) == [:all_week, :all_week]
+  expect certificate.idle_waivers == []
+}
+
 test "with no minimum in the rules, no term bars, and a term's waiver is listed" {
   events = [autumn(), spring(), waiver("2025-02-01", :term(day("2024-08-19")))]
   certificate = certificate_on("2025-01-20", events, term_credits: none)
