@@ -1,7 +1,9 @@
 // An exhibition counts toward no season, but is still reported if it's played while barred.
 import json
+import random
 import ./certificate { Certificate, SeasonReport, SportReport, certify }
 import ./history { Event, History }
+import ./model { Case, random_case }
 import ./report
 import ./samples { day, earn, exhibition, game, sample_rules, term, waiver }
 import ./seasons { SeasonId }
@@ -125,4 +127,22 @@ test "the exhibitions of all years are printed together, between the years and t
       2025-09-01 to 2025-09-07: cleared; one more appearance would not spend a season
 
     """)
+}
+
+test "deleting the exhibitions changes only their count, the later events and their reports" (
+  seed: u32,
+) {
+  var rng = random.new(seed)
+  Case { rules, history, on } = random_case(edit rng)
+  events = history.events.filter(event => not (event is :game(played) and played.exhibition))
+  (whole, without) =
+    (certify(rules, history, on), certify(rules, History { ..history, events }, on))
+  expect without == Certificate {
+    ..whole,
+    sports: whole.sports.map(sport => SportReport { ..sport, exhibitions: none }),
+    violations: without.violations,
+    later_events: without.later_events,
+  }
+
+  expect without.violations.all(violation => whole.violations.has(violation))
 }

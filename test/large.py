@@ -28,3 +28,16 @@ assert sum(season["games"] for season in track["seasons"]) == GAMES
 assert len(certificate["violations"]) == barred
 
 assert f"Games played while ineligible: {barred}\n" in subprocess.check_output(command, text=True)
+
+# With every other game an exhibition, those count toward no season. The first four years still use
+# the seasons up, so the same games are reported.
+for event in events[:GAMES:2]:
+    event["exhibition"] = True
+with open("history.json", "w") as file:
+    json.dump({"athlete": "Dana", "events": events}, file)
+
+certificate = json.loads(subprocess.check_output(command + ["--json"]))
+track = certificate["sports"][1]
+assert track["exhibitions"] == GAMES // 2, track
+assert sum(season["games"] for season in track["seasons"]) == GAMES // 2
+assert len(certificate["violations"]) == barred

@@ -43,3 +43,22 @@ STET
 
 stet run src/main.stet > offered
 echo "1.50 3.00 short" | diff - offered
+
+# So are exhibitions.
+cat > src/main.stet <<'STET'
+import time { Date }
+import records/seasons_left { Game, History, Rules, certify }
+
+const rules: [u8] = embed "rules.json"
+
+fn main() {
+  date = Date { year: 2025, month: 1, day: 18 }
+  scrimmage = Game { date, sport: "track", exhibition: true }
+  history = History { athlete: "Dana", events: [:game(scrimmage)] }
+  track = certify(Rules.read(rules), history, date).sports[1]
+  Console.print("{track.exhibitions else 0} {track.seasons_left}")
+}
+STET
+
+stet run src/main.stet > counted
+echo "1 4" | diff - counted
