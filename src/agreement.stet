@@ -14,13 +14,13 @@ import ./history { Earned, Event, Game, Transfer, Waiver, has_transfer_on, is_in
 import ./progress { Progress, TermStart }
 import ./rulebook {
   are_the_bars, are_the_violations, as_of, as_start, brings_wait, counted_terms, is_term_waived,
-  previous_term, credit_units, day_left_midterm, days_granted, days_past_anniversary, finds_relief,
-  full_time_terms, game_count, has_been_full_time, has_full_load, has_term_on, term_units,
-  is_accepted, is_bar, is_brief, is_cleared, is_game_of, is_report_of, is_spent, graded_units,
-  gpa_outcome_of, gpa_units, point_units, is_the_gpa, is_the_clock, is_vacation, is_wait, is_waived,
-  is_waiver_of, latest_load, latest_move, lifts_wait, makes_full_time, makes_sense,
-  opens_full_time_term, outcome_of, school_of, seasons_added, seasons_spent, status_of,
-  transfer_count, without_vacations,
+  previous_term, credit_units, day_left_midterm, days_granted, days_past_anniversary,
+  exhibition_count, finds_relief, full_time_terms, game_count, has_been_full_time, has_full_load,
+  has_term_on, term_units, is_accepted, is_bar, is_brief, is_cleared, is_game_of, is_game_on,
+  is_report_of, is_spent, graded_units, gpa_outcome_of, gpa_units, point_units, is_the_gpa,
+  is_the_clock, is_vacation, is_wait, is_waived, is_waiver_of, latest_load, latest_move, lifts_wait,
+  makes_full_time, makes_sense, opens_full_time_term, outcome_of, school_of, seasons_added,
+  seasons_spent, status_of, transfer_count, without_vacations,
 }
 import ./rules { AcademicYear, Rules, Sport }
 import ./seasons { Season, SeasonId, Seasons, Status }
@@ -42,6 +42,7 @@ pub spec fn agrees(standing: Standing, rules: Rules) -> Bool {
     and excuses_agree(standing.progress, rules, record)
     and waits_agree(standing.transfers, rules, record)
     and seasons_agree(standing.seasons, rules, record)
+    and exhibitions_agree(standing.exhibitions, record)
 }
 
 pub spec fn grades_agree(grades: Grades, rules: Rules, record: [Event]) -> Bool {
@@ -137,6 +138,13 @@ pub spec fn season_agrees(seasons: Seasons, id: SeasonId, rules: Rules, record: 
   games > 0
     and season.games == games
     and season.status == status_of(rules, record, id.sport, id.year)
+}
+
+pub spec fn exhibitions_agree(exhibitions: Map<Text, Size>, record: [Event]) -> Bool {
+  opaque
+  every sport: Text {
+    (exhibitions.get(sport) else 0) == exhibition_count(record, sport)
+  }
 }
 
 // The rulebook's `is_bar`, asked of a standing in place of a record.

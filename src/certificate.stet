@@ -1,16 +1,18 @@
 // The library's entry point: `certify` turns rules and a history into an athlete's certificate.
 import json { Json }
 import time { Date }
-import ./agreement { agrees, bars_agree, forecast_agrees, season_agrees, start_makes_sense }
+import ./agreement {
+  agrees, bars_agree, exhibitions_agree, forecast_agrees, season_agrees, start_makes_sense,
+}
 import ./clock { EligibilityClock }
 import ./grades { GpaOutcome }
 import ./history { Event, History, Waiver, is_in_order }
 import ./problems { Refusal }
 import ./progress { Outcome, TermStart }
 import ./rulebook {
-  are_the_bars, are_the_violations, as_of, as_start, credit_units, game_count, gpa_outcome_of,
-  idle_waivers_of, is_the_clock, is_the_forecast, is_the_gpa, makes_full_time, makes_sense,
-  outcome_of, school_of, seasons_spent, status_of, when_due, without_vacations,
+  are_the_bars, are_the_violations, as_of, as_start, credit_units, exhibition_count, game_count,
+  gpa_outcome_of, idle_waivers_of, is_the_clock, is_the_forecast, is_the_gpa, makes_full_time,
+  makes_sense, outcome_of, school_of, seasons_spent, status_of, when_due, without_vacations,
 }
 import ./rules { AcademicYear, Count, Credits, Gpa, Positive, Rules, Sport }
 import ./seasons { Season, SeasonId, Seasons, Status }
@@ -97,7 +99,7 @@ pub spec fn are_the_checkpoints(
   }
 }
 
-// Each year with a game is listed once, and the totals are those of the history.
+// Each year with an ordinary game is listed once, and the totals are those of the history.
 pub spec fn has_the_seasons(report: SportReport, rules: Rules, record: [Event]) -> Bool {
   opaque
   (sport, seasons) = (report.sport, report.seasons)
@@ -157,6 +159,12 @@ pub fn certify(rules: Rules, history: History, on: Date) -> Certificate {
 
   claim if succeeds {
     every report in result.sports { has_the_seasons(report, rules, record) }
+  }
+
+  claim if succeeds {
+    every report in result.sports {
+      (report.exhibitions else 0) == exhibition_count(record, report.sport)
+    }
   }
 
   claim if succeeds {
@@ -249,6 +257,7 @@ fn report_sport(rules: Rules, name: Str, sport: Sport, week: Week, whole: Standi
   proved require rules.sports.get(name) == sport
   claim result.sport == name
   claim has_the_seasons(result, rules, week.days[0].standing.record)
+  claim (result.exhibitions else 0) == exhibition_count(week.days[0].standing.record, name)
   claim has_the_week(result, rules, week.events, week.days[0].date)
   claim has_the_verdict(result)
 
@@ -276,7 +285,7 @@ fn report_sport(rules: Rules, name: Str, sport: Sport, week: Week, whole: Standi
     seasons_used,
     seasons_left: max(rules.seasons_per_sport - seasons_used, 0),
     seasons: report_seasons(seasons, name),
-    exhibitions: week.days[0].standing.exhibitions.get(name),
+    exhibitions: report_exhibitions(week.days[0].standing, name),
     may_compete: verdict(days),
     week: days,
   }
@@ -304,6 +313,13 @@ fn report_seasons(seasons: Seasons, name: Str) -> List<SeasonReport> {
   } else {
     none
   })
+}
+
+fn report_exhibitions(today: Standing, name: Str) -> Positive? {
+  proved require exhibitions_agree(today.exhibitions, today.record)
+  claim (result else 0) == exhibition_count(today.record, name)
+
+  Positive.of(today.exhibitions.get(name) else 0)
 }
 
 fn report_day(rules: Rules, name: Str, sport: Sport, day: Snapshot, whole: Standing) -> DayReport {

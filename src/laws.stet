@@ -47,13 +47,20 @@ spec fn has_matching_reports(
   opaque
   every day in report.week {
     game = Game { date: day.date, sport: report.sport }
-    is_reported(violations, game) == (events.has(:game(game)) and not day.bars.is_empty())
+    is_reported(violations, game) == (has_played(events, game) and not day.bars.is_empty())
   }
 }
 
-// The athlete is `told` a forecast for a day, and then plays that game, which may be listed
+// There's a game in this one's sport on its day, whether an exhibition or not.
+spec fn has_played(events: [Event], game: Game) -> Bool {
+  any event in events {
+    event is :game(other) and other.sport == game.sport and other.date == game.date
+  }
+}
+
+// The athlete is `told` a forecast for a day, and then plays an ordinary game, which may be listed
 // anywhere. Their certificate for that day has no more seasons used, unless they were told so. If
-// they were, and no later game in the sport is on record, it has one more.
+// they were, and no later ordinary game in the sport is on record, it has one more.
 pub proof fn forecast_comes_true(
   rules: Rules,
   history: History,
@@ -61,7 +68,7 @@ pub proof fn forecast_comes_true(
   game: Game,
   on: Date,
 ) {
-  require is_permutation(played.events, history.events + [:game(game)])
+  require is_permutation(played.events, history.events + [:game(game)]), not game.exhibition
   claim if certify(rules, history, on) returns told
       and certify(rules, history, game.date) returns before
       and certify(rules, played, game.date) returns after {
@@ -115,7 +122,7 @@ spec fn came_true(
 
 // The athlete is `told` that a game will spend a season, and plays it. Whatever is on record for
 // later, they've used one more than if they had stayed out, either on the game's own day or on
-// `last`, the day of its year's last game in the sport.
+// `last`, the day of its year's last ordinary game in the sport.
 pub proof fn costly_game_spends_season(
   rules: Rules,
   history: History,
@@ -124,7 +131,7 @@ pub proof fn costly_game_spends_season(
   on: Date,
   last: Date,
 ) {
-  require is_permutation(played.events, history.events + [:game(game)])
+  require is_permutation(played.events, history.events + [:game(game)]), not game.exhibition
   require is_last_game_day(rules, played.events, game, last)
   claim if certify(rules, history, on) returns told
       and certify(rules, history, game.date) returns before
@@ -167,7 +174,7 @@ pub proof fn costly_game_spends_season(
   }
 }
 
-// Of the games in this one's sport and academic year, the latest is on `last`.
+// Of the ordinary games in this one's sport and academic year, the latest is on `last`.
 spec fn is_last_game_day(rules: Rules, events: [Event], game: Game, last: Date) -> Bool {
   opaque
   year = rules.academic_year(game.date)
@@ -175,6 +182,7 @@ spec fn is_last_game_day(rules: Rules, events: [Event], game: Game, last: Date) 
     and events.has(:game(Game { date: last, sport: game.sport }))
     and every event in events {
       if event is :game(other)
+          and not other.exhibition
           and other.sport == game.sport
           and rules.academic_year(other.date) == year {
         other.date <= last
@@ -191,8 +199,8 @@ spec fn has_one_more(before: SportReport, after: SportReport) -> Bool {
   after.seasons_used == before.seasons_used + 1
 }
 
-// The athlete is `told` that a game won't spend a season, and plays it. Once every game on record
-// has been played too, they've used no more seasons than if they had stayed out.
+// The athlete is `told` that a game won't spend a season, and plays it. Once every ordinary game on
+// record has been played too, they've used no more seasons than if they had stayed out.
 pub proof fn free_game_costs_nothing(
   rules: Rules,
   history: History,
@@ -201,7 +209,7 @@ pub proof fn free_game_costs_nothing(
   on: Date,
   until: Date,
 ) {
-  require is_permutation(played.events, history.events + [:game(game)])
+  require is_permutation(played.events, history.events + [:game(game)]), not game.exhibition
   require game.date <= until, has_no_game_after(history.events, game.sport, until)
   claim if certify(rules, history, on) returns told
       and certify(rules, history, until) returns before
@@ -237,9 +245,10 @@ pub proof fn free_game_costs_nothing(
   }
 }
 
+// Exhibitions aside.
 spec fn has_no_game_after(events: [Event], sport: Str, day: Date) -> Bool {
   every event in events {
-    if event is :game(game) and game.sport == sport { game.date <= day }
+    if event is :game(game) and not game.exhibition and game.sport == sport { game.date <= day }
   }
 }
 
@@ -516,7 +525,7 @@ proof fn matching_reports(
 
   prove every day in report.week {
     game = Game { date: day.date, sport: report.sport }
-    is_reported(violations, game) == (ordered.has(:game(game)) and not day.bars.is_empty())
+    is_reported(violations, game) == (has_played(ordered, game) and not day.bars.is_empty())
   } by {
     reported_if_barred(violations, day.bars, rules, ordered, Game {
       date: day.date,
@@ -537,7 +546,7 @@ proof fn forecast_of_sport(
   on: Date,
 ) {
   require is_permutation(earlier, events), is_permutation(later, earlier + [:game(game)])
-  require before.sport == told.sport, after.sport == told.sport
+  require before.sport == told.sport, after.sport == told.sport, not game.exhibition
   require has_the_week(told, rules, earlier, on)
   require has_the_seasons(before, rules, as_of(earlier, game.date))
   require has_the_seasons(after, rules, as_of(later, game.date))
@@ -561,7 +570,7 @@ proof fn free_game_of_sport(
   on: Date,
   until: Date,
 ) {
-  require is_permutation(later, earlier + [:game(game)])
+  require is_permutation(later, earlier + [:game(game)]), not game.exhibition
   require game.date <= until, has_no_game_after(earlier, game.sport, until)
   require before.sport == told.sport, after.sport == told.sport
   require has_the_week(told, rules, earlier, on)
@@ -582,7 +591,7 @@ proof fn added_by(
   game: Game,
   until: Date,
 ) {
-  require is_permutation(later, earlier + [:game(game)]), game.date <= until
+  require is_permutation(later, earlier + [:game(game)]), game.date <= until, not game.exhibition
   require before.sport == game.sport, after.sport == game.sport
   require has_the_seasons(before, rules, as_of(earlier, until))
   require has_the_seasons(after, rules, as_of(later, until))
@@ -593,7 +602,7 @@ proof fn added_by(
 }
 
 proof fn one_more_game(rules: Rules, earlier: [Event], later: [Event], game: Game, until: Date) {
-  require is_permutation(later, earlier + [:game(game)]), game.date <= until
+  require is_permutation(later, earlier + [:game(game)]), game.date <= until, not game.exhibition
 
   spec (without, actual) = (as_of(earlier, until), as_of(later, until))
   claim seasons_spent(rules, actual, game.sport)

@@ -246,8 +246,16 @@ pub spec fn is_wait(wait: Wait, rules: Rules, record: [Event]) -> Bool {
     and time.days_between(wait.transfer, wait.last_day) == rules.transfer_wait_days - 1
 }
 
+// Whether the event is a game that counts toward this season. No exhibition does.
 pub spec fn is_game_of(rules: Rules, event: Event, sport: Str, year: Int) -> Bool {
-  event is :game(game) and game.sport == sport and rules.academic_year(game.date) == year
+  event is :game(game)
+    and not game.exhibition
+    and game.sport == sport
+    and rules.academic_year(game.date) == year
+}
+
+pub spec fn exhibition_count(record: [Event], sport: Str) -> Int {
+  record.count(event => event is :game(game) and game.exhibition and game.sport == sport)
 }
 
 pub spec fn is_waiver_of(event: Event, sport: Str, year: Int) -> Bool {
@@ -295,7 +303,7 @@ pub spec fn seasons_spent(rules: Rules, record: [Event], sport: Str) -> Int {
   range_list(-1, 10_000).count(year => is_spent(rules, record, sport, year))
 }
 
-// What one more game on the day would add to the sport's total.
+// What one more ordinary game on the day would add to the sport's total.
 pub spec fn seasons_added(rules: Rules, record: [Event], sport: Text, day: Date) -> Int {
   opaque
   seasons_spent(rules, record + [:game(Game { date: day, sport })], sport)
@@ -366,7 +374,13 @@ pub spec fn is_report_of(violation: Violation, game: Game) -> Bool {
   violation.date == game.date and violation.sport == game.sport
 }
 
-// Each game is reported once if the record up to its day bars it, and otherwise not at all.
+// Whether the event is a game in the sport on the day, whether an exhibition or not.
+pub spec fn is_game_on(event: Event, sport: Str, day: Date) -> Bool {
+  event is :game(game) and game.sport == sport and game.date == day
+}
+
+// Each game, even an exhibition, is reported once if the record up to its day bars it, and
+// otherwise not at all.
 pub spec fn are_the_violations(violations: [Violation], rules: Rules, record: [Event]) -> Bool {
   opaque
   (every game: Game {
@@ -374,12 +388,12 @@ pub spec fn are_the_violations(violations: [Violation], rules: Rules, record: [E
       == if is_cleared(rules, as_of(record, game.date), game.sport, game.date) {
         0
       } else {
-        record.count(event => event == :game(game))
+        record.count(event => is_game_on(event, game.sport, game.date))
       }
   })
     and every violation in violations {
       Violation { date, sport, bars } = violation
-      record.has(:game(Game { date, sport }))
+      (any event in record { is_game_on(event, sport, date) })
         and are_the_bars(bars, rules, as_of(record, date), sport, date)
     }
 }

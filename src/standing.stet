@@ -3,9 +3,9 @@ import json { Json }
 import time { Date }
 import ./agreement {
   earnings_after, grades_after, minimums_after, terms_are_earlier, study_after, regular_after,
-  acceptance_agrees, accepts, agrees, bars_agree, clock_after, excuses_agree, is_violation_step,
-  relief_agrees, seasons_after, shows_bar, shows_low_gpa, starts_after, term_after, term_agrees,
-  transfers_after, violations_after,
+  acceptance_agrees, accepts, agrees, bars_agree, clock_after, excuses_agree, exhibitions_agree,
+  is_violation_step, relief_agrees, seasons_after, shows_bar, shows_low_gpa, starts_after,
+  term_after, term_agrees, transfers_after, violations_after,
 }
 import ./clock { EligibilityClock }
 import ./enrollment { Enrollment }
@@ -30,7 +30,7 @@ pub type Standing {
   pub readonly term_credits: TermCredits,
   pub readonly transfers: Transfers,
   pub readonly seasons: Seasons,
-  pub readonly exhibitions: Map<Text, Positive> = Map(),  // how many were played in each sport
+  pub readonly exhibitions: Map<Text, Size> = Map(),  // how many were played in each sport
   pub readonly violations: List<Violation> = [],
   pub readonly idle_waivers: List<Waiver> = [],  // those that found nothing to restore
   pub readonly record: ProofOnly<List<Event>> = proof_only([]),  // the events so far
@@ -186,7 +186,7 @@ pub fn replay(rules: Rules, events: [Event]) -> Standing {
     starts_with_study(result.clock, rules, without_vacations(events))
   }
 
-  // No game is lost, counted twice or charged to another season.
+  // No ordinary game is lost, counted twice or charged to another season.
   claim if succeeds {
     every id: SeasonId {
       result.seasons.games(id) == events.count(event => is_game_of(rules, event, id.sport, id.year))
@@ -267,6 +267,7 @@ spec fn changes_only(relief: Relief, before: Standing, after: Standing) -> Bool 
     and after.term_credits.begun == before.term_credits.begun
     and after.term_credits.full_time == before.term_credits.full_time
     and identical(after.transfers.dates, before.transfers.dates)
+    and identical(after.exhibitions, before.exhibitions)
 
   keeps_seasons
     and keeps_clock
@@ -361,6 +362,8 @@ fn Standing.apply(edit self, rules: Rules, event: Event) {
     identical(@grades, old @grades) and identical(@term_credits, old @term_credits)
   }
 
+  claim if event is :game(game) and game.exhibition { identical(@seasons, old @seasons) }
+
   claim if is_vacation(old @record, event) {
     @clock == old @clock and @enrollment.full_time_ends == old @enrollment.full_time_ends
   }
@@ -439,6 +442,7 @@ fn Standing.apply(edit self, rules: Rules, event: Event) {
   proof minimums_after(old @term_credits, @term_credits, rules, past, event)
   proof seasons_after(old @seasons, @seasons, rules, past, event)
   prove excuses_agree(@progress, rules, @record)
+  prove exhibitions_agree(@exhibitions, @record)
   proof transfers_after(old @transfers, @transfers, rules, past, event)
 }
 
@@ -494,7 +498,7 @@ fn Standing.play(edit self, rules: Rules, game: Game) {
   }
 
   if game.exhibition {
-    @exhibitions[game.sport] = (@exhibitions.get(game.sport) else 0) + 1
+    @exhibitions.get_or_insert(game.sport, 0) += 1
   } else {
     @seasons.add_game(season_of(rules, game.sport, game.date), sport.free_games)
   }

@@ -47,7 +47,10 @@ pub proof fn total_after(
 // The season that an event is about, if any.
 pub spec fn season_named(rules: Rules, event: Event) -> SeasonId? {
   match event {
-    :game(game) => SeasonId { sport: game.sport, year: rules.academic_year(game.date) }
+    :game(game) if not game.exhibition => SeasonId {
+      sport: game.sport,
+      year: rules.academic_year(game.date),
+    }
     :waiver(Waiver { restores: :season(id), .. }) => id
     else => none
   }

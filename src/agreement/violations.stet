@@ -49,7 +49,7 @@ proof fn game_keeps_bars(rules: Rules, record: [Event], game: Game, sport: Str) 
 // No event changes the bars of a game that came before it, and nor does the game itself.
 proof fn past_bars_stay(rules: Rules, record: [Event], event: Event, game: Game) {
   require every earlier in record { may_follow(earlier, event) }
-  require record.has(:game(game)) or event == :game(game)
+  require any played in record + [event] { is_game_on(played, game.sport, game.date) }
 
   spec (before, after) = (as_of(record, game.date), as_of(record + [event], game.date))
   claim every bar: Bar {
@@ -87,21 +87,21 @@ pub proof fn violations_after(
       == if is_cleared(rules, as_of(longer, game.date), game.sport, game.date) {
         0
       } else {
-        longer.count(each_event => each_event == :game(game))
+        longer.count(played => is_game_on(played, game.sport, game.date))
       }
   } by {
-    if longer.has(:game(game)) {
+    if any played in longer { is_game_on(played, game.sport, game.date) } {
       past_bars_stay(rules, record, event, game)
       prove is_cleared(rules, as_of(longer, game.date), game.sport, game.date)
         == is_cleared(rules, as_of(record, game.date), game.sport, game.date)
     } else {
-      prove record.count(each_event => each_event == :game(game)) == 0
+      prove record.count(played => is_game_on(played, game.sport, game.date)) == 0
     }
   }
 
   prove every violation in after {
     Violation { date, sport, bars } = violation
-    longer.has(:game(Game { date, sport }))
+    (any played in longer { is_game_on(played, sport, date) })
       and are_the_bars(bars, rules, as_of(longer, date), sport, date)
   } by {
     prove are_the_bars(
@@ -124,7 +124,8 @@ pub proof fn reported_if_barred(
 ) {
   require are_the_violations(violations, rules, record)
   require are_the_bars(bars, rules, as_of(record, game.date), game.sport, game.date)
-  claim is_reported(violations, game) == (record.has(:game(game)) and not bars.is_empty())
+  claim is_reported(violations, game)
+    == ((any event in record { is_game_on(event, game.sport, game.date) }) and not bars.is_empty())
 
   prove if bars.first() is some(bar) {
     is_bar(bar, rules, as_of(record, game.date), game.sport, game.date)

@@ -11,6 +11,8 @@ proof fn all_games_count(rules: Rules, record: [Event], game: Game, until: Date)
 
 // A game can only change whether its own year is spent, whatever its place in the record.
 proof fn only_its_year(rules: Rules, record: [Event], game: Game) {
+  require not game.exhibition
+
   spec (longer, sport, year) = (record + [:game(game)], game.sport, rules.academic_year(game.date))
   claim seasons_added(rules, record, sport, game.date)
     == Int(is_spent(rules, longer, sport, year)) - Int(is_spent(rules, record, sport, year))
@@ -27,7 +29,7 @@ proof fn only_its_year(rules: Rules, record: [Event], game: Game) {
 
 // A game that's one too many has spent the season by the end of any day with a game of that year.
 proof fn last_free_game(rules: Rules, record: [Event], game: Game, last: Date) {
-  require every event in record { event.date() <= last }
+  require every event in record { event.date() <= last }, not game.exhibition
   require (record + [:game(game)]).has(:game(Game { date: last, sport: game.sport }))
   require rules.academic_year(last) == rules.academic_year(game.date)
   claim if game_count(rules, record, game.sport, rules.academic_year(game.date))
@@ -48,7 +50,7 @@ proof fn warning_holds(
   last: Date,
 ) {
   require is_permutation(later, earlier + [:game(game)]), is_last_game_day(rules, later, game, last)
-  require has_the_week(told, rules, earlier, on), warns_of(told, game)
+  require has_the_week(told, rules, earlier, on), warns_of(told, game), not game.exhibition
   claim game.date <= last
   claim seasons_added(rules, as_of(earlier, game.date), game.sport, game.date) == 1
     or seasons_added(rules, as_of(earlier, last), game.sport, game.date) == 1
@@ -66,7 +68,7 @@ proof fn warning_holds(
 }
 
 proof fn stays_free(rules: Rules, record: [Event], game: Game, until: Date) {
-  require game.date <= until, has_no_game_after(record, game.sport, until)
+  require game.date <= until, has_no_game_after(record, game.sport, until), not game.exhibition
   claim if is_the_forecast(false, rules, record, game.sport, game.date) {
     seasons_added(rules, as_of(record, until), game.sport, game.date) == 0
   }
@@ -79,7 +81,7 @@ proof fn stays_free(rules: Rules, record: [Event], game: Game, until: Date) {
 
 // If a game spends a season that was given back, it does so on its own day.
 proof fn spent_at_once(rules: Rules, record: [Event], game: Game, until: Date) {
-  require game.date <= until, has_no_game_after(record, game.sport, until)
+  require game.date <= until, has_no_game_after(record, game.sport, until), not game.exhibition
 
   spec (sport, year) = (game.sport, rules.academic_year(game.date))
   spec (then, now) = (as_of(record, until), as_of(record, game.date))
