@@ -1,6 +1,7 @@
 // Promises to the athlete, proved by comparing real certificates and their parts. These use none of
 // the rulebook's words, so they hold even if it has a mistake. None of this is built.
-part laws/in_good_standing, laws/later_games, laws/own_load, laws/same_study, laws/vacation_days
+part laws/in_good_standing, laws/later_games, laws/own_load, laws/same_games, laws/same_study
+part laws/vacation_days
 
 import time { Date }
 import ./agreement { as_of_is_start, regular_after, reported_if_barred, term_after }
@@ -266,6 +267,53 @@ spec fn cost_nothing(
   }
 }
 
+// Add, drop or alter any exhibitions, on any days. Each sport keeps its years with their games, its
+// seasons used and left, and its forecasts.
+pub proof fn exhibitions_cost_nothing(rules: Rules, history: History, altered: History, on: Date) {
+  require is_permutation(without_exhibitions(history.events), without_exhibitions(altered.events))
+  claim if certify(rules, history, on) returns before
+      and certify(rules, altered, on) returns after {
+    every at, report in before.sports {
+      has_same_seasons(report, after.sports[at]) and has_same_forecasts(report, after.sports[at])
+    }
+  }
+
+  if certify(rules, history, on) returns before
+      and certify(rules, altered, on) returns after
+      and history.in_order() returns record
+      and altered.in_order() returns other {
+    prove before.sports.size == after.sports.size
+    prove is_same_play(record, other)
+    same_play_until(record, other, on)
+    prove every at, report in before.sports {
+      has_same_seasons(report, after.sports[at]) and has_same_forecasts(report, after.sports[at])
+    } by {
+      prove after.sports.map(sport => sport.sport)[at] == report.sport
+      same_seasons(report, after.sports[at], rules, as_of(record, on), as_of(other, on))
+      same_forecasts(report, after.sports[at], rules, record, other, on)
+    }
+  }
+}
+
+spec fn without_exhibitions(events: [Event]) -> [Event] {
+  events.filter(event => not (event is :game(game) and game.exhibition))
+}
+
+spec fn has_same_seasons(report: SportReport, other: SportReport) -> Bool {
+  opaque
+  report.seasons_used == other.seasons_used
+    and report.seasons_left == other.seasons_left
+    and (every season in report.seasons { other.seasons.has(season) })
+    and every season in other.seasons { report.seasons.has(season) }
+}
+
+spec fn has_same_forecasts(report: SportReport, other: SportReport) -> Bool {
+  opaque
+  report.week.size == other.week.size and every at, day in report.week {
+    day.next_game_spends_season == other.week[at].next_game_spends_season
+  }
+}
+
 // A term's own load decides whether the athlete is enrolled full time in it, whatever has changed
 // at the school that they left. A vacation term's load decides nothing.
 pub proof fn load_stays_at_its_school(rules: Rules, history: History, term: Term, on: Date) {
@@ -509,7 +557,7 @@ spec fn are_latest_two(
     }
 }
 
-// The rest are steps toward those eight.
+// The rest are steps toward those nine.
 
 proof fn matching_reports(
   report: SportReport,
