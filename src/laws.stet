@@ -284,7 +284,6 @@ pub proof fn exhibitions_cost_nothing(rules: Rules, history: History, altered: H
       and altered.in_order() returns other {
     prove before.sports.size == after.sports.size
     prove is_same_play(record, other)
-    same_play_until(record, other, on)
     prove every at, report in before.sports {
       has_same_seasons(report, after.sports[at]) and has_same_forecasts(report, after.sports[at])
     } by {
@@ -445,7 +444,6 @@ pub proof fn cleared_has_the_average(
       and history.in_order() returns record {
     nothing_bars(report, rules, record, on)
     prove are_the_checkpoints(issued.checkpoints, rules, as_of(record, on))
-    prove issued.checkpoints.size == rules.checkpoints.size
     prove every at, checkpoint in rules.checkpoints {
       if checkpoint.gpa is some(required) and issued.checkpoints[at].when_due is not none {
         has_average(history.events, required, on)

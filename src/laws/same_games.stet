@@ -5,11 +5,6 @@ spec fn is_same_play(record: [Event], other: [Event]) -> Bool {
   is_permutation(without_exhibitions(record), without_exhibitions(other))
 }
 
-proof fn same_play_until(record: [Event], other: [Event], day: Date) {
-  require is_same_play(record, other)
-  claim is_same_play(as_of(record, day), as_of(other, day))
-}
-
 proof fn same_year(rules: Rules, record: [Event], other: [Event], sport: Str, year: Int) {
   require is_same_play(record, other)
   claim game_count(rules, record, sport, year) == game_count(rules, other, sport, year)
@@ -68,7 +63,6 @@ proof fn same_forecast(
   claim spends == other_spends
 
   game = Event.game(Game { date: day, sport })
-  same_play_until(record, other, day)
   same_total(rules, as_of(record, day), as_of(other, day), sport)
   same_total(rules, as_of(record, day) + [game], as_of(other, day) + [game], sport)
   same_year(rules, record, other, sport, rules.academic_year(day))
@@ -89,7 +83,6 @@ proof fn same_forecasts(
   prove every at, day in report.week {
     day.next_game_spends_season == other_report.week[at].next_game_spends_season
   } by {
-    prove other_report.week[at].date == day.date
     same_forecast(
       day.next_game_spends_season,
       other_report.week[at].next_game_spends_season,

@@ -46,7 +46,6 @@ proof fn no_clash_at(rules: Rules, events: [Event], record: [Event], early: Int,
 
   if clashes(record[early], record[late]) {
     prove is_accepted(rules, record[..late], record[late])
-    prove every between in early + 1..late { record[between].date() == record[early].date() }
     if record[early] is :term(term) {
       // A second term on the day would overlap the first.
       stays_latest(rules, record, term, early, late)
