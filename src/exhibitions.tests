@@ -144,5 +144,18 @@ test "deleting the exhibitions changes only their count, the later events and th
     later_events: without.later_events,
   }
 
-  expect without.violations.all(violation => whole.violations.has(violation))
+  // Each exhibition on a barred day adds one report, and no other report comes or goes.
+  var expected = copy without.violations
+  for event in history.events {
+    if event is :game(played) and played.exhibition {
+      then = certify(rules, History { ..history, events }, played.date)
+      bars = then.sports.first_where(sport => sport.sport == played.sport)?.week[0].bars else []
+      if not bars.is_empty() {
+        expected.push(Violation { date: played.date, sport: played.sport, bars })
+      }
+    }
+  }
+
+  expect whole.violations.sorted_by(violation => (violation.date, violation.sport))
+    == expected.sorted_by(violation => (violation.date, violation.sport))
 }
