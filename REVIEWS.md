@@ -44,3 +44,49 @@ Autumn is 2024-08-19 to 2024-12-13, and spring is 2025-01-13 to 2025-05-09, both
    and the clock runs from that day. With `term_credits` 6, the athlete is also barred in spring.
 8. **Setting `term_credits` bars anyone whose credits name no term.** With a minimum of 6, and 15
    credits on 2024-12-13 that name none, spring shows "0 of the 6 credits", with no hint of why.
+
+## 2027-01-09, a second review, of 82624e7
+
+The code is the same as above. This review looked where that one didn't. **No bug was found.**
+
+### What was tried
+- The code, read against the two earlier tickets as well as the present one.
+- 5,000 random careers of up to six years, each changed in one way at a time. Overlapping weeks
+  agreed, and so did careers moved by centuries. An extra waiver, extra credits or a looser clock,
+  season limit, break or number of free transfers never left the athlete worse off. Another sport's
+  games, and exhibitions, changed no season, bar or forecast.
+- The same careers, without exhibitions, in a build of 8503d95, from before exhibitions could be
+  marked. The report and the JSON were the same, byte for byte.
+- The command's options, weeks in the years 0 and 9999, names in other scripts, repeats hidden by
+  escapes, waivers that name two things or none, and JSON nested 200,000 deep.
+- 200,000 barred games, exhibitions, waivers or credits on one day, 200,000 load changes, and 4,000
+  sports, checkpoints or waived transfers. None took much over a second.
+- From another project: rules, a history and a certificate written as JSON and read back, the
+  library inside that project's tests, and `stet prove deps`, which passes.
+
+### For the owner to decide
+These add to the eight above, and use the same rules and terms. In 9 and 10, `free_transfers` is 1.
+
+9. **A withdrawal from the old school that's dated after the transfer is taken for the new one's.**
+   Transfer in autumn to Tech on 2024-09-03, with a full-time term there from that day, and date
+   State's withdrawal 2024-09-04. The athlete is "not enrolled full time", and a game on 2024-10-05
+   is reported. That's the harm in the ticket on withdrawals, one day later, and nothing is refused.
+   It can clear someone too: with both loads at 6, a rise to 12 at State on 09-04 clears them at
+   Tech. The transfer has ended State's term, and a load change names no school, so the program
+   can't tell. But rule 7 in NOTES.md says "never", and README.md warns only of the transfer's day.
+10. **A transfer early in a term makes one autumn count as two terms.** Leave State on 2024-09-03,
+    study full time at Tech from 2024-09-09, and earn 15 credits. Spring is then term 3, and is
+    barred with "15 of the 24 credits". With `term_credits` 6, autumn at Tech is barred as well, for
+    what two weeks at State didn't earn.
+11. **A change to the rules reaches back over the whole history.** Rules have no dates. Lower
+    football's `free_games` to 3 in the second year, and the first year's four games use a season.
+    Add `term_credits`, and a game of 2025-02-01 that was proper then is reported as ineligible.
+    Neither README.md nor NOTES.md says so.
+12. **Grades that were left out can clear an athlete.** With 3 credits graded at 12 points, and 24
+    more entered without grades, the average is 4.00 and meets a `gpa` of 1.80. The certificate
+    doesn't show that it rests on 3 of the 27 credits.
+13. **Leaving school during a break can't be entered.** A withdrawal on 2024-12-20 is refused, as
+    outside any term. Without it, an athlete with no spring term is cleared through 2025-01-27.
+14. **A game that's still to come can be reported as played while ineligible.** With autumn alone
+    and a track game on record for 2025-02-01, the certificate of 2024-10-07 reports that game,
+    since spring hasn't been entered yet.
