@@ -1,0 +1,34 @@
+// A number that can't be right refuses the history, so that a typing slip clears nobody.
+import ./certificate { Certificate, certify }
+import ./history { Event, History }
+import ./rules { Points, Rules }
+import ./samples { day, grade, sample_rules, term }
+
+fn certificate_on(date: Str, events: [Event], rules: Rules) -> Certificate {
+  certify(rules, History { athlete: "Dana", events }, day(date))
+}
+
+fn refusal_of(events: [Event], rules: Rules) -> Text? {
+  _ = certificate_on("2025-05-12", events, rules) catch refusal {
+    return "{refusal.date}: {refusal.problem.message}"
+  }
+
+  none
+}
+
+// Each term has 12 graded credits, and autumn's have 12 points.
+fn year_with(spring_points: Points) -> List<Event> {
+  [
+    term("2024-08-19", "2024-12-13", load: 15),
+    grade("2024-12-13", 12, 12),
+    term("2025-01-13", "2025-05-09", load: 15),
+    grade("2025-05-09", 12, spring_points),
+  ]
+}
+
+const above_top = "2025-05-09: the grade points are above the top of the scale"
+
+test "more than 4 points for each graded credit are refused, whatever the average" {
+  expect refusal_of(year_with(each(240, 48.01)), sample_rules()) == above_top
+  expect certificate_on("2025-05-12", year_with(48), sample_rules()).gpa == 2.5
+}
