@@ -74,3 +74,4 @@ pub type GradedCredits = rules.GradedCredits
 pub type Name = rules.Name
 pub type Points = rules.Points
 pub type Positive = rules.Positive
+pub type TopGpa = rules.TopGpa

@@ -1,7 +1,7 @@
 // Promises to the athlete, proved by comparing real certificates and their parts. These use none of
 // the rulebook's words, so they hold even if it has a mistake. None of this is built.
 part laws/in_good_standing, laws/later_games, laws/own_load, laws/same_games, laws/same_study
-part laws/vacation_days
+part laws/possible_numbers, laws/vacation_days
 
 import time { Date }
 import ./agreement { as_of_is_start, regular_after, reported_if_barred, term_after }
@@ -555,7 +555,35 @@ spec fn are_latest_two(
     }
 }
 
-// The rest are steps toward those nine.
+// No average is above the top of the scale, whether it's the athlete's own or is quoted in a bar.
+pub proof fn averages_are_on_the_scale(rules: Rules, history: History, on: Date) {
+  claim if certify(rules, history, on) returns issued {
+    (issued.gpa else 0) <= rules.top_gpa
+      and (every violation in issued.violations { are_on_the_scale(violation.bars, rules) })
+      and every report in issued.sports {
+        every day in report.week { are_on_the_scale(day.bars, rules) }
+      }
+  }
+
+  if certify(rules, history, on) returns issued and history.in_order() returns record {
+    average_on_scale(rules, record, on)
+    violations_on_scale(issued.violations, rules, record)
+    prove every report in issued.sports {
+      every day in report.week { are_on_the_scale(day.bars, rules) }
+    } by {
+      week_on_scale(report, rules, record, on)
+    }
+  }
+}
+
+spec fn are_on_the_scale(bars: [Bar], rules: Rules) -> Bool {
+  opaque
+  every bar in bars {
+    if bar is :low_gpa(low) { low.gpa <= rules.top_gpa }
+  }
+}
+
+// The rest are steps toward those.
 
 proof fn matching_reports(
   report: SportReport,

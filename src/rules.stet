@@ -8,13 +8,14 @@ pub type Credits = Decimal(2) where it >= 0
 pub type GradedCredits = Credits where it > 0
 pub type Points = Decimal(2) where it >= 0
 pub type Gpa = Decimal(2) where it >= 0
+pub type TopGpa = Gpa where it > 0
 pub type Name = Text where not it.is_blank(), "can't be blank"
 
 // An academic year goes by the calendar year that it starts in, so 2026 is 2026-27.
 pub type AcademicYear = Int where -1 <= it <= 9999
 
 // A rule that was left out by mistake could clear an athlete. So only those that an association
-// may not have are optional, and a misspelled name is refused.
+// may not have are optional, along with the usual scale, and a misspelled name is refused.
 pub data Rules is Json {
   year_starts: YearStart,
   clock_years: Positive,
@@ -25,6 +26,7 @@ pub data Rules is Json {
   transfer_wait_days: Count,
   checkpoints: Checkpoints,
   term_credits: Credits? = none,  // the least that a full-time term has to earn
+  top_gpa: TopGpa = 4,            // the most points that one graded credit can get
   sports: Map<Text, Sport>,
 }
 

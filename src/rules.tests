@@ -22,8 +22,17 @@ test "a rule that's missing, misspelled or out of range is refused" {
     `"credits": 24, "gpa": ` + each("-1", "1.799"),
   ) fails json.Error { .. }
   expect read_with(`"sports"`, `"term_credits": -6, "sports"`) fails json.Error { .. }
+  expect read_with(
+    `"sports"`,
+    `"top_gpa": ` + each("0", "-4", "4.333") + `, "sports"`,
+  ) fails json.Error { .. }
   expect read_with(`"sports"`, `"term_credit": 6, "sports"`) fails json.Error { .. }
   expect read_with(`"month": 8, "day": 1`, `"month": 2, "day": 29`) fails json.Error { .. }
+}
+
+test "the top of the scale is 4, unless the rules give it" {
+  expect sample_rules().top_gpa == 4
+  expect read_with(`"sports"`, `"top_gpa": 4.33, "sports"`).top_gpa == 4.33
 }
 
 test "a sport or a checkpoint can't be given twice" {

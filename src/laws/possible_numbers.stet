@@ -1,0 +1,43 @@
+// Why a history that's accepted can't give a certificate an impossible number.
+part of laws
+
+proof fn points_on_scale(rules: Rules, record: [Event], end: Int) {
+  require makes_sense(rules, record), 0 <= end <= record.size
+  claim 100 * point_units(record[..end]) <= rules.top_gpa.units * graded_units(record[..end])
+
+  if end > 0 {
+    prove is_accepted(rules, record[..end - 1], record[end - 1])
+    points_on_scale(rules, record, end - 1)
+  }
+}
+
+proof fn average_on_scale(rules: Rules, record: [Event], day: Date) {
+  require is_in_order(record), makes_sense(rules, record)
+  claim gpa_units(as_of(record, day)) <= rules.top_gpa.units
+
+  as_of_is_start(record, day)
+  points_on_scale(rules, record, as_of(record, day).size)
+}
+
+proof fn bars_on_scale(bars: [Bar], rules: Rules, record: [Event], sport: Str, day: Date) {
+  require is_in_order(record), makes_sense(rules, record)
+  require are_the_bars(bars, rules, as_of(record, day), sport, day)
+  claim are_on_the_scale(bars, rules)
+
+  average_on_scale(rules, record, day)
+}
+
+proof fn violations_on_scale(violations: [Violation], rules: Rules, record: [Event]) {
+  require is_in_order(record), makes_sense(rules, record)
+  require are_the_violations(violations, rules, record)
+  claim every violation in violations { are_on_the_scale(violation.bars, rules) } by {
+    bars_on_scale(violation.bars, rules, record, violation.sport, violation.date)
+  }
+}
+
+proof fn week_on_scale(report: SportReport, rules: Rules, record: [Event], on: Date) {
+  require is_in_order(record), makes_sense(rules, record), has_the_week(report, rules, record, on)
+  claim every day in report.week { are_on_the_scale(day.bars, rules) } by {
+    bars_on_scale(day.bars, rules, record, report.sport, day.date)
+  }
+}
