@@ -23,7 +23,8 @@
 9. I'm never cleared while my average or my previous term's credits are below what's due and not
    waived. No transfer changes either number.
 10. An exhibition never costs me a season or a free game.
-11. A history with no exhibitions gets the answers that it got before they could be marked.
+11. The rules on exhibitions change no answer for a history that has none.
+12. No certificate shows an average above the top of the scale.
 
 ## Other rules
 - The clock is a number of calendar years from the first day of full-time enrollment. A clock that
@@ -36,8 +37,9 @@
 - A checkpoint is a total of credits, and perhaps a grade average, that's due when the athlete's Nth
   full-time term begins.
 - The average is all grade points so far over all graded credits, from every school, cut to two
-  decimals. With nothing graded, it counts as 0. There's no top to the scale, and a course that's
-  taken again counts both times.
+  decimals. With nothing graded, it counts as 0. A course that's taken again counts both times.
+- One `top_gpa` applies to every school's grades. A checkpoint may ask for an average above it, and
+  then only a waiver lifts that bar.
 - From the day that a term counts as full time until the next one does, the athlete is barred
   whenever the previous full-time term has earned less than `term_credits`. Part-time and vacation
   terms in between are passed over. A term that was dropped or cut short by a transfer still owes
@@ -99,5 +101,5 @@
 - A history that makes no sense is refused whole, with the date and the reason of its first problem.
   src/problems.stet lists them, such as a game in a sport that the rules don't list, terms that
   overlap at one school, and a change of school with no transfer.
-- Grades whose sums or average are too large to count are refused as credits are, with "the credits
-  add up to more than can be counted".
+- Grades whose sums are too large to count are refused as credits are, with "the credits add up to
+  more than can be counted".

@@ -16,11 +16,11 @@ import ./rulebook {
   are_the_bars, are_the_violations, as_of, as_start, brings_wait, counted_terms, is_term_waived,
   previous_term, credit_units, day_left_midterm, days_granted, days_past_anniversary,
   exhibition_count, finds_relief, full_time_terms, game_count, has_been_full_time, has_full_load,
-  has_term_on, term_units, is_accepted, is_bar, is_brief, is_cleared, is_game_of, is_game_on,
-  is_report_of, is_spent, graded_units, gpa_outcome_of, gpa_units, point_units, is_the_gpa,
-  is_the_clock, is_vacation, is_wait, is_waived, is_waiver_of, latest_load, latest_move, lifts_wait,
-  makes_full_time, makes_sense, opens_full_time_term, outcome_of, school_of, seasons_added,
-  seasons_spent, status_of, transfer_count, without_vacations,
+  has_possible_points, has_term_on, term_units, is_accepted, is_bar, is_brief, is_cleared,
+  is_game_of, is_game_on, is_report_of, is_spent, graded_units, gpa_outcome_of, gpa_units,
+  point_units, is_the_gpa, is_the_clock, is_vacation, is_wait, is_waived, is_waiver_of, latest_load,
+  latest_move, lifts_wait, makes_full_time, makes_sense, opens_full_time_term, outcome_of,
+  school_of, seasons_added, seasons_spent, status_of, transfer_count, without_vacations,
 }
 import ./rules { AcademicYear, Rules, Sport }
 import ./seasons { Season, SeasonId, Seasons, Status }
@@ -184,6 +184,7 @@ pub spec fn accepts(standing: Standing, rules: Rules, event: Event) -> Bool {
     or event.date().year + rules.clock_years <= 9999
   match event {
     :credits(earned) => credits.units + earned.earned.units <= Int.max_value()
+      and has_possible_points(rules, earned)
       and has_room_for(standing.grades, earned)
       and if earned.term is some(term) {
         standing.term_credits.begun.has(term)

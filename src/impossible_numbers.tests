@@ -32,3 +32,23 @@ test "more than 4 points for each graded credit are refused, whatever the averag
   expect refusal_of(year_with(each(240, 48.01)), sample_rules()) == above_top
   expect certificate_on("2025-05-12", year_with(48), sample_rules()).gpa == 2.5
 }
+
+test "the rules may give another top" {
+  rules = Rules { ..sample_rules(), top_gpa: 4.33 }
+  expect certificate_on("2025-05-12", year_with(51.96), rules).gpa == 2.66
+  expect refusal_of(year_with(51.97), rules) == above_top
+}
+
+test "the most points that credits can get aren't rounded up" {
+  // 1.5 times 4.33 is 6.495.
+  rules = Rules { ..sample_rules(), top_gpa: 4.33 }
+  expect refusal_of([grade("2025-05-09", 1.5, 6.49)], rules) is none
+  expect refusal_of([grade("2025-05-09", 1.5, 6.5)], rules) == above_top
+}
+
+test "the largest numbers are compared exactly" {
+  most: Points = 92233720368547758.07
+  rules = Rules { ..sample_rules(), top_gpa: 92233720368547758.07 }
+  expect refusal_of([grade("2025-05-09", each(1, 92233720368547758.07), most)], rules) is none
+  expect refusal_of([grade("2025-05-09", 0.99, most)], rules) == above_top
+}

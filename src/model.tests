@@ -409,6 +409,7 @@ fn random_rules(edit rng: random.Rng) -> Rules {
       Checkpoint { before_term: 4, credits: 36, gpa: random_gpa(edit rng) },
     ],
     term_credits: if rng.below(3) == 0 { none } else { Credits.units(pick(edit rng, [1, 1200])) },
+    top_gpa: Gpa.units(pick(edit rng, [400, 400, 433])),
     sports: Map.of_pairs([
       ("football", Sport { free_games: 2 }),
       ("track", Sport { free_games: 0 }),
@@ -584,7 +585,7 @@ test "the random histories reach every outcome, status and kind of idle waiver" 
 
 test "the random histories reach cleared days, and days that only an average or a term bars" {
   var rng = random.new(1), cleared = 0, low_gpa = 0, short_term = 0
-  for _ in 0..200 {
+  for _ in 0..1000 {
     Case { rules, history, on } = random_case(edit rng)
     match certify(rules, history, on).sports[0].week[0].bars {
       [] => cleared += 1

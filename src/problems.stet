@@ -16,6 +16,7 @@ pub table Problem    | message: Str {
   lost_unearned      | "the transfer loses more credits than the athlete has"
   two_transfers      | "there are two transfers on one day"
   no_earlier_term    | "the credits name no earlier term"
+  points_above_top   | "the grade points are above the top of the scale"
   unknown_sport      | "the game is in a sport that the rules don't list"
 }
 

@@ -5,7 +5,7 @@ import time { Date }
 import ./certificate { certify }
 import ./history { Earned, Event, Game, History, LoadChange, Term, Transfer }
 import ./model { Case, model_certificate, pick, plus, random_case }
-import ./rules { Credits, Rules }
+import ./rules { Credits, Points, Rules }
 import ./samples { day, earn, enrolled_from, sample_rules, term, transfer, waiver }
 
 // When an event happens: its day, its kind's turn in the day, and its place in the listing.
@@ -80,10 +80,17 @@ fn model_problem(rules: Rules, events: [Event], at: Int) -> Problem? {
       if loads.any(other => other.date == change.date) { return :two_loads }
     }
     :game(game) => if not rules.sports.has(game.sport) { return :unknown_sport }
-    :credits(earned) => if earned.term is some(named)
-        and not (named < earned.date
-          and events.any(event => event is :term(term) and term.date == named)) {
-      return :no_earlier_term
+    :credits(earned) => {
+      if earned.term is some(named)
+          and not (named < earned.date
+            and events.any(event => event is :term(term) and term.date == named)) {
+        return :no_earlier_term
+      }
+
+      if earned.graded is some(graded)
+          and (earned.points?.units else 0) > graded.units * rules.top_gpa.units / 100 {
+        return :points_above_top
+      }
     }
     :waiver(_) => {}
   }
@@ -105,7 +112,7 @@ fn make_mistake(edit rng: random.Rng, edit events: List<Event>) {
   at = rng.below(events.size)
   date = plus(turn_of(events, at).0, pick(edit rng, [-1, 0, 0, 1]))
   school = "{rng.below(3)}"
-  match rng.below(8) {
+  match rng.below(9) {
     0 => _ = events.remove(at)
     1 => events.push(events[at])
     2 => {
@@ -118,6 +125,10 @@ fn make_mistake(edit rng: random.Rng, edit events: List<Event>) {
     }
     5 => events.push(:load_change(LoadChange { date, load: 12 }))
     6 => events.push(:credits(Earned { date, earned: 3, term: events[at].date() }))
+    7 => {
+      points = Points.units(pick(edit rng, [600, 601, 649, 650]))
+      events.push(:credits(Earned { date, earned: 0, graded: 1.5, points }))
+    }
     else => {
       sport = if school == "0" { "Track" } else { "track" }
       events.push(:game(Game { date, sport, exhibition: rng.below(3) == 0 }))
@@ -149,7 +160,7 @@ test "a history is refused for its first problem, and accepted if it has none" (
 
 test "the mistakes reach every problem, apart from those of size" {
   var rng = random.new(1), reached = Set<Problem>()
-  for _ in 0..600 {
+  for _ in 0..3000 {
     if refusal_of(mistaken_case(edit rng)) is some(refusal) { reached.add(refusal.problem) }
   }
 

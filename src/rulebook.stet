@@ -5,7 +5,7 @@
 import time { Date }
 import ./clock { EligibilityClock }
 import ./grades { GpaOutcome }
-import ./history { Event, Game, Relief, Waiver, has_transfer_on }
+import ./history { Earned, Event, Game, Relief, Waiver, has_transfer_on }
 import ./progress { Outcome, TermStart }
 import ./rules { Checkpoint, Gpa, Rules }
 import ./seasons { Status }
@@ -430,6 +430,11 @@ pub spec fn day_left_midterm(record: [Event]) -> Date? {
   if latest_move(record[..at]) is some(:term(term)) and day <= term.ends { day } else { none }
 }
 
+// Both sides are in ten-thousandths of a point.
+pub spec fn has_possible_points(rules: Rules, credits: Earned) -> Bool {
+  100 * (credits.points?.units else 0) <= rules.top_gpa.units * (credits.graded?.units else 0)
+}
+
 // Whether an event makes sense after `past`.
 pub spec fn follows_on(rules: Rules, past: [Event], event: Event) -> Bool {
   match event {
@@ -445,9 +450,8 @@ pub spec fn follows_on(rules: Rules, past: [Event], event: Event) -> Bool {
       and day_left_midterm(past) != change.date
       and if latest_load(past) is some(:load_change(previous)) { previous.date != change.date }
     :game(game) => rules.sports.has(game.sport)
-    :credits(credits) => if credits.term is some(term) {
-      has_term_on(past, term) and term < credits.date
-    }
+    :credits(credits) => has_possible_points(rules, credits)
+      and if credits.term is some(term) { has_term_on(past, term) and term < credits.date }
     :waiver(_) => true
   }
 }

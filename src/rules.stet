@@ -60,3 +60,8 @@ pub fn Rules.academic_year(self, date: Date) -> AcademicYear {
 }
 
 pub fn Rules.is_full_time(self, load: Credits) -> Bool { load >= @full_time_credits }
+
+// The product has four decimals, and isn't rounded.
+pub fn Rules.is_on_scale(self, graded: GradedCredits, points: Points) -> Bool {
+  100 * i128(points.units) <= i128(graded.units) * i128(@top_gpa.units)
+}

@@ -403,7 +403,7 @@ fn Standing.apply(edit self, rules: Rules, event: Event) {
   }
 
   match event {
-    :credits(credits) => @earn(credits)
+    :credits(credits) => @earn(rules, credits)
     :transfer(transfer) => {
       @enrollment.transfer(transfer.date, transfer.to)
       @transfers.add(transfer.date, rules.free_transfers, rules.transfer_wait_days)
@@ -446,10 +446,11 @@ fn Standing.apply(edit self, rules: Rules, event: Event) {
   proof transfers_after(old @transfers, @transfers, rules, past, event)
 }
 
-fn Standing.earn(edit self, credits: Earned) {
+fn Standing.earn(edit self, rules: Rules, credits: Earned) {
   if credits.term is some(term) { @term_credits.earn(term, credits.earned) }
   @progress.earn(credits.earned)
   if credits.graded is some(graded) and credits.points is some(points) {
+    if not rules.is_on_scale(graded, points) { fail Problem.points_above_top }
     @grades.add(graded, points)
   }
 }
