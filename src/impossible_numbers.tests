@@ -2,7 +2,7 @@
 import ./certificate { Certificate, certify }
 import ./history { Event, History }
 import ./rules { Points, Rules }
-import ./samples { day, grade, sample_rules, term }
+import ./samples { day, grade, sample_rules, term, vacation }
 
 fn certificate_on(date: Str, events: [Event], rules: Rules) -> Certificate {
   certify(rules, History { athlete: "Dana", events }, day(date))
@@ -51,4 +51,20 @@ test "the largest numbers are compared exactly" {
   rules = Rules { ..sample_rules(), top_gpa: 92233720368547758.07 }
   expect refusal_of([grade("2025-05-09", each(1, 92233720368547758.07), most)], rules) is none
   expect refusal_of([grade("2025-05-09", 0.99, most)], rules) == above_top
+}
+
+test "a term of more than 366 days is refused, even in a vacation or part time" {
+  ends = each("2042-12-13", "2025-08-20")
+  long = each(
+    term("2024-08-19", ends, load: 15),
+    term("2024-08-19", ends, load: 6),
+    vacation("2024-08-19", ends, load: 15),
+  )
+  expect refusal_of([long], sample_rules()) == "2024-08-19: the term lasts more than a year"
+}
+
+test "a term may last 366 days, whether or not one is a leap day" {
+  longest = each(term("2024-08-19", "2025-08-19", load: 15), term("2023-10-14", "2024-10-13"))
+  certificate = certificate_on("2024-10-07", [longest], sample_rules())
+  expect certificate.sports.map(sport => sport.may_compete) == [:all_week, :all_week]
 }
