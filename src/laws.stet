@@ -4,7 +4,9 @@ part laws/in_good_standing, laws/later_games, laws/own_load, laws/same_games, la
 part laws/possible_numbers, laws/vacation_days
 
 import time { Date }
-import ./agreement { as_of_is_start, regular_after, reported_if_barred, term_after }
+import ./agreement {
+  as_of_is_start, regular_after, regular_is_on_record, reported_if_barred, term_after,
+}
 import ./certificate { SportReport, are_the_checkpoints, certify, has_the_seasons, has_the_week }
 import ./clock { EligibilityClock }
 import ./history {
@@ -580,6 +582,34 @@ spec fn are_on_the_scale(bars: [Bar], rules: Rules) -> Bool {
   opaque
   every bar in bars {
     if bar is :low_gpa(low) { low.gpa <= rules.top_gpa }
+  }
+}
+
+// Whatever its `ends`, no term keeps the athlete enrolled for longer than a year and its break.
+pub proof fn enrollment_needs_a_recent_term(rules: Rules, history: History, on: Date) {
+  claim if certify(rules, history, on) returns issued {
+    every report in issued.sports { rests_on_recent_terms(report, rules, history.events) }
+  }
+
+  if certify(rules, history, on) returns issued and history.in_order() returns record {
+    prove every report in issued.sports {
+      rests_on_recent_terms(report, rules, history.events)
+    } by {
+      recent_terms_of_sport(report, rules, history.events, record, on)
+    }
+  }
+}
+
+spec fn rests_on_recent_terms(report: SportReport, rules: Rules, events: [Event]) -> Bool {
+  opaque
+  every day in report.week {
+    day.bars.has(:not_full_time) or has_recent_term(rules, events, day.date)
+  }
+}
+
+spec fn has_recent_term(rules: Rules, events: [Event], day: Date) -> Bool {
+  any event in events {
+    event is :term(term) and 0 <= time.days_between(term.date, day) <= 365 + rules.break_days
   }
 }
 

@@ -41,3 +41,41 @@ proof fn week_on_scale(report: SportReport, rules: Rules, record: [Event], on: D
     bars_on_scale(day.bars, rules, record, report.sport, day.date)
   }
 }
+
+proof fn term_fits_a_year(rules: Rules, record: [Event], term: Term) {
+  require makes_sense(rules, record), record.has(:term(term))
+  claim time.days_between(term.date, term.ends) <= 365
+
+  if record.find(:term(term)) is some(at) { prove is_accepted(rules, record[..at], record[at]) }
+}
+
+proof fn recent_term_on(rules: Rules, events: [Event], record: [Event], day: Date) {
+  require is_permutation(record, events), makes_sense(rules, record)
+  claim if is_enrolled(rules, as_of(record, day), day) { has_recent_term(rules, events, day) }
+
+  regular = without_vacations(as_of(record, day))
+  regular_is_on_record(as_of(record, day))
+  if latest_move(regular) is some(:term(term)) {
+    prove regular.has(:term(term))
+    term_fits_a_year(rules, record, term)
+  }
+}
+
+proof fn recent_terms_of_sport(
+  report: SportReport,
+  rules: Rules,
+  events: [Event],
+  record: [Event],
+  on: Date,
+) {
+  require is_permutation(record, events), makes_sense(rules, record)
+  require has_the_week(report, rules, record, on)
+  claim rests_on_recent_terms(report, rules, events)
+
+  prove every day in report.week {
+    day.bars.has(:not_full_time) or has_recent_term(rules, events, day.date)
+  } by {
+    prove are_the_bars(day.bars, rules, as_of(record, day.date), report.sport, day.date)
+    recent_term_on(rules, events, record, day.date)
+  }
+}
