@@ -1,5 +1,5 @@
 import ./samples {
-  day, earn, enrolled_from, game, load_change, sample_rules, term, transfer, waiver,
+  day, earn, enrolled_for, enrolled_from, game, load_change, sample_rules, term, transfer, waiver,
 }
 import ./seasons { SeasonId }
 
@@ -19,7 +19,7 @@ test "an athlete with no history has every season, and isn't cleared" {
 }
 
 test "a clock that runs out midweek clears only the days before" {
-  events = [enrolled_from("2021-10-08")]
+  events = enrolled_for(6, "2021-10-08")
   expect track_on("2026-10-01", events).may_compete == :all_week
   expect track_on("2026-10-02", events).may_compete == :some_days
   expect track_on("2026-10-05", events).cleared() == [true, true, true, false, false, false, false]
@@ -70,7 +70,7 @@ test "a game that takes a later one's free place spends the season on that one's
 
 test "a waiver after a fifth season doesn't leave one over" {
   played =
-    [enrolled_from("2020-08-20")] + [2021, 2022, 2023, 2024, 2025].map(year => game("{year}-04-01"))
+    enrolled_for(5, "2020-08-20") + [2021, 2022, 2023, 2024, 2025].map(year => game("{year}-04-01"))
   events = played + [waiver("2025-05-01", :season(SeasonId { sport: "track", year: 2020 }))]
   (before, after) = (track_on("2025-04-30", events), track_on("2025-05-01", events))
   expect (before.seasons_used, before.seasons_left) == (5, 0)
@@ -93,17 +93,17 @@ test "a problem after the day refuses the history, as does a week past the calen
 }
 
 test "a waiver, a transfer or a withdrawal applies to a game on its own day" {
-  at = each(0..4)
-  (earlier, change, is_reported) = [
-    (enrolled_from("2021-10-05"), waiver("2026-10-05", :clock_days(1)), false),
-    (earn("2026-08-20", 3), enrolled_from("2026-10-05"), false),
-    (enrolled_from("2026-08-20"), transfer("2026-10-05", "Tech"), true),
-    (enrolled_from("2026-08-20"), load_change("2026-10-05", 0), true),
-  ][at]
+  cases: List<(List<Event>, Event, Bool)> = [
+    (enrolled_for(6, "2021-10-05"), waiver("2026-10-05", :clock_days(1)), false),
+    ([earn("2026-08-20", 3)], enrolled_from("2026-10-05"), false),
+    ([enrolled_from("2026-08-20")], transfer("2026-10-05", "Tech"), true),
+    ([enrolled_from("2026-08-20")], load_change("2026-10-05", 0), true),
+  ]
+  (earlier, change, is_reported) = cases[each(0..4)]
   played = game("2026-10-05")
-  events = each([earlier, played, change], [earlier, change, played])
+  events = earlier + each([played, change], [change, played])
   expect certificate_on("2026-10-05", events).violations.size == Int(is_reported)
-  expect certificate_on("2026-10-05", [earlier, played]).violations.size == Int(not is_reported)
+  expect certificate_on("2026-10-05", earlier + [played]).violations.size == Int(not is_reported)
 }
 
 // Other programs read the JSON. examples/dana-certificate.json fixes how it's laid out, and these

@@ -3,7 +3,7 @@ import time { Date }
 import ./certificate { certify }
 import ./history { Event, History }
 import ./model { Case, random_case }
-import ./samples { day, earn, enrolled_from, game, load_change, sample_rules, term, waiver }
+import ./samples { day, earn, enrolled_for, game, load_change, sample_rules, term, waiver }
 import ./seasons { SeasonId }
 
 fn text_on(date: Str, events: [Event], athlete: Str = "Dana") -> Text {
@@ -11,7 +11,8 @@ fn text_on(date: Str, events: [Event], athlete: Str = "Dana") -> Text {
 }
 
 test "a week is split where its bars or its forecast change" {
-  events = [enrolled_from("2021-08-04"), load_change("2026-08-05", 0)]
+  events = enrolled_for(4, "2021-08-04")
+    + [term("2025-08-20", "2026-08-19"), load_change("2026-08-05", 0)]
     + ["2023", "2024", "2025", "2026"].map(year => game("{year}-04-01"))
   report = text_on("2026-07-30", events)
   expect report.contains("The history has 1 event after this day.\n")

@@ -19,9 +19,21 @@ pub fn vacation(begins: Str, ends: Str, school: Str = "State", load: Credits = 1
   :term(Term { date: day(begins), ends: day(ends), school, load, vacation: true })
 }
 
-// One long term stands for steady enrollment, and brings no checkpoint.
+fn year_long_term(begins: Date, school: Str) -> Event {
+  ends = begins.plus_months(12)?.plus_days(-1) else panic("it's near 2020")
+  :term(Term { date: begins, ends, school, load: 12 })
+}
+
+// One term that lasts a year.
 pub fn enrolled_from(begins: Str, school: Str = "State") -> Event {
-  term(begins, "2040-01-01", school)
+  year_long_term(day(begins), school)
+}
+
+// Steady enrollment, with one term a year and the credits for every checkpoint.
+pub fn enrolled_for(years: Size, begins: Str) -> List<Event> {
+  [earn(begins, 72)] + List.filled_by(years, at => {
+    year_long_term(day(begins).plus_months(12 * at) else panic("it's near 2020"), "State")
+  })
 }
 
 pub fn load_change(date: Str, load: Credits) -> Event {

@@ -1,5 +1,5 @@
 import ./samples {
-  day, earn, enrolled_from, game, load_change, sample_rules, term, transfer, waiver,
+  day, earn, enrolled_for, enrolled_from, game, load_change, sample_rules, term, transfer, waiver,
 }
 
 fn standing_after(events: [Event]) -> Standing { replay(sample_rules(), events) }
@@ -12,7 +12,7 @@ test "the clock starts with full-time study, and a transfer doesn't restart it" 
     term("2020-08-20", "2020-12-15", load: 6),
     load_change("2020-09-01", 12),
     transfer("2022-06-01", "Tech"),
-    enrolled_from("2022-08-20", "Tech"),
+    enrolled_from("2025-08-20", "Tech"),
     game("2025-08-31"),
     game("2025-09-01"),
   ])
@@ -35,8 +35,7 @@ test "games for two schools in one year use one season" {
 }
 
 test "every game of a fifth season is reported, and other sports stay open" {
-  standing = standing_after([
-    enrolled_from("2020-08-20"),
+  events = enrolled_for(5, "2020-08-20") + [
     game("2021-04-01"),
     game("2022-04-01"),
     game("2023-04-01"),
@@ -45,7 +44,8 @@ test "every game of a fifth season is reported, and other sports stay open" {
     game("2024-08-01"),
     game("2024-08-01"),
     game("2024-09-01", "football"),
-  ])
+  ]
+  standing = standing_after(events.sorted_by(event => event.date()))
   expect standing.reported() == ["2024-08-01", "2024-08-01"]
   expect standing.violations.all(violation => violation.bars == [:no_seasons_left])
 }

@@ -12,9 +12,10 @@ first_day = datetime.date(2000, 8, 1)
 # The games cover twenty academic years, in no order.
 days = [first_day + datetime.timedelta(days=n * 7919 % 7305) for n in range(GAMES)]
 events = [{"type": "game", "date": str(day), "sport": "track"} for day in days]
-events.append(
-    {"type": "term", "date": str(first_day), "ends": "2030-01-01", "school": "State", "load": 12}
-)
+events.append({"type": "credits", "date": str(first_day), "earned": 72})
+for year in range(2000, 2021):
+    dates = {"date": f"{year}-08-01", "ends": f"{year + 1}-07-31"}
+    events.append({"type": "term", **dates, "school": "State", "load": 12})
 with open("history.json", "w") as file:
     json.dump({"athlete": "Dana", "events": events}, file)
 
