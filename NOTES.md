@@ -25,6 +25,7 @@
 10. An exhibition never costs me a season or a free game.
 11. The rules on exhibitions change no answer for a history that has none.
 12. No certificate shows an average above the top of the scale.
+13. I never count as enrolled on the strength of a term that began over a year and a break ago.
 
 ## Other rules
 - The clock is a number of calendar years from the first day of full-time enrollment. A clock that

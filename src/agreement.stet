@@ -199,6 +199,7 @@ pub spec fn accepts(standing: Standing, rules: Rules, event: Event) -> Bool {
         or transfer.date.plus_days(rules.transfer_wait_days - 1) is not none)
     :term(term) => has_clock_room
       and term.date <= term.ends
+      and time.days_between(term.date, term.ends) <= 365
       and (if enrollment.school is some(school) { school == term.school })
       and if enrollment.term is some(previous) { previous.ends < term.date }
     :load_change(change) => has_clock_room

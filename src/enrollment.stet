@@ -3,6 +3,9 @@ import time { Date }
 import ./problems { Problem }
 import ./rules { Count }
 
+// This counts a term's first and last days.
+const max_term_days = 366
+
 pub type Enrollment {
   pub readonly school: Text? = none,
   pub readonly term: Term? = none,          // the latest one to begin at this school
@@ -46,6 +49,7 @@ pub fn Enrollment.begin_term(
   }
 
   if ends < begins { fail Problem.term_ends_early }
+  if time.days_between(begins, ends) + 1 > max_term_days { fail Problem.term_too_long }
   if @school is some(current) and current != school { fail Problem.missing_transfer }
   if @term is some(previous) and begins <= previous.ends { fail Problem.terms_overlap }
 

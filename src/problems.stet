@@ -4,6 +4,7 @@ import time { Date }
 
 pub table Problem    | message: Str {
   term_ends_early    | "the term ends before it begins"
+  term_too_long      | "the term lasts more than a year"
   terms_overlap      | "the term begins before the previous one has ended"
   missing_transfer   | "the term is at another school, and no transfer to it is on record"
   load_outside_term  | "the load changes outside any term"

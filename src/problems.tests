@@ -68,6 +68,7 @@ fn model_problem(rules: Rules, events: [Event], at: Int) -> Problem? {
     }
     :term(term) => {
       if term.ends < term.date { return :term_ends_early }
+      if term.ends > plus(term.date, 365) { return :term_too_long }
       if not terms.is_empty() and school != term.school { return :missing_transfer }
       if terms_here.any(other => other.ends >= term.date) { return :terms_overlap }
     }
@@ -116,7 +117,7 @@ fn make_mistake(edit rng: random.Rng, edit events: List<Event>) {
     0 => _ = events.remove(at)
     1 => events.push(events[at])
     2 => {
-      ends = plus(date, pick(edit rng, [-1, 0, 1, 30]))
+      ends = plus(date, pick(edit rng, [-1, 0, 1, 30, 365, 366]))
       events.push(:term(Term { date, ends, school, load: 12, vacation: rng.below(3) == 0 }))
     }
     3 | 4 => {

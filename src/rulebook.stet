@@ -443,6 +443,7 @@ pub spec fn follows_on(rules: Rules, past: [Event], event: Event) -> Bool {
       and not has_transfer_on(past, transfer.date)
       and transfer.credits_lost.units <= credit_units(past)
     :term(term) => term.date <= term.ends
+      and time.days_between(term.date, term.ends) <= 365
       and (if school_of(past) is some(school) { school == term.school })
       and if latest_move(past) is some(:term(previous)) { previous.ends < term.date }
     :load_change(change) => latest_move(past) is some(:term(term))
