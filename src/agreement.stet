@@ -15,7 +15,7 @@ import ./progress { Progress, TermStart }
 import ./rulebook {
   are_the_bars, are_the_violations, as_of, as_start, brings_wait, counted_terms, is_term_waived,
   previous_term, credit_units, day_left_midterm, days_granted, days_past_anniversary,
-  exhibition_count, finds_relief, full_time_terms, game_count, has_been_full_time, has_full_load,
+  exhibition_count, finds_relief, numbered_terms, game_count, has_been_full_time, has_full_load,
   has_possible_points, has_term_on, term_units, is_accepted, is_bar, is_brief, is_cleared,
   is_game_of, is_game_on, is_report_of, is_spent, graded_units, gpa_outcome_of, gpa_units,
   point_units, is_the_gpa, is_the_clock, is_vacation, is_wait, is_waived, is_waiver_of, latest_load,
@@ -103,7 +103,7 @@ pub spec fn term_agrees(enrollment: Enrollment, rules: Rules, record: [Event]) -
 
 pub spec fn starts_agree(progress: Progress, rules: Rules, record: [Event]) -> Bool {
   opaque
-  progress.term_starts.map(start => as_start(start)) == full_time_terms(rules, record)
+  progress.term_starts.map(start => as_start(start)) == numbered_terms(rules, record)
 }
 
 pub spec fn excuses_agree(progress: Progress, rules: Rules, record: [Event]) -> Bool {

@@ -80,6 +80,21 @@ fn Model.full_time_terms(self) -> List<Date> {
   })
 }
 
+fn Model.term_on(self, day: Date) -> Term {
+  @terms.filter(term => term.date <= day).max_by(term => term.date) else panic("a term has begun")
+}
+
+// Those days in order, without any whose term shares the previous one's number.
+fn Model.numbered_terms(self) -> List<Date> {
+  days = @full_time_terms()
+  days.sorted().filter(day => {
+    earlier = days.filter(other => other < day).max() else return true
+    previous = @term_on(earlier)
+    was_cut_short = @transfers.any(moved => previous.date < moved.date < previous.ends)
+    not (was_cut_short and @term_on(day).date < previous.ends)
+  })
+}
+
 fn Model.school(self) -> Text? {
   if @transfers.max_by(transfer => transfer.date) is some(transfer) { return transfer.to }
   @terms.first()?.school
@@ -123,7 +138,7 @@ fn Model.gpa(self) -> Gpa? {
 }
 
 fn Model.gpa_outcome(self, checkpoint: Checkpoint) -> GpaOutcome? {
-  is_due = @full_time_terms().size >= checkpoint.before_term
+  is_due = @numbered_terms().size >= checkpoint.before_term
   is_met = (@gpa() else 0) >= try checkpoint.gpa
   match (is_due, is_met, @is_waived(:gpa(checkpoint.before_term))) {
     (false, _, _) => :not_due
@@ -179,7 +194,7 @@ fn Model.bars(self, sport: Str) -> List<Bar> {
 
   for checkpoint in @rules.checkpoints {
     (before_term, required, credits) = (checkpoint.before_term, checkpoint.credits, @credits())
-    if @full_time_terms().size >= before_term
+    if @numbered_terms().size >= before_term
         and credits < required
         and not @is_waived(:checkpoint(before_term)) {
       bars.push(:short_of_credits(Shortfall { before_term, required, credits }))
@@ -236,7 +251,7 @@ fn model_checkpoint(model: Model, events: [Event], checkpoint: Checkpoint) -> Ch
     gpa_outcome: model.gpa_outcome(checkpoint),
   }
 
-  date = model.full_time_terms().sorted().get(before_term - 1) else return report
+  date = model.numbered_terms().get(before_term - 1) else return report
 
   // If no term began that day, the load rose just before any transfer, which had yet to lose
   // credits.

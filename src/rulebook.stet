@@ -5,7 +5,7 @@
 import time { Date }
 import ./clock { EligibilityClock }
 import ./grades { GpaOutcome }
-import ./history { Earned, Event, Game, Relief, Waiver, has_transfer_on }
+import ./history { Earned, Event, Game, Relief, Term, Waiver, has_transfer_on }
 import ./progress { Outcome, TermStart }
 import ./rules { Checkpoint, Gpa, Rules }
 import ./seasons { Status }
@@ -123,12 +123,34 @@ pub spec fn opens_full_time_term(rules: Rules, past: [Event], event: Event) -> B
 
 pub spec data Start { date: Date, credit_units: Int }
 
-// The day that each term first became full time, at any school, and the credits on that day.
-pub spec fn full_time_terms(rules: Rules, record: [Event]) -> [Start] {
+// The latest term to have counted as full time, at any school.
+pub spec fn latest_counted(rules: Rules, record: [Event]) -> Term? {
+  event = try record.last()
+  past = record[..record.size - 1]
+  if opens_full_time_term(rules, past, event) and latest_move(record) is some(:term(term)) {
+    term
+  } else {
+    latest_counted(rules, past)
+  }
+}
+
+// Whether a term that's about to count as full time shares the previous one's number. Terms can't
+// overlap otherwise, so this only happens if a transfer has cut that one short.
+pub spec fn shares_number(rules: Rules, past: [Event], term: Term) -> Bool {
+  latest_counted(rules, past) is some(previous) and term.date < previous.ends
+}
+
+pub spec fn takes_new_number(rules: Rules, past: [Event], event: Event) -> Bool {
+  opens_full_time_term(rules, past, event)
+    and not (latest_move(past + [event]) is some(:term(term)) and shares_number(rules, past, term))
+}
+
+// For each term number, the day that it was reached and the credits on that day.
+pub spec fn numbered_terms(rules: Rules, record: [Event]) -> [Start] {
   event = record.last() else return []
   past = record[..record.size - 1]
   start = Start { date: event.date(), credit_units: credit_units(past) }
-  full_time_terms(rules, past) + if opens_full_time_term(rules, past, event) { [start] } else { [] }
+  numbered_terms(rules, past) + if takes_new_number(rules, past, event) { [start] } else { [] }
 }
 
 // The first day of each term that has counted as full time, at any school.
@@ -160,7 +182,7 @@ pub spec fn is_term_waived(rules: Rules, record: [Event], term: Date) -> Bool {
 }
 
 pub spec fn when_due(rules: Rules, record: [Event], checkpoint: Checkpoint) -> Start? {
-  full_time_terms(rules, record).get(checkpoint.before_term - 1)
+  numbered_terms(rules, record).get(checkpoint.before_term - 1)
 }
 
 pub spec fn as_start(shown: TermStart) -> Start {

@@ -1,8 +1,10 @@
 // A term that takes the place of one that a transfer cut short shares its number.
+import random
 import ./certificate { Certificate, certify }
-import ./history { Event, History }
+import ./history { Earned, Event, History, LoadChange, Term, Transfer }
+import ./model { pick, plus }
 import ./progress { TermStart }
-import ./rules { Credits, Rules }
+import ./rules { Checkpoint, Credits, Rules }
 import ./samples { day, earn, sample_rules, term, transfer }
 import ./term_credits { ShortTerm }
 
@@ -48,4 +50,44 @@ test "both terms still owe their minimum" {
   (on, owing) = each(("2024-10-07", "2024-08-19"), ("2025-02-03", "2024-09-09"))
   expect certificate_on(on, first_year(), term_credits: 6).sports[0].week[0].bars
     == [:short_term(ShortTerm { term: day(owing), required: 6, credits: 0 })]
+}
+
+// Transfers up to three times during the term, and each time takes up the rest of it at the new
+// school. That may begin part time, and then stay so or rise to full time.
+fn random_moves(edit rng: random.Rng, whole: Term, edit school: Int) -> List<Event> {
+  var events: List<Event> = [:term(Term { ..whole, school: "{school}" })], date = whole.date
+  for _ in 0..rng.below(4) {
+    moved = plus(date, pick(edit rng, [2, 15, 50]))
+    date = plus(moved, pick(edit rng, [0, 1, 6]))
+    if date >= whole.ends { break }
+
+    school += 1
+    load = Credits.units(pick(edit rng, [600, 1500, 1500]))
+    events.push(:transfer(Transfer { date: moved, to: "{school}" }))
+    events.push(:term(Term { date, ends: whole.ends, school: "{school}", load }))
+    if rng.below(2) == 0 {
+      events.push(:load_change(LoadChange { date: plus(date, 1), load: 12 }))
+    }
+  }
+
+  events
+}
+
+test "finishing a term at other schools changes no checkpoint" (seed: u32) {
+  var rng = random.new(seed), stayed = List<Event>(), moved = List<Event>(), school = 0
+  var date = day("2024-08-19")
+  for _ in 0..6 {
+    whole = Term { date, ends: plus(date, pick(edit rng, [3, 16, 116])), school: "0", load: 15 }
+    earned = Event.credits(Earned { date: whole.ends, earned: 12 })
+    stayed.append([:term(whole), earned])
+    moved.append(random_moves(edit rng, whole, edit school) + [earned])
+    date = plus(whole.ends, pick(edit rng, [1, 31]))
+  }
+
+  checkpoints = List.filled_by(7, at => Checkpoint { before_term: at + 1, credits: 24, gpa: 2 })
+  rules = Rules { ..sample_rules(), checkpoints }
+  for on in moved.map(event => event.date()) {
+    expect certify(rules, History { athlete: "Dana", events: moved }, on).checkpoints
+      == certify(rules, History { athlete: "Dana", events: stayed }, on).checkpoints
+  }
 }
