@@ -35,8 +35,11 @@
 - An exhibition is left out of the seasons and the forecast, so where a rule about those says
   "game", it means an ordinary one. A year with nothing but exhibitions isn't listed. Each sport
   shows how many were played in it, over all years, up to and including the day that's asked about.
-- A checkpoint is a total of credits, and perhaps a grade average, that's due when the athlete's Nth
-  full-time term begins.
+- A checkpoint is a total of credits, and perhaps a grade average, that's due when the athlete's
+  full-time term number N begins.
+- A term can share a number only with the latest one to have counted as full time. So if the new
+  school has two short full-time terms within the old one's dates, the second takes a new number.
+  Sharing goes by a term's first day, even if it only rises to full time later.
 - The average is all grade points so far over all graded credits, from every school, cut to two
   decimals. With nothing graded, it counts as 0. A course that's taken again counts both times.
 - One `top_gpa` applies to every school's grades. A checkpoint may ask for an average above it, and
@@ -84,7 +87,8 @@
   day that they report.
 - A break ends early if a part-time term begins or the athlete transfers. There's no break after a
   term that ends part time. A vacation term neither ends nor lengthens a break, and brings none.
-- A term that was full time at any point counts toward the checkpoints, at whichever school.
+- A term that was full time at any point counts toward the checkpoints, at whichever school, unless
+  it shares a number.
 - A checkpoint that has fallen due bars the athlete whenever their credits are below it. So making
   them up lifts the bar at once, and losing some in a transfer can bring it back. Its
   average works the same way, so later grades can lift that bar or bring it back.

@@ -20,7 +20,8 @@ import ./rulebook {
   is_game_of, is_game_on, is_report_of, is_spent, graded_units, gpa_outcome_of, gpa_units,
   point_units, is_the_gpa, is_the_clock, is_vacation, is_wait, is_waived, is_waiver_of, latest_load,
   latest_move, lifts_wait, makes_full_time, makes_sense, opens_full_time_term, outcome_of,
-  school_of, seasons_added, seasons_spent, status_of, transfer_count, without_vacations,
+  school_of, seasons_added, seasons_spent, latest_counted, shares_number, takes_new_number,
+  status_of, transfer_count, without_vacations,
 }
 import ./rules { AcademicYear, Rules, Sport }
 import ./seasons { Season, SeasonId, Seasons, Status }
@@ -38,6 +39,7 @@ pub spec fn agrees(standing: Standing, rules: Rules) -> Bool {
     and earnings_agree(standing.term_credits, record)
     and minimums_agree(standing.term_credits, rules, record)
     and term_agrees(standing.enrollment, rules, record)
+    and numbering_agrees(standing.enrollment, rules, record)
     and starts_agree(standing.progress, rules, record)
     and excuses_agree(standing.progress, rules, record)
     and waits_agree(standing.transfers, rules, record)
@@ -98,6 +100,13 @@ pub spec fn term_agrees(enrollment: Enrollment, rules: Rules, record: [Event]) -
           }
     } else {
       enrollment.term is none
+    }
+}
+
+pub spec fn numbering_agrees(enrollment: Enrollment, rules: Rules, record: [Event]) -> Bool {
+  enrollment.counted_ends == latest_counted(rules, record)?.ends
+    and if latest_move(record) is some(:term(latest)) and enrollment.term is some(term) {
+      term.was_ever_full_time or term.shares_number == shares_number(rules, record, latest)
     }
 }
 

@@ -14,12 +14,16 @@ pub type Enrollment {
 
   // When the latest term at this school ends, if it's full time. Vacation terms are passed over.
   pub readonly full_time_ends: Date? = none,
+
+  // The `ends` of the latest term to have counted as full time, at any school.
+  pub readonly counted_ends: Date? = none,
 }
 
 pub data Term {
   ends: Date,
   is_vacation: Bool,
   was_ever_full_time: Bool,
+  shares_number: Bool,  // with the previous full-time term, if it counts as one too
   load_changed: Date? = none,
 }
 
@@ -53,8 +57,11 @@ pub fn Enrollment.begin_term(
   if @school is some(current) and current != school { fail Problem.missing_transfer }
   if @term is some(previous) and begins <= previous.ends { fail Problem.terms_overlap }
 
+  // Terms at one school can't overlap, so this needs a transfer to have cut the earlier one short.
+  shares_number = @counted_ends is some(earlier_ends) and begins < earlier_ends
+
   @school = school
-  @term = Term { ends, is_vacation, was_ever_full_time: false }
+  @term = Term { ends, is_vacation, was_ever_full_time: false, shares_number }
   @set_load(is_full_load)
 }
 
@@ -90,6 +97,7 @@ fn Enrollment.set_load(edit self, is_full_load: Bool) {
   if is_full_load and not term.was_ever_full_time {
     term.was_ever_full_time = true
     @full_time_terms += 1
+    @counted_ends = term.ends
   }
 }
 

@@ -6,7 +6,7 @@ import ./rules { Checkpoint, Credits }
 
 pub type Progress {
   pub readonly credits: Credits = 0,
-  pub readonly term_starts: List<TermStart> = [],  // one for each full-time term
+  pub readonly term_starts: List<TermStart> = [],  // one for each term number
   pub readonly waived_terms: Set<Int> = Set(),
 }
 

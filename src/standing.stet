@@ -5,7 +5,7 @@ import ./agreement {
   earnings_after, grades_after, minimums_after, terms_are_earlier, study_after, regular_after,
   acceptance_agrees, accepts, agrees, bars_agree, clock_after, excuses_agree, exhibitions_agree,
   is_violation_step, relief_agrees, seasons_after, shows_bar, shows_low_gpa, starts_after,
-  term_after, term_agrees, transfers_after, violations_after,
+  numbering_agrees, term_after, term_agrees, transfers_after, violations_after,
 }
 import ./clock { EligibilityClock }
 import ./enrollment { Enrollment }
@@ -316,9 +316,9 @@ spec fn is_granted(waiver: Waiver, before: Standing, after: Standing) -> Bool {
   }
 }
 
-// Progress has seen every full-time term, and the clock runs once there has been one.
+// Every full-time term owes its minimum, and the clock runs once there has been one.
 spec fn Standing.is_consistent(self) -> Bool {
-  @progress.term_starts.size == @enrollment.full_time_terms
+  @term_credits.full_time.size == @enrollment.full_time_terms
     and (@clock is none) == (@enrollment.full_time_terms == 0)
     and if @enrollment.full_time_ends is not none or @enrollment.term?.was_ever_full_time == true {
       @clock is not none
@@ -435,6 +435,13 @@ fn Standing.apply(edit self, rules: Rules, event: Event) {
     cases event
   }
 
+  prove numbering_agrees(@enrollment, rules, @record) by {
+    regular_after(past, event)
+    term_after(rules, without_vacations(past), event)
+    term_after(rules, past, event)
+    cases event
+  }
+
   proof starts_after(old @progress, @progress, rules, past, event)
   proof grades_after(old @grades, @grades, rules, past, event)
   proof earnings_after(old @term_credits, @term_credits, past, event)
@@ -455,13 +462,13 @@ fn Standing.earn(edit self, rules: Rules, credits: Earned) {
   }
 }
 
-// If the term has just become a full-time one, its checkpoint falls due, and so does the previous
-// one's minimum. The first starts the clock.
+// If the term has just become a full-time one, the previous one's minimum falls due. So does its
+// own checkpoint, unless the two share a number. The first starts the clock.
 fn Standing.count_full_time_term(edit self, rules: Rules, day: Date) {
-  if @enrollment.full_time_terms == @progress.term_starts.size { return }
+  if @enrollment.full_time_terms == @term_credits.full_time.size { return }
 
   @term_credits.count_latest_as_full_time()
-  @progress.begin_full_time_term(day)
+  if @enrollment.term?.shares_number == false { @progress.begin_full_time_term(day) }
   if @clock is none { @clock = EligibilityClock.start(day, rules.clock_years) }
 }
 

@@ -5,7 +5,7 @@ import ./history { Earned, Event, History, LoadChange, Term, Transfer }
 import ./model { pick, plus }
 import ./progress { TermStart }
 import ./rules { Checkpoint, Credits, Rules }
-import ./samples { day, earn, sample_rules, term, transfer }
+import ./samples { day, earn, load_change, sample_rules, term, transfer, vacation }
 import ./term_credits { ShortTerm }
 
 fn certificate_on(date: Str, events: [Event], term_credits: Credits? = none) -> Certificate {
@@ -50,6 +50,29 @@ test "both terms still owe their minimum" {
   (on, owing) = each(("2024-10-07", "2024-08-19"), ("2025-02-03", "2024-09-09"))
   expect certificate_on(on, first_year(), term_credits: 6).sports[0].week[0].bars
     == [:short_term(ShortTerm { term: day(owing), required: 6, credits: 0 })]
+}
+
+// The athlete leaves State on September 3, and has these events at Tech before its spring.
+fn is_spring_third(autumn_at_tech: [Event]) -> Bool {
+  events = [
+    term("2024-08-19", "2024-12-13"),
+    transfer("2024-09-03", "Tech"),
+    term("2025-01-13", "2025-05-09", "Tech"),
+  ]
+  certificate_on("2025-02-03", events + autumn_at_tech).checkpoints[0].outcome != :not_due
+}
+
+test "sharing goes by a term's first day, and not by the day that it rose to full time" {
+  late_rise = [term("2024-09-09", "2024-12-20", "Tech", 6), load_change("2024-12-16", 12)]
+  expect not is_spring_third(late_rise)
+}
+
+test "only the previous full-time term's number can be shared" {
+  second_half = term("2024-10-21", "2024-12-13", "Tech")
+  expect is_spring_third([term("2024-09-09", "2024-10-18", "Tech"), second_half])
+  passed_over =
+    each(term("2024-09-09", "2024-10-18", "Tech", 6), vacation("2024-09-09", "2024-10-18", "Tech"))
+  expect not is_spring_third([passed_over, second_half])
 }
 
 // Transfers up to three times during the term, and each time takes up the rest of it at the new

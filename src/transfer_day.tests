@@ -63,7 +63,7 @@ test "both schools' terms may cover the day if no load changes on it" {
 }
 
 test "a rise to full time at the old school counts, and the transfer still ends that term" {
-  events = moving(state_load: 6)
+  events = moving(state_ends: "2024-09-09", state_load: 6)
     + [change_to(12), game("2024-09-03"), term("2025-01-13", "2025-05-09", "Tech")]
   certificate = certificate_of(events, on: "2025-01-13")
   expect certificate.clock?.started == day("2024-09-03")

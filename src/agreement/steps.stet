@@ -84,7 +84,7 @@ pub proof fn starts_after(
 ) {
   require starts_agree(before, rules, record), before.credits.units == credit_units(record)
   require after.term_starts
-    == if opens_full_time_term(rules, record, event) {
+    == if takes_new_number(rules, record, event) {
       before.term_starts + [TermStart { date: event.date(), credits: before.credits }]
     } else {
       before.term_starts
