@@ -1,0 +1,58 @@
+// A load change that gives its school is about that school's term.
+import json
+import ./certificate { Certificate, certify }
+import ./history { Event, History }
+import ./rules { Credits, Rules }
+import ./samples { day, game, sample_rules, term, transfer }
+import ./standing { Violation }
+
+// The change is read from JSON, as the records office enters it.
+fn change(date: Str, load: Credits, school: Str?) -> Event {
+  member = if school is some(name) { ",\"school\":\"{name}\"" } else { "" }
+  json.decode_strict<Event>(
+    "\{\"type\":\"load_change\",\"date\":\"{date}\",\"load\":{load}{member}}"
+  )
+}
+
+fn certificate_on(date: Str, events: [Event]) -> Certificate {
+  rules = Rules { ..sample_rules(), free_transfers: 1 }
+  certify(rules, History { athlete: "Dana", events }, day(date))
+}
+
+fn refusal_of(events: [Event]) -> Text? {
+  _ = certificate_on("2024-10-07", events) catch refusal {
+    return "{refusal.date}: {refusal.problem.message}"
+  }
+
+  none
+}
+
+fn Certificate.is_part_time_all_week(self) -> Bool {
+  @sports.all(sport => sport.week.all(shown => shown.bars == [:not_full_time]))
+}
+
+fn played_part_time(date: Str) -> Violation {
+  Violation { date: day(date), sport: "football", bars: [:not_full_time] }
+}
+
+// The athlete begins at Tech on the day that they leave State, and plays in October.
+fn moved_in_september() -> List<Event> {
+  [
+    term("2024-08-19", "2024-12-13", "State", 15),
+    transfer("2024-09-03", "Tech"),
+    term("2024-09-03", "2024-12-13", "Tech", 15),
+    game("2024-10-05", "football"),
+  ]
+}
+
+test "a withdrawal from the old school that's dated after the transfer is refused" {
+  expect refusal_of(moved_in_september() + [change("2024-09-04", 0, "State")])
+    == "2024-09-04: the load changes outside any term"
+}
+
+test "one that gives the new school, or none, is the new school's" {
+  withdrawal = change("2024-09-04", 0, each(some("Tech"), none))
+  certificate = certificate_on("2024-10-07", moved_in_september() + [withdrawal])
+  expect certificate.is_part_time_all_week()
+  expect certificate.violations == [played_part_time("2024-10-05")]
+}
