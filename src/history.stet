@@ -30,7 +30,9 @@ pub data Transfer { date: Date, to: Name, credits_lost: Credits = 0 }
 // `load` is the credits that the athlete is taking. A withdrawal changes it to 0.
 // A vacation term is never full time, whatever its load.
 pub data Term { date: Date, ends: Date, school: Name, load: Credits, vacation: Bool = false }
-pub data LoadChange { date: Date, load: Credits }
+
+// With no `school`, the dates alone say which term the change is about.
+pub data LoadChange { date: Date, load: Credits, school: Name? = none }
 
 // An exhibition, such as a scrimmage, counts toward no season.
 pub data Game { date: Date, sport: Text, exhibition: Bool = false }

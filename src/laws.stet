@@ -348,11 +348,67 @@ spec fn covers(events: [Event], term: Term, day: Date) -> Bool {
   }
 }
 
-// Any load change in the term up to that day could be about a school that the athlete was leaving.
+// Any load change in the term up to that day gives another school, or else gives none and could be
+// about a school that the athlete was leaving.
 spec fn has_no_change_of_its_own(events: [Event], term: Term, day: Date) -> Bool {
   every event in events {
     if event is :load_change(change) and term.date <= change.date <= day {
-      leaves_midterm(events, change.date)
+      if change.school is none {
+        leaves_midterm(events, change.date)
+      } else {
+        change.school != term.school
+      }
+    }
+  }
+}
+
+// Once a term has had load changes, the latest decides. None that gives another school does, even
+// if it's on the same day or later.
+pub proof fn changed_load_stays_at_its_school(
+  rules: Rules,
+  history: History,
+  term: Term,
+  change: LoadChange,
+  on: Date,
+) {
+  require history.events.has(:term(term)), history.events.has(:load_change(change))
+  require not term.vacation, term.date <= change.date, not is_elsewhere(change, term)
+  claim if certify(rules, history, on) returns issued {
+    every report in issued.sports { goes_by_change(report, rules, history.events, term, change) }
+  }
+
+  if certify(rules, history, on) returns issued and history.in_order() returns ordered {
+    prove every report in issued.sports {
+      goes_by_change(report, rules, history.events, term, change)
+    } by {
+      changed_load_of_sport(report, rules, history.events, ordered, term, change, on)
+    }
+  }
+}
+
+spec fn is_elsewhere(change: LoadChange, term: Term) -> Bool {
+  change.school is some(school) and school != term.school
+}
+
+spec fn goes_by_change(
+  report: SportReport,
+  rules: Rules,
+  events: [Event],
+  term: Term,
+  change: LoadChange,
+) -> Bool {
+  opaque
+  every day in report.week {
+    if covers(events, term, day.date) and is_latest_change(events, term, change, day.date) {
+      day.bars.has(:not_full_time) == (change.load < rules.full_time_credits)
+    }
+  }
+}
+
+spec fn is_latest_change(events: [Event], term: Term, change: LoadChange, day: Date) -> Bool {
+  change.date <= day and every event in events {
+    if event is :load_change(later) and change.date < later.date <= day {
+      is_elsewhere(later, term)
     }
   }
 }

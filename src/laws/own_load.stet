@@ -46,6 +46,45 @@ proof fn own_load_on(rules: Rules, events: [Event], record: [Event], term: Term,
   }
 }
 
+proof fn changed_load_of_sport(
+  report: SportReport,
+  rules: Rules,
+  events: [Event],
+  record: [Event],
+  term: Term,
+  change: LoadChange,
+  on: Date,
+) {
+  require is_record_of(record, events, rules), has_the_week(report, rules, record, on)
+  require events.has(:term(term)), events.has(:load_change(change))
+  require not term.vacation, term.date <= change.date, not is_elsewhere(change, term)
+  claim goes_by_change(report, rules, events, term, change)
+
+  prove every day in report.week {
+    if covers(events, term, day.date) and is_latest_change(events, term, change, day.date) {
+      day.bars.has(:not_full_time) == (change.load < rules.full_time_credits)
+    }
+  } by {
+    prove are_the_bars(day.bars, rules, as_of(record, day.date), report.sport, day.date)
+    changed_load_on(rules, events, record, term, change, day.date)
+  }
+}
+
+proof fn changed_load_on(
+  rules: Rules,
+  events: [Event],
+  record: [Event],
+  term: Term,
+  change: LoadChange,
+  day: Date,
+) {
+  require is_record_of(record, events, rules)
+  require events.has(:term(term)), events.has(:load_change(change))
+  require not term.vacation, term.date <= change.date, not is_elsewhere(change, term)
+  require covers(events, term, day), is_latest_change(events, term, change, day)
+  claim is_enrolled(rules, as_of(record, day), day) == (change.load >= rules.full_time_credits)
+}
+
 // A load change that isn't placed before its transfer is accepted only if the old term was over.
 proof fn is_refused_as_either(
   rules: Rules,
