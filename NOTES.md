@@ -18,7 +18,9 @@
    will, an ordinary game does, whatever games are on record for later: on its own day, or on the
    day of its year's last ordinary game in that sport.
 6. I'm cleared for a day exactly when nothing bars me on that day.
-7. A load change at the school that I'm leaving is never taken for my load at the new one.
+7. A load change that gives its school never changes my load at another. One that gives none isn't
+   taken for the new school's on a day that the old school's term covers. But after the transfer's
+   day it is, whichever school sent it.
 8. A vacation term never changes my clock, or the days on which I count as enrolled full time.
 9. I'm never cleared while my average or my previous term's credits are below what's due and not
    waived. No transfer changes either number.

@@ -213,6 +213,7 @@ pub spec fn accepts(standing: Standing, rules: Rules, event: Event) -> Bool {
       and if enrollment.term is some(previous) { previous.ends < term.date }
     :load_change(change) => has_clock_room
       and enrollment.term is some(term)
+      and (change.school is none or change.school == enrollment.school)
       and change.date <= term.ends
       and enrollment.left_midterm != change.date
       and term.load_changed != change.date

@@ -65,7 +65,7 @@ pub fn Enrollment.begin_term(
   @set_load(is_full_load)
 }
 
-pub fn Enrollment.change_load(edit self, day: Date, is_full_load: Bool) {
+pub fn Enrollment.change_load(edit self, day: Date, is_full_load: Bool, school: Str? = none) {
   claim @full_time_terms >= old @full_time_terms
   claim if succeeds {
     @term is some(term)
@@ -76,6 +76,7 @@ pub fn Enrollment.change_load(edit self, day: Date, is_full_load: Bool) {
       }
   }
 
+  if school is some(named) and @school != named { fail Problem.load_outside_term }
   edit term = @term else fail Problem.load_outside_term
   if day > term.ends { fail Problem.load_outside_term }
   if @left_midterm == day { fail Problem.either_school }

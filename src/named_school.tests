@@ -56,3 +56,23 @@ test "one that gives the new school, or none, is the new school's" {
   expect certificate.is_part_time_all_week()
   expect certificate.violations == [played_part_time("2024-10-05")]
 }
+
+test "a change is refused if its school has no term that covers its day" {
+  (date, school) = each(
+    ("2024-09-02", "Tech"),
+    ("2024-12-13", "State"),
+    ("2024-12-14", "Tech"),
+    ("2024-10-01", "Poly"),
+    ("2024-10-01", "tech"),
+  )
+  expect refusal_of(moved_in_september() + [change(date, 12, school)])
+    == "{date}: the load changes outside any term"
+}
+
+test "a term that a transfer ended covers no later day, even if the athlete comes back" {
+  events = moved_in_september() + [transfer("2024-10-07", "State")]
+  expect refusal_of(events + [change("2024-10-08", 12, "State")])
+    == "2024-10-08: the load changes outside any term"
+}
+
+test "a blank school can't be read" { expect change("2024-09-04", 0, " ") fails json.Error { .. } }

@@ -417,7 +417,7 @@ fn Standing.apply(edit self, rules: Rules, event: Event) {
       @count_full_time_term(rules, term.date)
     }
     :load_change(change) => {
-      @enrollment.change_load(change.date, rules.is_full_time(change.load))
+      @enrollment.change_load(change.date, rules.is_full_time(change.load), change.school)
       @count_full_time_term(rules, change.date)
     }
     :waiver(waiver) => if not @restore(rules, waiver) { @idle_waivers.push(waiver) }
