@@ -1,5 +1,6 @@
 // A load change that gives its school is about that school's term.
 import json
+import random
 import ./certificate { Certificate, certify }
 import ./history { Event, History }
 import ./rules { Credits, Rules }
@@ -76,3 +77,55 @@ test "a term that a transfer ended covers no later day, even if the athlete come
 }
 
 test "a blank school can't be read" { expect change("2024-09-04", 0, " ") fails json.Error { .. } }
+
+// The athlete plays part time for State, and begins at Tech the next day.
+fn moved_in_october() -> List<Event> {
+  [
+    term("2024-08-19", "2024-12-13", "State", 6),
+    game("2024-10-14", "football"),
+    transfer("2024-10-15", "Tech"),
+    term("2024-10-15", "2024-12-13", "Tech", 15),
+  ]
+}
+
+fn Certificate.is_cleared(self) -> Bool { @sports.all(sport => sport.may_compete == :all_week) }
+
+test "a rise at the old school keeps its own day, so the game before it stays reported" {
+  certificate =
+    certificate_on("2024-10-21", moved_in_october() + [change("2024-10-15", 12, "State")])
+  expect certificate.clock?.started == day("2024-10-15")
+  expect certificate.is_cleared()
+  expect certificate.violations == [played_part_time("2024-10-14")]
+}
+
+test "a withdrawal from the old school on the transfer's day changes nothing at the new one" {
+  certificate =
+    certificate_on("2024-10-07", moved_in_september() + [change("2024-09-03", 0, "State")])
+  expect certificate.is_cleared()
+  expect certificate.violations == []
+}
+
+test "each school's term may change on the transfer's day, however they're listed" (seed: u32) {
+  var rng = random.new(seed)
+  var events =
+    moved_in_october() + [change("2024-10-15", 12, "State"), change("2024-10-15", 9, "Tech")]
+  rng.shuffle(edit events)
+  certificate = certificate_on("2024-10-21", events)
+  expect certificate.is_part_time_all_week()
+  expect certificate.clock?.started == day("2024-10-15")
+}
+
+test "no other change is accepted on a day that both terms cover" {
+  (schools, message): (List<Str?>, Str) = each(
+    ([none], "the load change could be about either school"),
+    (["State", none], "the load change could be about either school"),
+    (["Tech", none], "the load change could be about either school"),
+    (["State", "Poly"], "the load changes outside any term"),
+    (["Tech", "Poly"], "the load changes outside any term"),
+    (["State", "State"], "the load changes twice on one day"),
+    (["Tech", "State", "Tech"], "the load changes twice on one day"),
+  )
+  changes = schools.map(school => change("2024-10-15", 12, school))
+  expect refusal_of(moved_in_october() + each(changes, changes.reversed()))
+    == "2024-10-15: {message}"
+}
