@@ -9,7 +9,7 @@ import ./clock { EligibilityClock }
 import ./grades { GpaOutcome }
 import ./history { Earned, Event, Game, History, LoadChange, Relief, Term, Transfer, Waiver }
 import ./progress { Outcome, TermStart }
-import ./rules { Checkpoint, Credits, Gpa, Points, Rules, Sport, YearStart }
+import ./rules { Checkpoint, Credits, Gpa, Name, Points, Rules, Sport, YearStart }
 import ./seasons { SeasonId, Status }
 import ./standing { Bar, LowGpa, Shortfall, Violation }
 import ./term_credits { ShortTerm }
@@ -58,40 +58,37 @@ fn Model.is_waived(self, relief: Relief) -> Bool {
 
 fn Model.regular_terms(self) -> List<Term> { @terms.filter(term => not term.vacation) }
 
-// A load change is about the latest term to have begun by its day.
-fn Model.regular_loads(self) -> List<LoadChange> {
-  @loads.filter(load => {
-    @terms.filter(term => term.date <= load.date).max_by(term => term.date)?.vacation == false
-  })
+// A load change is about the latest term to have begun by its day, at the school that it gives.
+pub fn term_of(change: LoadChange, terms: [Term]) -> Term? {
+  terms
+    .filter(term => term.date <= change.date and term.school == (change.school else term.school))
+    .max_by(term => term.date)
 }
 
-fn Model.full_time_days(self) -> List<Date> {
-  @regular_terms().filter(term => term.load >= @rules.full_time_credits).map(term => term.date)
-    + @regular_loads().filter(load => load.load >= @rules.full_time_credits).map(load => load.date)
+fn Model.changes_of(self, term: Term) -> List<LoadChange> {
+  @loads.filter(change => change.date >= term.date and term_of(change, @terms) == term)
 }
 
-// The first full-time day of each term that has had one.
-fn Model.full_time_terms(self) -> List<Date> {
-  days = @full_time_days()
-  @terms.filter_map(term => {
-    days
-      .filter(day => day >= term.date and not @terms.any(later => term.date < later.date <= day))
-      .min_by(day => day)
-  })
+// The day that the term with this first day came to count as full time, if it has.
+fn Model.counted_on(self, first_day: Date) -> Date? {
+  term = try @terms.first_where(term => term.date == first_day and not term.vacation)
+  if term.load >= @rules.full_time_credits { return term.date }
+  rises = @changes_of(term).filter(change => change.load >= @rules.full_time_credits)
+  rises.map(change => change.date).min()
 }
 
-fn Model.term_on(self, day: Date) -> Term {
-  @terms.filter(term => term.date <= day).max_by(term => term.date) else panic("a term has begun")
+// The terms that have been full time on any day, in order.
+fn Model.full_time_terms(self) -> List<Term> {
+  @terms.filter(term => @counted_on(term.date) is not none).sorted_by(term => term.date)
 }
 
-// Those days in order, without any whose term shares the previous one's number.
-fn Model.numbered_terms(self) -> List<Date> {
-  days = @full_time_terms()
-  days.sorted().filter(day => {
-    earlier = days.filter(other => other < day).max() else return true
-    previous = @term_on(earlier)
+// Those that don't share the previous one's number.
+fn Model.numbered_terms(self) -> List<Term> {
+  terms = @full_time_terms()
+  terms.filter(term => {
+    previous = terms.last_where(other => other.date < term.date) else return true
     was_cut_short = @transfers.any(moved => previous.date < moved.date < previous.ends)
-    not (was_cut_short and @term_on(day).date < previous.ends)
+    not (was_cut_short and term.date < previous.ends)
   })
 }
 
@@ -102,15 +99,14 @@ fn Model.school(self) -> Text? {
 
 fn Model.is_full_time(self) -> Bool {
   term = @regular_terms().max_by(term => term.date) else return false
-  changes = @regular_loads().filter(change => change.date >= term.date)
-  load = changes.max_by(change => change.date)?.load else term.load
+  load = @changes_of(term).max_by(change => change.date)?.load else term.load
   load >= @rules.full_time_credits
     and @today <= plus(term.ends, @rules.break_days)
     and not @transfers.any(transfer => transfer.date > term.date)
 }
 
 fn Model.clock(self) -> EligibilityClock? {
-  started = try @full_time_days().min_by(day => day)
+  started = try @terms.filter_map(term => @counted_on(term.date)).min()
   years_on = started.plus_months(12 * @rules.clock_years) else panic("it's near 2020")
   extra_days = @waivers.sum(waiver => {
     if waiver.date >= started and waiver.restores is :clock_days(days) { days } else { 0 }
@@ -148,14 +144,6 @@ fn Model.gpa_outcome(self, checkpoint: Checkpoint) -> GpaOutcome? {
   }
 }
 
-// The day that the term with this first day came to count as full time, if it has.
-fn Model.counted_on(self, first_day: Date) -> Date? {
-  if not @terms.any(term => term.date == first_day) { return none }
-  @full_time_days()
-    .filter(day => day >= first_day and not @terms.any(later => first_day < later.date <= day))
-    .min_by(day => day)
-}
-
 fn Model.is_term_waived(self, first_day: Date) -> Bool {
   @counted_on(first_day) is some(counted)
     and @waivers.any(waiver => waiver.restores == :term(first_day) and waiver.date >= counted)
@@ -163,8 +151,7 @@ fn Model.is_term_waived(self, first_day: Date) -> Bool {
 
 fn Model.short_term(self) -> ShortTerm? {
   required = try @rules.term_credits
-  counted = try @full_time_terms().sorted().reversed().get(1)
-  term = try @terms.map(each_term => each_term.date).filter(date => date <= counted).max()
+  term = try @full_time_terms().reversed().get(1)?.date
   credits = @earned.filter(earned => earned.term == term).sum(earned => earned.earned)
   if credits >= required or @is_term_waived(term) {
     none
@@ -251,12 +238,13 @@ fn model_checkpoint(model: Model, events: [Event], checkpoint: Checkpoint) -> Ch
     gpa_outcome: model.gpa_outcome(checkpoint),
   }
 
-  date = model.numbered_terms().get(before_term - 1) else return report
+  term = model.numbered_terms().get(before_term - 1) else return report
+  date = model.counted_on(term.date) else panic("a numbered term has counted")
 
-  // If no term began that day, the load rose just before any transfer, which had yet to lose
-  // credits.
+  // If the term began before that day, its load rose just before any transfer, which had yet to
+  // lose credits.
   var credits = Model.new(model.rules, events, date).credits()
-  if not model.terms.any(term => term.date == date) {
+  if term.date < date {
     credits += model.transfers.filter(moved => moved.date == date).sum(moved => moved.credits_lost)
   }
 
@@ -443,6 +431,12 @@ fn random_credits(edit rng: random.Rng, date: Date, first_days: [Date]) -> Earne
   Earned { date, earned, graded: Credits.units(graded), points: Points.units(points), term }
 }
 
+fn random_load(edit rng: random.Rng) -> Credits {
+  Credits.units(pick(edit rng, [0, 1199, 1200, 1200, 1200, 1500]))
+}
+
+fn school_name(transfers: Int) -> Name { "{transfers % 2}" }
+
 // Makes a history that makes sense, in no order, with many events that share a day.
 fn random_events(edit rng: random.Rng, days: [Date]) -> List<Event> {
   var events = List<Event>(), school = 0, term_ends: Date? = none, has_enrolled = false
@@ -454,31 +448,40 @@ fn random_events(edit rng: random.Rng, days: [Date]) -> List<Event> {
       events.push(:credits(earned))
     }
 
-    var leaves_midterm = false
+    var leaves_midterm = false, has_old_change = false
     if has_enrolled and rng.below(10) == 0 {
       leaves_midterm = term_ends is some(last_day) and date <= last_day
+      has_old_change = leaves_midterm and rng.below(2) == 0
+      if has_old_change {
+        load = random_load(edit rng)
+        events.push(:load_change(LoadChange { date, load, school: school_name(school) }))
+      }
+
       credits_lost = min(credits, Credits.units(pick(edit rng, [0, 1, 1200])))
       credits -= credits_lost
       school += 1
       term_ends = none
       transfer_day = date
-      events.push(:transfer(Transfer { date, to: "{school % 2}", credits_lost }))
+      events.push(:transfer(Transfer { date, to: school_name(school), credits_lost }))
     }
 
     is_in_term = term_ends is some(last_day) and date <= last_day
-    load = Credits.units(pick(edit rng, [0, 1199, 1200, 1200, 1200, 1500]))
+    load = random_load(edit rng)
+    named: Name? = if rng.below(2) == 0 { school_name(school) } else { none }
     if not is_in_term and rng.below(3) > 0 {
       ends = plus(date, pick(edit rng, [0, 1, 120, 300]))
       term_ends = ends
       has_enrolled = true
       first_days.push(date)
       vacation = rng.below(4) == 0
-      events.push(:term(Term { date, ends, school: "{school % 2}", load, vacation }))
-      if not leaves_midterm and rng.below(6) == 0 {
-        events.push(:load_change(LoadChange { date, load: if load >= 12 { 0 } else { 12 } }))
+      events.push(:term(Term { date, ends, school: school_name(school), load, vacation }))
+      if (leaves_midterm and named is not none) or (not leaves_midterm and rng.below(6) == 0) {
+        changed: Credits = if load >= 12 { 0 } else { 12 }
+        events.push(:load_change(LoadChange { date, load: changed, school: named }))
       }
-    } else if (is_in_term or leaves_midterm)
-        and rng.below(if leaves_midterm { 2 } else { 4 }) == 0 {
+    } else if is_in_term and rng.below(4) == 0 {
+      events.push(:load_change(LoadChange { date, load, school: named }))
+    } else if leaves_midterm and not has_old_change and rng.below(4) > 0 {
       events.push(:load_change(LoadChange { date, load }))
     }
 

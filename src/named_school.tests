@@ -2,7 +2,8 @@
 import json
 import random
 import ./certificate { Certificate, certify }
-import ./history { Event, History }
+import ./history { Event, History, Term }
+import ./model { Case, pick, random_case }
 import ./rules { Credits, Rules }
 import ./samples { day, game, sample_rules, term, transfer }
 import ./standing { Violation }
@@ -128,4 +129,30 @@ test "no other change is accepted on a day that both terms cover" {
   changes = schools.map(school => change("2024-10-15", 12, school))
   expect refusal_of(moved_in_october() + each(changes, changes.reversed()))
     == "2024-10-15: {message}"
+}
+
+test "a change at a school that's being left can have its true day, and hides no game" (seed: u32) {
+  var rng = random.new(seed), current: Term? = none
+  Case { rules, history, .. } = random_case(edit rng)
+  for event in history.in_order() {
+    if event is :term(begun) { current = begun }
+    :transfer(moved) = event else continue
+    left = current.take() else continue
+    if moved.date > left.ends { continue }
+
+    unchanged = history.events.filter(other => {
+      not (other is :load_change(entered)
+        and entered.date == moved.date
+        and entered.school != moved.to)
+    })
+
+    load = Credits.units(pick(edit rng, [0, 1199, 1200]))
+    changed = unchanged + [change("{moved.date}", load, left.school)]
+    before = certify(rules, History { ..history, events: unchanged }, moved.date)
+    after = certify(rules, History { ..history, events: changed }, moved.date)
+    expect after.violations.filter(violation => violation.date < moved.date)
+      == before.violations.filter(violation => violation.date < moved.date)
+    expect after.sports[0].week.map(shown => shown.bars.has(:not_full_time))
+      == before.sports[0].week.map(shown => shown.bars.has(:not_full_time))
+  }
 }

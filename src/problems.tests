@@ -4,26 +4,28 @@ import random
 import time { Date }
 import ./certificate { certify }
 import ./history { Earned, Event, Game, History, LoadChange, Term, Transfer }
-import ./model { Case, model_certificate, pick, plus, random_case }
-import ./rules { Credits, Points, Rules }
+import ./model { Case, model_certificate, pick, plus, random_case, term_of }
+import ./rules { Credits, Name, Points, Rules }
 import ./samples { day, earn, enrolled_from, sample_rules, term, transfer, waiver }
 
 // When an event happens: its day, its kind's turn in the day, and its place in the listing.
 type Turn = (Date, Int, Int)
 
-// Whether there's a transfer on the day, and the term of the school that it leaves covers the day.
-fn old_term_covers(events: [Event], date: Date) -> Bool {
+// If there's a transfer on the day, the terms that cover it at the school that's being left.
+fn old_terms(events: [Event], date: Date) -> List<Term> {
   moves = events.filter(event => event is :transfer(_)).map(event => event.date())
-  moves.has(date) and events.any(event => {
-    event is :term(term)
+  terms = events.filter_map(event => if event is :term(term) { term } else { none })
+  terms.filter(term => {
+    moves.has(date)
       and term.date < date <= term.ends
       and not moves.any(moved => term.date < moved < date)
   })
 }
 
-fn is_about_old_school(events: [Event], date: Date) -> Bool {
-  old_term_covers(events, date)
-    and not events.any(event => event is :term(term) and term.date == date)
+fn is_about_old_school(events: [Event], change: LoadChange) -> Bool {
+  left = old_terms(events, change.date)
+  if change.school is some(school) { return left.any(term => term.school == school) }
+  not left.is_empty() and not events.any(event => event is :term(term) and term.date == change.date)
 }
 
 // A waiver is never the cause of one of the model's problems, so its turn doesn't matter.
@@ -33,7 +35,7 @@ fn turn_of(events: [Event], at: Int) -> Turn {
     :transfer(moved) => (moved.date, 2, at)
     :term(term) => (term.date, 3, at)
     :load_change(change) =>
-      (change.date, if is_about_old_school(events, change.date) { 1 } else { 4 }, at)
+      (change.date, if is_about_old_school(events, change) { 1 } else { 4 }, at)
     :waiver(granted) => (granted.date, 5, at)
     :game(game) => (game.date, 6, at)
   }
@@ -73,12 +75,20 @@ fn model_problem(rules: Rules, events: [Event], at: Int) -> Problem? {
       if terms_here.any(other => other.ends >= term.date) { return :terms_overlap }
     }
     :load_change(change) => {
-      if terms_here.all(term => term.ends < change.date) { return :load_outside_term }
-      if terms.any(term => term.date == change.date) and old_term_covers(events, change.date) {
+      covering = terms_here.first_where(term => change.date <= term.ends)
+      if covering is none or (change.school is not none and change.school != school) {
+        return :load_outside_term
+      }
+
+      if change.school is none
+          and covering?.date == change.date
+          and not old_terms(events, change.date).is_empty() {
         return :either_school
       }
 
-      if loads.any(other => other.date == change.date) { return :two_loads }
+      if loads.any(other => other.date == change.date and term_of(other, terms) == covering) {
+        return :two_loads
+      }
     }
     :game(game) => if not rules.sports.has(game.sport) { return :unknown_sport }
     :credits(earned) => {
@@ -113,7 +123,7 @@ fn make_mistake(edit rng: random.Rng, edit events: List<Event>) {
   at = rng.below(events.size)
   date = plus(turn_of(events, at).0, pick(edit rng, [-1, 0, 0, 1]))
   school = "{rng.below(3)}"
-  match rng.below(9) {
+  match rng.below(10) {
     0 => _ = events.remove(at)
     1 => events.push(events[at])
     2 => {
@@ -125,8 +135,18 @@ fn make_mistake(edit rng: random.Rng, edit events: List<Event>) {
       events.push(:transfer(Transfer { date, to: school, credits_lost }))
     }
     5 => events.push(:load_change(LoadChange { date, load: 12 }))
-    6 => events.push(:credits(Earned { date, earned: 3, term: events[at].date() }))
-    7 => {
+    6 => {
+      // Which school a change is about matters most on a transfer's day.
+      moves = events.filter(event => event is :transfer(_)).map(event => event.date())
+      named: Name? = if rng.below(3) == 0 { none } else { school }
+      events.push(:load_change(LoadChange {
+        date: rng.choice(moves) else date,
+        load: 12,
+        school: named,
+      }))
+    }
+    7 => events.push(:credits(Earned { date, earned: 3, term: events[at].date() }))
+    8 => {
       points = Points.units(pick(edit rng, [600, 601, 649, 650]))
       events.push(:credits(Earned { date, earned: 0, graded: 1.5, points }))
     }

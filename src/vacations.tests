@@ -1,9 +1,8 @@
 // A vacation term is never full time, but is otherwise a term like any other.
 import random
-import time { Date }
 import ./certificate { Certificate, certify }
 import ./history { Earned, Event, History }
-import ./model { Case, random_case }
+import ./model { Case, random_case, term_of }
 import ./problems { Problem }
 import ./rules { Credits }
 import ./samples { day, game, load_change, sample_rules, term, transfer, vacation }
@@ -68,19 +67,16 @@ test "a vacation term has a school, can't overlap, and places a load change" {
     == :either_school
 }
 
-fn is_in_vacation(events: [Event], date: Date) -> Bool {
-  begun = events.filter(event => event is :term(_) and event.date() <= date)
-  begun.max_by(event => event.date()) is some(:term(latest)) and latest.vacation
-}
-
 test "without its vacation terms, a history has the same clock and full-time days" (seed: u32) {
   var rng = random.new(seed)
   Case { rules, history, .. } = random_case(edit rng)
 
   // A transfer needs a school to leave, so both histories begin with a part-time term.
   events = history.events + [term("2019-08-20", "2019-12-15", "0", 3)]
+  terms = events.filter_map(event => if event is :term(begun) { begun } else { none })
   regular = events.filter_map(event => match event {
-    :term(_) | :load_change(_) if is_in_vacation(events, event.date()) => none
+    :term(begun) if begun.vacation => none
+    :load_change(change) if term_of(change, terms)?.vacation == true => none
     // The term that they name may be gone.
     :credits(earned) => Event.credits(Earned { ..earned, term: none })
     else => event
