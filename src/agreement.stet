@@ -215,7 +215,7 @@ pub spec fn accepts(standing: Standing, rules: Rules, event: Event) -> Bool {
       and enrollment.term is some(term)
       and (change.school is none or change.school == enrollment.school)
       and change.date <= term.ends
-      and enrollment.left_midterm != change.date
+      and (change.school is not none or enrollment.left_midterm != change.date)
       and term.load_changed != change.date
     :waiver(waiver) => if waiver.restores is :clock_days(days) and standing.clock is some(clock) {
       clock.last_day.plus_days(days) is not none

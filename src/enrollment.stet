@@ -79,7 +79,7 @@ pub fn Enrollment.change_load(edit self, day: Date, is_full_load: Bool, school: 
   if school is some(named) and @school != named { fail Problem.load_outside_term }
   edit term = @term else fail Problem.load_outside_term
   if day > term.ends { fail Problem.load_outside_term }
-  if @left_midterm == day { fail Problem.either_school }
+  if school is none and @left_midterm == day { fail Problem.either_school }
   if term.load_changed == day { fail Problem.two_loads }
 
   term.load_changed = day

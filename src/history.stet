@@ -135,6 +135,21 @@ pub spec fn is_old_school_day(events: [Event], day: Date) -> Bool {
     and not any event in events { event is :term(term) and term.date == day }
 }
 
+pub spec fn leaves_school(events: [Event], school: Str, day: Date) -> Bool {
+  opaque
+  any event in events {
+    event is :term(term) and term.school == school and is_left_on(events, term, day)
+  }
+}
+
+// Whether the change is about a term that a transfer ends on the same day.
+pub spec fn is_about_old_school(events: [Event], change: LoadChange) -> Bool {
+  match change.school {
+    some(school) => leaves_school(events, school, change.date)
+    none => is_old_school_day(events, change.date)
+  }
+}
+
 // A load change comes before its day's transfer or term exactly when it's about the old school.
 pub spec fn places_load_changes(record: [Event], events: [Event]) -> Bool {
   opaque
@@ -143,15 +158,35 @@ pub spec fn places_load_changes(record: [Event], events: [Event]) -> Bool {
       if event is :load_change(change)
           and other is :transfer(_) | :term(_)
           and other.date() == change.date {
-        (at < other_at) == is_old_school_day(events, change.date)
+        (at < other_at) == is_about_old_school(events, change)
       }
     }
   }
 }
 
-// The days of transfers that only the old school's term covers.
-fn History.old_school_days(self) -> Set<Date> {
-  claim every day: Date { result.has(day) == is_old_school_day(@events, day) }
+// The transfers that come during a term.
+type Departures {
+  schools: Set<(Date, Text)>,  // each one's day, and the school that it leaves
+  old_school_days: Set<Date>,  // those days that no term at the new school covers
+}
+
+fn Departures.is_at_old_school(self, change: LoadChange) -> Bool {
+  match change.school {
+    some(school) => @schools.has((change.date, school))
+    none => @old_school_days.has(change.date)
+  }
+}
+
+fn History.departures(self) -> Departures {
+  claim every day: Date {
+    result.old_school_days.has(day) == is_old_school_day(@events, day)
+  }
+
+  claim every day: Date {
+    every school: Text {
+      result.schools.has((day, school)) == leaves_school(@events, school, day)
+    }
+  }
 
   terms = @events.filter_map(event => if event is :term(term) { term } else { none })
   transfers = @events.filter(event => event is :transfer(_)).map(event => event.date()).sorted()
@@ -173,7 +208,9 @@ fn History.old_school_days(self) -> Set<Date> {
     begun.has(day) == any event in @events { event is :term(term) and term.date == day }
   }
 
-  left.difference(begun)
+  schools =
+    Set<(Date, Text)>.of(terms.filter_map(term => (try term.day_left(transfers), term.school)))
+  Departures { schools, old_school_days: left.difference(begun) }
 }
 
 // The day of the transfer that ends the term, if one does.
@@ -196,12 +233,12 @@ pub fn History.in_order(self) -> List<Event> {
   claim is_in_order(result)
   claim places_load_changes(result, @events)
 
-  old_school_days = @old_school_days()
+  departures = @departures()
 
   // A waiver that waited for its transfer comes before any that was granted after it.
   @events.sorted_by(event => {
     dated = if event is :waiver(waiver) { waiver.date } else { event.date() }
-    is_at_old_school = event is :load_change(change) and old_school_days.has(change.date)
+    is_at_old_school = event is :load_change(change) and departures.is_at_old_school(change)
     (event.date(), place_in_day(event, is_at_old_school), dated)
   })
 }

@@ -469,9 +469,11 @@ pub spec fn follows_on(rules: Rules, past: [Event], event: Event) -> Bool {
       and (if school_of(past) is some(school) { school == term.school })
       and if latest_move(past) is some(:term(previous)) { previous.ends < term.date }
     :load_change(change) => latest_move(past) is some(:term(term))
-      and (if change.school is some(school) { school == term.school })
       and change.date <= term.ends
-      and day_left_midterm(past) != change.date
+      and (match change.school {
+        some(school) => school == term.school
+        none => day_left_midterm(past) != change.date
+      })
       and if latest_load(past) is some(:load_change(previous)) { previous.date != change.date }
     :game(game) => rules.sports.has(game.sport)
     :credits(credits) => has_possible_points(rules, credits)

@@ -1,4 +1,4 @@
-// Which school a load change is about, when it's on the day of a transfer.
+// Which school a load change is about, when it gives none and is on the day of a transfer.
 import random
 import time { Date }
 import ./certificate { Certificate, certify }
@@ -100,7 +100,7 @@ test "a change that neither school's term covers is refused" {
     == "2024-09-03: the load changes outside any term"
 }
 
-test "a rise at the old school may be dated the day before, if both terms cover its day" {
+test "a rise on the day before a transfer is the old school's" {
   events = moving(state_load: 6, tech_begins: "2024-09-03") + [load_change("2024-09-02", 12)]
   expect certificate_of(events).clock?.started == day("2024-09-02")
   expect certificate_of(events).is_all_clear()
