@@ -210,6 +210,21 @@ fn History.departures(self) -> Departures {
 
   schools =
     Set<(Date, Text)>.of(terms.filter_map(term => (try term.day_left(transfers), term.school)))
+  prove every day: Date {
+    every school: Text {
+      schools.has((day, school))
+        == any term in terms { term.school == school and term.day_left(transfers) == day }
+    }
+  }
+
+  prove every event in @events {
+    every day: Date {
+      if event is :term(term) and is_left_on(@events, term, day) { schools.has((day, term.school)) }
+    }
+  } by {
+    if event is :term(term) { prove terms.has(term) }
+  }
+
   Departures { schools, old_school_days: left.difference(begun) }
 }
 

@@ -11,15 +11,16 @@ import ./certificate { SportReport, are_the_checkpoints, certify, has_the_season
 import ./clock { EligibilityClock }
 import ./history {
   Event, Game, History, LoadChange, Relief, Term, has_transfer_on, is_in_order, is_left_on,
-  is_old_school_day, leaves_midterm, may_follow, places_load_changes,
+  is_about_old_school, is_old_school_day, leaves_midterm, leaves_school, may_follow,
+  places_load_changes,
 }
 import ./rulebook {
   are_the_bars, are_the_violations, as_of, counted_terms, gpa_units, graded_units,
   has_been_full_time, is_bar, is_term_waived, is_waived, point_units, previous_term, term_units,
   when_due, day_left_midterm, days_granted, days_past_anniversary, is_the_clock, is_vacation,
   makes_full_time, free_games_of, game_count, is_accepted, is_brief, is_enrolled, is_game_of,
-  is_spent, is_the_forecast, is_waiver_of, latest_load, latest_move, makes_sense, seasons_added,
-  seasons_spent, without_vacations,
+  is_spent, is_the_forecast, is_waiver_of, latest_load, latest_move, makes_sense, school_of,
+  seasons_added, seasons_spent, without_vacations,
 }
 import ./rules { Checkpoint, Credits, Gpa, Rules }
 import ./standing { Bar, LowGpa, Violation, is_reported, starts_with_study }
@@ -458,10 +459,14 @@ spec fn is_in_vacation(events: [Event], event: Event) -> Bool {
   match event {
     :term(term) => term.vacation
     :load_change(change) => any other in events {
-      other is :term(term) and term.vacation and reaches(events, term, change.date)
+      other is :term(term) and term.vacation and is_in_term(events, change, term)
     }
     else => false
   }
+}
+
+spec fn is_in_term(events: [Event], change: LoadChange, term: Term) -> Bool {
+  reaches(events, term, change.date) and not is_elsewhere(change, term)
 }
 
 // The day is in the term, and no transfer has ended the term before that day.

@@ -36,13 +36,18 @@ proof fn own_load_on(rules: Rules, events: [Event], record: [Event], term: Term,
     prove every later in at + 1..end { term.date <= record[later].date() <= day }
     prove every later in at + 1..end { record[later] is not :load_change(_) } by {
       if record[later] is :load_change(change) {
+        // It would have been refused if it gave another school.
+        stays_latest(rules, record, term, at, later)
+        prove is_accepted(rules, record[..later], record[later])
+        prove change.school is none
+
         // It shares a day with a transfer, so that's the term's first day, which both terms cover.
         prove change.date == term.date
         is_refused_as_either(rules, events, record, later, change)
       }
     }
 
-    term_stands(rules, record, term, at, end)
+    term_stands(rules, record, term, at, at, end)
   }
 }
 
@@ -83,9 +88,36 @@ proof fn changed_load_on(
   require not term.vacation, term.date <= change.date, not is_elsewhere(change, term)
   require covers(events, term, day), is_latest_change(events, term, change, day)
   claim is_enrolled(rules, as_of(record, day), day) == (change.load >= rules.full_time_credits)
+
+  prove record.has(:term(term)), record.has(:load_change(change))
+
+  if record.find(:term(term)) is some(begun) and record.find(:load_change(change)) is some(at) {
+    end = as_of(record, day).size
+    as_of_is_start(record, day)
+    prove as_of(record, day).has(:load_change(change))
+    if begun > at {
+      term_comes_first(rules, events, record, at, begun, change, term)
+    }
+
+    prove begun < at < end
+    prove every later in begun + 1..end { term.date <= record[later].date() <= day }
+    prove every later in begun + 1..end { record[later] is not :transfer(_) } by {
+      prove events.has(record[later]), may_follow(record[begun], record[later])
+    }
+
+    prove every later in at + 1..end { record[later] is not :load_change(_) } by {
+      prove events.has(record[later]), may_follow(record[at], record[later])
+      stays_latest(rules, record, term, begun, later)
+      prove is_accepted(rules, record[..later], record[later])
+      no_clash_at(rules, events, record, at, later)
+    }
+
+    term_stands(rules, record, term, begun, at, end)
+  }
 }
 
-// A load change that isn't placed before its transfer is accepted only if the old term was over.
+// A change with no school that isn't placed before its transfer is accepted only if the old term
+// was over.
 proof fn is_refused_as_either(
   rules: Rules,
   events: [Event],
@@ -95,7 +127,7 @@ proof fn is_refused_as_either(
 ) {
   require is_permutation(record, events), 0 <= at < record.size, record[at] == :load_change(change)
   require is_in_order(record), places_load_changes(record, events), makes_sense(rules, record)
-  require not is_old_school_day(events, change.date)
+  require change.school is none, not is_old_school_day(events, change.date)
   claim not leaves_midterm(events, change.date)
 
   day = change.date
@@ -128,18 +160,55 @@ proof fn leaving_is_kept(rules: Rules, record: [Event], term: Term, day: Date, a
   }
 }
 
-// No other term can begin within this one, so only a transfer or a load change alters it.
-proof fn term_stands(rules: Rules, record: [Event], term: Term, at: Int, end: Int) {
-  require 0 <= at < end <= record.size, record[at] == :term(term), makes_sense(rules, record)
+// No other term can begin within this one, so only a transfer or a load change alters it. Its load
+// was last set at `set`.
+proof fn term_stands(rules: Rules, record: [Event], term: Term, at: Int, set: Int, end: Int) {
+  require 0 <= at <= set < end <= record.size, record[at] == :term(term), makes_sense(rules, record)
+  require record[set] is :term(_) | :load_change(_), not term.vacation
   require every later in at + 1..end {
-    record[later].date() <= term.ends and record[later] is not :transfer(_) | :load_change(_)
+    record[later].date() <= term.ends and record[later] is not :transfer(_)
   }
+
+  require every later in set + 1..end { record[later] is not :load_change(_) }
 
   spec regular = without_vacations(record[..end])
-  claim latest_move(record[..end]) == record[at], latest_load(record[..end]) == record[at]
-  claim if not term.vacation {
-    latest_move(regular) == record[at] and latest_load(regular) == record[at]
+  claim latest_move(regular) == record[at], latest_load(regular) == record[set]
+
+  (past, event) = (record[..end - 1], record[end - 1])
+  prove record[..end] == past + [event], is_accepted(rules, past, event)
+  regular_after(past, event)
+  term_after(rules, without_vacations(past), event)
+  stays_latest(rules, record, term, at, end)
+  regular_is_in_step(rules, record, end)
+  if end > at + 1 { stays_latest(rules, record, term, at, end - 1) }
+  if end > set + 1 { term_stands(rules, record, term, at, set, end - 1) }
+}
+
+// If the latest load change came during the latest term, it doesn't give another school.
+spec fn has_own_load(record: [Event]) -> Bool {
+  opaque
+  if latest_move(record) is some(:term(term))
+      and latest_load(record) is some(:load_change(change)) {
+    not is_elsewhere(change, term)
+  }
+}
+
+// Leaving out the vacations gives no term another school's load change.
+proof fn regular_is_in_step(rules: Rules, record: [Event], end: Int) {
+  require 0 <= end <= record.size, makes_sense(rules, record)
+
+  spec regular = without_vacations(record[..end])
+  claim has_own_load(regular)
+  claim if latest_move(record[..end]) is some(:term(term)) and not term.vacation {
+    latest_move(regular) == :term(term)
   }
 
-  if end > at + 1 { term_stands(rules, record, term, at, end - 1) }
+  if end > 0 {
+    (past, event) = (record[..end - 1], record[end - 1])
+    prove record[..end] == past + [event], is_accepted(rules, past, event)
+    regular_after(past, event)
+    term_after(rules, past, event)
+    term_after(rules, without_vacations(past), event)
+    regular_is_in_step(rules, record, end - 1)
+  }
 }

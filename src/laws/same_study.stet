@@ -7,6 +7,7 @@ part of laws
 spec fn is_study_until(regular: [Event], study: [Event], day: Date) -> Bool {
   is_in_order(regular)
     and has_no_clash(regular)
+    and has_own_load(regular)
     and is_permutation(regular.filter(event => is_about_study(event)), as_of(study, day))
 }
 
@@ -19,6 +20,7 @@ proof fn study_until(rules: Rules, events: [Event], record: [Event], day: Date) 
   as_of_is_start(record, day)
   start_without_vacations(rules, events, record, past.size)
   nothing_clashes(rules, events, record)
+  regular_is_in_step(rules, record, past.size)
   prove is_in_order(past), has_no_clash(past)
   prove is_in_order(regular), has_no_clash(regular)
 }
@@ -27,8 +29,10 @@ proof fn study_until(rules: Rules, events: [Event], record: [Event], day: Date) 
 spec fn is_same_study(a: [Event], b: [Event]) -> Bool {
   is_in_order(a)
     and has_no_clash(a)
+    and has_own_load(a)
     and is_in_order(b)
     and has_no_clash(b)
+    and has_own_load(b)
     and is_permutation(
       a.filter(event => is_about_study(event)),
       b.filter(event => is_about_study(event)),
@@ -98,9 +102,27 @@ proof fn same_enrollment(rules: Rules, record: [Event], other: [Event], day: Dat
   same_events(a, b)
   latest_is_last(a)
   latest_is_last(b)
-  prove latest_load(a) == latest_load(b)
   prove if latest_move(a) is some(:term(_)) or latest_move(b) is some(:term(_)) {
     latest_move(a) == latest_move(b)
+  }
+
+  if latest_move(a) is some(:term(term)) { same_load(a, b, term) }
+}
+
+// Both schools' loads may change on one day, but only one of those changes can be the term's.
+proof fn same_load(a: [Event], b: [Event], term: Term) {
+  require is_same_study(a, b), latest_move(a) == :term(term), latest_move(b) == :term(term)
+  claim latest_load(a) == latest_load(b)
+
+  same_events(a, b)
+  latest_is_last(a)
+  latest_is_last(b)
+  if latest_load(a) is some(one) and latest_load(b) is some(other) and one != other {
+    prove comes_before(one, other), comes_before(other, one)
+    prove comes_before(:term(term), one) or one == :term(term)
+    prove comes_before(:term(term), other) or other == :term(term)
+    prove if one is :load_change(change) { not is_elsewhere(change, term) }
+    prove if other is :load_change(change) { not is_elsewhere(change, term) }
   }
 }
 
