@@ -3,7 +3,9 @@ import time { Date }
 import ./certificate { certify }
 import ./history { Event, History }
 import ./model { Case, random_case }
-import ./samples { day, earn, enrolled_for, game, load_change, sample_rules, term, waiver }
+import ./samples {
+  day, earn, enrolled_for, exhibition, game, load_change, sample_rules, term, waiver,
+}
 import ./seasons { SeasonId }
 
 fn text_on(date: Str, events: [Event], athlete: Str = "Dana") -> Text {
@@ -53,6 +55,57 @@ test "waivers that restored nothing are listed" {
       2026-01-03 for the checkpoint before term 2
       2026-01-04 for the transfer of 2025-06-01
     """)
+}
+
+// Spring's term hasn't been entered yet.
+fn autumn_alone() -> List<Event> {
+  [
+    term("2024-08-19", "2024-12-13", load: 15),
+    exhibition("2024-08-17", "football"),
+    game("2025-02-01"),
+  ]
+}
+
+test "a game that's still to come isn't called played" {
+  on = each("2024-08-17", "2024-10-07", "2025-01-31")
+  expect text_on(on, autumn_alone()).ends_with("""
+
+    Games played while ineligible: 1
+      2024-08-17 football
+        - not enrolled full time
+
+    Later games on record that fall on barred days: 1
+      2025-02-01 track
+        - not enrolled full time
+
+    """)
+  history = History { athlete: "Dana", events: autumn_alone() }
+  expect certify(sample_rules(), history, day(on)).violations.size == 2
+}
+
+test "a game on the day that's asked about has been played" {
+  expect text_on("2025-02-01", autumn_alone()).ends_with("""
+
+    Games played while ineligible: 2
+      2024-08-17 football
+        - not enrolled full time
+      2025-02-01 track
+        - not enrolled full time
+
+    """)
+}
+
+test "later games come before the waivers that restored nothing" {
+  expect text_on("2024-08-16", [game("2025-02-01"), waiver("2024-01-01", :checkpoint(2))])
+    .contains("""
+      Games played while ineligible: 0
+
+      Later games on record that fall on barred days: 1
+        2025-02-01 track
+          - not enrolled full time
+
+      Waivers that found nothing to restore: 1
+      """)
 }
 
 test "a name can't forge a line" {
