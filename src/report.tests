@@ -2,7 +2,7 @@ import random
 import time { Date }
 import ./certificate { certify }
 import ./history { Event, History }
-import ./model { Case, random_case }
+import ./model { Case, model_certificate, random_case }
 import ./samples {
   day, earn, enrolled_for, exhibition, game, load_change, sample_rules, term, waiver,
 }
@@ -155,8 +155,45 @@ test "the report gives each day of the week the certificate's answers" (seed: u3
         == ("{state}; one more appearance {would} spend a season", shown.bars.size)
     }
   }
+}
 
-  lines = sections[certificate.sports.size + 1].lines()
-  expect lines.filter(line => line.starts_with("  2")).map(line => "{line.trim()}")
-    == certificate.violations.map(violation => "{violation.date} {violation.sport}")
+// A game as it's printed: its section's heading, its own line, and how many bars are below it.
+data PrintedGame { heading: Text, game: Text, bars: Int }
+
+// The games that the report lists, in any of its sections.
+fn printed_games(report: Str) -> List<PrintedGame> {
+  var games = List<PrintedGame>()
+  for section in report.split_text("\n\n") {
+    lines = section.lines()
+    for at, line in lines {
+      [date, "football" | "track"] = line.words().list() else continue
+      if Date.read(date) is none { continue }
+
+      below = lines[at + 1..]
+      bars = below.find_where(other => not other.starts_with("    - ")) else below.size
+      games.push(PrintedGame { heading: lines[0], game: line.trim(), bars })
+    }
+  }
+
+  games
+}
+
+test "each game on a barred day is printed once, and as played only if it has been" (seed: u32) {
+  var rng = random.new(seed)
+  Case { rules, history, on } = random_case(edit rng)
+  barred = model_certificate(rules, history, on).violations
+  played = barred.count(violation => violation.date <= on)
+  report = text(certify(rules, history, on))
+  expect printed_games(report) == barred.map(violation => PrintedGame {
+    heading: if violation.date <= on {
+      "Games played while ineligible: {played}"
+    } else {
+      "Later games on record that fall on barred days: {barred.size - played}"
+    },
+    game: "{violation.date} {violation.sport}",
+    bars: violation.bars.size,
+  })
+
+  expect report.count("\nGames played while ineligible: {played}\n") == 1
+  expect report.contains("Later games") == (played < barred.size)
 }
