@@ -28,6 +28,8 @@
 11. The rules on exhibitions change no answer for a history that has none.
 12. No certificate shows an average above the top of the scale.
 13. I never count as enrolled on the strength of a term that began over a year and a break ago.
+14. Every game on a barred day is printed exactly once, and none after the day that's asked about is
+    called played.
 
 ## Other rules
 - The clock is a number of calendar years from the first day of full-time enrollment. A clock that
@@ -71,7 +73,7 @@
 - A day's bars go by the events dated up to and including it. So an event that's already recorded
   for later in the week counts from its own day. A forecast assumes no games but those on record.
 - Seasons, credits, the average and the clock are reported as of the day that's asked about. Games
-  played while ineligible, and waivers that restored nothing, are reported from the whole history.
+  on barred days, and waivers that restored nothing, are reported from the whole history.
 - Within a day, the order is credits, transfer, term, load change, waivers and then games.
   A load change that's about the school being left comes just before the transfer. Waivers go in
   the order that they were granted. Otherwise, events of one kind keep the order that they're

@@ -6,11 +6,18 @@ import ./history { Relief }
 import ./progress { Outcome }
 import ./rules { AcademicYear, Credits }
 import ./seasons { Status }
-import ./standing { Bar }
+import ./standing { Bar, Violation }
 
 pub fn text(certificate: Certificate) -> Text {
   var sections = [summary_lines(certificate)] + certificate.sports.map(sport => sport_lines(sport))
-  sections.push(violation_lines(certificate))
+
+  played = certificate.violations.filter(violation => violation.date <= certificate.on)
+  later = certificate.violations.filter(violation => violation.date > certificate.on)
+  sections.push(violation_lines("Games played while ineligible", played))
+  if not later.is_empty() {
+    sections.push(violation_lines("Later games on record that fall on barred days", later))
+  }
+
   if not certificate.idle_waivers.is_empty() { sections.push(idle_waiver_lines(certificate)) }
 
   // A name that held a line break could otherwise forge a line of the report.
@@ -93,9 +100,9 @@ fn day_lines(days: [DayReport]) -> List<Text> {
   ["  {dates}: {state}; one more appearance {would} spend a season"] + bar_lines(first.bars)
 }
 
-fn violation_lines(certificate: Certificate) -> List<Text> {
-  var lines: List<Text> = ["Games played while ineligible: {certificate.violations.size}"]
-  for violation in certificate.violations {
+fn violation_lines(heading: Str, violations: [Violation]) -> List<Text> {
+  var lines: List<Text> = ["{heading}: {violations.size}"]
+  for violation in violations {
     lines.push("  {violation.date} {violation.sport}")
     lines.append(bar_lines(violation.bars))
   }

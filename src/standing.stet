@@ -51,7 +51,7 @@ pub Bar is Json { tag = :member("type") }
 pub data Shortfall { before_term: Positive, required: Credits, credits: Credits }
 pub data LowGpa { before_term: Positive, required: Gpa, gpa: Gpa }
 
-// A game that was played while barred.
+// A game on a barred day, which may still be to come.
 pub data Violation is Json { date: Date, sport: Text, bars: List<Bar> }
 
 pub fn Standing.new() -> Standing {

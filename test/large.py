@@ -30,6 +30,13 @@ assert len(certificate["violations"]) == barred
 
 assert f"Games played while ineligible: {barred}\n" in subprocess.check_output(command, text=True)
 
+# Asked about a day halfway through, the report splits the same games between its two sections.
+later = sum(day > datetime.date(2010, 8, 1) for day in days)
+report = subprocess.check_output(command[:-1] + ["2010-08-01"], text=True)
+assert f"Games played while ineligible: {barred - later}\n" in report
+assert f"Later games on record that fall on barred days: {later}\n" in report
+assert report.count(" track\n") == barred
+
 # With every other game an exhibition, those count toward no season. The first four years still use
 # the seasons up, so the same games are reported.
 for event in events[:GAMES:2]:
