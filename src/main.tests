@@ -36,6 +36,9 @@ test "input that's refused exits with 1, and prints no certificate" with scenari
     write_file("bad", rules_json.replace(`"clock_years": 5`, `"clock_years": 0`))
     expect run_command("bad dana --on 2026-09-28")
       == refused(`in the rules: "clock_years": must be at least 1`)
+    write_file("bad", rules_json.replace(`"sports"`, `"top_gpa": 0, "sports"`))
+    expect run_command("bad dana --on 2026-09-28")
+      == refused(`in the rules: "top_gpa": must be more than 0`)
     write_file("bad", dana_json.replace(`"earned": 15`, `"earned": -15`))
     expect run_command("rules bad --on 2026-09-28")
       == refused(`in the history: "events[6].earned": must be at least 0`)
@@ -110,6 +113,28 @@ test "an exhibition in an unknown sport, or one that's marked wrongly, exits wit
   with_tool(() => {
     write_file("bad", `{"athlete": "Dana", "events": [` + "{autumn}, {spring}, {event}]}")
     expect run_command("rules bad --on 2024-09-30") == refused(message)
+  })
+}
+
+test "an impossible number, or a change at a school that was left, exits with 1" with scenarios {
+  (members, message): (Str, Str) = each(
+    (
+      `"type": "credits", "earned": 12, "graded": 12, "points": 240`,
+      "the grade points are above the top of the scale",
+    ),
+    (
+      `"type": "term", "ends": "2042-12-13", "school": "Tech", "load": 15`,
+      "the term lasts more than a year",
+    ),
+    (`"type": "load_change", "load": 0, "school": "State"`, "the load changes outside any term"),
+  )
+  moved = [term("2024-08-19", "2024-12-13"), transfer("2024-09-03", "Tech")]
+    .map(event => json.encode(event))
+    .join(", ")
+  event = `{"date": "2024-09-04", ` + members + "}"
+  with_tool(() => {
+    write_file("bad", `{"athlete": "Dana", "events": [` + "{moved}, {event}]}")
+    expect run_command("rules bad --on 2024-10-07") == refused("on 2024-09-04: {message}")
   })
 }
 

@@ -62,3 +62,32 @@ STET
 
 stet run src/main.stet > counted
 echo "1 4" | diff - counted
+
+# So are the top of the scale and a load change's school.
+cat > src/main.stet <<'STET'
+import time { Date }
+import records/seasons_left { Earned, History, LoadChange, Rules, Term, TopGpa, certify }
+
+const rules: [u8] = embed "rules.json"
+
+fn main() {
+  date = Date { year: 2024, month: 8, day: 19 }
+  top_gpa: TopGpa = 4.33
+  history = History {
+    athlete: "Dana",
+    events: [
+      :credits(Earned { date, earned: 12, graded: 12, points: 51.96 }),
+      :term(Term { date, ends: date, school: "State", load: 15 }),
+      :load_change(LoadChange { date, load: 0, school: "Tech" }),
+    ],
+  }
+
+  scaled = Rules { ..Rules.read(rules), top_gpa }
+  _ = certify(scaled, history, date) catch refusal {
+    Console.print(refusal.problem.message)
+  }
+}
+STET
+
+stet run src/main.stet > refused
+echo "the load changes outside any term" | diff - refused
