@@ -1,10 +1,7 @@
 # Notes
 
 ## Open questions about the spec
-1. Should an exhibition that's played while ineligible be reported? The ticket on exhibitions says
-   that the certificate reads as though one hadn't been played. But SPEC.md says that games played
-   while ineligible are always reported, and the ticket doesn't lift that. So today it's reported
-   like any other game, with nothing to mark it as an exhibition. It still costs no season.
+None.
 
 ## What must always hold
 1. I use at most one season per sport in an academic year, however many games I play, and for
@@ -39,6 +36,8 @@
 - An exhibition is left out of the seasons and the forecast, so where a rule about those says
   "game", it means an ordinary one. A year with nothing but exhibitions isn't listed. Each sport
   shows how many were played in it, over all years, up to and including the day that's asked about.
+- An exhibition that's played while ineligible is reported like any other game, with nothing to mark
+  it as an exhibition. It still costs no season.
 - A checkpoint is a total of credits, and perhaps a grade average, that's due when the athlete's
   full-time term number N begins.
 - A term can share a number only with the latest one to have counted as full time. So if the new
@@ -80,6 +79,8 @@
   listed in.
 - A term that begins on a transfer's day has to be at the new school. A term that a transfer has
   ended covers no later day, even if the athlete comes back.
+- A load change with no school is refused on a day that both schools' terms cover, even if another
+  change on that day gives its school.
 - A waiver that's granted ahead of the transfer that it names takes effect on the transfer's day.
 - Every event counts, even if it's the same as another. Two games on a day are two games.
 - A game that's played while barred counts toward its season like any other, so seasons used can
