@@ -34,7 +34,8 @@ for name, value in [("rules", rules), ("history", {"athlete": "Dana", "events": 
     with open(f"{name}.json", "w") as file:
         json.dump(value, file)
 
-command = [os.environ["PROGRAM"], "rules.json", "history.json", "--on", day(TRANSFERS - 3), "--json"]
+on = day(TRANSFERS - 3)
+command = [os.environ["PROGRAM"], "rules.json", "history.json", "--on", on, "--json"]
 certificate = json.loads(subprocess.check_output(command))
 assert certificate["clock"]["started"] == day(0)
 assert [checkpoint["outcome"] for checkpoint in certificate["checkpoints"]] == ["not_due"] * 3
