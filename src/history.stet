@@ -221,8 +221,6 @@ fn History.departures(self) -> Departures {
     every day: Date {
       if event is :term(term) and is_left_on(@events, term, day) { schools.has((day, term.school)) }
     }
-  } by {
-    if event is :term(term) { prove terms.has(term) }
   }
 
   Departures { schools, old_school_days: left.difference(begun) }

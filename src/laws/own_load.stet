@@ -89,17 +89,13 @@ proof fn changed_load_on(
   require covers(events, term, day), is_latest_change(events, term, change, day)
   claim is_enrolled(rules, as_of(record, day), day) == (change.load >= rules.full_time_credits)
 
-  prove record.has(:term(term)), record.has(:load_change(change))
-
   if record.find(:term(term)) is some(begun) and record.find(:load_change(change)) is some(at) {
     end = as_of(record, day).size
     as_of_is_start(record, day)
-    prove as_of(record, day).has(:load_change(change))
     if begun > at {
       term_comes_first(rules, events, record, at, begun, change, term)
     }
 
-    prove begun < at < end
     prove every later in begun + 1..end { term.date <= record[later].date() <= day }
     prove every later in begun + 1..end { record[later] is not :transfer(_) } by {
       prove events.has(record[later]), may_follow(record[begun], record[later])
@@ -176,8 +172,6 @@ proof fn term_stands(rules: Rules, record: [Event], term: Term, at: Int, set: In
 
   (past, event) = (record[..end - 1], record[end - 1])
   prove record[..end] == past + [event], is_accepted(rules, past, event)
-  regular_after(past, event)
-  term_after(rules, without_vacations(past), event)
   stays_latest(rules, record, term, at, end)
   regular_is_in_step(rules, record, end)
   if end > at + 1 { stays_latest(rules, record, term, at, end - 1) }
@@ -203,12 +197,5 @@ proof fn regular_is_in_step(rules: Rules, record: [Event], end: Int) {
     latest_move(regular) == :term(term)
   }
 
-  if end > 0 {
-    (past, event) = (record[..end - 1], record[end - 1])
-    prove record[..end] == past + [event], is_accepted(rules, past, event)
-    regular_after(past, event)
-    term_after(rules, past, event)
-    term_after(rules, without_vacations(past), event)
-    regular_is_in_step(rules, record, end - 1)
-  }
+  if end > 0 { regular_is_in_step(rules, record, end - 1) }
 }

@@ -5,10 +5,7 @@ proof fn points_on_scale(rules: Rules, record: [Event], end: Int) {
   require makes_sense(rules, record), 0 <= end <= record.size
   claim 100 * point_units(record[..end]) <= rules.top_gpa.units * graded_units(record[..end])
 
-  if end > 0 {
-    prove is_accepted(rules, record[..end - 1], record[end - 1])
-    points_on_scale(rules, record, end - 1)
-  }
+  if end > 0 { points_on_scale(rules, record, end - 1) }
 }
 
 proof fn average_on_scale(rules: Rules, record: [Event], day: Date) {
@@ -45,8 +42,6 @@ proof fn week_on_scale(report: SportReport, rules: Rules, record: [Event], on: D
 proof fn term_fits_a_year(rules: Rules, record: [Event], term: Term) {
   require makes_sense(rules, record), record.has(:term(term))
   claim time.days_between(term.date, term.ends) <= 365
-
-  if record.find(:term(term)) is some(at) { prove is_accepted(rules, record[..at], record[at]) }
 }
 
 proof fn recent_term_on(rules: Rules, events: [Event], record: [Event], day: Date) {
@@ -55,10 +50,7 @@ proof fn recent_term_on(rules: Rules, events: [Event], record: [Event], day: Dat
 
   regular = without_vacations(as_of(record, day))
   regular_is_on_record(as_of(record, day))
-  if latest_move(regular) is some(:term(term)) {
-    prove regular.has(:term(term))
-    term_fits_a_year(rules, record, term)
-  }
+  if latest_move(regular) is some(:term(term)) { term_fits_a_year(rules, record, term) }
 }
 
 proof fn recent_terms_of_sport(
@@ -75,7 +67,6 @@ proof fn recent_terms_of_sport(
   prove every day in report.week {
     day.bars.has(:not_full_time) or has_recent_term(rules, events, day.date)
   } by {
-    prove are_the_bars(day.bars, rules, as_of(record, day.date), report.sport, day.date)
     recent_term_on(rules, events, record, day.date)
   }
 }

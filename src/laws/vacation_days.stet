@@ -47,13 +47,7 @@ proof fn stays_away(rules: Rules, record: [Event], school: Text, day: Date, star
   claim school_of(record[..end]) is some(current)
     and (current != school) == any at in start..end { record[at] is :transfer(_) }
 
-  if end > start {
-    (past, event) = (record[..end - 1], record[end - 1])
-    prove record[..end] == past + [event], is_accepted(rules, past, event)
-    term_after(rules, past, event)
-    stays_away(rules, record, school, day, start, end - 1)
-    prove if any at in start..end - 1 { record[at] is :transfer(_) } { has_transfer_on(past, day) }
-  }
+  if end > start { stays_away(rules, record, school, day, start, end - 1) }
 }
 
 // A term comes before its own load change.
@@ -90,7 +84,6 @@ proof fn no_clash_at(rules: Rules, events: [Event], record: [Event], early: Int,
   claim not clashes(record[early], record[late])
 
   if clashes(record[early], record[late]) {
-    prove is_accepted(rules, record[..late], record[late])
     match (record[early], record[late]) {
       // A second term on the day would overlap the first.
       (:term(term), _) => stays_latest(rules, record, term, early, late)
@@ -125,7 +118,6 @@ proof fn schools_differ(
   prove record[set] is :term(_), latest_move(past) == record[set]
   if record[set] is :term(term) {
     term_comes_first(rules, events, record, early, set, first, term)
-    prove not is_about_old_school(events, second)
     if second.school is none { is_refused_as_either(rules, events, record, late, second) }
   }
 }
