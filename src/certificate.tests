@@ -166,3 +166,16 @@ test "the JSON names every outcome, status and verdict" {
       + `"verdicts":["all_week","some_days","not_this_week"],`
       + `"gpa_outcomes":["not_due","met","waived","short"]}`
 }
+
+test "a one-day term with no load ends a break" {
+  autumn = term("2024-08-19", "2024-12-13", load: 15)
+  left = certificate_on("2024-12-18", [autumn, term("2024-12-20", "2024-12-20", load: 0)])
+  for sport in left.sports {
+    expect sport.week.map(shown => shown.bars)
+      == List<List<Bar>>.filled_by(7, at => if at < 2 { [] } else { [:not_full_time] })
+  }
+
+  // Without that term, the break's last day is 2025-01-27.
+  expect track_on("2024-12-18", [autumn]).may_compete == :all_week
+  expect track_on("2025-01-27", [autumn]).cleared() == [true] + List.filled(6, false)
+}

@@ -3,7 +3,7 @@ import ./certificate { Certificate, certify }
 import ./history { Event, History }
 import ./report
 import ./rules { Rules }
-import ./samples { day, enrolled_from, game, grade, sample_rules, term, transfer, waiver }
+import ./samples { day, earn, enrolled_from, game, grade, sample_rules, term, transfer, waiver }
 import ./standing { Bar, LowGpa }
 
 fn certificate_on(date: Str, events: [Event]) -> Certificate {
@@ -129,5 +129,43 @@ test "the report words the average, its outcomes, its bar and its waiver" {
 
     Waivers that found nothing to restore: 1
       2025-09-01 for the grade average due before term 4
+    """)
+}
+
+test "credits with no grades are left out of the average" {
+  rules = Rules {
+    ..sample_rules(),
+    checkpoints: [Checkpoint { before_term: 2, credits: 24, gpa: 1.8 }],
+  }
+
+  events = [
+    term("2024-08-19", "2024-12-13", load: 15),
+    grade("2024-12-13", 3, 12),
+    earn("2024-12-13", 24),
+    term("2025-01-13", "2025-05-09", load: 15),
+  ]
+  certificate = certify(rules, History { athlete: "Dana", events }, day("2025-02-03"))
+  expect certificate.credits == 27
+  expect certificate.gpa == 4
+  expect certificate.sports.map(sport => sport.may_compete) == [:all_week, :all_week]
+}
+
+test "a checkpoint may ask for an average above the top, and then only a waiver lifts its bar" {
+  checkpoints: List<Checkpoint> = [Checkpoint { before_term: 2, credits: 0, gpa: 4.5 }]
+  rules = Rules.read(json.encode(Rules { ..sample_rules(), checkpoints }))
+  events = [
+    term("2024-08-19", "2024-12-13", load: 15),
+    grade("2024-12-13", 12, 48),
+    term("2025-01-13", "2025-05-09", load: 15),
+    waiver("2025-02-06", :gpa(2)),
+  ]
+  certificate = certify(rules, History { athlete: "Dana", events }, day("2025-02-03"))
+  expect rules.top_gpa == 4
+  expect report.text(certificate).contains("""
+    track: 4 seasons left, 0 used; may compete on some days only
+      2025-02-03 to 2025-02-05: barred; one more appearance would spend a season
+        - a grade average of 4.00, below the 4.50 due before term 2
+      2025-02-06 to 2025-02-09: cleared; one more appearance would spend a season
+
     """)
 }

@@ -91,6 +91,22 @@ test "a transfer neither takes a term's credits nor excuses it" {
       + `{"type":"transfer_wait","transfer":"2025-01-06","last_day":"2026-01-05"}]`
 }
 
+test "a term that's dropped on its first day still starts the clock, and owes its minimum" {
+  events = [autumn(load: 15), load_change("2024-08-19", 0), spring(load: 15)]
+  for sport in certificate_on("2024-08-19", events).sports {
+    expect sport.week.all(shown => shown.bars == [:not_full_time])
+  }
+
+  in_spring = certificate_on("2025-02-03", events)
+  expect in_spring.clock?.started == day("2024-08-19")
+  expect report.text(in_spring).contains("""
+    track: 4 seasons left, 0 used; may not compete this week
+      2025-02-03 to 2025-02-09: barred; one more appearance would spend a season
+        - 0 of the 6 credits due from the term that began on 2024-08-19
+
+    """)
+}
+
 test "a term may be waived from the day that it counts as full time, and only once" {
   events = [autumn(load: 6), load_change("2024-09-02", 12), spring()]
   early = waiver("2024-09-01", :term(day("2024-08-19")))

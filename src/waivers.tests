@@ -3,8 +3,9 @@ import random
 import ./certificate { Certificate, certify }
 import ./history { Event, History, Relief, Waiver }
 import ./model { Case, pick, plus, random_case }
-import ./samples { day, enrolled_from, sample_rules, transfer, waiver }
-import ./seasons { SeasonId }
+import ./report
+import ./samples { day, enrolled_from, game, sample_rules, term, transfer, waiver }
+import ./seasons { SeasonId, Status }
 
 fn certificate_of(events: [Event]) -> Certificate {
   certify(sample_rules(), History { athlete: "Dana", events }, day("2026-09-28"))
@@ -20,6 +21,38 @@ test "a waiver that comes after the transfer's wait has ended is listed" {
   relief: Relief = :transfer(day("2025-06-02"))
   expect idle_dates(moved + [waiver("2026-06-01", relief)]).is_empty()
   expect idle_dates(moved + [waiver("2026-06-02", relief)]) == ["2026-06-02"]
+}
+
+test "days on the clock that are all in the past clear no day, and aren't listed" {
+  events = [
+    term("2019-08-19", "2019-12-13", load: 15),
+    term("2025-08-25", "2025-12-12", load: 15),
+    waiver("2025-08-25", :clock_days(365)),
+  ]
+  certificate = certify(sample_rules(), History { athlete: "Dana", events }, day("2025-09-01"))
+  expect certificate.idle_waivers == []
+  expect report.text(certificate).contains("""
+    track: 4 seasons left, 0 used; may not compete this week
+      2025-09-01 to 2025-09-07: barred; one more appearance would spend a season
+        - the clock's last day was 2025-08-18
+
+    """)
+}
+
+test "a waiver saves a season only from the day after its last game, and isn't listed either way" {
+  (granted, status, seasons_left): (Str, Status, Int) =
+    each(("2025-02-08", :used, 3), ("2025-02-09", :restored, 4))
+  events = [
+    term("2025-01-13", "2025-05-09", load: 15),
+    game("2025-02-01"),
+    game("2025-02-08"),
+    waiver(granted, :season(SeasonId { sport: "track", year: 2024 })),
+  ]
+  certificate = certify(sample_rules(), History { athlete: "Dana", events }, day("2025-02-10"))
+  track = certificate.sports[1]
+  expect track.seasons.map(season => season.status) == [status]
+  expect track.seasons_left == seasons_left
+  expect certificate.idle_waivers == []
 }
 
 // What a waiver might name, going by an event in the history.
@@ -48,10 +81,10 @@ test "a waiver either shows in its day's certificate or is listed, and never bot
     shows = Certificate { ..after, idle_waivers: before.idle_waivers } != before
 
     // A checkpoint may be waived before the athlete is short.
-    is_in_advance = before.checkpoints.any(report => {
-      (restores == :checkpoint(report.before_term) and report.outcome != :short)
-        or (restores == :gpa(report.before_term)
-          and report.gpa_outcome is some(:not_due | :met | :waived))
+    is_in_advance = before.checkpoints.any(checkpoint => {
+      (restores == :checkpoint(checkpoint.before_term) and checkpoint.outcome != :short)
+        or (restores == :gpa(checkpoint.before_term)
+          and checkpoint.gpa_outcome is some(:not_due | :met | :waived))
     })
 
     // So may a term, and its waiver only shows while that term would bar the athlete.
