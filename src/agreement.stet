@@ -54,7 +54,7 @@ pub spec fn grades_agree(grades: Grades, rules: Rules, record: [Event]) -> Bool 
     and is_the_gpa(grades.average, record)
     and every checkpoint in rules.checkpoints {
       if checkpoint.gpa is not none {
-        grades.waived_terms.has(checkpoint.before_term)
+        grades.waived_checkpoints.has(checkpoint.before_term)
           == is_waived(record, :gpa(checkpoint.before_term))
       }
     }
@@ -106,19 +106,20 @@ pub spec fn term_agrees(enrollment: Enrollment, rules: Rules, record: [Event]) -
 pub spec fn numbering_agrees(enrollment: Enrollment, rules: Rules, record: [Event]) -> Bool {
   enrollment.counted_ends == latest_counted(rules, record)?.ends
     and if latest_move(record) is some(:term(latest)) and enrollment.term is some(term) {
-      term.was_ever_full_time or term.shares_number == shares_number(rules, record, latest)
+      term.was_ever_full_time
+        or (term.numbering == :shared_number) == shares_number(rules, record, latest)
     }
 }
 
 pub spec fn starts_agree(progress: Progress, rules: Rules, record: [Event]) -> Bool {
   opaque
-  progress.term_starts.map(start => as_start(start)) == numbered_terms(rules, record)
+  progress.numbered_terms.map(start => as_start(start)) == numbered_terms(rules, record)
 }
 
 pub spec fn excuses_agree(progress: Progress, rules: Rules, record: [Event]) -> Bool {
   opaque
   every checkpoint in rules.checkpoints {
-    progress.waived_terms.has(checkpoint.before_term)
+    progress.waived_checkpoints.has(checkpoint.before_term)
       == is_waived(record, :checkpoint(checkpoint.before_term))
   }
 }

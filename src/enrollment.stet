@@ -8,8 +8,7 @@ const max_term_days = 366
 
 pub type Enrollment {
   pub readonly school: Text? = none,
-  pub readonly term: Term? = none,          // the latest one to begin at this school
-  pub readonly full_time_terms: Size = 0,   // at every school
+  pub readonly term: LatestTerm? = none,
   pub readonly left_midterm: Date? = none,  // the latest transfer's day, if the old term covered it
 
   // When the latest term at this school ends, if it's full time. Vacation terms are passed over.
@@ -19,13 +18,17 @@ pub type Enrollment {
   pub readonly counted_ends: Date? = none,
 }
 
-pub data Term {
+// How the latest term to begin at this school stands.
+pub data LatestTerm {
   ends: Date,
   is_vacation: Bool,
   was_ever_full_time: Bool,
-  shares_number: Bool,  // with the previous full-time term, if it counts as one too
+  numbering: Numbering,  // which applies if it comes to count as full time
   load_changed: Date? = none,
 }
+
+// Whether a full-time term takes the next term number, or shares the previous full-time term's.
+pub type Numbering = next_number | shared_number
 
 pub fn Enrollment.new() -> Enrollment { Enrollment {} }
 
@@ -34,6 +37,7 @@ pub fn Enrollment.is_full_time(self, day: Date, break_days: Count) -> Bool {
   @full_time_ends is some(ends) and time.days_between(ends, day) <= break_days
 }
 
+// Returns the term's numbering if it counts as full time from its first day.
 pub fn Enrollment.begin_term(
   edit self,
   school: Str,
@@ -41,15 +45,15 @@ pub fn Enrollment.begin_term(
   ends: Date,
   is_full_load: Bool,
   is_vacation: Bool = false,
-) {
+) -> Numbering? {
   claim if succeeds { @term is some(term) and term.ends == ends }
+  claim if succeeds { (result is not none) == (is_full_load and not is_vacation) }
   claim if succeeds and not is_vacation {
-    @full_time_terms == old @full_time_terms + Int(is_full_load)
-      and @full_time_ends == if is_full_load { some(ends) } else { none }
+    @full_time_ends == if is_full_load { some(ends) } else { none }
   }
 
   claim if is_vacation {
-    @full_time_terms == old @full_time_terms and @full_time_ends == old @full_time_ends
+    @counted_ends == old @counted_ends and @full_time_ends == old @full_time_ends
   }
 
   if ends < begins { fail Problem.term_ends_early }
@@ -59,18 +63,30 @@ pub fn Enrollment.begin_term(
 
   // Terms at one school can't overlap, so this needs a transfer to have cut the earlier one short.
   shares_number = @counted_ends is some(earlier_ends) and begins < earlier_ends
+  numbering: Numbering = if shares_number { :shared_number } else { :next_number }
 
   @school = school
-  @term = Term { ends, is_vacation, was_ever_full_time: false, shares_number }
+  @term = LatestTerm { ends, is_vacation, was_ever_full_time: false, numbering }
   @set_load(is_full_load)
 }
 
-pub fn Enrollment.change_load(edit self, day: Date, is_full_load: Bool, school: Str? = none) {
-  claim @full_time_terms >= old @full_time_terms
+// Returns the term's numbering if this change is what makes it count as full time.
+pub fn Enrollment.change_load(
+  edit self,
+  day: Date,
+  is_full_load: Bool,
+  school: Str? = none,
+) -> Numbering? {
+  claim if succeeds {
+    old @term is some(term)
+      and (result is not none)
+        == (is_full_load and not term.is_vacation and not term.was_ever_full_time)
+  }
+
   claim if succeeds {
     @term is some(term)
       and if term.is_vacation {
-        @full_time_terms == old @full_time_terms and @full_time_ends == old @full_time_ends
+        @counted_ends == old @counted_ends and @full_time_ends == old @full_time_ends
       } else {
         @full_time_ends == if is_full_load { some(term.ends) } else { none }
       }
@@ -88,23 +104,23 @@ pub fn Enrollment.change_load(edit self, day: Date, is_full_load: Bool, school: 
 
 // A term counts once it has been full time on any day, so dropping courses doesn't put off a
 // checkpoint. A vacation term's load changes nothing.
-fn Enrollment.set_load(edit self, is_full_load: Bool) {
+fn Enrollment.set_load(edit self, is_full_load: Bool) -> Numbering? {
   require @term is not none
 
   edit term = @term else never
-  if term.is_vacation { return }
+  if term.is_vacation { return none }
 
   @full_time_ends = if is_full_load { term.ends } else { none }
-  if is_full_load and not term.was_ever_full_time {
-    term.was_ever_full_time = true
-    @full_time_terms += 1
-    @counted_ends = term.ends
-  }
+  if not is_full_load or term.was_ever_full_time { return none }
+
+  term.was_ever_full_time = true
+  @counted_ends = term.ends
+  term.numbering
 }
 
 // Ends the term at the old school. The athlete isn't enrolled until one begins at the new school.
 pub fn Enrollment.transfer(edit self, day: Date, to: Str) {
-  claim @full_time_terms == old @full_time_terms
+  claim @counted_ends == old @counted_ends
   claim if succeeds { @term is none and @full_time_ends is none }
 
   current = @school else fail Problem.no_school_to_leave

@@ -2,7 +2,7 @@ import ./samples { day }
 
 fn in_fall_term(is_full_time: Bool = true) -> Enrollment {
   var enrollment = Enrollment.new()
-  enrollment.begin_term("State", day("2025-08-25"), day("2025-12-15"), is_full_time)
+  _ = enrollment.begin_term("State", day("2025-08-25"), day("2025-12-15"), is_full_time)
   enrollment
 }
 
@@ -16,28 +16,28 @@ test "a full-time term lasts to its end, and then through the break" {
 
 test "a part-time term ends the break" {
   var enrollment = in_fall_term()
-  enrollment.begin_term("State", day("2026-01-05"), day("2026-05-10"), false)
+  expect enrollment.begin_term("State", day("2026-01-05"), day("2026-05-10"), false) is none
   expect not enrollment.is_full_time(day("2026-01-05"), 45)
-  expect enrollment.full_time_terms == 1
 }
 
 test "a term counts once, however its load changes" {
-  var enrollment = in_fall_term(is_full_time: each(true, false))
-  enrollment.change_load(day("2025-09-01"), true)
-  enrollment.change_load(day("2025-09-02"), false)
+  begins_full_time = each(true, false)
+  var enrollment = Enrollment.new()
+  at_start = enrollment.begin_term("State", day("2025-08-25"), day("2025-12-15"), begins_full_time)
+  at_rise = enrollment.change_load(day("2025-09-01"), true)
+  expect (if begins_full_time { at_start } else { at_rise }) == :next_number
+  expect (if begins_full_time { at_rise } else { at_start }) is none
+  expect enrollment.change_load(day("2025-09-02"), false) is none
   expect not enrollment.is_full_time(day("2025-09-02"), 45)
-  expect enrollment.full_time_terms == 1
-  enrollment.change_load(day("2025-09-03"), true)
+  expect enrollment.change_load(day("2025-09-03"), true) is none
   expect enrollment.is_full_time(day("2025-09-03"), 45)
-  expect enrollment.full_time_terms == 1
 }
 
-test "a transfer ends the term, and the count of terms carries over" {
+test "a transfer ends the term, and the new school's counts too, with the same number" {
   var enrollment = in_fall_term()
   enrollment.transfer(day("2025-10-01"), "Tech")
   expect not enrollment.is_full_time(day("2025-10-01"), 45)
-  enrollment.begin_term("Tech", day("2025-10-01"), day("2025-12-20"), true)
-  expect enrollment.full_time_terms == 2
+  expect enrollment.begin_term("Tech", day("2025-10-01"), day("2025-12-20"), true) == :shared_number
 }
 
 test "enrollment that makes no sense is refused" {
@@ -50,6 +50,6 @@ test "enrollment that makes no sense is refused" {
   expect enrolled.begin_term("Tech", begins, ends, true) fails :missing_transfer
   expect enrolled.transfer(begins, "State") fails :same_school
   expect enrolled.change_load(day("2025-12-16"), true) fails :load_outside_term
-  enrolled.change_load(day("2025-12-15"), false)
+  _ = enrolled.change_load(day("2025-12-15"), false)
   expect enrolled.change_load(day("2025-12-15"), true) fails :two_loads
 }

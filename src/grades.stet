@@ -5,8 +5,8 @@ import ./rules { Checkpoint, Credits, Gpa, GradedCredits, Points }
 pub type Grades {
   pub readonly graded: Credits = 0,
   pub readonly points: Points = 0,
-  pub readonly average: Gpa? = none,  // until anything is graded
-  pub readonly waived_terms: Set<Int> = Set(),
+  pub readonly average: Gpa? = none,                  // until anything is graded
+  pub readonly waived_checkpoints: Set<Int> = Set(),  // each by its `before_term`
 }
 
 pub type GpaOutcome = not_due | met | waived | short
@@ -40,30 +40,30 @@ pub fn Grades.counted_average(self) -> Gpa { @average else 0 }
 // Returns false if no checkpoint asks for an average before that term, or it's already waived.
 pub fn Grades.waive(edit self, before_term: Int, checkpoints: [Checkpoint]) -> Bool {
   claim result
-    == (not (old @waived_terms).has(before_term) and any checkpoint in checkpoints {
+    == (not (old @waived_checkpoints).has(before_term) and any checkpoint in checkpoints {
       checkpoint.before_term == before_term and checkpoint.gpa is not none
     })
 
   claim every other: Int {
-    @waived_terms.has(other)
-      == ((old @waived_terms).has(other) or (result and other == before_term))
+    @waived_checkpoints.has(other)
+      == ((old @waived_checkpoints).has(other) or (result and other == before_term))
   }
 
   claim if not result { self == old self }
 
   checkpoints.any(
     checkpoint => checkpoint.before_term == before_term and checkpoint.gpa is not none
-  ) and @waived_terms.add(before_term)
+  ) and @waived_checkpoints.add(before_term)
 }
 
 // Returns none if the checkpoint asks for no average.
-pub fn Grades.outcome(self, checkpoint: Checkpoint, full_time_terms: Int) -> GpaOutcome? {
+pub fn Grades.outcome(self, checkpoint: Checkpoint, term_number: Int) -> GpaOutcome? {
   required = try checkpoint.gpa
-  if full_time_terms < checkpoint.before_term {
+  if term_number < checkpoint.before_term {
     :not_due
   } else if @counted_average() >= required {
     :met
-  } else if @waived_terms.has(checkpoint.before_term) {
+  } else if @waived_checkpoints.has(checkpoint.before_term) {
     :waived
   } else {
     :short

@@ -6,8 +6,8 @@ import ./rules { Checkpoint, Credits }
 
 pub type Progress {
   pub readonly credits: Credits = 0,
-  pub readonly term_starts: List<TermStart> = [],  // one for each term number
-  pub readonly waived_terms: Set<Int> = Set(),
+  pub readonly numbered_terms: List<TermStart> = [],  // when each term number was reached
+  pub readonly waived_checkpoints: Set<Int> = Set(),  // each by its `before_term`
 }
 
 pub data TermStart is Json { date: Date, credits: Credits }
@@ -35,41 +35,44 @@ pub fn Progress.lose(edit self, credits: Credits) {
   @credits -= credits
 }
 
-pub fn Progress.begin_full_time_term(edit self, date: Date) {
-  @term_starts.push(TermStart { date, credits: @credits })
+// The number of the latest full-time term, or 0 before the first. Two terms may share one.
+pub fn Progress.term_number(self) -> Size { @numbered_terms.size }
+
+pub fn Progress.begin_numbered_term(edit self, date: Date) {
+  @numbered_terms.push(TermStart { date, credits: @credits })
 }
 
 // Returns false if there's no such checkpoint, or it's already waived.
 pub fn Progress.waive(edit self, before_term: Int, checkpoints: [Checkpoint]) -> Bool {
   claim every other: Int {
-    other == before_term or @waived_terms.has(other) == (old @waived_terms).has(other)
+    other == before_term or @waived_checkpoints.has(other) == (old @waived_checkpoints).has(other)
   }
 
-  claim if result { @waived_terms.has(before_term) }
+  claim if result { @waived_checkpoints.has(before_term) }
   claim result
-    == (not (old @waived_terms).has(before_term)
+    == (not (old @waived_checkpoints).has(before_term)
       and any checkpoint in checkpoints { checkpoint.before_term == before_term })
 
   checkpoints.any(checkpoint => checkpoint.before_term == before_term)
-    and @waived_terms.add(before_term)
+    and @waived_checkpoints.add(before_term)
 }
 
 // When the checkpoint fell due, and the credits that the athlete had then.
 pub fn Progress.when_due(self, checkpoint: Checkpoint) -> TermStart? {
-  @term_starts.get(checkpoint.before_term - 1)
+  @numbered_terms.get(checkpoint.before_term - 1)
 }
 
 pub fn Progress.outcome(self, checkpoint: Checkpoint) -> Outcome {
   claim (result == :short)
-    == (@term_starts.size >= checkpoint.before_term
+    == (@term_number() >= checkpoint.before_term
       and @credits < checkpoint.credits
-      and not @waived_terms.has(checkpoint.before_term))
+      and not @waived_checkpoints.has(checkpoint.before_term))
   claim if result is :met | :made_up { @credits >= checkpoint.credits }
 
   due = @when_due(checkpoint) else return :not_due
   if @credits >= checkpoint.credits {
     if due.credits >= checkpoint.credits { :met } else { :made_up }
-  } else if @waived_terms.has(checkpoint.before_term) {
+  } else if @waived_checkpoints.has(checkpoint.before_term) {
     :waived
   } else {
     :short

@@ -6,7 +6,7 @@ const third = Checkpoint { before_term: 3, credits: 24 }
 fn after_terms(terms: Int, credits: Credits) -> Progress {
   var progress = Progress.new()
   progress.earn(credits) catch _ { panic("a few credits fit") }
-  for _ in 0..terms { progress.begin_full_time_term(day("2025-08-25")) }
+  for _ in 0..terms { progress.begin_numbered_term(day("2025-08-25")) }
   progress
 }
 

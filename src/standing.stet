@@ -8,7 +8,7 @@ import ./agreement {
   numbering_agrees, term_after, term_agrees, transfers_after, violations_after,
 }
 import ./clock { EligibilityClock }
-import ./enrollment { Enrollment }
+import ./enrollment { Enrollment, Numbering }
 import ./grades { GpaOutcome, Grades }
 import ./history { Earned, Event, Game, Relief, Waiver, is_in_order, may_follow }
 import ./problems { Problem, Refusal }
@@ -78,15 +78,15 @@ pub spec fn is_eligible(standing: Standing, rules: Rules, sport: Str, day: Date)
   has_season =
     standing.seasons.used(sport) - Int(standing.seasons.is_used(season)) < rules.seasons_per_sport
   has_credits = every checkpoint in rules.checkpoints {
-    progress.term_starts.size < checkpoint.before_term
+    progress.numbered_terms.size < checkpoint.before_term
       or progress.credits >= checkpoint.credits
-      or progress.waived_terms.has(checkpoint.before_term)
+      or progress.waived_checkpoints.has(checkpoint.before_term)
   }
 
   has_grades = every checkpoint in rules.checkpoints {
-    progress.term_starts.size < checkpoint.before_term
+    progress.numbered_terms.size < checkpoint.before_term
       or (standing.grades.average else 0) >= (checkpoint.gpa else 0)
-      or standing.grades.waived_terms.has(checkpoint.before_term)
+      or standing.grades.waived_checkpoints.has(checkpoint.before_term)
   }
 
   terms = standing.term_credits
@@ -134,7 +134,7 @@ fn Standing.credit_bars(self, rules: Rules) -> List<Bar> {
 }
 
 pub fn Standing.gpa_outcome(self, checkpoint: Checkpoint) -> GpaOutcome? {
-  @grades.outcome(checkpoint, @progress.term_starts.size)
+  @grades.outcome(checkpoint, @progress.term_number())
 }
 
 fn Standing.gpa_bars(self, rules: Rules) -> List<Bar> {
@@ -240,12 +240,12 @@ spec fn changes_only(relief: Relief, before: Standing, after: Standing) -> Bool 
   keeps_clock = relief is :clock_days(_) or after.clock == before.clock
   keeps_checkpoints = every term: Int {
     (relief is :checkpoint(named) and named == term)
-      or after.progress.waived_terms.has(term) == before.progress.waived_terms.has(term)
+      or after.progress.waived_checkpoints.has(term) == before.progress.waived_checkpoints.has(term)
   }
 
   keeps_averages = every term: Int {
     (relief is :gpa(named) and named == term)
-      or after.grades.waived_terms.has(term) == before.grades.waived_terms.has(term)
+      or after.grades.waived_checkpoints.has(term) == before.grades.waived_checkpoints.has(term)
   }
 
   keeps_minimums = every term: Date {
@@ -259,7 +259,7 @@ spec fn changes_only(relief: Relief, before: Standing, after: Standing) -> Bool 
 
   keeps_record = after.enrollment == before.enrollment
     and after.progress.credits == before.progress.credits
-    and after.progress.term_starts == before.progress.term_starts
+    and after.progress.numbered_terms == before.progress.numbered_terms
     and after.grades.graded == before.grades.graded
     and after.grades.points == before.grades.points
     and after.grades.average == before.grades.average
@@ -283,9 +283,9 @@ pub spec fn applies(waiver: Waiver, rules: Rules, standing: Standing) -> Bool {
   match waiver.restores {
     :season(id) => standing.seasons.is_used(id)
     :clock_days(_) => standing.clock is not none
-    :checkpoint(term) => not standing.progress.waived_terms.has(term)
+    :checkpoint(term) => not standing.progress.waived_checkpoints.has(term)
       and any checkpoint in rules.checkpoints { checkpoint.before_term == term }
-    :gpa(term) => not standing.grades.waived_terms.has(term)
+    :gpa(term) => not standing.grades.waived_checkpoints.has(term)
       and any checkpoint in rules.checkpoints {
         checkpoint.before_term == term and checkpoint.gpa is not none
       }
@@ -307,8 +307,8 @@ spec fn is_granted(waiver: Waiver, before: Standing, after: Standing) -> Bool {
       and after.clock is some(now)
       and now.started == was.started
       and time.days_between(was.last_day, now.last_day) == days
-    :checkpoint(term) => after.progress.waived_terms.has(term)
-    :gpa(term) => after.grades.waived_terms.has(term)
+    :checkpoint(term) => after.progress.waived_checkpoints.has(term)
+    :gpa(term) => after.grades.waived_checkpoints.has(term)
     :term(term) => after.term_credits.waived.has(term)
     :transfer(date) => (any wait in before.transfers.waits {
       wait.transfer == date and waiver.date <= wait.last_day
@@ -316,10 +316,9 @@ spec fn is_granted(waiver: Waiver, before: Standing, after: Standing) -> Bool {
   }
 }
 
-// Every full-time term owes its minimum, and the clock runs once there has been one.
+// The clock runs once there has been a full-time term.
 spec fn Standing.is_consistent(self) -> Bool {
-  @term_credits.full_time.size == @enrollment.full_time_terms
-    and (@clock is none) == (@enrollment.full_time_terms == 0)
+  (@clock is none) == @term_credits.full_time.is_empty()
     and if @enrollment.full_time_ends is not none or @enrollment.term?.was_ever_full_time == true {
       @clock is not none
     }
@@ -411,14 +410,15 @@ fn Standing.apply(edit self, rules: Rules, event: Event) {
     }
     :term(term) => {
       is_full_load = rules.is_full_time(term.load)
-      @enrollment.begin_term(term.school, term.date, term.ends, is_full_load, term.vacation)
+      counted =
+        @enrollment.begin_term(term.school, term.date, term.ends, is_full_load, term.vacation)
       proof terms_are_earlier(@term_credits, @record, event)
       @term_credits.begin_term(term.date)
-      @count_full_time_term(rules, term.date)
+      if counted is some(numbering) { @count_full_time_term(rules, term.date, numbering) }
     }
     :load_change(change) => {
-      @enrollment.change_load(change.date, rules.is_full_time(change.load), change.school)
-      @count_full_time_term(rules, change.date)
+      counted = @enrollment.change_load(change.date, rules.is_full_time(change.load), change.school)
+      if counted is some(numbering) { @count_full_time_term(rules, change.date, numbering) }
     }
     :waiver(waiver) => if not @restore(rules, waiver) { @idle_waivers.push(waiver) }
     :game(game) => @play(rules, game)
@@ -462,13 +462,11 @@ fn Standing.earn(edit self, rules: Rules, credits: Earned) {
   }
 }
 
-// If the term has just become a full-time one, the previous one's minimum falls due. So does its
-// own checkpoint, unless the two share a number. The first starts the clock.
-fn Standing.count_full_time_term(edit self, rules: Rules, day: Date) {
-  if @enrollment.full_time_terms == @term_credits.full_time.size { return }
-
+// The latest term has just become a full-time one, so the previous one's minimum falls due. So does
+// its own checkpoint, unless the two share a number. The first starts the clock.
+fn Standing.count_full_time_term(edit self, rules: Rules, day: Date, numbering: Numbering) {
   @term_credits.count_latest_as_full_time()
-  if @enrollment.term?.shares_number == false { @progress.begin_full_time_term(day) }
+  if numbering == :next_number { @progress.begin_numbered_term(day) }
   if @clock is none { @clock = EligibilityClock.start(day, rules.clock_years) }
 }
 

@@ -16,8 +16,8 @@ pub spec fn is_grade_step(before: Grades, after: Grades, rules: Rules, event: Ev
   has_sums and every checkpoint in rules.checkpoints {
     term = checkpoint.before_term
     if checkpoint.gpa is not none {
-      after.waived_terms.has(term)
-        == (before.waived_terms.has(term)
+      after.waived_checkpoints.has(term)
+        == (before.waived_checkpoints.has(term)
           or (event is :waiver(waiver) and waiver.restores == :gpa(term)))
     }
   }

@@ -83,11 +83,11 @@ pub proof fn starts_after(
   event: Event,
 ) {
   require starts_agree(before, rules, record), before.credits.units == credit_units(record)
-  require after.term_starts
+  require after.numbered_terms
     == if takes_new_number(rules, record, event) {
-      before.term_starts + [TermStart { date: event.date(), credits: before.credits }]
+      before.numbered_terms + [TermStart { date: event.date(), credits: before.credits }]
     } else {
-      before.term_starts
+      before.numbered_terms
     }
 
   claim starts_agree(after, rules, record + [event])
