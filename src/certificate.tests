@@ -1,10 +1,7 @@
+import ./answers { certificate_on }
 import ./samples {
-  day, earn, enrolled_for, enrolled_from, game, load_change, sample_rules, term, transfer, waiver,
-}
-import ./seasons { SeasonId }
-
-fn certificate_on(date: Str, events: [Event]) -> Certificate {
-  certify(sample_rules(), History { athlete: "Dana", events }, day(date))
+  autumn, day, earn, enrolled_for, enrolled_from, game, load_change, one_free_transfer, term,
+  transfer, waiver,
 }
 
 fn track_on(date: Str, events: [Event]) -> SportReport { certificate_on(date, events).sports[1] }
@@ -50,22 +47,23 @@ test "a later game that's on record has already taken its free place" {
     .all(each_day => each_day.next_game_spends_season)
 }
 
-fn football_on(date: Str, dates: [Str]) -> SportReport {
-  rules = Rules { ..sample_rules(), free_transfers: 1 }
-  games = dates.map(played => game("2024-{played}", "football"))
-  events = [term("2024-08-19", "2024-12-13")] + games
-  certify(rules, History { athlete: "Dana", events }, day("2024-{date}")).sports[0]
+fn football_games(dates: [Str]) -> List<Event> {
+  dates.map(date => game("2024-{date}", "football"))
 }
 
 test "a later game that's on record doesn't cost a season while a free place is left" {
-  expect not football_on("09-25", ["09-07", "09-14", "10-05"]).week[0].next_game_spends_season
+  events = [autumn()] + football_games(["09-07", "09-14", "10-05"])
+  football = certificate_on("2024-09-25", events, one_free_transfer()).sports[0]
+  expect not football.week[0].next_game_spends_season
 }
 
 test "a game that takes a later one's free place spends the season on that one's day" {
-  dates: List<Str> = ["09-07", "09-14", "09-21", "10-05"]
-  expect football_on("09-25", dates).week[0].next_game_spends_season
-  expect football_on("09-25", dates + ["09-25"]).seasons_used == 0
-  expect football_on("10-05", dates + ["09-25"]).seasons_used == 1
+  rules = one_free_transfer()
+  events = [autumn()] + football_games(["09-07", "09-14", "09-21", "10-05"])
+  played = events + football_games(["09-25"])
+  expect certificate_on("2024-09-25", events, rules).sports[0].week[0].next_game_spends_season
+  expect certificate_on("2024-09-25", played, rules).sports[0].seasons_used == 0
+  expect certificate_on("2024-10-05", played, rules).sports[0].seasons_used == 1
 }
 
 test "a waiver after a fifth season doesn't leave one over" {
@@ -168,14 +166,13 @@ test "the JSON names every outcome, status and verdict" {
 }
 
 test "a one-day term with no load ends a break" {
-  autumn = term("2024-08-19", "2024-12-13", load: 15)
-  left = certificate_on("2024-12-18", [autumn, term("2024-12-20", "2024-12-20", load: 0)])
+  left = certificate_on("2024-12-18", [autumn(load: 15), term("2024-12-20", "2024-12-20", load: 0)])
   for sport in left.sports {
     expect sport.week.map(shown => shown.bars)
       == List<List<Bar>>.filled_by(7, at => if at < 2 { [] } else { [:not_full_time] })
   }
 
   // Without that term, the break's last day is 2025-01-27.
-  expect track_on("2024-12-18", [autumn]).may_compete == :all_week
-  expect track_on("2025-01-27", [autumn]).cleared() == [true] + List.filled(6, false)
+  expect track_on("2024-12-18", [autumn(load: 15)]).may_compete == :all_week
+  expect track_on("2025-01-27", [autumn(load: 15)]).cleared() == [true] + List.filled(6, false)
 }

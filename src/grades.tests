@@ -1,26 +1,20 @@
 import json
-import ./certificate { Certificate, certify }
-import ./history { Event, History }
+import ./answers { bars_on, certificate_on }
 import ./report
 import ./rules { Rules }
-import ./samples { day, earn, enrolled_from, game, grade, sample_rules, term, transfer, waiver }
-import ./standing { Bar, LowGpa }
+import ./samples {
+  autumn, earn, enrolled_from, game, grade, sample_rules, spring, transfer, waiver,
+}
+import ./standing { LowGpa }
 
-fn certificate_on(date: Str, events: [Event]) -> Certificate {
+// The example rules, with an average due before terms 2 and 3, and none before term 4.
+fn graded_rules() -> Rules {
   checkpoints: List<Checkpoint> = [
     Checkpoint { before_term: 2, credits: 12, gpa: 1.8 },
     Checkpoint { before_term: 3, credits: 0, gpa: 2 },
     Checkpoint { before_term: 4, credits: 0 },
   ]
-  certify(Rules { ..sample_rules(), checkpoints }, History { athlete: "Dana", events }, day(date))
-}
-
-fn bars_on(date: Str, events: [Event]) -> List<Bar> {
-  certificate_on(date, events).sports[0].week[0].bars
-}
-
-fn two_terms() -> List<Event> {
-  [term("2024-08-19", "2024-12-13"), term("2025-01-13", "2025-05-09")]
+  Rules { ..sample_rules(), checkpoints }
 }
 
 test "the average is all points over all graded credits, and is never rounded up" {
@@ -41,9 +35,9 @@ test "the average is as of the day, and a transfer doesn't change it" {
     transfer("2025-01-06", "Tech", credits_lost: 15),
     grade("2025-05-13", 5, 0),
   ]
-  expect certificate_on("2024-12-16", events).gpa is none
-  expect certificate_on(each("2024-12-17", "2025-05-12"), events).gpa == 2
-  expect certificate_on("2025-05-13", events).gpa == 1.5
+  expect certificate_on("2024-12-16", events, graded_rules()).gpa is none
+  expect certificate_on(each("2024-12-17", "2025-05-12"), events, graded_rules()).gpa == 2
+  expect certificate_on("2025-05-13", events, graded_rules()).gpa == 1.5
 }
 
 test "grades that are too large to count are refused" {
@@ -58,19 +52,24 @@ test "grades that are too large to count are refused" {
 }
 
 test "an average bars once it's due, and later grades lift the bar or bring it back" {
-  events = two_terms()
-    + [grade("2024-12-17", 15, 15), grade("2025-02-01", 15, 39), grade("2025-03-01", 0.01, 0)]
-  expect bars_on("2025-01-12", events).is_empty()
-  expect bars_on("2025-01-13", events)
+  events = [
+    autumn(),
+    spring(),
+    grade("2024-12-17", 15, 15),
+    grade("2025-02-01", 15, 39),
+    grade("2025-03-01", 0.01, 0),
+  ]
+  expect bars_on("2025-01-12", events, graded_rules()).is_empty()
+  expect bars_on("2025-01-13", events, graded_rules())
     == [:low_gpa(LowGpa { before_term: 2, required: 1.8, gpa: 1 })]
-  expect bars_on("2025-02-01", events).is_empty()
-  expect bars_on("2025-03-01", events)
+  expect bars_on("2025-02-01", events, graded_rules()).is_empty()
+  expect bars_on("2025-03-01", events, graded_rules())
     == [:low_gpa(LowGpa { before_term: 2, required: 1.8, gpa: 1.79 })]
 }
 
 test "each checkpoint gives its own bar, between those for credits and for transfers" {
-  events = two_terms() + [transfer("2025-06-02", "Tech"), enrolled_from("2025-08-25", "Tech")]
-  expect json.encode(bars_on("2025-09-01", events))
+  events = [autumn(), spring(), transfer("2025-06-02", "Tech"), enrolled_from("2025-08-25", "Tech")]
+  expect json.encode(bars_on("2025-09-01", events, graded_rules()))
     == [
       `[{"type":"short_of_credits","before_term":2,"required":12.00,"credits":0.00},`,
       `{"type":"low_gpa","before_term":2,"required":1.80,"gpa":0.00},`,
@@ -80,21 +79,22 @@ test "each checkpoint gives its own bar, between those for credits and for trans
 }
 
 test "a waiver excuses a checkpoint's credits or its average, and not both" {
-  events = two_terms() + [grade("2024-12-17", 3, 3)]
-  expect bars_on("2025-02-03", events + [waiver("2024-01-01", :gpa(2))]) is [:short_of_credits(_)]
-  expect bars_on("2025-02-03", events + [waiver("2024-01-01", :checkpoint(2))]) is [:low_gpa(_)]
-  expect bars_on("2025-02-03", events + [waiver("2024-01-01", :gpa(3))]).size == 2
+  events = [autumn(), spring(), grade("2024-12-17", 3, 3)]
+  (on, rules) = ("2025-02-03", graded_rules())
+  expect bars_on(on, events + [waiver("2024-01-01", :gpa(2))], rules) is [:short_of_credits(_)]
+  expect bars_on(on, events + [waiver("2024-01-01", :checkpoint(2))], rules) is [:low_gpa(_)]
+  expect bars_on(on, events + [waiver("2024-01-01", :gpa(3))], rules).size == 2
 }
 
 test "a waiver is listed if no such average is asked for, or it's already excused" {
   events = [2, 2, 3, 4, 5].map(before_term => waiver("2024-01-01", :gpa(before_term)))
-  certificate = certificate_on("2025-02-03", events)
+  certificate = certificate_on("2025-02-03", events, graded_rules())
   expect certificate.idle_waivers.map(idle => idle.restores) == [:gpa(2), :gpa(4), :gpa(5)]
   expect json.encode(certificate).contains(`{"date":"2024-01-01","restores":{"gpa":5}}`)
 }
 
 test "the JSON gives the average, and its outcome only where one is asked for" {
-  events = two_terms() + [grade("2024-12-17", 3, 3)]
+  events = [autumn(), spring(), grade("2024-12-17", 3, 3)]
   expected = [
     `"credits":3.00,"gpa":1.00,"checkpoints":[{"before_term":2,"required":12.00,"outcome":"short",`,
     `"when_due":{"date":"2025-01-13","credits":3.00},"required_gpa":1.80,"gpa_outcome":"short"},`,
@@ -102,24 +102,28 @@ test "the JSON gives the average, and its outcome only where one is asked for" {
     `"required_gpa":2.00,"gpa_outcome":"not_due"},`,
     `{"before_term":4,"required":0.00,"outcome":"not_due"}]`,
   ]
-  expect json.encode(certificate_on("2025-02-03", events)).contains(expected.join(""))
+  expect json.encode(certificate_on("2025-02-03", events, graded_rules()))
+    .contains(expected.join(""))
 }
 
 test "the report words the average, its outcomes, its bar and its waiver" {
-  expect report.text(certificate_on("2025-02-03", two_terms())).contains("""
-    Grade average: nothing graded, which counts as 0
-      1.80 before term 2: short
-      2.00 before term 3: not due yet
-    """)
+  expect report.text(certificate_on("2025-02-03", [autumn(), spring()], graded_rules()))
+    .contains("""
+      Grade average: nothing graded, which counts as 0
+        1.80 before term 2: short
+        2.00 before term 3: not due yet
+      """)
 
-  events = two_terms() + [
+  events = [
+    autumn(),
+    spring(),
     grade("2024-12-17", 15, 28.5),
     enrolled_from("2025-08-25"),
     game("2025-08-30"),
     waiver("2025-09-01", :gpa(3)),
     waiver("2025-09-01", :gpa(4)),
   ]
-  printed = report.text(certificate_on("2025-09-01", events))
+  printed = report.text(certificate_on("2025-09-01", events, graded_rules()))
   expect printed.contains(
     "Grade average: 1.90\n  1.80 before term 2: met\n  2.00 before term 3: waived\n\n"
   )
@@ -138,13 +142,8 @@ test "credits with no grades are left out of the average" {
     checkpoints: [Checkpoint { before_term: 2, credits: 24, gpa: 1.8 }],
   }
 
-  events = [
-    term("2024-08-19", "2024-12-13", load: 15),
-    grade("2024-12-13", 3, 12),
-    earn("2024-12-13", 24),
-    term("2025-01-13", "2025-05-09", load: 15),
-  ]
-  certificate = certify(rules, History { athlete: "Dana", events }, day("2025-02-03"))
+  events = [autumn(load: 15), grade("2024-12-13", 3, 12), earn("2024-12-13", 24), spring(load: 15)]
+  certificate = certificate_on("2025-02-03", events, rules)
   expect certificate.credits == 27
   expect certificate.gpa == 4
   expect certificate.sports.map(sport => sport.may_compete) == [:all_week, :all_week]
@@ -154,12 +153,12 @@ test "a checkpoint may ask for an average above the top, and then only a waiver 
   checkpoints: List<Checkpoint> = [Checkpoint { before_term: 2, credits: 0, gpa: 4.5 }]
   rules = Rules.read(json.encode(Rules { ..sample_rules(), checkpoints }))
   events = [
-    term("2024-08-19", "2024-12-13", load: 15),
+    autumn(load: 15),
     grade("2024-12-13", 12, 48),
-    term("2025-01-13", "2025-05-09", load: 15),
+    spring(load: 15),
     waiver("2025-02-06", :gpa(2)),
   ]
-  certificate = certify(rules, History { athlete: "Dana", events }, day("2025-02-03"))
+  certificate = certificate_on("2025-02-03", events, rules)
   expect rules.top_gpa == 4
   expect report.text(certificate).contains("""
     track: 4 seasons left, 0 used; may compete on some days only

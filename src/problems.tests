@@ -2,11 +2,12 @@
 // that searches the history for each kind of problem.
 import random
 import time { Date }
+import ./answers { refusal_on }
 import ./certificate { certify }
-import ./history { Earned, Event, Game, History, LoadChange, Term, Transfer }
+import ./history { Earned, Event, Game, LoadChange, Term, Transfer }
 import ./model { Case, model_certificate, pick, plus, random_case, term_of }
 import ./rules { Credits, Name, Points, Rules }
-import ./samples { day, earn, enrolled_from, sample_rules, term, transfer, waiver }
+import ./samples { earn, enrolled_from, term, transfer, waiver }
 
 // When an event happens: its day, its kind's turn in the day, and its place in the listing.
 type Turn = (Date, Int, Int)
@@ -164,16 +165,16 @@ fn mistaken_case(edit rng: random.Rng) -> Case {
   case
 }
 
-fn refusal_of(case: Case) -> Refusal? {
-  _ = certify(case.rules, case.history, case.on) catch refusal { return refusal }
+fn Case.refusal(self) -> Refusal? {
+  _ = certify(@rules, @history, @on) catch refusal { return refusal }
   none
 }
 
 test "a history is refused for its first problem, and accepted if it has none" (seed: u32) {
   var rng = random.new(seed)
   case = mistaken_case(edit rng)
-  expect refusal_of(case) == model_refusal(case.rules, case.history.events)
-  if refusal_of(case) is none {
+  expect case.refusal() == model_refusal(case.rules, case.history.events)
+  if case.refusal() is none {
     expect certify(case.rules, case.history, case.on)
       == model_certificate(case.rules, case.history, case.on)
   }
@@ -182,28 +183,22 @@ test "a history is refused for its first problem, and accepted if it has none" (
 test "the mistakes reach every problem, apart from those of size" {
   var rng = random.new(1), reached = Set<Problem>()
   for _ in 0..3000 {
-    if refusal_of(mistaken_case(edit rng)) is some(refusal) { reached.add(refusal.problem) }
+    if mistaken_case(edit rng).refusal() is some(refusal) { reached.add(refusal.problem) }
   }
 
   expect Problem.all.filter(problem => not reached.has(problem))
     == [:past_calendar, :too_many_credits]
 }
 
-fn refusal_after(events: [Event]) -> Refusal? {
-  history = History { athlete: "Dana", events }
-  refusal_of(Case { rules: sample_rules(), history, on: day("2020-01-01") })
-}
-
-fn past_calendar(date: Str) -> Refusal { Refusal { date: day(date), problem: :past_calendar } }
-
 test "a clock, a wait or a total that's too large is refused on its own day" {
-  enrolled = enrolled_from("2020-08-20")
-  expect refusal_after([term("9994-12-31", "9994-12-31")]) is none
-  expect refusal_after([term("9995-01-01", "9995-01-01")]) == past_calendar("9995-01-01")
-  expect refusal_after([enrolled, waiver("2021-01-01", :clock_days(Int.max_value()))])
-    == past_calendar("2021-01-01")
-  expect refusal_after([enrolled, transfer("9999-01-01", "Tech")]) is none
-  expect refusal_after([enrolled, transfer("9999-01-02", "Tech")]) == past_calendar("9999-01-02")
-  expect refusal_after([earn("2021-01-01", 92233720368547758.07), earn("2021-01-02", 0.01)])
-    == Refusal { date: day("2021-01-02"), problem: :too_many_credits }
+  (on, enrolled) = ("2020-01-01", enrolled_from("2020-08-20"))
+  past_calendar = "this reaches past the year 9999"
+  expect refusal_on(on, [term("9994-12-31", "9994-12-31")]) is none
+  expect refusal_on(on, [term("9995-01-01", "9995-01-01")]) == "9995-01-01: {past_calendar}"
+  expect refusal_on(on, [enrolled, waiver("2021-01-01", :clock_days(Int.max_value()))])
+    == "2021-01-01: {past_calendar}"
+  expect refusal_on(on, [enrolled, transfer("9999-01-01", "Tech")]) is none
+  expect refusal_on(on, [enrolled, transfer("9999-01-02", "Tech")]) == "9999-01-02: {past_calendar}"
+  expect refusal_on(on, [earn("2021-01-01", 92233720368547758.07), earn("2021-01-02", 0.01)])
+    == "2021-01-02: the credits add up to more than can be counted"
 }

@@ -1,22 +1,19 @@
 import random
 import time { Date }
+import ./answers { certificate_on }
 import ./certificate { certify }
 import ./history { Event, History }
 import ./model { Case, model_certificate, random_case }
 import ./samples {
-  day, earn, enrolled_for, exhibition, game, load_change, sample_rules, term, waiver,
+  autumn, day, earn, enrolled_for, exhibition, game, load_change, sample_rules, term, waiver,
 }
 import ./seasons { SeasonId }
-
-fn text_on(date: Str, events: [Event], athlete: Str = "Dana") -> Text {
-  text(certify(sample_rules(), History { athlete, events }, day(date)))
-}
 
 test "a week is split where its bars or its forecast change" {
   events = enrolled_for(4, "2021-08-04")
     + [term("2025-08-20", "2026-08-19"), load_change("2026-08-05", 0)]
     + ["2023", "2024", "2025", "2026"].map(year => game("{year}-04-01"))
-  report = text_on("2026-07-30", events)
+  report = text(certificate_on("2026-07-30", events))
   expect report.contains("The history has 1 event after this day.\n")
   expect report.contains("""
     track: 0 seasons left, 4 used; may compete on some days only
@@ -40,12 +37,12 @@ test "a week is split where its bars or its forecast change" {
 }
 
 test "waivers that restored nothing are listed" {
-  report = text_on("2026-07-30", [
+  report = text(certificate_on("2026-07-30", [
     waiver("2026-01-01", :season(SeasonId { sport: "golf", year: 1999 })),
     waiver("2026-01-02", :clock_days(30)),
     waiver("2026-01-03", :checkpoint(2)),
     waiver("2026-01-04", :transfer(day("2025-06-01"))),
-  ])
+  ]))
   expect report.contains("School: none yet\nClock: not started\nCredits: 0\n")
   expect report.contains("track: 4 seasons left, 0 used; may not compete this week\n")
   expect report.contains("""
@@ -59,16 +56,12 @@ test "waivers that restored nothing are listed" {
 
 // Spring's term hasn't been entered yet.
 fn autumn_alone() -> List<Event> {
-  [
-    term("2024-08-19", "2024-12-13", load: 15),
-    exhibition("2024-08-17", "football"),
-    game("2025-02-01"),
-  ]
+  [autumn(load: 15), exhibition("2024-08-17", "football"), game("2025-02-01")]
 }
 
 test "a game that's still to come isn't called played" {
   on = each("2024-08-17", "2024-10-07", "2025-01-31")
-  expect text_on(on, autumn_alone()).ends_with("""
+  expect text(certificate_on(on, autumn_alone())).ends_with("""
 
     Games played while ineligible: 1
       2024-08-17 football
@@ -79,12 +72,11 @@ test "a game that's still to come isn't called played" {
         - not enrolled full time
 
     """)
-  history = History { athlete: "Dana", events: autumn_alone() }
-  expect certify(sample_rules(), history, day(on)).violations.size == 2
+  expect certificate_on(on, autumn_alone()).violations.size == 2
 }
 
 test "a game on the day that's asked about has been played" {
-  expect text_on("2025-02-01", autumn_alone()).ends_with("""
+  expect text(certificate_on("2025-02-01", autumn_alone())).ends_with("""
 
     Games played while ineligible: 2
       2024-08-17 football
@@ -96,27 +88,28 @@ test "a game on the day that's asked about has been played" {
 }
 
 test "later games come before the waivers that restored nothing" {
-  expect text_on("2024-08-16", [game("2025-02-01"), waiver("2024-01-01", :checkpoint(2))])
-    .contains("""
-      Games played while ineligible: 0
+  events = [game("2025-02-01"), waiver("2024-01-01", :checkpoint(2))]
+  expect text(certificate_on("2024-08-16", events)).contains("""
+    Games played while ineligible: 0
 
-      Later games on record that fall on barred days: 1
-        2025-02-01 track
-          - not enrolled full time
+    Later games on record that fall on barred days: 1
+      2025-02-01 track
+        - not enrolled full time
 
-      Waivers that found nothing to restore: 1
-      """)
+    Waivers that found nothing to restore: 1
+    """)
 }
 
 test "a name can't forge a line" {
-  expect not text_on("2026-07-30", [], athlete: "Dana\nCredits: 120").contains("\nCredits: 120")
+  forged = History { athlete: "Dana\nCredits: 120", events: [] }
+  expect not text(certify(sample_rules(), forged, day("2026-07-30"))).contains("\nCredits: 120")
 }
 
 test "each checkpoint's line says how it stands" {
   // The checkpoints are 24, 48 and 72 credits, before terms 3, 5 and 7.
   terms = List.filled_by(7, at => term("{2020 + at}-09-01", "{2020 + at}-12-15"))
   events = terms + [earn("2020-12-15", 24), waiver("2024-10-01", :checkpoint(5))]
-  expect text_on("2026-10-01", events).contains("""
+  expect text(certificate_on("2026-10-01", events)).contains("""
     Credits: 24
       24 before term 3: met (had 24 on 2022-09-01)
       48 before term 5: waived (had 24 on 2024-09-01)

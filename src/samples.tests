@@ -5,9 +5,12 @@ import ./rules { Credits, GradedCredits, Points, Rules }
 
 pub const rules_json: [u8] = embed "../examples/rules.json"
 
+// These are examples/rules.json, whose sports are football and then track.
 pub fn sample_rules() -> Rules {
   Rules.read(rules_json) catch _ { panic("the sample is valid") }
 }
+
+pub fn one_free_transfer() -> Rules { Rules { ..sample_rules(), free_transfers: 1 } }
 
 pub fn day(text: Str) -> Date { Date.read(text) else panic("a test's date is valid") }
 
@@ -18,6 +21,11 @@ pub fn term(begins: Str, ends: Str, school: Str = "State", load: Credits = 12) -
 pub fn vacation(begins: Str, ends: Str, school: Str = "State", load: Credits = 12) -> Event {
   :term(Term { date: day(begins), ends: day(ends), school, load, vacation: true })
 }
+
+// Three terms in a row at State.
+pub fn autumn(load: Credits = 12) -> Event { term("2024-08-19", "2024-12-13", load: load) }
+pub fn spring(load: Credits = 12) -> Event { term("2025-01-13", "2025-05-09", load: load) }
+pub fn next_autumn(load: Credits = 12) -> Event { term("2025-08-25", "2025-12-12", load: load) }
 
 fn year_long_term(begins: Date, school: Str) -> Event {
   ends = begins.plus_months(12)?.plus_days(-1) else panic("it's near 2020")

@@ -1,17 +1,15 @@
 // A term that takes the place of one that a transfer cut short shares its number.
 import random
+import ./answers { bars_on, certificate_on }
 import ./certificate { Certificate, certify }
 import ./history { Earned, Event, History, LoadChange, Term, Transfer }
 import ./model { pick, plus }
 import ./progress { TermStart }
 import ./rules { Checkpoint, Credits, Rules }
-import ./samples { day, earn, load_change, sample_rules, term, transfer, vacation }
-import ./term_credits { ShortTerm }
-
-fn certificate_on(date: Str, events: [Event], term_credits: Credits? = none) -> Certificate {
-  rules = Rules { ..sample_rules(), free_transfers: 1, term_credits }
-  certify(rules, History { athlete: "Dana", events }, day(date))
+import ./samples {
+  autumn, day, earn, load_change, one_free_transfer, sample_rules, term, transfer, vacation,
 }
+import ./term_credits { ShortTerm }
 
 // The athlete leaves State early in the autumn, and spends the rest of the year at Tech.
 fn first_year(state_ends: Str = "2024-12-13") -> List<Event> {
@@ -25,7 +23,7 @@ fn first_year(state_ends: Str = "2024-12-13") -> List<Event> {
 }
 
 test "an autumn at two schools is one term, so spring is the second" {
-  certificate = certificate_on("2025-02-03", first_year())
+  certificate = certificate_on("2025-02-03", first_year(), one_free_transfer())
   expect certificate.checkpoints[0].outcome == :not_due
   expect certificate.sports.map(sport => sport.may_compete) == [:all_week, :all_week]
   expect certificate.clock?.started == day("2024-08-19")
@@ -33,46 +31,53 @@ test "an autumn at two schools is one term, so spring is the second" {
 
 test "the next autumn is the third" {
   events = first_year() + [term("2025-08-25", "2025-12-12", "Tech", 15)]
-  certificate = certificate_on("2025-09-01", events)
+  certificate = certificate_on("2025-09-01", events, one_free_transfer())
   expect certificate.checkpoints[0].when_due == TermStart { date: day("2025-08-25"), credits: 15 }
   expect certificate.checkpoints[0].outcome == :short
   expect certificate.clock?.started == day("2024-08-19")
 }
 
 test "the new term has to begin before the old one's last day" {
-  expect certificate_on("2025-02-03", first_year("2024-09-10")).checkpoints[0].outcome == :not_due
-  checkpoint = certificate_on("2025-02-03", first_year("2024-09-09")).checkpoints[0]
+  overlapping =
+    certificate_on("2025-02-03", first_year(state_ends: "2024-09-10"), one_free_transfer())
+  expect overlapping.checkpoints[0].outcome == :not_due
+
+  apart = certificate_on("2025-02-03", first_year(state_ends: "2024-09-09"), one_free_transfer())
+  checkpoint = apart.checkpoints[0]
   expect checkpoint.when_due?.date == day("2025-01-13")
   expect checkpoint.outcome == :short
 }
 
 test "both terms still owe their minimum" {
   (on, owing) = each(("2024-10-07", "2024-08-19"), ("2025-02-03", "2024-09-09"))
-  expect certificate_on(on, first_year(), term_credits: 6).sports[0].week[0].bars
+  expect bars_on(on, first_year(), Rules { ..one_free_transfer(), term_credits: 6 })
     == [:short_term(ShortTerm { term: day(owing), required: 6, credits: 0 })]
 }
 
 // The athlete leaves State on September 3, and has these events at Tech before its spring.
-fn is_spring_third(autumn_at_tech: [Event]) -> Bool {
-  events = [
-    term("2024-08-19", "2024-12-13"),
-    transfer("2024-09-03", "Tech"),
-    term("2025-01-13", "2025-05-09", "Tech"),
-  ]
-  certificate_on("2025-02-03", events + autumn_at_tech).checkpoints[0].outcome != :not_due
+fn first_year_with(autumn_at_tech: [Event]) -> List<Event> {
+  [autumn(), transfer("2024-09-03", "Tech"), term("2025-01-13", "2025-05-09", "Tech")]
+    + autumn_at_tech
 }
 
+// The first checkpoint is due before term 3.
+fn Certificate.has_reached_third_term(self) -> Bool { @checkpoints[0].outcome != :not_due }
+
 test "sharing goes by a term's first day, and not by the day that it rose to full time" {
-  late_rise = [term("2024-09-09", "2024-12-20", "Tech", 6), load_change("2024-12-16", 12)]
-  expect not is_spring_third(late_rise)
+  events =
+    first_year_with([term("2024-09-09", "2024-12-20", "Tech", 6), load_change("2024-12-16", 12)])
+  expect not certificate_on("2025-02-03", events, one_free_transfer()).has_reached_third_term()
 }
 
 test "only the previous full-time term's number can be shared" {
   second_half = term("2024-10-21", "2024-12-13", "Tech")
-  expect is_spring_third([term("2024-09-09", "2024-10-18", "Tech"), second_half])
+  both_count = first_year_with([term("2024-09-09", "2024-10-18", "Tech"), second_half])
+  expect certificate_on("2025-02-03", both_count, one_free_transfer()).has_reached_third_term()
+
   passed_over =
     each(term("2024-09-09", "2024-10-18", "Tech", 6), vacation("2024-09-09", "2024-10-18", "Tech"))
-  expect not is_spring_third([passed_over, second_half])
+  one_counts = first_year_with([passed_over, second_half])
+  expect not certificate_on("2025-02-03", one_counts, one_free_transfer()).has_reached_third_term()
 }
 
 // Transfers up to three times during the term, and each time takes up the rest of it at the new

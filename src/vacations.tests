@@ -1,26 +1,11 @@
 // A vacation term is never full time, but is otherwise a term like any other.
 import random
-import ./certificate { Certificate, certify }
+import ./answers { certificate_on, full_time_days, refusal_on }
+import ./certificate { certify }
 import ./history { Earned, Event, History }
 import ./model { Case, random_case, term_of }
-import ./problems { Problem }
-import ./rules { Credits }
-import ./samples { day, game, load_change, sample_rules, term, transfer, vacation }
-
-fn certificate_on(date: Str, events: [Event]) -> Certificate {
-  certify(sample_rules(), History { athlete: "Dana", events }, day(date))
-}
-
-fn problem_of(events: [Event]) -> Problem? {
-  _ = certificate_on("2025-02-03", events) catch refusal { return refusal.problem }
-  none
-}
-
-fn Certificate.full_time_days(self) -> List<Bool> {
-  @sports[0].week.map(shown => not shown.bars.has(:not_full_time))
-}
-
-fn autumn(load: Credits = 12) -> Event { term("2024-08-19", "2024-12-13", load: load) }
+import ./problems { Problem, Refusal }
+import ./samples { autumn, game, load_change, spring, term, transfer, vacation }
 
 test "a vacation term starts no clock and clears no day, whatever its load" {
   summer: List<Event> = each(
@@ -30,12 +15,12 @@ test "a vacation term starts no clock and clears no day, whatever its load" {
   certificate = certificate_on("2024-07-30", summer + [game("2024-07-06")])
   expect certificate.clock is none
   expect certificate.school == "State"
-  expect not certificate.full_time_days().has(true)
+  expect not full_time_days(certificate).has(true)
   expect certificate.violations[0].bars == [:not_full_time]
 }
 
 test "a vacation term brings no checkpoint" {
-  events = [autumn(), vacation("2024-12-30", "2025-01-10"), term("2025-01-13", "2025-05-09")]
+  events = [autumn(), vacation("2024-12-30", "2025-01-10"), spring()]
   expect certificate_on("2025-02-03", events).checkpoints[0].outcome == :not_due
 }
 
@@ -44,27 +29,30 @@ test "a vacation term neither ends nor lengthens a break" {
   winter = vacation("2024-12-30", each("2025-01-10", "2025-02-28"), load: each(3, 12))
   changes: List<Event> = each([], [load_change("2025-01-06", 0)], [load_change("2025-01-06", 15)])
   events = [autumn(), winter] + changes
-  expect certificate_on("2025-01-25", events).full_time_days()
+  expect full_time_days(certificate_on("2025-01-25", events))
     == [true, true, true, false, false, false, false]
 }
 
 test "a rise in a vacation term doesn't count for the part-time term before it" {
   events = [autumn(load: 6), vacation("2024-12-30", "2025-01-10"), load_change("2025-01-06", 15)]
   expect certificate_on("2025-01-06", events).clock is none
-  expect not certificate_on("2025-01-06", events).full_time_days().has(true)
+  expect not full_time_days(certificate_on("2025-01-06", events)).has(true)
 }
 
 test "a vacation term has a school, can't overlap, and places a load change" {
   winter = vacation("2024-12-30", "2025-01-10")
   (moved, dropped) = (transfer("2025-01-06", "Tech"), load_change("2025-01-06", 0))
-  expect problem_of([autumn(), vacation("2024-12-30", "2025-01-10", "Tech")]) == :missing_transfer
-  expect problem_of([autumn(), vacation("2024-12-13", "2025-01-10")]) == :terms_overlap
-  expect problem_of([winter, term("2025-01-10", "2025-05-09")]) == :terms_overlap
-  expect problem_of([winter, dropped, load_change("2025-01-06", 3)]) == :two_loads
-  expect problem_of([winter, load_change("2025-01-11", 3)]) == :load_outside_term
-  expect problem_of([winter, moved, dropped]) is none
-  expect problem_of([winter, moved, dropped, term("2025-01-06", "2025-05-09", "Tech")])
-    == :either_school
+  expect refusal_on("2025-02-03", [winter, moved, dropped]) is none
+
+  (events, problem): (List<Event>, Problem) = each(
+    ([autumn(), vacation("2024-12-30", "2025-01-10", "Tech")], :missing_transfer),
+    ([autumn(), vacation("2024-12-13", "2025-01-10")], :terms_overlap),
+    ([winter, term("2025-01-10", "2025-05-09")], :terms_overlap),
+    ([winter, dropped, load_change("2025-01-06", 3)], :two_loads),
+    ([winter, load_change("2025-01-11", 3)], :load_outside_term),
+    ([winter, moved, dropped, term("2025-01-06", "2025-05-09", "Tech")], :either_school),
+  )
+  expect certificate_on("2025-02-03", events) fails Refusal { problem: problem, .. }
 }
 
 test "without its vacation terms, a history has the same clock and full-time days" (seed: u32) {
@@ -86,7 +74,7 @@ test "without its vacation terms, a history has the same clock and full-time day
     whole = certify(rules, History { ..history, events }, event.date())
     without = certify(rules, History { ..history, events: regular }, event.date())
     expect whole.clock == without.clock
-    expect whole.full_time_days() == without.full_time_days()
+    expect full_time_days(whole) == full_time_days(without)
     expect whole.checkpoints == without.checkpoints
   }
 }

@@ -1,35 +1,33 @@
 // What the records office learns about the waivers that it puts on record.
 import random
+import ./answers { certificate_on }
 import ./certificate { Certificate, certify }
 import ./history { Event, History, Relief, Waiver }
 import ./model { Case, pick, plus, random_case }
 import ./report
-import ./samples { day, enrolled_from, game, sample_rules, term, transfer, waiver }
+import ./samples { day, enrolled_from, game, next_autumn, spring, term, transfer, waiver }
 import ./seasons { SeasonId, Status }
 
-fn certificate_of(events: [Event]) -> Certificate {
-  certify(sample_rules(), History { athlete: "Dana", events }, day("2026-09-28"))
-}
-
-fn idle_dates(events: [Event]) -> List<Text> {
-  certificate_of(events).idle_waivers.map(idle => "{idle.date}")
+fn idle_dates(certificate: Certificate) -> List<Text> {
+  certificate.idle_waivers.map(idle => "{idle.date}")
 }
 
 test "a waiver that comes after the transfer's wait has ended is listed" {
   // The wait's last day is 2026-06-01.
   moved = [enrolled_from("2024-08-19"), transfer("2025-06-02", "Tech")]
   relief: Relief = :transfer(day("2025-06-02"))
-  expect idle_dates(moved + [waiver("2026-06-01", relief)]).is_empty()
-  expect idle_dates(moved + [waiver("2026-06-02", relief)]) == ["2026-06-02"]
+  (timely, late) = (waiver("2026-06-01", relief), waiver("2026-06-02", relief))
+  expect idle_dates(certificate_on("2026-09-28", moved + [timely])).is_empty()
+  expect idle_dates(certificate_on("2026-09-28", moved + [late])) == ["2026-06-02"]
 }
 
 test "days on the clock that are all in the past clear no day, and aren't listed" {
   events = [
     term("2019-08-19", "2019-12-13", load: 15),
-    term("2025-08-25", "2025-12-12", load: 15),
+    next_autumn(load: 15),
     waiver("2025-08-25", :clock_days(365)),
   ]
-  certificate = certify(sample_rules(), History { athlete: "Dana", events }, day("2025-09-01"))
+  certificate = certificate_on("2025-09-01", events)
   expect certificate.idle_waivers == []
   expect report.text(certificate).contains("""
     track: 4 seasons left, 0 used; may not compete this week
@@ -43,12 +41,12 @@ test "a waiver saves a season only from the day after its last game, and isn't l
   (granted, status, seasons_left): (Str, Status, Int) =
     each(("2025-02-08", :used, 3), ("2025-02-09", :restored, 4))
   events = [
-    term("2025-01-13", "2025-05-09", load: 15),
+    spring(load: 15),
     game("2025-02-01"),
     game("2025-02-08"),
     waiver(granted, :season(SeasonId { sport: "track", year: 2024 })),
   ]
-  certificate = certify(sample_rules(), History { athlete: "Dana", events }, day("2025-02-10"))
+  certificate = certificate_on("2025-02-10", events)
   track = certificate.sports[1]
   expect track.seasons.map(season => season.status) == [status]
   expect track.seasons_left == seasons_left
@@ -100,7 +98,8 @@ test "of two waivers granted ahead of a transfer, the later one is listed" {
   moved = [enrolled_from("2024-08-19"), transfer("2025-06-02", "Tech")]
   relief: Relief = :transfer(day("2025-06-02"))
   (first, second) = (waiver("2025-05-01", relief), waiver("2025-05-20", relief))
-  expect idle_dates(moved + each([first, second], [second, first])) == ["2025-05-20"]
+  waivers: List<Event> = each([first, second], [second, first])
+  expect idle_dates(certificate_on("2026-09-28", moved + waivers)) == ["2025-05-20"]
 }
 
 // Games and waivers that share a day are shown in the order that they're listed in.
