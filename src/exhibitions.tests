@@ -1,20 +1,16 @@
 // An exhibition counts toward no season, but is still reported if it's played while barred.
 import json
 import random
+import ./answers { certificate_on }
 import ./certificate { Certificate, SeasonReport, SportReport, certify }
 import ./history { Event, History }
 import ./model { Case, random_case }
 import ./report
-import ./samples { day, earn, exhibition, game, sample_rules, term, waiver }
+import ./samples { autumn, day, earn, exhibition, game, next_autumn, spring, waiver }
 import ./seasons { SeasonId }
 import ./standing { Violation }
 
-// Every history has an autumn and a spring, and is read from its JSON.
-fn certificate_on(date: Str, events: [Event]) -> Certificate {
-  terms = [term("2024-08-19", "2024-12-13", load: 15), term("2025-01-13", "2025-05-09", load: 15)]
-  source = json.encode(History { athlete: "Dana", events: terms + events })
-  certify(sample_rules(), History.read(source), day(date))
-}
+fn school_year() -> List<Event> { [autumn(load: 15), spring(load: 15)] }
 
 fn SportReport.forecasts(self) -> List<Bool> { @week.map(shown => shown.next_game_spends_season) }
 
@@ -22,16 +18,17 @@ fn september_games(days: [Str]) -> List<Event> {
   days.map(date => game("2024-09-{date}", "football"))
 }
 
-// The opener is a football game with these other members, and four ordinary ones follow it.
-fn football_after_opener(members: Str) -> SportReport {
-  opener = json.decode_strict<Event>(
+// A football game in August, with these other members in its JSON.
+fn opener(members: Str) -> Event {
+  json.decode_strict<Event>(
     `{"type": "game", "date": "2024-08-24", "sport": "football"` + members + "}"
   )
-  certificate_on("2024-09-30", [opener] + september_games(["07", "14", "21", "28"])).sports[0]
 }
 
 test "an exhibition takes none of the free games" {
-  football = football_after_opener(`, "exhibition": true`)
+  events =
+    school_year() + [opener(`, "exhibition": true`)] + september_games(["07", "14", "21", "28"])
+  football = certificate_on("2024-09-30", events).sports[0]
   expect football.seasons == [SeasonReport { year: 2024, games: 4, status: :brief }]
   expect football.seasons_left == 4
   expect football.exhibitions == 1
@@ -39,7 +36,9 @@ test "an exhibition takes none of the free games" {
 }
 
 test "a game that isn't marked as an exhibition is an ordinary one" {
-  football = football_after_opener(each(`, "exhibition": false`, ""))
+  unmarked = opener(each(`, "exhibition": false`, ""))
+  events = school_year() + [unmarked] + september_games(["07", "14", "21", "28"])
+  football = certificate_on("2024-09-30", events).sports[0]
   expect football.seasons == [SeasonReport { year: 2024, games: 5, status: :used }]
   expect football.seasons_left == 3
   expect football.exhibitions is none
@@ -48,7 +47,8 @@ test "a game that isn't marked as an exhibition is an ordinary one" {
 test "an exhibition is a later event until its day, and never changes the forecast" {
   (date, exhibitions, later_events): (Str, Int?, Int) =
     each(("2024-09-23", none, 2), ("2024-10-05", 1, 1))
-  events = september_games(["07", "14", "21"]) + [exhibition("2024-10-05", "football")]
+  events =
+    school_year() + september_games(["07", "14", "21"]) + [exhibition("2024-10-05", "football")]
   certificate = certificate_on(date, events)
   football = certificate.sports[0]
   expect football.exhibitions == exhibitions
@@ -62,7 +62,7 @@ fn track_waiver() -> Event {
 }
 
 test "an exhibition doesn't spend again a season that was given back" {
-  events = [game("2025-02-01"), track_waiver(), exhibition("2025-04-12")]
+  events = school_year() + [game("2025-02-01"), track_waiver(), exhibition("2025-04-12")]
   certificate = certificate_on("2025-04-14", events)
   track = certificate.sports[1]
   expect track.seasons == [SeasonReport { year: 2024, games: 1, status: :restored }]
@@ -72,7 +72,7 @@ test "an exhibition doesn't spend again a season that was given back" {
 }
 
 test "a year of nothing but exhibitions isn't listed, and leaves a waiver nothing to restore" {
-  events = [exhibition("2025-02-01"), track_waiver(), exhibition("2025-04-12")]
+  events = school_year() + [exhibition("2025-02-01"), track_waiver(), exhibition("2025-04-12")]
   certificate = certificate_on("2025-04-14", events)
   track = certificate.sports[1]
   expect track.seasons == []
@@ -81,20 +81,23 @@ test "a year of nothing but exhibitions isn't listed, and leaves a waiver nothin
 }
 
 test "an exhibition that's played while barred is reported, and still costs no season" {
-  certificate = certificate_on(each("2024-08-01", "2024-09-30"), [exhibition("2024-08-10")])
+  events = school_year() + [exhibition("2024-08-10")]
+  certificate = certificate_on(each("2024-08-01", "2024-09-30"), events)
   expect certificate.violations
     == [Violation { date: day("2024-08-10"), sport: "track", bars: [:not_full_time] }]
   expect certificate.sports[1].seasons_left == 4
 }
 
 test "an exhibition and an ordinary game on one barred day are both reported" {
-  certificate = certificate_on("2024-09-30", [exhibition("2024-08-10"), game("2024-08-10")])
+  events = school_year() + [exhibition("2024-08-10"), game("2024-08-10")]
+  certificate = certificate_on("2024-09-30", events)
   expect certificate.violations.size == 2
   expect certificate.sports[1].seasons == [SeasonReport { year: 2024, games: 1, status: :used }]
 }
 
 test "exhibitions are shown for their own sport alone" {
-  certificate = certificate_on("2025-01-20", [exhibition("2025-01-18"), exhibition("2025-01-18")])
+  events = school_year() + [exhibition("2025-01-18"), exhibition("2025-01-18")]
+  certificate = certificate_on("2025-01-20", events)
   expect report.text(certificate).contains("""
     football: 4 seasons left, 0 used; may compete all week
       2025-01-20 to 2025-01-26: cleared; one more appearance would not spend a season
@@ -113,13 +116,14 @@ test "exhibitions are shown for their own sport alone" {
 }
 
 test "the exhibitions of all years are printed together, between the years and the week" {
-  certificate = certificate_on("2025-09-01", [
+  events = school_year() + [
     earn("2025-05-13", 24),
-    term("2025-08-25", "2025-12-12", load: 15),
+    next_autumn(load: 15),
     game("2024-09-07", "football"),
     exhibition("2025-04-19", "football"),
     exhibition("2025-08-30", "football"),
-  ])
+  ]
+  certificate = certificate_on("2025-09-01", events)
   expect report.text(certificate).contains("""
     football: 4 seasons left, 0 used; may compete all week
       2024-25: 1 game, too few to use the season

@@ -1,4 +1,6 @@
-import ./samples { day }
+import random
+import ./model { random_case }
+import ./samples { day, load_change }
 
 fn history_of(events: [Str]) -> History {
   History.read(`{"athlete": "Dana", "events": [` + events.join(",") + "]}")
@@ -15,6 +17,20 @@ test "a day's events have one order, however they're listed" {
     `{"type": "game", "date": "2025-08-25", "sport": "track"}`,
   ]
   expect history_of(in_order.reversed()).in_order() == history_of(in_order).events
+}
+
+test "a history reads back from its JSON as it was" (seed: u32) {
+  var rng = random.new(seed)
+  history = random_case(edit rng).history
+  expect History.read(json.encode(history)) == history
+}
+
+test "a load change may give its school, but not a blank one" {
+  change = `{"type": "load_change", "date": "2024-09-04", "load": 11.99`
+  expect history_of([change + "}"]).events == [load_change("2024-09-04", 11.99)]
+  expect history_of([change + `, "school": "State"}`]).events
+    == [load_change("2024-09-04", 11.99, "State")]
+  expect history_of([change + `, "school": " "}`]) fails json.Error { .. }
 }
 
 fn read_relief(restores: Str) -> Relief {

@@ -1,33 +1,12 @@
 // A load change that gives its school is about that school's term.
-import json
 import random
+import ./answers { certificate_on, full_time_days, is_cleared, refusal_on }
 import ./certificate { Certificate, certify }
 import ./history { Event, History, Term }
 import ./model { Case, pick, random_case }
-import ./rules { Credits, Rules }
-import ./samples { day, game, sample_rules, term, transfer }
+import ./rules { Credits }
+import ./samples { day, game, load_change, one_free_transfer, term, transfer }
 import ./standing { Violation }
-
-// The change is read from JSON, as the records office enters it.
-fn change(date: Str, load: Credits, school: Str?) -> Event {
-  member = if school is some(name) { ",\"school\":\"{name}\"" } else { "" }
-  json.decode_strict<Event>(
-    "\{\"type\":\"load_change\",\"date\":\"{date}\",\"load\":{load}{member}}"
-  )
-}
-
-fn certificate_on(date: Str, events: [Event]) -> Certificate {
-  rules = Rules { ..sample_rules(), free_transfers: 1 }
-  certify(rules, History { athlete: "Dana", events }, day(date))
-}
-
-fn refusal_of(events: [Event]) -> Text? {
-  _ = certificate_on("2024-10-07", events) catch refusal {
-    return "{refusal.date}: {refusal.problem.message}"
-  }
-
-  none
-}
 
 fn Certificate.is_part_time_all_week(self) -> Bool {
   @sports.all(sport => sport.week.all(shown => shown.bars == [:not_full_time]))
@@ -48,13 +27,17 @@ fn moved_in_september() -> List<Event> {
 }
 
 test "a withdrawal from the old school that's dated after the transfer is refused" {
-  expect refusal_of(moved_in_september() + [change("2024-09-04", 0, "State")])
-    == "2024-09-04: the load changes outside any term"
+  expect refusal_on(
+    "2024-10-07",
+    moved_in_september() + [load_change("2024-09-04", 0, "State")],
+    one_free_transfer(),
+  ) == "2024-09-04: the load changes outside any term"
 }
 
 test "one that gives the new school, or none, is the new school's" {
-  withdrawal = change("2024-09-04", 0, each(some("Tech"), none))
-  certificate = certificate_on("2024-10-07", moved_in_september() + [withdrawal])
+  withdrawal = load_change("2024-09-04", 0, each(some("Tech"), none))
+  certificate =
+    certificate_on("2024-10-07", moved_in_september() + [withdrawal], one_free_transfer())
   expect certificate.is_part_time_all_week()
   expect certificate.violations == [played_part_time("2024-10-05")]
 }
@@ -67,17 +50,21 @@ test "a change is refused if its school has no term that covers its day" {
     ("2024-10-01", "Poly"),
     ("2024-10-01", "tech"),
   )
-  expect refusal_of(moved_in_september() + [change(date, 12, school)])
-    == "{date}: the load changes outside any term"
+  expect refusal_on(
+    "2024-10-07",
+    moved_in_september() + [load_change(date, 12, school)],
+    one_free_transfer(),
+  ) == "{date}: the load changes outside any term"
 }
 
 test "a term that a transfer ended covers no later day, even if the athlete comes back" {
   events = moved_in_september() + [transfer("2024-10-07", "State")]
-  expect refusal_of(events + [change("2024-10-08", 12, "State")])
-    == "2024-10-08: the load changes outside any term"
+  expect refusal_on(
+    "2024-10-07",
+    events + [load_change("2024-10-08", 12, "State")],
+    one_free_transfer(),
+  ) == "2024-10-08: the load changes outside any term"
 }
-
-test "a blank school can't be read" { expect change("2024-09-04", 0, " ") fails json.Error { .. } }
 
 // The athlete plays part time for State, and begins at Tech the next day.
 fn moved_in_october() -> List<Event> {
@@ -89,29 +76,33 @@ fn moved_in_october() -> List<Event> {
   ]
 }
 
-fn Certificate.is_cleared(self) -> Bool { @sports.all(sport => sport.may_compete == :all_week) }
-
 test "a rise at the old school keeps its own day, so the game before it stays reported" {
-  certificate =
-    certificate_on("2024-10-21", moved_in_october() + [change("2024-10-15", 12, "State")])
+  certificate = certificate_on(
+    "2024-10-21",
+    moved_in_october() + [load_change("2024-10-15", 12, "State")],
+    one_free_transfer(),
+  )
   expect certificate.clock?.started == day("2024-10-15")
-  expect certificate.is_cleared()
+  expect is_cleared(certificate)
   expect certificate.violations == [played_part_time("2024-10-14")]
 }
 
 test "a withdrawal from the old school on the transfer's day changes nothing at the new one" {
-  certificate =
-    certificate_on("2024-10-07", moved_in_september() + [change("2024-09-03", 0, "State")])
-  expect certificate.is_cleared()
+  certificate = certificate_on(
+    "2024-10-07",
+    moved_in_september() + [load_change("2024-09-03", 0, "State")],
+    one_free_transfer(),
+  )
+  expect is_cleared(certificate)
   expect certificate.violations == []
 }
 
 test "each school's term may change on the transfer's day, however they're listed" (seed: u32) {
   var rng = random.new(seed)
-  var events =
-    moved_in_october() + [change("2024-10-15", 12, "State"), change("2024-10-15", 9, "Tech")]
+  var events = moved_in_october()
+    + [load_change("2024-10-15", 12, "State"), load_change("2024-10-15", 9, "Tech")]
   rng.shuffle(edit events)
-  certificate = certificate_on("2024-10-21", events)
+  certificate = certificate_on("2024-10-21", events, one_free_transfer())
   expect certificate.is_part_time_all_week()
   expect certificate.clock?.started == day("2024-10-15")
 }
@@ -126,9 +117,12 @@ test "no other change is accepted on a day that both terms cover" {
     (["State", "State"], "the load changes twice on one day"),
     (["Tech", "State", "Tech"], "the load changes twice on one day"),
   )
-  changes = schools.map(school => change("2024-10-15", 12, school))
-  expect refusal_of(moved_in_october() + each(changes, changes.reversed()))
-    == "2024-10-15: {message}"
+  changes = schools.map(school => load_change("2024-10-15", 12, school))
+  expect refusal_on(
+    "2024-10-07",
+    moved_in_october() + each(changes, changes.reversed()),
+    one_free_transfer(),
+  ) == "2024-10-15: {message}"
 }
 
 test "a change at a school that's being left can have its true day, and hides no game" (seed: u32) {
@@ -147,12 +141,11 @@ test "a change at a school that's being left can have its true day, and hides no
     })
 
     load = Credits.units(pick(edit rng, [0, 1199, 1200]))
-    changed = unchanged + [change("{moved.date}", load, left.school)]
+    changed = unchanged + [load_change("{moved.date}", load, left.school)]
     before = certify(rules, History { ..history, events: unchanged }, moved.date)
     after = certify(rules, History { ..history, events: changed }, moved.date)
     expect after.violations.filter(violation => violation.date < moved.date)
       == before.violations.filter(violation => violation.date < moved.date)
-    expect after.sports[0].week.map(shown => shown.bars.has(:not_full_time))
-      == before.sports[0].week.map(shown => shown.bars.has(:not_full_time))
+    expect full_time_days(after) == full_time_days(before)
   }
 }

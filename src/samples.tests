@@ -44,8 +44,8 @@ pub fn enrolled_for(years: Size, begins: Str) -> List<Event> {
   })
 }
 
-pub fn load_change(date: Str, load: Credits) -> Event {
-  :load_change(LoadChange { date: day(date), load })
+pub fn load_change(date: Str, load: Credits, school: Str? = none) -> Event {
+  :load_change(LoadChange { date: day(date), load, school })
 }
 
 pub fn earn(date: Str, earned: Credits) -> Event { :credits(Earned { date: day(date), earned }) }

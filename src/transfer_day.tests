@@ -1,13 +1,14 @@
 // Which school a load change is about, when it gives none and is on the day of a transfer.
 import random
 import time { Date }
+import ./answers { certificate_on, full_time_days, is_cleared, refusal_on }
 import ./certificate { Certificate, certify }
 import ./history { Event, History, LoadChange }
 import ./model { Case, pick, random_case }
 import ./problems { Refusal }
 import ./progress { TermStart }
-import ./rules { Credits, Rules }
-import ./samples { day, earn, game, load_change, sample_rules, term, transfer }
+import ./rules { Credits }
+import ./samples { autumn, day, earn, game, load_change, one_free_transfer, term, transfer }
 import ./standing { Violation }
 
 // An athlete moves from State to Tech on September 3, and plays for Tech in October.
@@ -26,19 +27,7 @@ fn moving(
 
 fn change_to(load: Credits) -> Event { load_change("2024-09-03", load) }
 
-fn certificate_of(events: [Event], on: Str = "2024-10-07") -> Certificate {
-  rules = Rules { ..sample_rules(), free_transfers: 1 }
-  certify(rules, History { athlete: "Dana", events }, day(on))
-}
-
-fn refusal_of(events: [Event]) -> Text? {
-  _ = certificate_of(events) catch refusal { return "{refusal.date}: {refusal.problem.message}" }
-  none
-}
-
-fn Certificate.is_all_clear(self) -> Bool {
-  @sports.all(sport => sport.may_compete == :all_week) and @violations.is_empty()
-}
+fn Certificate.is_all_clear(self) -> Bool { is_cleared(self) and @violations.is_empty() }
 
 fn not_full_time(date: Str) -> Violation {
   Violation { date: day(date), sport: "track", bars: [:not_full_time] }
@@ -46,26 +35,27 @@ fn not_full_time(date: Str) -> Violation {
 
 test "a withdrawal from the old school changes nothing at the new one" {
   events = moving(state_ends: each("2024-12-13", "2024-09-03"))
-  certificate = certificate_of(events + [change_to(0)])
+  certificate = certificate_on("2024-10-07", events + [change_to(0)], one_free_transfer())
   expect certificate.is_all_clear()
   expect certificate.sports[1].seasons_left == 3
-  expect certificate == certificate_of(events)
+  expect certificate == certificate_on("2024-10-07", events, one_free_transfer())
 }
 
 test "a change that both schools' terms cover is refused, whatever their loads" {
   events = moving(each("2024-12-13", "2024-09-03"), each(12, 0), tech_begins: "2024-09-03")
-  expect refusal_of(events + [change_to(0)])
+  expect refusal_on("2024-10-07", events + [change_to(0)], one_free_transfer())
     == "2024-09-03: the load change could be about either school"
 }
 
 test "both schools' terms may cover the day if no load changes on it" {
-  expect certificate_of(moving(tech_begins: "2024-09-03")).is_all_clear()
+  expect certificate_on("2024-10-07", moving(tech_begins: "2024-09-03"), one_free_transfer())
+    .is_all_clear()
 }
 
 test "a rise to full time at the old school counts, and the transfer still ends that term" {
   events = moving(state_ends: "2024-09-09", state_load: 6)
     + [change_to(12), game("2024-09-03"), term("2025-01-13", "2025-05-09", "Tech")]
-  certificate = certificate_of(events, on: "2025-01-13")
+  certificate = certificate_on("2025-01-13", events, one_free_transfer())
   expect certificate.clock?.started == day("2024-09-03")
   expect certificate.clock?.last_day == day("2029-09-02")
   expect certificate.checkpoints[0].when_due?.date == day("2025-01-13")
@@ -74,20 +64,21 @@ test "a rise to full time at the old school counts, and the transfer still ends 
 }
 
 test "a rise at the old school comes after the day's credits, and before the transfer loses any" {
-  certificate = certificate_of([
+  events = [
     term("2023-08-21", "2023-12-15"),
     term("2024-01-15", "2024-05-10"),
-    term("2024-08-19", "2024-12-13", load: 6),
+    autumn(load: 6),
     transfer("2024-09-03", "Tech", credits_lost: 6),
     change_to(12),
     earn("2024-09-03", 24),
-  ])
+  ]
+  certificate = certificate_on("2024-10-07", events, one_free_transfer())
   expect certificate.checkpoints[0].when_due == TermStart { date: day("2024-09-03"), credits: 24 }
 }
 
 test "a change that only the new school's term covers is about that term" {
   events = moving(state_ends: "2024-09-02", tech_begins: "2024-09-03")
-  certificate = certificate_of(events + [change_to(9)])
+  certificate = certificate_on("2024-10-07", events + [change_to(9)], one_free_transfer())
   for sport in certificate.sports {
     expect sport.week.all(shown => shown.bars == [:not_full_time])
   }
@@ -96,39 +87,46 @@ test "a change that only the new school's term covers is about that term" {
 }
 
 test "a change that neither school's term covers is refused" {
-  expect refusal_of(moving(state_ends: "2024-09-02") + [change_to(0)])
-    == "2024-09-03: the load changes outside any term"
+  expect refusal_on(
+    "2024-10-07",
+    moving(state_ends: "2024-09-02") + [change_to(0)],
+    one_free_transfer(),
+  ) == "2024-09-03: the load changes outside any term"
 }
 
 test "a rise on the day before a transfer is the old school's" {
   events = moving(state_load: 6, tech_begins: "2024-09-03") + [load_change("2024-09-02", 12)]
-  expect certificate_of(events).clock?.started == day("2024-09-02")
-  expect certificate_of(events).is_all_clear()
+  expect certificate_on("2024-10-07", events, one_free_transfer()).clock?.started
+    == day("2024-09-02")
+  expect certificate_on("2024-10-07", events, one_free_transfer()).is_all_clear()
 }
 
 test "a day's other mistakes are still named" {
   events = moving() + [change_to(0)]
-  expect refusal_of(events + [change_to(6)]) == "2024-09-03: the load changes twice on one day"
-  expect refusal_of([change_to(0), transfer("2024-09-03", "Tech")])
-    == "2024-09-03: the transfer comes before any term"
+  expect refusal_on("2024-10-07", events + [change_to(6)], one_free_transfer())
+    == "2024-09-03: the load changes twice on one day"
+  expect refusal_on(
+    "2024-10-07",
+    [change_to(0), transfer("2024-09-03", "Tech")],
+    one_free_transfer(),
+  ) == "2024-09-03: the transfer comes before any term"
 }
 
 test "a term that an earlier transfer ended covers nothing" {
   events = [
-    term("2024-08-19", "2024-12-13"),
+    autumn(),
     transfer("2024-08-26", "Poly"),
     transfer("2024-09-03", "State"),
     change_to(12),
   ]
-  expect refusal_of(events) == "2024-09-03: the load changes outside any term"
-  returned = certificate_of(events + [term("2024-09-03", "2024-12-13", load: 6)])
+  expect refusal_on("2024-10-07", events, one_free_transfer())
+    == "2024-09-03: the load changes outside any term"
+  returned = certificate_on(
+    "2024-10-07",
+    events + [term("2024-09-03", "2024-12-13", load: 6)],
+    one_free_transfer(),
+  )
   expect not returned.sports[1].week[0].bars.has(:not_full_time)
-}
-
-// Whether the athlete is enrolled full time on each day of the week.
-fn full_time_days(rules: Rules, events: [Event], on: Date) -> List<Bool> {
-  certificate = certify(rules, History { athlete: "Dana", events }, on)
-  certificate.sports[0].week.map(shown => not shown.bars.has(:not_full_time))
 }
 
 test "no load change in a term that's being left is taken for the new school's" (seed: u32) {
@@ -136,20 +134,21 @@ test "no load change in a term that's being left is taken for the new school's" 
   Case { rules, history, .. } = random_case(edit rng)
   var term_ends: Date? = none
   for event in history.in_order() {
-    if event is :term(term) { term_ends = term.ends }
+    if event is :term(begun) { term_ends = begun.ends }
     :transfer(moved) = event else continue
     date = moved.date
     if not (term_ends.take() is some(last_day) and date <= last_day) { continue }
 
-    unchanged = history.events.filter(other => other is not :load_change(_) or other.date() != date)
-    load = Credits.units(pick(edit rng, [0, 1199, 1200, 1500]))
-    changed = unchanged + [:load_change(LoadChange { date, load })]
-    if unchanged.any(other => other is :term(_) and other.date() == date) {
-      expect full_time_days(rules, changed, date) fails Refusal { .. }
+    others = history.events.filter(other => other is not :load_change(_) or other.date() != date)
+    change = LoadChange { date, load: Credits.units(pick(edit rng, [0, 1199, 1200, 1500])) }
+    unchanged = History { ..history, events: others }
+    changed = History { ..history, events: others + [:load_change(change)] }
+    if others.any(other => other is :term(_) and other.date() == date) {
+      expect certify(rules, changed, date) fails Refusal { .. }
     } else {
-      for later in unchanged.filter(other => other is :term(_) and other.date() > date) + [event] {
-        expect full_time_days(rules, changed, later.date())
-          == full_time_days(rules, unchanged, later.date())
+      for later in others.filter(other => other is :term(_) and other.date() > date) + [event] {
+        expect full_time_days(certify(rules, changed, later.date()))
+          == full_time_days(certify(rules, unchanged, later.date()))
       }
     }
   }
