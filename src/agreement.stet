@@ -8,7 +8,7 @@ part agreement/violations
 
 import time { Date }
 import ./clock { EligibilityClock }
-import ./enrollment { Enrollment }
+import ./enrollment { Enrollment, LatestTerm }
 import ./grades { Grades }
 import ./history { Earned, Event, Game, Transfer, Waiver, has_transfer_on, is_in_order, may_follow }
 import ./progress { Progress, TermStart }

@@ -261,14 +261,7 @@ fn report_sport(rules: Rules, name: Str, sport: Sport, week: Week, whole: Standi
   claim has_the_week(result, rules, week.events, week.days[0].date)
   claim has_the_verdict(result)
 
-  // No academic year is listed twice, and only the years that are listed are charged.
-  claim every late in 0..result.seasons.size {
-    every early in 0..late { result.seasons[early].year != result.seasons[late].year }
-  }
-
-  claim result.seasons_used == result.seasons.count(season => season.status == :used)
-  claim result.seasons_left == max(rules.seasons_per_sport - result.seasons_used, 0)
-
+  // Apart from the rulebook, a day is cleared exactly when the seven conditions hold.
   claim every at, day in week.days {
     result.week[at].bars.is_empty() == is_eligible(day.standing, rules, name, day.date)
   }

@@ -2,7 +2,7 @@
 part of agreement
 
 // What an event does to the grades.
-pub spec fn is_grade_step(before: Grades, after: Grades, rules: Rules, event: Event) -> Bool {
+spec fn is_grade_step(before: Grades, after: Grades, rules: Rules, event: Event) -> Bool {
   has_sums = if event is :credits(Earned { graded: some(graded), points: some(points), .. }) {
     after.graded.units == before.graded.units + graded.units
       and after.points.units == before.points.units + points.units
@@ -23,13 +23,7 @@ pub spec fn is_grade_step(before: Grades, after: Grades, rules: Rules, event: Ev
   }
 }
 
-pub proof fn grades_after(
-  before: Grades,
-  after: Grades,
-  rules: Rules,
-  record: [Event],
-  event: Event,
-) {
+proof fn grades_after(before: Grades, after: Grades, rules: Rules, record: [Event], event: Event) {
   require grades_agree(before, rules, record), is_grade_step(before, after, rules, event)
   claim grades_agree(after, rules, record + [event])
 }
@@ -40,7 +34,7 @@ pub proof fn terms_are_earlier(terms: TermCredits, record: [Event], event: Event
 }
 
 // What an event does to the terms that have begun, and to their credits.
-pub spec fn is_earning_step(before: TermCredits, after: TermCredits, event: Event) -> Bool {
+spec fn is_earning_step(before: TermCredits, after: TermCredits, event: Event) -> Bool {
   after.begun == before.begun + (if event is :term(term) { [term.date] } else { [] })
     and every term: Date {
       after.credits(term).units - before.credits(term).units
@@ -52,12 +46,7 @@ pub spec fn is_earning_step(before: TermCredits, after: TermCredits, event: Even
     }
 }
 
-pub proof fn earnings_after(
-  before: TermCredits,
-  after: TermCredits,
-  record: [Event],
-  event: Event,
-) {
+proof fn earnings_after(before: TermCredits, after: TermCredits, record: [Event], event: Event) {
   require earnings_agree(before, record), is_earning_step(before, after, event)
   claim earnings_agree(after, record + [event])
 }
@@ -73,7 +62,7 @@ proof fn term_waivers_after(rules: Rules, record: [Event], event: Event) {
 }
 
 // What an event does to the full-time terms, and to which of them are excused.
-pub spec fn is_minimum_step(
+spec fn is_minimum_step(
   before: TermCredits,
   after: TermCredits,
   rules: Rules,
@@ -96,7 +85,7 @@ pub spec fn is_minimum_step(
   }
 }
 
-pub proof fn minimums_after(
+proof fn minimums_after(
   before: TermCredits,
   after: TermCredits,
   rules: Rules,

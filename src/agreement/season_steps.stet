@@ -1,7 +1,7 @@
 // One more event keeps the seasons in agreement.
 part of agreement
 
-pub proof fn spent_after(rules: Rules, record: [Event], event: Event, sport: Str, year: Int) {
+proof fn spent_after(rules: Rules, record: [Event], event: Event, sport: Str, year: Int) {
   require every earlier in record { may_follow(earlier, event) }
   claim is_spent(rules, record + [event], sport, year)
     == if is_game_of(rules, event, sport, year) {
@@ -12,13 +12,7 @@ pub proof fn spent_after(rules: Rules, record: [Event], event: Event, sport: Str
 }
 
 // An event changes a sport's total by one year at most.
-pub proof fn total_after(
-  rules: Rules,
-  record: [Event],
-  event: Event,
-  sport: Str,
-  year: AcademicYear,
-) {
+proof fn total_after(rules: Rules, record: [Event], event: Event, sport: Str, year: AcademicYear) {
   require every earlier in record { may_follow(earlier, event) }
   require every other: AcademicYear {
     other == year
@@ -45,7 +39,7 @@ pub proof fn total_after(
 }
 
 // The season that an event is about, if any.
-pub spec fn season_named(rules: Rules, event: Event) -> SeasonId? {
+spec fn season_named(rules: Rules, event: Event) -> SeasonId? {
   match event {
     :game(game) if not game.exhibition => SeasonId {
       sport: game.sport,
@@ -57,7 +51,7 @@ pub spec fn season_named(rules: Rules, event: Event) -> SeasonId? {
 }
 
 // What an event does to the seasons.
-pub spec fn is_season_step(before: Seasons, after: Seasons, rules: Rules, event: Event) -> Bool {
+spec fn is_season_step(before: Seasons, after: Seasons, rules: Rules, event: Event) -> Bool {
   id = season_named(rules, event) else return identical(after, before)
   is_right = if event is :game(_) {
     rules.sports.get(id.sport) is some(sport)
@@ -85,7 +79,7 @@ pub spec fn is_season_step(before: Seasons, after: Seasons, rules: Rules, event:
     }
 }
 
-pub proof fn seasons_after(
+proof fn seasons_after(
   before: Seasons,
   after: Seasons,
   rules: Rules,

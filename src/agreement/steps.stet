@@ -1,15 +1,47 @@
-// One more event keeps the clock, the term, the checkpoints and the waits in agreement.
+// One more event keeps a standing in agreement. The steps for the clock, the term, the checkpoints
+// and the waits are here too.
 part of agreement
 
-pub proof fn clock_after(
+// If each part of a standing takes its step, the whole still agrees. The last three are simple
+// enough to need no lemma.
+pub proof fn agreement_after(before: Standing, after: Standing, rules: Rules, event: Event) {
+  spec record = before.record
+
+  require agrees(before, rules), after.record == record + [event]
+  require every earlier in record { may_follow(earlier, event) }
+  require is_clock_step(before.clock, after.clock, rules, record, event)
+  require is_enrollment_step(before.enrollment, after.enrollment, rules, event)
+  require is_start_step(before.progress, after.progress, rules, record, event)
+  require is_grade_step(before.grades, after.grades, rules, event)
+  require is_earning_step(before.term_credits, after.term_credits, event)
+  require is_minimum_step(before.term_credits, after.term_credits, rules, record, event)
+  require is_season_step(before.seasons, after.seasons, rules, event)
+  require is_transfer_step(before.transfers, after.transfers, rules, event)
+  require after.progress.credits.units == credit_units(after.record)
+  require excuses_agree(after.progress, rules, after.record)
+  require exhibitions_agree(after.exhibitions, after.record)
+
+  claim agrees(after, rules)
+
+  clock_after(before.clock, after.clock, rules, record, event)
+  enrollment_after(before.enrollment, after.enrollment, rules, record, event)
+  starts_after(before.progress, after.progress, rules, record, event)
+  grades_after(before.grades, after.grades, rules, record, event)
+  earnings_after(before.term_credits, after.term_credits, record, event)
+  minimums_after(before.term_credits, after.term_credits, rules, record, event)
+  seasons_after(before.seasons, after.seasons, rules, record, event)
+  transfers_after(before.transfers, after.transfers, rules, record, event)
+}
+
+// What an event does to the clock.
+spec fn is_clock_step(
   before: EligibilityClock?,
   after: EligibilityClock?,
   rules: Rules,
   record: [Event],
   event: Event,
-) {
-  require is_the_clock(before, rules, record)
-  require match before {
+) -> Bool {
+  match before {
     some(was) => after is some(now)
       and now.started == was.started
       and time.days_between(was.last_day, now.last_day) == days_granted(event)
@@ -18,7 +50,16 @@ pub proof fn clock_after(
       and days_past_anniversary(now.last_day, now.started, rules.clock_years) == -1
     none => after is none
   }
+}
 
+proof fn clock_after(
+  before: EligibilityClock?,
+  after: EligibilityClock?,
+  rules: Rules,
+  record: [Event],
+  event: Event,
+) {
+  require is_the_clock(before, rules, record), is_clock_step(before, after, rules, record, event)
   claim is_the_clock(after, rules, record + [event])
 
   regular_after(record, event)
@@ -75,7 +116,98 @@ pub proof fn term_after(rules: Rules, record: [Event], event: Event) {
     }
 }
 
-pub proof fn starts_after(
+// What an event does to the enrollment.
+spec fn is_enrollment_step(
+  before: Enrollment,
+  after: Enrollment,
+  rules: Rules,
+  event: Event,
+) -> Bool {
+  match event {
+    :term(term) => {
+      shares_number = before.counted_ends is some(ends) and term.date < ends
+      begun = LatestTerm {
+        ends: term.ends,
+        is_vacation: term.vacation,
+        was_ever_full_time: false,
+        numbering: if shares_number { :shared_number } else { :next_number },
+      }
+
+      after.school == term.school and sets_load(before, after, begun, makes_full_time(rules, event))
+    }
+    :load_change(change) => before.term is some(term)
+      and after.school == before.school
+      and sets_load(
+        before,
+        after,
+        LatestTerm { ..term, load_changed: change.date },
+        makes_full_time(rules, event),
+      )
+    :transfer(Transfer { date, to, .. }) => after.school == to
+      and after.term is none
+      and after.full_time_ends is none
+      and after.counted_ends == before.counted_ends
+      and after.left_midterm
+        == if before.term is some(term) and date <= term.ends { some(date) } else { none }
+    else => after == before
+  }
+}
+
+// The latest term is now `term`, once its load has been set.
+spec fn sets_load(
+  before: Enrollment,
+  after: Enrollment,
+  term: LatestTerm,
+  is_full_load: Bool,
+) -> Bool {
+  counts = is_full_load and not term.is_vacation and not term.was_ever_full_time
+  after.term == LatestTerm { ..term, was_ever_full_time: term.was_ever_full_time or counts }
+    and after.left_midterm == before.left_midterm
+    and after.counted_ends == (if counts { some(term.ends) } else { before.counted_ends })
+    and after.full_time_ends
+      == if term.is_vacation {
+        before.full_time_ends
+      } else if is_full_load {
+        some(term.ends)
+      } else {
+        none
+      }
+}
+
+proof fn enrollment_after(
+  before: Enrollment,
+  after: Enrollment,
+  rules: Rules,
+  record: [Event],
+  event: Event,
+) {
+  require term_agrees(before, rules, record), numbering_agrees(before, rules, record)
+  require is_enrollment_step(before, after, rules, event)
+  claim term_agrees(after, rules, record + [event]) by { cases event }
+  claim numbering_agrees(after, rules, record + [event]) by { cases event }
+
+  regular_after(record, event)
+  term_after(rules, without_vacations(record), event)
+  term_after(rules, record, event)
+}
+
+// What an event does to the term numbers that have been reached.
+spec fn is_start_step(
+  before: Progress,
+  after: Progress,
+  rules: Rules,
+  record: [Event],
+  event: Event,
+) -> Bool {
+  after.numbered_terms
+    == if takes_new_number(rules, record, event) {
+      before.numbered_terms + [TermStart { date: event.date(), credits: before.credits }]
+    } else {
+      before.numbered_terms
+    }
+}
+
+proof fn starts_after(
   before: Progress,
   after: Progress,
   rules: Rules,
@@ -83,13 +215,7 @@ pub proof fn starts_after(
   event: Event,
 ) {
   require starts_agree(before, rules, record), before.credits.units == credit_units(record)
-  require after.numbered_terms
-    == if takes_new_number(rules, record, event) {
-      before.numbered_terms + [TermStart { date: event.date(), credits: before.credits }]
-    } else {
-      before.numbered_terms
-    }
-
+  require is_start_step(before, after, rules, record, event)
   claim starts_agree(after, rules, record + [event])
 }
 
@@ -106,12 +232,7 @@ proof fn waits_after(rules: Rules, record: [Event], event: Event) {
 }
 
 // What an event does to the transfers.
-pub spec fn is_transfer_step(
-  before: Transfers,
-  after: Transfers,
-  rules: Rules,
-  event: Event,
-) -> Bool {
+spec fn is_transfer_step(before: Transfers, after: Transfers, rules: Rules, event: Event) -> Bool {
   match event {
     :transfer(Transfer { date, .. }) => after.dates.size == before.dates.size + 1
       and (every other: Date {
@@ -138,7 +259,7 @@ pub spec fn is_transfer_step(
   }
 }
 
-pub proof fn transfers_after(
+proof fn transfers_after(
   before: Transfers,
   after: Transfers,
   rules: Rules,
