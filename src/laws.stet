@@ -1,7 +1,7 @@
 // Promises to the athlete, proved by comparing real certificates and their parts. These use none of
 // the rulebook's words, so they hold even if it has a mistake. None of this is built.
-part laws/in_good_standing, laws/later_games, laws/own_load, laws/same_games, laws/same_study
-part laws/possible_numbers, laws/vacation_days
+part laws/in_good_standing, laws/later_games, laws/own_load, laws/possible_numbers, laws/records
+part laws/reported_games, laws/same_games, laws/same_study, laws/vacation_days
 
 import time { Date }
 import ./agreement {
@@ -336,14 +336,14 @@ pub proof fn load_stays_at_its_school(rules: Rules, history: History, term: Term
 spec fn goes_by_own_load(report: SportReport, rules: Rules, events: [Event], term: Term) -> Bool {
   opaque
   every day in report.week {
-    if covers(events, term, day.date) and has_no_change_of_its_own(events, term, day.date) {
+    if runs_to_end_of(events, term, day.date) and has_no_change_of_its_own(events, term, day.date) {
       day.bars.has(:not_full_time) == (term.load < rules.full_time_credits)
     }
   }
 }
 
-// The day is in the term, and the athlete hasn't transferred since it began.
-spec fn covers(events: [Event], term: Term, day: Date) -> Bool {
+// The day is in the term, and no transfer has ended the term by then, even on that day.
+spec fn runs_to_end_of(events: [Event], term: Term, day: Date) -> Bool {
   term.date <= day <= term.ends and every event in events {
     if event is :transfer(transfer) { not (term.date < transfer.date <= day) }
   }
@@ -400,7 +400,7 @@ spec fn goes_by_change(
 ) -> Bool {
   opaque
   every day in report.week {
-    if covers(events, term, day.date) and is_latest_change(events, term, change, day.date) {
+    if runs_to_end_of(events, term, day.date) and is_latest_change(events, term, change, day.date) {
       day.bars.has(:not_full_time) == (change.load < rules.full_time_credits)
     }
   }
@@ -466,11 +466,12 @@ spec fn is_in_vacation(events: [Event], event: Event) -> Bool {
 }
 
 spec fn is_in_term(events: [Event], change: LoadChange, term: Term) -> Bool {
-  reaches(events, term, change.date) and not is_elsewhere(change, term)
+  runs_for_part_of(events, term, change.date) and not is_elsewhere(change, term)
 }
 
-// The day is in the term, and no transfer has ended the term before that day.
-spec fn reaches(events: [Event], term: Term, day: Date) -> Bool {
+// The day is in the term, and no transfer has ended the term before that day. One may end it on
+// that day.
+spec fn runs_for_part_of(events: [Event], term: Term, day: Date) -> Bool {
   term.date <= day <= term.ends and every event in events {
     if event is :transfer(transfer) { not (term.date < transfer.date < day) }
   }
@@ -671,117 +672,5 @@ spec fn rests_on_recent_terms(report: SportReport, rules: Rules, events: [Event]
 spec fn has_recent_term(rules: Rules, events: [Event], day: Date) -> Bool {
   any event in events {
     event is :term(term) and 0 <= time.days_between(term.date, day) <= 365 + rules.break_days
-  }
-}
-
-// The rest are steps toward those.
-
-proof fn matching_reports(
-  report: SportReport,
-  violations: [Violation],
-  rules: Rules,
-  events: [Event],
-  ordered: [Event],
-  on: Date,
-) {
-  require is_permutation(ordered, events)
-  require are_the_violations(violations, rules, ordered), has_the_week(report, rules, ordered, on)
-  claim has_matching_reports(report, violations, events)
-
-  prove every day in report.week {
-    game = Game { date: day.date, sport: report.sport }
-    is_reported(violations, game) == (has_played(ordered, game) and not day.bars.is_empty())
-  } by {
-    reported_if_barred(violations, day.bars, rules, ordered, Game {
-      date: day.date,
-      sport: report.sport,
-    })
-  }
-}
-
-proof fn forecast_of_sport(
-  told: SportReport,
-  before: SportReport,
-  after: SportReport,
-  rules: Rules,
-  events: [Event],
-  earlier: [Event],
-  later: [Event],
-  game: Game,
-  on: Date,
-) {
-  require is_permutation(earlier, events), is_permutation(later, earlier + [:game(game)])
-  require before.sport == told.sport, after.sport == told.sport, not game.exhibition
-  require has_the_week(told, rules, earlier, on)
-  require has_the_seasons(before, rules, as_of(earlier, game.date))
-  require has_the_seasons(after, rules, as_of(later, game.date))
-  claim came_true(told, before, after, game, events)
-
-  one_more_game(rules, earlier, later, game, game.date)
-  if has_no_game_after(events, game.sport, game.date) {
-    all_games_count(rules, earlier, game, game.date)
-    last_free_game(rules, as_of(earlier, game.date), game, game.date)
-  }
-}
-
-proof fn free_game_of_sport(
-  told: SportReport,
-  before: SportReport,
-  after: SportReport,
-  rules: Rules,
-  earlier: [Event],
-  later: [Event],
-  game: Game,
-  on: Date,
-  until: Date,
-) {
-  require is_permutation(later, earlier + [:game(game)]), not game.exhibition
-  require game.date <= until, has_no_game_after(earlier, game.sport, until)
-  require before.sport == told.sport, after.sport == told.sport
-  require has_the_week(told, rules, earlier, on)
-  require has_the_seasons(before, rules, as_of(earlier, until))
-  require has_the_seasons(after, rules, as_of(later, until))
-  claim cost_nothing(told, before, after, game)
-
-  one_more_game(rules, earlier, later, game, until)
-  stays_free(rules, earlier, game, until)
-}
-
-proof fn added_by(
-  before: SportReport,
-  after: SportReport,
-  rules: Rules,
-  earlier: [Event],
-  later: [Event],
-  game: Game,
-  until: Date,
-) {
-  require is_permutation(later, earlier + [:game(game)]), game.date <= until, not game.exhibition
-  require before.sport == game.sport, after.sport == game.sport
-  require has_the_seasons(before, rules, as_of(earlier, until))
-  require has_the_seasons(after, rules, as_of(later, until))
-  claim has_one_more(before, after)
-    == (seasons_added(rules, as_of(earlier, until), game.sport, game.date) == 1)
-
-  one_more_game(rules, earlier, later, game, until)
-}
-
-proof fn one_more_game(rules: Rules, earlier: [Event], later: [Event], game: Game, until: Date) {
-  require is_permutation(later, earlier + [:game(game)]), game.date <= until, not game.exhibition
-
-  spec (without, actual) = (as_of(earlier, until), as_of(later, until))
-  claim seasons_spent(rules, actual, game.sport)
-    == seasons_spent(rules, without, game.sport)
-      + seasons_added(rules, without, game.sport, game.date)
-
-  order_is_ignored(rules, actual, without + [:game(game)], game.sport)
-}
-
-proof fn order_is_ignored(rules: Rules, a: [Event], b: [Event], sport: Str) {
-  require is_permutation(a, b)
-  claim seasons_spent(rules, a, sport) == seasons_spent(rules, b, sport)
-
-  prove every year in range_list(-1, 10_000) {
-    is_spent(rules, a, sport, year) == is_spent(rules, b, sport, year)
   }
 }

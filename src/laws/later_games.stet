@@ -1,6 +1,93 @@
 // What one more game does to a record that may have later ones.
 part of laws
 
+proof fn forecast_of_sport(
+  told: SportReport,
+  before: SportReport,
+  after: SportReport,
+  rules: Rules,
+  events: [Event],
+  earlier: [Event],
+  later: [Event],
+  game: Game,
+  on: Date,
+) {
+  require is_permutation(earlier, events), is_permutation(later, earlier + [:game(game)])
+  require before.sport == told.sport, after.sport == told.sport, not game.exhibition
+  require has_the_week(told, rules, earlier, on)
+  require has_the_seasons(before, rules, as_of(earlier, game.date))
+  require has_the_seasons(after, rules, as_of(later, game.date))
+  claim came_true(told, before, after, game, events)
+
+  one_more_game(rules, earlier, later, game, game.date)
+  if has_no_game_after(events, game.sport, game.date) {
+    all_games_count(rules, earlier, game, game.date)
+    last_free_game(rules, as_of(earlier, game.date), game, game.date)
+  }
+}
+
+proof fn free_game_of_sport(
+  told: SportReport,
+  before: SportReport,
+  after: SportReport,
+  rules: Rules,
+  earlier: [Event],
+  later: [Event],
+  game: Game,
+  on: Date,
+  until: Date,
+) {
+  require is_permutation(later, earlier + [:game(game)]), not game.exhibition
+  require game.date <= until, has_no_game_after(earlier, game.sport, until)
+  require before.sport == told.sport, after.sport == told.sport
+  require has_the_week(told, rules, earlier, on)
+  require has_the_seasons(before, rules, as_of(earlier, until))
+  require has_the_seasons(after, rules, as_of(later, until))
+  claim cost_nothing(told, before, after, game)
+
+  one_more_game(rules, earlier, later, game, until)
+  stays_free(rules, earlier, game, until)
+}
+
+proof fn added_by(
+  before: SportReport,
+  after: SportReport,
+  rules: Rules,
+  earlier: [Event],
+  later: [Event],
+  game: Game,
+  until: Date,
+) {
+  require is_permutation(later, earlier + [:game(game)]), game.date <= until, not game.exhibition
+  require before.sport == game.sport, after.sport == game.sport
+  require has_the_seasons(before, rules, as_of(earlier, until))
+  require has_the_seasons(after, rules, as_of(later, until))
+  claim has_one_more(before, after)
+    == (seasons_added(rules, as_of(earlier, until), game.sport, game.date) == 1)
+
+  one_more_game(rules, earlier, later, game, until)
+}
+
+proof fn one_more_game(rules: Rules, earlier: [Event], later: [Event], game: Game, until: Date) {
+  require is_permutation(later, earlier + [:game(game)]), game.date <= until, not game.exhibition
+
+  spec (without, actual) = (as_of(earlier, until), as_of(later, until))
+  claim seasons_spent(rules, actual, game.sport)
+    == seasons_spent(rules, without, game.sport)
+      + seasons_added(rules, without, game.sport, game.date)
+
+  order_is_ignored(rules, actual, without + [:game(game)], game.sport)
+}
+
+proof fn order_is_ignored(rules: Rules, a: [Event], b: [Event], sport: Str) {
+  require is_permutation(a, b)
+  claim seasons_spent(rules, a, sport) == seasons_spent(rules, b, sport)
+
+  prove every year in range_list(-1, 10_000) {
+    is_spent(rules, a, sport, year) == is_spent(rules, b, sport, year)
+  }
+}
+
 proof fn all_games_count(rules: Rules, record: [Event], game: Game, until: Date) {
   require has_no_game_after(record, game.sport, until)
 
