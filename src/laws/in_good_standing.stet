@@ -1,5 +1,69 @@
 // Why a day with no bars has the average and the previous term's credits that are due.
-part of laws
+part of lemmas
+
+pub proof fn why_cleared_has_the_average(
+  rules: Rules,
+  history: History,
+  on: Date,
+  report: SportReport,
+) {
+  claim if certify(rules, history, on) returns issued
+      and issued.sports.has(report)
+      and is_cleared_on(report, on) {
+    every at, checkpoint in rules.checkpoints {
+      if checkpoint.gpa is some(required) and issued.checkpoints[at].when_due is not none {
+        has_average(history.events, required, on)
+          or is_granted_by(history.events, :gpa(checkpoint.before_term), on)
+      }
+    }
+  }
+
+  if certify(rules, history, on) returns issued
+      and issued.sports.has(report)
+      and is_cleared_on(report, on)
+      and history.in_order() returns record {
+    nothing_bars(report, rules, record, on)
+    prove are_the_checkpoints(issued.checkpoints, rules, as_of(record, on))
+    prove every at, checkpoint in rules.checkpoints {
+      if checkpoint.gpa is some(required) and issued.checkpoints[at].when_due is not none {
+        has_average(history.events, required, on)
+          or is_granted_by(history.events, :gpa(checkpoint.before_term), on)
+      }
+    } by {
+      if checkpoint.gpa is some(required) and issued.checkpoints[at].when_due is not none {
+        average_holds(rules, history.events, record, checkpoint, required, report.sport, on)
+      }
+    }
+  }
+}
+
+pub proof fn why_cleared_has_the_term_credits(
+  rules: Rules,
+  history: History,
+  earlier: Term,
+  later: Term,
+  on: Date,
+  report: SportReport,
+) {
+  require are_latest_two(rules, history.events, earlier, later, on)
+  claim if certify(rules, history, on) returns issued
+      and issued.sports.has(report)
+      and is_cleared_on(report, on)
+      and rules.term_credits is some(required) {
+    earned_by(history.events, earlier.date, on) >= required.units
+      or is_granted_by(history.events, :term(earlier.date), on)
+  }
+
+  if certify(rules, history, on) returns issued
+      and issued.sports.has(report)
+      and is_cleared_on(report, on)
+      and rules.term_credits is some(required)
+      and history.in_order() returns record {
+    nothing_bars(report, rules, record, on)
+    previous_is_earlier(rules, history.events, record, earlier, later, on)
+    minimum_holds(rules, history.events, record, earlier.date, required, report.sport, on)
+  }
+}
 
 proof fn nothing_bars(report: SportReport, rules: Rules, record: [Event], on: Date) {
   require has_the_week(report, rules, record, on), is_cleared_on(report, on)

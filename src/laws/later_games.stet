@@ -1,5 +1,142 @@
 // What one more game does to a record that may have later ones.
-part of laws
+part of lemmas
+
+pub proof fn why_free_game_costs_nothing(
+  rules: Rules,
+  history: History,
+  played: History,
+  game: Game,
+  on: Date,
+  until: Date,
+) {
+  require is_permutation(played.events, history.events + [:game(game)]), not game.exhibition
+  require game.date <= until, has_no_game_after(history.events, game.sport, until)
+  claim if certify(rules, history, on) returns told
+      and certify(rules, history, until) returns before
+      and certify(rules, played, until) returns after {
+    every at, report in told.sports {
+      cost_nothing(report, before.sports[at], after.sports[at], game)
+    }
+  }
+
+  if certify(rules, history, on) returns told
+      and certify(rules, history, until) returns before
+      and certify(rules, played, until) returns after
+      and history.in_order() returns earlier
+      and played.in_order() returns later {
+    prove before.sports.size == told.sports.size, after.sports.size == told.sports.size
+    prove every at, report in told.sports {
+      cost_nothing(report, before.sports[at], after.sports[at], game)
+    } by {
+      prove before.sports.map(sport => sport.sport)[at] == report.sport,
+        after.sports.map(sport => sport.sport)[at] == report.sport
+      free_game_of_sport(
+        report,
+        before.sports[at],
+        after.sports[at],
+        rules,
+        earlier,
+        later,
+        game,
+        on,
+        until,
+      )
+    }
+  }
+}
+
+pub proof fn why_costly_game_spends_season(
+  rules: Rules,
+  history: History,
+  played: History,
+  game: Game,
+  on: Date,
+  last: Date,
+) {
+  require is_permutation(played.events, history.events + [:game(game)]), not game.exhibition
+  require is_last_game_day(rules, played.events, game, last)
+  claim if certify(rules, history, on) returns told
+      and certify(rules, history, game.date) returns before
+      and certify(rules, played, game.date) returns after
+      and certify(rules, history, last) returns last_before
+      and certify(rules, played, last) returns last_after {
+    every at, report in told.sports {
+      if warns_of(report, game) {
+        has_one_more(before.sports[at], after.sports[at])
+          or has_one_more(last_before.sports[at], last_after.sports[at])
+      }
+    }
+  }
+
+  if certify(rules, history, on) returns told
+      and certify(rules, history, game.date) returns before
+      and certify(rules, played, game.date) returns after
+      and certify(rules, history, last) returns last_before
+      and certify(rules, played, last) returns last_after
+      and history.in_order() returns earlier
+      and played.in_order() returns later {
+    prove before.sports.size == told.sports.size, after.sports.size == told.sports.size
+    prove last_before.sports.size == told.sports.size, last_after.sports.size == told.sports.size
+    prove is_last_game_day(rules, later, game, last)
+    prove every at, report in told.sports {
+      if warns_of(report, game) {
+        has_one_more(before.sports[at], after.sports[at])
+          or has_one_more(last_before.sports[at], last_after.sports[at])
+      }
+    } by {
+      prove told.sports.map(sport => sport.sport)[at] == game.sport
+      prove before.sports.map(sport => sport.sport)[at] == game.sport,
+        after.sports.map(sport => sport.sport)[at] == game.sport
+      prove last_before.sports.map(sport => sport.sport)[at] == game.sport,
+        last_after.sports.map(sport => sport.sport)[at] == game.sport
+      warning_holds(report, rules, earlier, later, game, on, last)
+      added_by(before.sports[at], after.sports[at], rules, earlier, later, game, game.date)
+      added_by(last_before.sports[at], last_after.sports[at], rules, earlier, later, game, last)
+    }
+  }
+}
+
+pub proof fn why_forecast_comes_true(
+  rules: Rules,
+  history: History,
+  played: History,
+  game: Game,
+  on: Date,
+) {
+  require is_permutation(played.events, history.events + [:game(game)]), not game.exhibition
+  claim if certify(rules, history, on) returns told
+      and certify(rules, history, game.date) returns before
+      and certify(rules, played, game.date) returns after {
+    every at, report in told.sports {
+      came_true(report, before.sports[at], after.sports[at], game, history.events)
+    }
+  }
+
+  if certify(rules, history, on) returns told
+      and certify(rules, history, game.date) returns before
+      and certify(rules, played, game.date) returns after
+      and history.in_order() returns earlier
+      and played.in_order() returns later {
+    prove before.sports.size == told.sports.size, after.sports.size == told.sports.size
+    prove every at, report in told.sports {
+      came_true(report, before.sports[at], after.sports[at], game, history.events)
+    } by {
+      prove before.sports.map(sport => sport.sport)[at] == report.sport,
+        after.sports.map(sport => sport.sport)[at] == report.sport
+      forecast_of_sport(
+        report,
+        before.sports[at],
+        after.sports[at],
+        rules,
+        history.events,
+        earlier,
+        later,
+        game,
+        on,
+      )
+    }
+  }
+}
 
 proof fn forecast_of_sport(
   told: SportReport,

@@ -1,5 +1,42 @@
 // Why a load change at the old school can't reach a term at the new one.
-part of laws
+part of lemmas
+
+pub proof fn why_load_stays_at_its_school(rules: Rules, history: History, term: Term, on: Date) {
+  require history.events.has(:term(term)), not term.vacation
+  claim if certify(rules, history, on) returns issued {
+    every report in issued.sports { goes_by_own_load(report, rules, history.events, term) }
+  }
+
+  if certify(rules, history, on) returns issued and history.in_order() returns ordered {
+    prove every report in issued.sports {
+      goes_by_own_load(report, rules, history.events, term)
+    } by {
+      own_load_of_sport(report, rules, history.events, ordered, term, on)
+    }
+  }
+}
+
+pub proof fn why_changed_load_stays_at_its_school(
+  rules: Rules,
+  history: History,
+  term: Term,
+  change: LoadChange,
+  on: Date,
+) {
+  require history.events.has(:term(term)), history.events.has(:load_change(change))
+  require not term.vacation, term.date <= change.date, not is_elsewhere(change, term)
+  claim if certify(rules, history, on) returns issued {
+    every report in issued.sports { goes_by_change(report, rules, history.events, term, change) }
+  }
+
+  if certify(rules, history, on) returns issued and history.in_order() returns ordered {
+    prove every report in issued.sports {
+      goes_by_change(report, rules, history.events, term, change)
+    } by {
+      changed_load_of_sport(report, rules, history.events, ordered, term, change, on)
+    }
+  }
+}
 
 proof fn own_load_of_sport(
   report: SportReport,

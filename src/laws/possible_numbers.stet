@@ -1,5 +1,39 @@
 // Why a history that's accepted can't give a certificate an impossible number.
-part of laws
+part of lemmas
+
+pub proof fn why_averages_are_on_the_scale(rules: Rules, history: History, on: Date) {
+  claim if certify(rules, history, on) returns issued {
+    (issued.gpa else 0) <= rules.top_gpa
+      and (every violation in issued.violations { are_on_the_scale(violation.bars, rules) })
+      and every report in issued.sports {
+        every day in report.week { are_on_the_scale(day.bars, rules) }
+      }
+  }
+
+  if certify(rules, history, on) returns issued and history.in_order() returns record {
+    average_on_scale(rules, record, on)
+    violations_on_scale(issued.violations, rules, record)
+    prove every report in issued.sports {
+      every day in report.week { are_on_the_scale(day.bars, rules) }
+    } by {
+      week_on_scale(report, rules, record, on)
+    }
+  }
+}
+
+pub proof fn why_enrollment_needs_a_recent_term(rules: Rules, history: History, on: Date) {
+  claim if certify(rules, history, on) returns issued {
+    every report in issued.sports { rests_on_recent_terms(report, rules, history.events) }
+  }
+
+  if certify(rules, history, on) returns issued and history.in_order() returns record {
+    prove every report in issued.sports {
+      rests_on_recent_terms(report, rules, history.events)
+    } by {
+      recent_terms_of_sport(report, rules, history.events, record, on)
+    }
+  }
+}
 
 proof fn points_on_scale(rules: Rules, record: [Event], end: Int) {
   require makes_sense(rules, record), 0 <= end <= record.size

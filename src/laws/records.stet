@@ -1,5 +1,5 @@
 // What holds of any record that makes sense. The proofs of several laws share these.
-part of laws
+part of lemmas
 
 // The record is the history's events in their order, and it makes sense.
 spec fn is_record_of(record: [Event], events: [Event], rules: Rules) -> Bool {

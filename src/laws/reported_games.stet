@@ -1,5 +1,21 @@
 // Why the games that are reported are those on the days that the week shows as barred.
-part of laws
+part of lemmas
+
+pub proof fn why_reports_match_week(rules: Rules, history: History, on: Date) {
+  claim if certify(rules, history, on) returns issued {
+    every report in issued.sports {
+      has_matching_reports(report, issued.violations, history.events)
+    }
+  }
+
+  if certify(rules, history, on) returns issued and history.in_order() returns ordered {
+    prove every report in issued.sports {
+      has_matching_reports(report, issued.violations, history.events)
+    } by {
+      matching_reports(report, issued.violations, rules, history.events, ordered, on)
+    }
+  }
+}
 
 proof fn matching_reports(
   report: SportReport,

@@ -1,5 +1,35 @@
 // Why two histories that differ only in their exhibitions have the same seasons and forecasts.
-part of laws
+part of lemmas
+
+pub proof fn why_exhibitions_cost_nothing(
+  rules: Rules,
+  history: History,
+  altered: History,
+  on: Date,
+) {
+  require is_permutation(without_exhibitions(history.events), without_exhibitions(altered.events))
+  claim if certify(rules, history, on) returns before
+      and certify(rules, altered, on) returns after {
+    every at, report in before.sports {
+      has_same_seasons(report, after.sports[at]) and has_same_forecasts(report, after.sports[at])
+    }
+  }
+
+  if certify(rules, history, on) returns before
+      and certify(rules, altered, on) returns after
+      and history.in_order() returns record
+      and altered.in_order() returns other {
+    prove before.sports.size == after.sports.size
+    prove is_same_play(record, other)
+    prove every at, report in before.sports {
+      has_same_seasons(report, after.sports[at]) and has_same_forecasts(report, after.sports[at])
+    } by {
+      prove after.sports.map(sport => sport.sport)[at] == report.sport
+      same_seasons(report, after.sports[at], rules, as_of(record, on), as_of(other, on))
+      same_forecasts(report, after.sports[at], rules, record, other, on)
+    }
+  }
+}
 
 spec fn is_same_play(record: [Event], other: [Event]) -> Bool {
   is_permutation(without_exhibitions(record), without_exhibitions(other))

@@ -1,6 +1,42 @@
 // Why two histories that differ only in their vacations have one clock, and the same full-time
 // days.
-part of laws
+part of lemmas
+
+pub proof fn why_vacations_change_nothing(
+  rules: Rules,
+  history: History,
+  altered: History,
+  on: Date,
+) {
+  require is_permutation(study_of(history.events), study_of(altered.events))
+  claim if certify(rules, history, on) returns before
+      and certify(rules, altered, on) returns after {
+    before.clock == after.clock
+      and every at, report in before.sports { has_same_full_time_days(report, after.sports[at]) }
+  }
+
+  if certify(rules, history, on) returns before
+      and certify(rules, altered, on) returns after
+      and history.in_order() returns record
+      and altered.in_order() returns other {
+    same_study_until(rules, history.events, record, altered.events, other, on)
+    same_clock(before.clock, after.clock, rules, as_of(record, on), as_of(other, on))
+    prove every at, report in before.sports {
+      has_same_full_time_days(report, after.sports[at])
+    } by {
+      same_days_of_sport(
+        report,
+        after.sports[at],
+        rules,
+        history.events,
+        record,
+        altered.events,
+        other,
+        on,
+      )
+    }
+  }
+}
 
 // `regular` is in order, and has just the events of `study` up to the day, with any credits and
 // games.

@@ -1,5 +1,5 @@
 // Why the dates alone say which load changes are in a vacation term.
-part of laws
+part of lemmas
 
 // A load change is about any term that fits its day and school, or else it would have been refused.
 proof fn change_is_in(
