@@ -5,7 +5,7 @@
 // mistake. Their proofs do go through it, and are in laws/.
 import time { Date }
 import ./certificate { SportReport, certify }
-import ./history { Event, Game, History, LoadChange, Relief, Term, leaves_midterm }
+import ./history { Event, Game, History, LoadChange, Relief, Term, transfer_ends_any_term }
 import ./laws/lemmas
 import ./rules { Gpa, Rules }
 import ./standing { Bar, Violation, is_reported }
@@ -374,7 +374,7 @@ pub spec fn has_no_change_of_its_own(events: [Event], term: Term, day: Date) -> 
   every event in events {
     if event is :load_change(change) and term.date <= change.date <= day {
       if change.school is none {
-        leaves_midterm(events, change.date)
+        transfer_ends_any_term(events, change.date)
       } else {
         change.school != term.school
       }

@@ -9,8 +9,8 @@ import ../agreement { as_of_is_start, regular_is_on_record, reported_if_barred }
 import ../certificate { SportReport, are_the_checkpoints, certify, has_the_seasons, has_the_week }
 import ../clock { EligibilityClock }
 import ../history {
-  Event, Game, History, LoadChange, Term, has_transfer_on, is_about_old_school, is_in_order,
-  is_left_on, is_old_school_day, leaves_midterm, may_follow, places_load_changes,
+  Event, Game, History, LoadChange, Term, changes_old_term, has_transfer_on, is_in_order,
+  is_left_on, may_follow, only_old_term_covers, places_load_changes, transfer_ends_any_term,
 }
 import ../laws {
   are_latest_two, are_on_the_scale, begins_full_time, came_true, cost_nothing, earned_by,

@@ -61,8 +61,8 @@ proof fn is_refused_as_either(
 ) {
   require is_record_of(record, events, rules)
   require 0 <= at < record.size, record[at] == :load_change(change)
-  require change.school is none, not is_old_school_day(events, change.date)
-  claim not leaves_midterm(events, change.date)
+  require change.school is none, not only_old_term_covers(events, change.date)
+  claim not transfer_ends_any_term(events, change.date)
 
   day = change.date
   prove is_accepted(rules, record[..at], record[at])
@@ -90,15 +90,15 @@ proof fn term_comes_first(
   require record[early] == :load_change(change), record[late] == :term(term)
   claim change.date <= term.date
   claim if change.date == term.date {
-    is_elsewhere(change, term) and leaves_midterm(events, change.date)
+    is_elsewhere(change, term) and transfer_ends_any_term(events, change.date)
   }
 
   if change.date == term.date {
-    prove is_about_old_school(events, change), events.has(record[late])
+    prove changes_old_term(events, change), events.has(record[late])
     prove is_accepted(rules, record[..early], record[early])
     prove is_accepted(rules, record[..late], record[late])
     if change.school is some(school) {
-      prove leaves_midterm(events, change.date), has_transfer_on(record, change.date)
+      prove transfer_ends_any_term(events, change.date), has_transfer_on(record, change.date)
       prove any at in early..late { record[at] is :transfer(_) }
       stays_away(rules, record, school, change.date, early, late)
     }

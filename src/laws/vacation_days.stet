@@ -26,7 +26,7 @@ proof fn change_is_in(
         prove events.has(record[later]),
           may_follow(record[begun], record[later]),
           may_follow(record[later], record[at])
-        prove not is_about_old_school(events, change), is_left_on(events, term, change.date)
+        prove not changes_old_term(events, change), is_left_on(events, term, change.date)
         if change.school is none { is_refused_as_either(rules, events, record, at, change) }
       }
     }
