@@ -1,12 +1,20 @@
+import random
 import ./answers { certificate_on }
+import ./model { model_certificate }
+import ./random_cases { Case, random_case }
 import ./samples {
-  autumn, day, earn, enrolled_for, enrolled_from, game, load_change, one_free_transfer, term,
-  transfer, waiver,
+  autumn, day, earn, enrolled_for, enrolled_from, game, load_change, term, transfer, waiver,
 }
 
 fn track_on(date: Str, events: [Event]) -> SportReport { certificate_on(date, events).sports[1] }
 
 fn SportReport.cleared(self) -> List<Bool> { @week.map(each_day => each_day.bars.is_empty()) }
+
+test "certificates agree with the model in every part" (seed: u32) {
+  var rng = random.new(seed)
+  Case { rules, history, on } = random_case(edit rng)
+  expect certify(rules, history, on) == model_certificate(rules, history, on)
+}
 
 test "an athlete with no history has every season, and isn't cleared" {
   certificate = certificate_on("2026-10-05", [])
@@ -30,40 +38,16 @@ test "an event later in the week counts from its own day" {
   expect certificate_on("2026-10-05", events).later_events == 2
 }
 
-test "the forecast changes when a new academic year begins midweek" {
-  track = track_on("2026-07-30", [enrolled_from("2025-08-20"), game("2026-04-01")])
-  expect track.week.map(each_day => each_day.next_game_spends_season)
-    == [false, false, true, true, true, true, true]
-}
+test "a one-day term with no load ends a break" {
+  left = certificate_on("2024-12-18", [autumn(load: 15), term("2024-12-20", "2024-12-20", load: 0)])
+  for sport in left.sports {
+    expect sport.week.map(shown => shown.bars)
+      == List<List<Bar>>.filled_by(7, at => if at < 2 { [] } else { [:not_full_time] })
+  }
 
-test "a later game that's on record has already taken its free place" {
-  // Football has four free games, and the fourth is on the Saturday of this week.
-  events = [enrolled_from("2026-08-20")]
-    + ["09-05", "09-12", "09-19", "10-03"].map(date => game("2026-{date}", "football"))
-  played = events + [game("2026-09-30", "football")]
-  expect certificate_on("2026-10-04", events).sports[0].seasons_used == 0
-  expect certificate_on("2026-10-04", played).sports[0].seasons_used == 1
-  expect certificate_on("2026-09-28", events).sports[0].week
-    .all(each_day => each_day.next_game_spends_season)
-}
-
-fn football_games(dates: [Str]) -> List<Event> {
-  dates.map(date => game("2024-{date}", "football"))
-}
-
-test "a later game that's on record doesn't cost a season while a free place is left" {
-  events = [autumn()] + football_games(["09-07", "09-14", "10-05"])
-  football = certificate_on("2024-09-25", events, one_free_transfer()).sports[0]
-  expect not football.week[0].next_game_spends_season
-}
-
-test "a game that takes a later one's free place spends the season on that one's day" {
-  rules = one_free_transfer()
-  events = [autumn()] + football_games(["09-07", "09-14", "09-21", "10-05"])
-  played = events + football_games(["09-25"])
-  expect certificate_on("2024-09-25", events, rules).sports[0].week[0].next_game_spends_season
-  expect certificate_on("2024-09-25", played, rules).sports[0].seasons_used == 0
-  expect certificate_on("2024-10-05", played, rules).sports[0].seasons_used == 1
+  // Without that term, the break's last day is 2025-01-27.
+  expect track_on("2024-12-18", [autumn(load: 15)]).may_compete == :all_week
+  expect track_on("2025-01-27", [autumn(load: 15)]).cleared() == [true] + List.filled(6, false)
 }
 
 test "a waiver after a fifth season doesn't leave one over" {
@@ -163,16 +147,4 @@ test "the JSON names every outcome, status and verdict" {
       + `"statuses":["brief","used","restored"],`
       + `"verdicts":["all_week","some_days","not_this_week"],`
       + `"gpa_outcomes":["not_due","met","waived","short"]}`
-}
-
-test "a one-day term with no load ends a break" {
-  left = certificate_on("2024-12-18", [autumn(load: 15), term("2024-12-20", "2024-12-20", load: 0)])
-  for sport in left.sports {
-    expect sport.week.map(shown => shown.bars)
-      == List<List<Bar>>.filled_by(7, at => if at < 2 { [] } else { [:not_full_time] })
-  }
-
-  // Without that term, the break's last day is 2025-01-27.
-  expect track_on("2024-12-18", [autumn(load: 15)]).may_compete == :all_week
-  expect track_on("2025-01-27", [autumn(load: 15)]).cleared() == [true] + List.filled(6, false)
 }

@@ -1,4 +1,5 @@
-import ./samples { day }
+import ./answers { certificate_on, refusal_on }
+import ./samples { day, term, vacation }
 
 fn in_fall_term(is_full_time: Bool = true) -> Enrollment {
   var enrollment = Enrollment.new()
@@ -52,4 +53,20 @@ test "enrollment that makes no sense is refused" {
   expect enrolled.change_load(day("2025-12-16"), true) fails :load_outside_term
   _ = enrolled.change_load(day("2025-12-15"), false)
   expect enrolled.change_load(day("2025-12-15"), true) fails :two_loads
+}
+
+test "a term of more than 366 days is refused, even in a vacation or part time" {
+  ends = each("2042-12-13", "2025-08-20")
+  long = each(
+    term("2024-08-19", ends, load: 15),
+    term("2024-08-19", ends, load: 6),
+    vacation("2024-08-19", ends, load: 15),
+  )
+  expect refusal_on("2025-05-12", [long]) == "2024-08-19: the term lasts more than a year"
+}
+
+test "a term may last 366 days, whether or not one is a leap day" {
+  longest = each(term("2024-08-19", "2025-08-19", load: 15), term("2023-10-14", "2024-10-13"))
+  certificate = certificate_on("2024-10-07", [longest])
+  expect certificate.sports.map(sport => sport.may_compete) == [:all_week, :all_week]
 }

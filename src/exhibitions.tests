@@ -4,7 +4,7 @@ import random
 import ./answers { certificate_on }
 import ./certificate { Certificate, SeasonReport, SportReport, certify }
 import ./history { Event, History }
-import ./model { Case, random_case }
+import ./random_cases { Case, random_case }
 import ./report
 import ./samples { autumn, day, earn, exhibition, game, next_autumn, spring, waiver }
 import ./seasons { SeasonId }

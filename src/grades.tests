@@ -1,5 +1,6 @@
 import json
-import ./answers { bars_on, certificate_on }
+import ./answers { bars_on, certificate_on, refusal_on }
+import ./history { Event }
 import ./report
 import ./rules { Rules }
 import ./samples {
@@ -49,6 +50,44 @@ test "grades that are too large to count are refused" {
   grades.add(1, most)
   expect grades.average?.units == most.units
   expect grades.add(each(0.01, 92233720368547758.07), 0.01) fails :too_many_credits
+}
+
+// Each term has 12 graded credits, and autumn's have 12 points.
+fn year_with(spring_points: Points) -> List<Event> {
+  [
+    autumn(load: 15),
+    grade("2024-12-13", 12, 12),
+    spring(load: 15),
+    grade("2025-05-09", 12, spring_points),
+  ]
+}
+
+const above_top = "2025-05-09: the grade points are above the top of the scale"
+
+test "more than 4 points for each graded credit are refused, whatever the average" {
+  expect refusal_on("2025-05-12", year_with(each(240, 48.01))) == above_top
+  expect certificate_on("2025-05-12", year_with(48)).gpa == 2.5
+}
+
+test "the rules may give another top for the scale" {
+  rules = Rules { ..sample_rules(), top_gpa: 4.33 }
+  expect certificate_on("2025-05-12", year_with(51.96), rules).gpa == 2.66
+  expect refusal_on("2025-05-12", year_with(51.97), rules) == above_top
+}
+
+test "the most points that credits can get aren't rounded up" {
+  // 1.5 times 4.33 is 6.495.
+  rules = Rules { ..sample_rules(), top_gpa: 4.33 }
+  expect refusal_on("2025-05-12", [grade("2025-05-09", 1.5, 6.49)], rules) is none
+  expect refusal_on("2025-05-12", [grade("2025-05-09", 1.5, 6.5)], rules) == above_top
+}
+
+test "the largest numbers are compared with the scale exactly" {
+  most: Points = 92233720368547758.07
+  rules = Rules { ..sample_rules(), top_gpa: 92233720368547758.07 }
+  expect refusal_on("2025-05-12", [grade("2025-05-09", each(1, 92233720368547758.07), most)], rules)
+    is none
+  expect refusal_on("2025-05-12", [grade("2025-05-09", 0.99, most)], rules) == above_top
 }
 
 test "an average bars once it's due, and later grades lift the bar or bring it back" {

@@ -1,5 +1,5 @@
 import random
-import ./model { random_case }
+import ./random_cases { random_case }
 import ./samples { day, load_change }
 
 fn history_of(events: [Str]) -> History {

@@ -4,9 +4,9 @@ import time { Date }
 import ./answers { certificate_on, full_time_days, is_cleared, refusal_on }
 import ./certificate { Certificate, certify }
 import ./history { Event, History, LoadChange, Term }
-import ./model { Case, pick, random_case }
 import ./problems { Refusal }
 import ./progress { TermStart }
+import ./random_cases { Case, pick, random_case }
 import ./rules { Credits }
 import ./samples { autumn, day, earn, game, load_change, one_free_transfer, term, transfer }
 import ./standing { Violation }

@@ -5,9 +5,10 @@ import time { Date }
 import ./answers { refusal_on }
 import ./certificate { certify }
 import ./history { Earned, Event, Game, LoadChange, Term, Transfer }
-import ./model { Case, model_certificate, pick, plus, random_case, term_of }
+import ./model { model_certificate, term_of }
+import ./random_cases { Case, pick, random_case }
 import ./rules { Credits, Name, Points, Rules }
-import ./samples { earn, enrolled_from, term, transfer, waiver }
+import ./samples { earn, enrolled_from, plus, term, transfer, waiver }
 
 // When an event happens: its day, its kind's turn in the day, and its place in the listing.
 type Turn = (Date, Int, Int)

@@ -3,7 +3,8 @@ import time { Date }
 import ./answers { certificate_on }
 import ./certificate { certify }
 import ./history { Event, History }
-import ./model { Case, model_certificate, random_case }
+import ./model { model_certificate }
+import ./random_cases { Case, random_case }
 import ./samples {
   autumn, day, earn, enrolled_for, exhibition, game, load_change, sample_rules, term, waiver,
 }

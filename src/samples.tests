@@ -14,6 +14,8 @@ pub fn one_free_transfer() -> Rules { Rules { ..sample_rules(), free_transfers: 
 
 pub fn day(text: Str) -> Date { Date.read(text) else panic("a test's date is valid") }
 
+pub fn plus(date: Date, days: Int) -> Date { date.plus_days(days) else panic("it's near 2020") }
+
 pub fn term(begins: Str, ends: Str, school: Str = "State", load: Credits = 12) -> Event {
   :term(Term { date: day(begins), ends: day(ends), school, load })
 }

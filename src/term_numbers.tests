@@ -3,11 +3,11 @@ import random
 import ./answers { bars_on, certificate_on }
 import ./certificate { Certificate, certify }
 import ./history { Earned, Event, History, LoadChange, Term, Transfer }
-import ./model { pick, plus }
 import ./progress { TermStart }
+import ./random_cases { pick }
 import ./rules { Checkpoint, Credits, Rules }
 import ./samples {
-  autumn, day, earn, load_change, one_free_transfer, sample_rules, term, transfer, vacation,
+  autumn, day, earn, load_change, one_free_transfer, plus, sample_rules, term, transfer, vacation,
 }
 import ./term_credits { ShortTerm }
 

@@ -3,8 +3,9 @@ import random
 import ./answers { certificate_on, full_time_days, refusal_on }
 import ./certificate { certify }
 import ./history { Earned, Event, History }
-import ./model { Case, random_case, term_of }
+import ./model { term_of }
 import ./problems { Problem, Refusal }
+import ./random_cases { Case, random_case }
 import ./samples { autumn, game, load_change, spring, term, transfer, vacation }
 
 test "a vacation term starts no clock and clears no day, whatever its load" {

@@ -3,9 +3,9 @@ import random
 import ./answers { certificate_on }
 import ./certificate { Certificate, certify }
 import ./history { Event, History, Relief, Waiver }
-import ./model { Case, pick, plus, random_case }
+import ./random_cases { Case, pick, random_case }
 import ./report
-import ./samples { day, enrolled_from, game, next_autumn, spring, term, transfer, waiver }
+import ./samples { day, enrolled_from, game, next_autumn, plus, spring, term, transfer, waiver }
 import ./seasons { SeasonId, Status }
 
 fn idle_dates(certificate: Certificate) -> List<Text> {
