@@ -1,6 +1,7 @@
 // These tests run the real main on a simulated machine.
 import server/scenarios { CommandResult, run_command, start_command, write_file }
-import ./samples { load_change, rules_json, term, transfer }
+import ./history { Event }
+import ./samples { autumn, rules_json, spring, term, transfer }
 
 const dana_json: [u8] = embed "../examples/dana.json"
 const dana_report: Str = embed "../examples/dana.txt"
@@ -31,110 +32,140 @@ test "the certificate is printed as JSON" with scenarios {
   })
 }
 
-test "input that's refused exits with 1, and prints no certificate" with scenarios {
+// Runs the command on the example rules, with one text in them replaced.
+fn run_with_rules(from: Str, to: Str) -> CommandResult {
+  write_file("edited", rules_json.replace(from, to))
+  run_command("edited dana --on 2026-09-28")
+}
+
+// Runs the command on Dana's history, with one text in it replaced.
+fn run_with_dana(from: Str, to: Str) -> CommandResult {
+  write_file("edited", dana_json.replace(from, to))
+  run_command("rules edited --on 2026-09-28")
+}
+
+// Runs the command on these events, and then one that's given as JSON.
+fn run_with_event(on: Str, events: [Event], last: Str) -> CommandResult {
+  listed = events.map(event => json.encode(event)).join(", ")
+  write_file("history", `{"athlete": "Dana", "events": [` + "{listed}, {last}]}")
+  run_command("rules history --on {on}")
+}
+
+test "rules that can't be read exit with 1, and print no certificate" with scenarios {
   with_tool(() => {
-    write_file("bad", rules_json.replace(`"clock_years": 5`, `"clock_years": 0`))
-    expect run_command("bad dana --on 2026-09-28")
+    expect run_with_rules(`"clock_years": 5`, `"clock_years": 0`)
       == refused(`in the rules: "clock_years": must be at least 1`)
-    write_file("bad", rules_json.replace(`"sports"`, `"top_gpa": 0, "sports"`))
-    expect run_command("bad dana --on 2026-09-28")
+    expect run_with_rules(`"sports"`, `"top_gpa": 0, "sports"`)
       == refused(`in the rules: "top_gpa": must be more than 0`)
-    write_file("bad", dana_json.replace(`"earned": 15`, `"earned": -15`))
-    expect run_command("rules bad --on 2026-09-28")
+  })
+}
+
+test "a mistake in the middle of a history exits with 1" with scenarios {
+  with_tool(() => {
+    expect run_with_dana(`"earned": 15`, `"earned": -15`)
       == refused(`in the history: "events[6].earned": must be at least 0`)
-    write_file("bad", dana_json.replace(`"to": "Tech"`, `"to": "Poly"`))
-    expect run_command("rules bad --on 2026-09-28")
+    expect run_with_dana(`"to": "Tech"`, `"to": "Poly"`)
       == refused("on 2025-08-25: the term is at another school, and no transfer to it is on record")
   })
 }
 
-test "a load change that can't be placed on a transfer's day exits with 1" with scenarios {
-  (state_ends, tech_begins, message) = each(
-    ("2024-12-13", "2024-09-03", "the load change could be about either school"),
-    ("2024-09-02", "2024-09-09", "the load changes outside any term"),
+test "an event that can't be read exits with 1, and the message says where it is" with scenarios {
+  (in_autumn, all_year): (List<Event>, List<Event>) =
+    ([autumn(load: 15)], [autumn(load: 15), spring(load: 15)])
+  (on, events, last, message): (Str, List<Event>, Str, Str) = each(
+    (
+      "2025-02-03",
+      in_autumn,
+      `{"type": "credits", "date": "2024-12-17", "earned": 3, "points": 9}`,
+      `"events[1]": must give both graded and points, or neither`,
+    ),
+    (
+      "2025-02-03",
+      in_autumn,
+      `{"type": "credits", "date": "2024-12-17", "earned": 3, "graded": 0, "points": 0}`,
+      `"events[1].graded": must be more than 0`,
+    ),
+    (
+      "2024-09-30",
+      all_year,
+      `{"type": "game", "date": "2024-09-07", "sport": "football", "exhibition": "yes"}`,
+      `"events[2].exhibition": must be true or false`,
+    ),
+    (
+      "2024-09-30",
+      all_year,
+      `{"type": "term", "date": "2024-09-07", "ends": "2024-12-13", "school": "State", "load": 15, "exhibition": true}`,
+      `"events[2]": line 1: the name at column 332 isn't allowed here`,
+    ),
   )
-  events = [
-    term("2024-08-19", state_ends),
-    load_change("2024-09-03", 0),
-    transfer("2024-09-03", "Tech"),
-    term(tech_begins, "2024-12-13", "Tech", 15),
-  ]
   with_tool(() => {
-    write_file("moved", json.encode(History { athlete: "Dana", events }))
-    expect run_command("rules moved --on 2024-10-07") == refused("on 2024-09-03: {message}")
+    expect run_with_event(on, events, last) == refused("in the history: {message}")
   })
 }
 
-test "credits with no earlier term, or with half a grade, exit with 1" with scenarios {
-  (members, message): (Str, Str) = each(
+test "an event that makes no sense exits with 1, and the message has its day" with scenarios {
+  (in_autumn, all_year): (List<Event>, List<Event>) =
+    ([autumn(load: 15)], [autumn(load: 15), spring(load: 15)])
+  moved: List<Event> = [autumn(), transfer("2024-09-03", "Tech")]
+  term_over: List<Event> = [term("2024-08-19", "2024-09-02"), transfer("2024-09-03", "Tech")]
+  (on, events, last, message): (Str, List<Event>, Str, Str) = each(
     (
-      `"date": "2024-12-17", "term": "2024-08-20"`,
-      "on 2024-12-17: the credits name no earlier term",
+      "2024-10-07",
+      moved,
+      `{"type": "term", "date": "2024-09-04", "ends": "2042-12-13", "school": "Tech", "load": 15}`,
+      "2024-09-04: the term lasts more than a year",
     ),
     (
-      `"date": "2024-08-19", "term": "2024-08-19"`,
-      "on 2024-08-19: the credits name no earlier term",
+      "2024-10-07",
+      moved + [term("2024-09-03", "2024-12-13", "Tech", 15)],
+      `{"type": "load_change", "date": "2024-09-03", "load": 0}`,
+      "2024-09-03: the load change could be about either school",
     ),
     (
-      `"date": "2024-12-17", "points": 9`,
-      `in the history: "events[1]": must give both graded and points, or neither`,
+      "2024-10-07",
+      term_over + [term("2024-09-09", "2024-12-13", "Tech", 15)],
+      `{"type": "load_change", "date": "2024-09-03", "load": 0}`,
+      "2024-09-03: the load changes outside any term",
     ),
     (
-      `"date": "2024-12-17", "graded": 0, "points": 0`,
-      `in the history: "events[1].graded": must be more than 0`,
+      "2024-10-07",
+      moved,
+      `{"type": "load_change", "date": "2024-09-04", "load": 0, "school": "State"}`,
+      "2024-09-04: the load changes outside any term",
+    ),
+    (
+      "2025-02-03",
+      in_autumn,
+      `{"type": "credits", "date": "2024-12-17", "earned": 3, "term": "2024-08-20"}`,
+      "2024-12-17: the credits name no earlier term",
+    ),
+    (
+      "2025-02-03",
+      in_autumn,
+      `{"type": "credits", "date": "2024-08-19", "earned": 3, "term": "2024-08-19"}`,
+      "2024-08-19: the credits name no earlier term",
+    ),
+    (
+      "2024-10-07",
+      moved,
+      `{"type": "credits", "date": "2024-09-04", "earned": 12, "graded": 12, "points": 240}`,
+      "2024-09-04: the grade points are above the top of the scale",
+    ),
+    (
+      "2024-09-30",
+      all_year,
+      `{"type": "game", "date": "2024-09-07", "sport": "polo"}`,
+      "2024-09-07: the game is in a sport that the rules don't list",
+    ),
+    (
+      "2024-09-30",
+      all_year,
+      `{"type": "game", "date": "2024-09-07", "sport": "polo", "exhibition": true}`,
+      "2024-09-07: the game is in a sport that the rules don't list",
     ),
   )
-  autumn = json.encode(term("2024-08-19", "2024-12-13", load: 15))
-  credits = `{"type": "credits", "earned": 3, ` + members + "}"
   with_tool(() => {
-    write_file("bad", `{"athlete": "Dana", "events": [` + "{autumn}, {credits}]}")
-    expect run_command("rules bad --on 2025-02-03") == refused(message)
-  })
-}
-
-test "an exhibition in an unknown sport, or one that's marked wrongly, exits with 1"
-    with scenarios {
-  unknown_sport = "on 2024-09-07: the game is in a sport that the rules don't list"
-  (members, message): (Str, Str) = each(
-    (`"type": "game", "sport": "polo"`, unknown_sport),
-    (`"type": "game", "sport": "polo", "exhibition": true`, unknown_sport),
-    (
-      `"type": "game", "sport": "football", "exhibition": "yes"`,
-      `in the history: "events[2].exhibition": must be true or false`,
-    ),
-    (
-      `"type": "term", "ends": "2024-12-13", "school": "State", "load": 15, "exhibition": true`,
-      `in the history: "events[2]": line 1: the name at column 332 isn't allowed here`,
-    ),
-  )
-  autumn = json.encode(term("2024-08-19", "2024-12-13", load: 15))
-  spring = json.encode(term("2025-01-13", "2025-05-09", load: 15))
-  event = `{"date": "2024-09-07", ` + members + "}"
-  with_tool(() => {
-    write_file("bad", `{"athlete": "Dana", "events": [` + "{autumn}, {spring}, {event}]}")
-    expect run_command("rules bad --on 2024-09-30") == refused(message)
-  })
-}
-
-test "an impossible number, or a change at a school that was left, exits with 1" with scenarios {
-  (members, message): (Str, Str) = each(
-    (
-      `"type": "credits", "earned": 12, "graded": 12, "points": 240`,
-      "the grade points are above the top of the scale",
-    ),
-    (
-      `"type": "term", "ends": "2042-12-13", "school": "Tech", "load": 15`,
-      "the term lasts more than a year",
-    ),
-    (`"type": "load_change", "load": 0, "school": "State"`, "the load changes outside any term"),
-  )
-  moved = [term("2024-08-19", "2024-12-13"), transfer("2024-09-03", "Tech")]
-    .map(event => json.encode(event))
-    .join(", ")
-  event = `{"date": "2024-09-04", ` + members + "}"
-  with_tool(() => {
-    write_file("bad", `{"athlete": "Dana", "events": [` + "{moved}, {event}]}")
-    expect run_command("rules bad --on 2024-10-07") == refused("on 2024-09-04: {message}")
+    expect run_with_event(on, events, last) == refused("on {message}")
   })
 }
 

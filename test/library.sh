@@ -1,5 +1,6 @@
 #!/bin/sh
-# Adds the library to another project, and calls it as README.md does. It runs in an empty folder.
+# Adds the library to another project, and calls it as README.md does, and then with values that
+# are built by hand. It runs in an empty folder.
 set -eu
 
 project=$(cd "$(dirname "$0")/.." && pwd)
@@ -26,54 +27,32 @@ STET
 stet run src/main.stet > open
 echo "football track" | diff - open
 
-# The types for grades and each term's credits are offered too.
+# The types that go in and come out can be named and built there too.
 cat > src/main.stet <<'STET'
 import time { Date }
-import records/seasons_left { Gpa, GpaOutcome, GradedCredits, Earned, LowGpa, Points, ShortTerm }
+import records/seasons_left {
+  Earned, Game, Gpa, GpaOutcome, GradedCredits, History, LoadChange, LowGpa, Points, Rules,
+  ShortTerm, Term, TopGpa, certify,
+}
+
+const rules_json: [u8] = embed "rules.json"
 
 fn main() {
   date = Date { year: 2024, month: 8, day: 19 }
-  (graded, points, gpa): (GradedCredits, Points, Gpa) = (3, 4.5, 1.5)
+  (graded, points, gpa, top_gpa): (GradedCredits, Points, Gpa, TopGpa) = (3, 4.5, 1.5, 4.33)
+  rules = Rules.read(rules_json)
+
   earned = Earned { date, earned: 3, graded, points, term: date }
   low = LowGpa { before_term: 3, required: 1.8, gpa }
   short = ShortTerm { term: date, required: 6, credits: earned.earned }
-  Console.print("{low.gpa} {short.credits} {GpaOutcome.short.name}")
-}
-STET
+  Console.print("built: {low.gpa} {short.credits} {GpaOutcome.short.name}")
 
-stet run src/main.stet > offered
-echo "1.50 3.00 short" | diff - offered
+  scrimmage = Game { date: Date { year: 2025, month: 1, day: 18 }, sport: "track", exhibition: true }
+  accepted = History { athlete: "Dana", events: [:game(scrimmage)] }
+  track = certify(rules, accepted, scrimmage.date).sports[1]
+  Console.print("certified: {track.exhibitions else 0} {track.seasons_left}")
 
-# So are exhibitions.
-cat > src/main.stet <<'STET'
-import time { Date }
-import records/seasons_left { Game, History, Rules, certify }
-
-const rules: [u8] = embed "rules.json"
-
-fn main() {
-  date = Date { year: 2025, month: 1, day: 18 }
-  scrimmage = Game { date, sport: "track", exhibition: true }
-  history = History { athlete: "Dana", events: [:game(scrimmage)] }
-  track = certify(Rules.read(rules), history, date).sports[1]
-  Console.print("{track.exhibitions else 0} {track.seasons_left}")
-}
-STET
-
-stet run src/main.stet > counted
-echo "1 4" | diff - counted
-
-# So are the top of the scale and a load change's school.
-cat > src/main.stet <<'STET'
-import time { Date }
-import records/seasons_left { Earned, History, LoadChange, Rules, Term, TopGpa, certify }
-
-const rules: [u8] = embed "rules.json"
-
-fn main() {
-  date = Date { year: 2024, month: 8, day: 19 }
-  top_gpa: TopGpa = 4.33
-  history = History {
+  refused = History {
     athlete: "Dana",
     events: [
       :credits(Earned { date, earned: 12, graded: 12, points: 51.96 }),
@@ -82,12 +61,15 @@ fn main() {
     ],
   }
 
-  scaled = Rules { ..Rules.read(rules), top_gpa }
-  _ = certify(scaled, history, date) catch refusal {
-    Console.print(refusal.problem.message)
+  _ = certify(Rules { ..rules, top_gpa }, refused, date) catch refusal {
+    Console.print("refused: {refusal.problem.message}")
   }
 }
 STET
 
-stet run src/main.stet > refused
-echo "the load changes outside any term" | diff - refused
+stet run src/main.stet > by_hand
+diff - by_hand <<'OUT'
+built: 1.50 3.00 short
+certified: 1 4
+refused: the load changes outside any term
+OUT
