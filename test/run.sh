@@ -26,6 +26,9 @@ diff "$examples/dana.txt" out
 expect_exit 0 "$PROGRAM" "$examples/rules.json" "$examples/dana.json" --on 2026-09-28 --json
 diff "$examples/dana-certificate.json" out
 
+expect_exit 0 "$PROGRAM" "$examples/rules-with-grades.json" "$examples/sam.json" --on 2025-09-01
+diff "$examples/sam.txt" out
+
 expect_exit 2 "$PROGRAM" "$examples/rules.json" missing --on 2026-09-28
 expect_text err 'no such file or folder'
 
