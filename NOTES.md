@@ -76,9 +76,8 @@ These are the ones that neither SPEC.md nor README.md gives.
   | A transfer | The transfer brings a wait that hasn't ended or been lifted | The wait is lifted. A waiver that's granted ahead takes effect on the transfer's day |
 
 - **A day's bars** go by the events dated up to and including it, so an event that's on record for
-  later in the week counts from its own day. Seasons, credits, the average and the clock are
-  reported as of the day that's asked about. Games on barred days, and waivers that restored
-  nothing, are reported from the whole history.
+  later in the week counts from its own day. The clock and the checkpoints are reported as of the
+  day that's asked about, as the seasons, the credits and the average are.
 - **Within a day,** the order is credits, transfer, term, load change, waivers and then games. So a
   term that begins on a transfer's day has to be at the new school. A load change that's about the
   school being left comes just before the transfer. Waivers go in the order that they were granted.
